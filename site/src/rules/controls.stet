@@ -4,13 +4,13 @@ import ./calendar { Hour }
 pub table Control | label: Str       | noun: Str         | unit: Str | least: Int | most: Int | step: Int {
   air             | "Air"            | "the air"         | "%"       | 0          | 100       | 5
   return_flow     | "Return flow"    | "the return flow" | " m³/h"   | 50         | 900       | 25
-  removal         | "Sludge removal" | "sludge removal"  | "% a day" | 0          | 30        | 1
+  removal         | "Sludge removal" | "sludge removal"  | "% a day" | 0          | 40        | 1
 }
 
 pub fn Control.show(self, value: Int) -> Text { "{value}{@unit}" }
 
 // The defaults keep the plant steady in dry weather.
-pub data Settings { air: Int = 60, return_flow: Int = 275, removal: Int = 7 }
+pub data Settings { air: Int = 60, return_flow: Int = 275, removal: Int = 12 }
 
 pub fn Settings.get(self, control: Control) -> Int {
   match control {
@@ -56,6 +56,6 @@ test "a setting holds from its own hour until that control's next change" {
 
   expect settings_at(changes, 4) == Settings {}
   expect settings_at(changes, 5) == Settings { air: 30 }
-  expect settings_at(changes, 8) == Settings { air: 30, removal: 30 }
-  expect settings_at(changes, 9) == Settings { air: 80, removal: 30 }
+  expect settings_at(changes, 8) == Settings { air: 30, removal: 40 }
+  expect settings_at(changes, 9) == Settings { air: 80, removal: 40 }
 }
