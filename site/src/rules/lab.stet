@@ -1,0 +1,82 @@
+// The lab, which takes days to report on a sample. Values are in tenths of the test's unit.
+import ./calendar { Hour }
+import ./plant { Plant }
+import ./settling
+
+// A routine sample is taken at this hour of each day.
+pub const sampling_time = 10
+
+pub table Assay | label: Str      | unit: Str | days: Int | limit: Int {
+  ammonia       | "Ammonia"       | "mg/L"    | 2         | 40
+  bulkiness     | "Bulkiness"     | "mL/g"    | 3         | 1500
+  waste         | "Uneaten waste" | "mg/L"    | 5         | 120
+}
+
+pub fn show(tenths: Int) -> Text { "{tenths / 10}.{tenths % 10}" }
+
+// A sealed bottle. Only this file can read what's in it.
+pub type Sample { pub readonly taken: Hour, ammonia: Int, bulkiness: Int, waste: Int }
+
+pub fn Sample.new(plant: Plant, taken: Hour) -> Sample {
+  Sample {
+    taken,
+    ammonia: tenths(plant.water.ammonia),
+    bulkiness: tenths(settling.bulkiness(plant.solids.aerating)),
+    waste: tenths(plant.water.waste),
+  }
+}
+
+fn tenths(value: F64) -> Int { (value * 10.0).round().to_int_clamped(low: 0) }
+
+fn Sample.value(self, assay: Assay) -> Int {
+  match assay {
+    :ammonia => @ammonia
+    :bulkiness => @bulkiness
+    :waste => @waste
+  }
+}
+
+pub fn Assay.due(self, taken: Hour) -> Int { taken + @days * 24 }
+
+// The one way to learn what's in a sample.
+pub fn Sample.finding(self, assay: Assay, now: Hour) -> Int? {
+  claim if now - @taken < assay.days * 24 { result is none } else { result == @value(assay) }
+
+  // Whatever the table says, nothing is known for at least two days.
+  claim if now - @taken < 48 { result is none }
+
+  if now < assay.due(@taken) { none } else { @value(assay) }
+}
+
+// A reported value, at the hour when its sample was taken.
+pub data Point { taken: Hour, value: Int }
+
+// The points to plot, which are all of those that have been reported, and no others.
+pub fn reported(samples: [Sample], assay: Assay, now: Hour) -> List<Point> {
+  claim every point in result { now - point.taken >= assay.days * 24 }
+  claim every point in result {
+    any sample in samples {
+      point.taken == sample.taken and point.value == sample.value(assay)
+    }
+  }
+
+  claim every sample in samples {
+    if now - sample.taken >= assay.days * 24 {
+      result.has(Point { taken: sample.taken, value: sample.value(assay) })
+    }
+  }
+
+  var points = List<Point>()
+  for sample in samples {
+    if sample.finding(assay, now) is some(value) {
+      points.push(Point { taken: sample.taken, value })
+    }
+  }
+
+  points
+}
+
+// When each of the samples that the lab is still working on was taken.
+pub fn awaited(samples: [Sample], assay: Assay, now: Hour) -> List<Hour> {
+  samples.filter(sample => sample.finding(assay, now) is none).map(sample => sample.taken)
+}
