@@ -1,0 +1,115 @@
+// One attempt at a shift: everything that has happened so far, hour by hour.
+import ./calendar { Hour }
+import ./controls { Change, Control, Settings, settings_at }
+import ./lab { Sample }
+import ./plant { Gauges, Plant }
+import ./shifts { Shift, handover }
+import ./solids { Solids }
+import ./upsets { Conditions, Upset, conditions_at }
+
+pub type Run {
+  pub readonly shift: Shift,
+  pub readonly changes: List<Change>,
+  pub readonly upsets: List<Upset>,
+  pub readonly samples: List<Sample> = [],
+  // The plant at the start of each hour. It's private, so that the page can't get round the lab.
+  history: List<Plant>,
+}
+  claim @history.size >= 1
+  // A sample holds the plant's water as it was at the hour on its label.
+  claim every sample in @samples {
+    sample.taken < @history.size and sample == Sample(@history[sample.taken], sample.taken)
+  }
+
+// Plays Sam's week, and stops at the handover.
+pub fn Run.new(shift: Shift) -> Run {
+  var run = Run {
+    shift,
+    changes: shift.sams_changes(),
+    upsets: shift.upsets(),
+    history: [plant.steady],
+  }
+
+  run.advance_to(handover)
+  run
+}
+
+pub fn Run.now(self) -> Hour { @history.size - 1 }
+
+pub fn Run.is_over(self) -> Bool { @now() >= @shift.end() }
+
+pub fn Run.settings(self) -> Settings { settings_at(@changes, @now()) }
+
+pub fn Run.conditions(self) -> Conditions { conditions_at(@upsets, @now()) }
+
+pub fn Run.gauges(self) -> Gauges { @gauges_at(@now()) }
+
+pub fn Run.gauges_at(self, hour: Hour) -> Gauges { @history[hour].gauges() }
+
+// The gauges at every hour so far.
+pub fn Run.trace(self) -> List<Gauges> { @history.map(plant => plant.gauges()) }
+
+pub fn Run.solids(self) -> Solids { @history[@now()].solids }
+
+pub fn Run.power_since_handover(self) -> F64 {
+  @history[@now()].kilowatt_hours - @history[handover].kilowatt_hours
+}
+
+// The upsets that have happened, or been forecast.
+pub fn Run.known_upsets(self) -> List<Upset> {
+  @upsets.filter(upset => upset.known_from() <= @now())
+}
+
+// Time stops at the end of the shift.
+pub fn Run.advance_to(edit self, hour: Hour) {
+  while @now() < hour and not @is_over() {
+    var next = @history[@now()]
+    next.run_hour(@settings(), @conditions())
+    @history.push(next)
+    if @now() % 24 == lab.sampling_time { @take_sample() }
+  }
+}
+
+// Only the last setting in an hour counts, so moving a slider and moving it back leaves no record.
+pub fn Run.set(edit self, control: Control, value: Int) {
+  if @is_over() { return }
+  hour = @now()
+  @changes.retain(change => change.hour != hour or change.control != control)
+  within_range = value.clamp(control.least, control.most)
+  if @settings().get(control) != within_range {
+    @changes.push(Change { hour, control, value: within_range })
+  }
+}
+
+pub fn Run.can_sample(self) -> Bool { not @is_over() and @samples.last()?.taken != @now() }
+
+pub fn Run.take_sample(edit self) {
+  if @can_sample() { @samples.push(Sample(@history[@now()], @now())) }
+}
+
+// Goes back to the start of an hour, before anything was set in it. Sam's week can't be undone.
+pub fn Run.rewind(edit self, to: Hour) {
+  hour = max(to, handover)
+  @changes.retain(change => change.hour < hour)
+  @samples.retain(sample => sample.taken <= hour)
+  @history.truncate(hour + 1)
+}
+
+// What the gauges would have shown at every hour up to `to`, with other changes and upsets. Those
+// have to be the same as the real ones before `from`.
+pub fn Run.replay(
+  self,
+  changes: [Change],
+  other_upsets: [Upset],
+  from: Hour,
+  to: Hour,
+) -> List<Gauges> {
+  var gauges = @history[..=from].map(plant => plant.gauges())
+  var twin = copy @history[from]
+  for hour in from..to {
+    twin.run_hour(settings_at(changes, hour), conditions_at(other_upsets, hour))
+    gauges.push(twin.gauges())
+  }
+
+  gauges
+}

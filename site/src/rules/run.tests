@@ -1,0 +1,65 @@
+import ./calendar { march }
+
+test "a run starts at the handover, with a week of samples, and stops at the shift's end" {
+  var run = Run(:first_storm)
+  expect run.now() == 176 and not run.is_over() and run.power_since_handover() == 0.0
+  expect run.samples.map(sample => sample.taken) == [10, 34, 58, 82, 106, 130, 154]
+
+  run.advance_to(9999)
+  run.set(:air, 0)
+  expect run.now() == march(13, 8) and run.is_over() and run.settings() == Settings {}
+
+  // The blowers draw 90 kW and the pump 22, for 120 hours.
+  expect run.power_since_handover().is_near(13_440.0, 0.01)
+}
+
+test "a setting that's put back within the hour leaves no record" {
+  var run = Run(:blower)
+  run.set(:air, 30)
+  run.set(:air, 500)
+  expect run.changes == [Change { hour: handover, control: :air, value: 100 }]
+  run.set(:air, 60)
+  expect run.changes == []
+}
+
+test "an hour has at most one sample" {
+  var run = Run(:blower)
+  run.take_sample()
+  run.take_sample()
+  run.advance_to(march(8, 10))
+  run.take_sample()
+  expect run.samples[6..].map(sample => sample.taken) == [154, 176, 178]
+}
+
+test "a storm is known a day ahead, and a failure only when it happens" {
+  var run = Run(:blower)
+  for (hour, known) in [
+    (march(9, 12), 0), (march(9, 13), 1), (march(16, 19), 1), (march(16, 20), 2),
+  ] {
+    run.advance_to(hour)
+    expect run.known_upsets().size == known
+  }
+}
+
+test "a rewind leaves the run as if the later hours had never been played" {
+  var run = Run(:first_storm)
+  run.set(:removal, 20)
+  run.advance_to(200)
+  before = copy run
+  run.set(:air, 10)
+  run.advance_to(260)
+  run.rewind(200)
+  expect run == before
+  run.rewind(3)
+  expect run == Run(:first_storm)
+}
+
+test "a replay gives what playing those changes would have" {
+  var careless = Run(:first_storm), careful = Run(:first_storm)
+  careful.advance_to(210)
+  careful.set(:return_flow, 600)
+  careless.advance_to(250)
+  careful.advance_to(250)
+  expect careless.replay(careful.changes, careless.upsets, 210, 250) == careful.trace()
+  expect careless.trace() != careful.trace()
+}
