@@ -1,0 +1,37 @@
+// The state of the operator's desk: the run that's under way, and its clock.
+import ./rules/controls { Control }
+import ./rules/run { Run }
+
+pub table Speed | label: Str | hour_takes: Duration {
+  slow          | "Slow"     | 500ms
+  brisk         | "Brisk"    | 125ms
+  fast          | "Fast"     | 40ms
+}
+
+pub var current = Run(:first_storm)
+pub var is_playing = false
+pub var speed = Speed.brisk
+
+pub live now = @current.now()
+pub live gauges = @current.gauges()
+pub live settings = @current.settings()
+
+task keep_time {
+  run while @is_playing
+
+  loop {
+    await sleep(@speed.hour_takes)
+    advance(1)
+  }
+}
+
+pub fn toggle_clock() { @is_playing = not @is_playing and not @current.is_over() }
+
+pub fn set_speed(chosen: Speed) { @speed = chosen }
+
+pub fn advance(hours: Size) {
+  @current.advance_to(@now + hours)
+  if @current.is_over() { @is_playing = false }
+}
+
+pub fn set(control: Control, value: Int) { @current.set(control, value) }
