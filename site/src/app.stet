@@ -1,8 +1,10 @@
 // A console on which a trainee runs a wastewater plant.
+import widgets/tooltips
 import ./desk
 import ./views/clock { ClockBar }
 import ./views/scene { Scene }
 import ./views/sliders { Sliders }
+import ./views/trends { Trends }
 
 view Page() {
   <div class="console" class.paused={not desk.is_playing}>
@@ -23,6 +25,8 @@ view Page() {
           <Sliders/>
         </div>
       </div>
+      <div class="column charts"><Trends/></div>
     </main>
+    <tooltips.Tooltips/>
   </div>
 }

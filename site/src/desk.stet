@@ -14,6 +14,7 @@ pub var speed = Speed.brisk
 
 pub live now = @current.now()
 pub live gauges = @current.gauges()
+pub live readings = @current.trace()
 pub live settings = @current.settings()
 
 task keep_time {

@@ -24,7 +24,7 @@ pub table handover_note(shift: Shift) -> Str {
 pub fn Shift.sams_changes(self) -> List<Change> {
   match self {
     :first_storm => [
-      Change { hour: march(3, 9), control: :return_flow, value: 150 },
+      Change { hour: march(3, 9), control: :return_flow, value: 175 },
       Change { hour: march(6, 9), control: :return_flow, value: 275 },
     ]
     :blower => []
@@ -38,7 +38,7 @@ pub fn Shift.sams_changes(self) -> List<Change> {
 
 pub fn Shift.upsets(self) -> List<Upset> {
   match self {
-    :first_storm => [storm(march(5, 4), 24, 700), storm(march(10, 2), 32, 1100)]
+    :first_storm => [storm(march(5, 4), 24, 650), storm(march(10, 2), 32, 1100)]
     :blower => [blower_failure(march(9, 13), 84), storm(march(17, 20), 30, 1000)]
     :stripped => [storm(march(24, 6), 30, 1000)]
     :month => [

@@ -10,6 +10,10 @@ pub type Kind = storm(peak: Int) | blower_failure
 
 pub data Upset { kind: Kind, start: Hour, hours: Hour }
 
+pub fn Upset.title(self) -> Text {
+  if @kind is :storm(_) { "Storm" } else { "Blower failure" }
+}
+
 pub fn Upset.end(self) -> Hour { @start + @hours }
 
 pub fn Upset.is_on(self, hour: Hour) -> Bool { @start <= hour < @end() }

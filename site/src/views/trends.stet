@@ -1,0 +1,72 @@
+// The instruments' charts, on one time axis.
+import icons { Icon }
+import ../desk
+import ../rules/calendar
+import ../rules/meters { Meter }
+import ../rules/plant { Gauges }
+import ./strip { Strip, height_of, percent_along }
+
+pub view Trends() {
+  <section class="panel trends" aria-label="Trends">
+    <Timeline/>
+    for meter in Meter.all { <MeterStrip meter={meter}/> }
+  </section>
+}
+
+// The dates, and under them the upsets and each change to a control.
+view Timeline() {
+  live days = strip.last_hour / 24
+
+  <div class="timeline">
+    <p><span>"Events"</span><span>"Changes"</span></p>
+    <div class="lanes">
+      for day in 0..@days - 1 by (if @days > 14 { 7 } else { 3 }) {
+        <span class="date" style.left="{percent_along(day * 24)}%">{calendar.date(day * 24)}</span>
+      }
+      for i, upset in desk.current.known_upsets() key i {
+        <span
+          class="upset"
+          class.failure={upset.kind == :blower_failure}
+          class.forecast={upset.start > desk.now}
+          style.left="{percent_along(upset.start)}%"
+          style.width="{percent_along(min(upset.end(), strip.last_hour) - upset.start)}%"
+          data-tip="{upset.title()}, {calendar.stamp(upset.start)} to {calendar.stamp(upset.end())}"
+        >
+          <Icon name={if upset.kind == :blower_failure { icons.fan } else { icons.cloud_rain }}/>
+        </span>
+      }
+      for i, change in desk.current.changes key i {
+        <span
+          class="change {change.control.name}"
+          style.left="{percent_along(change.hour)}%"
+          data-tip="{change.control.label} to {change.control.show(change.value)}, {calendar.stamp(change.hour)}"
+        ></span>
+      }
+    </div>
+  </div>
+}
+
+view MeterStrip(meter: Meter) {
+  live value = meter.reading(desk.current.gauges_at(strip.inspected else desk.now))
+  live level = meter.level(@value)
+  live top = meter.top(desk.readings)
+
+  <Strip
+    id={meter.name}
+    title={meter.label}
+    reading={meter.show(@value)}
+    note={strip.inspected.map(calendar.stamp) else meters.verdict(meter, @level)}
+    is_bad={@level != :good}
+    top={@top}
+    good={meters.good_range(meter)}
+  >
+    <path class="line" d={line(meter, desk.readings, @top)}/>
+  </Strip>
+}
+
+fn line(meter: Meter, readings: [Gauges], top: F64) -> Text {
+  var path = "M"
+  for hour, gauges in readings { path.add(" {hour},{height_of(meter.reading(gauges), top)}") }
+
+  path
+}

@@ -1,0 +1,64 @@
+import test_tabs { BrowserTab, css, open_tab }
+import ../rules/run { Run }
+
+with test_tabs
+
+// Reads a chart's line back into values, hour by hour.
+fn plotted(tab: BrowserTab, selector: Str, top: F64) -> List<F64> {
+  path = tab.attribute(css(selector), "d") else panic("no line")
+  var values = List<F64>()
+  for hour, point in path[2..].split(' ').list() {
+    (x, y) = point.cut(',')
+    expect x == "{hour}"
+    values.push((100.0 - (y?.to_float() else panic("no height"))) * top / 100.0)
+  }
+
+  values
+}
+
+test "each chart draws its own gauge, up to the present hour" {
+  tab = open_tab("/")
+  stormy = Run(:first_storm).gauges_at(110)
+  for (name, top, value) in [
+    ("inflow", 2000.0, stormy.inflow), ("oxygen", 6.0, stormy.oxygen), ("layer", 4.0, stormy.layer),
+    ("cloudiness", 120.0, stormy.cloudiness), ("age", 10.0, stormy.age),
+  ] {
+    values = plotted(tab, "#{name} .line", top)
+    expect values.size == 177 and values[110].is_near(value, top / 1000.0)
+    expect tab.texts(css("#{name} .tick"))[0] == "{top}"
+  }
+}
+
+test "a reading says when it's out of range" {
+  tab = open_tab("/")
+
+  // From 07:00 to 08:00, the inflow is 420 × (1 + 0.15 × cos 105°).
+  expect tab.texts(css("#inflow p > *")) == ["Inflow", "404 m³/h", "Normal"]
+  expect tab.texts(css("#cloudiness p > *")) == ["Discharge solids", "8 mg/L", "Clear"]
+  tab.type("Air", "0")
+  tab.click("+1 hour")
+  expect tab.texts(css("#oxygen .bad > *")) == ["Oxygen", "0.0 mg/L", "Low"]
+}
+
+test "the timeline has Sam's changes, and a storm only once it's forecast" {
+  tab = open_tab("/")
+  expect tab.attribute(css(".upset"), "data-tip") == "Storm, Mar 5, 04:00 to Mar 6, 04:00"
+  expect tab.attribute(css(".change:last-child"), "data-tip")
+    == "Return flow to 275 m³/h, Mar 6, 09:00"
+  tab.click("+1 day")
+  expect tab.attribute(css(".upset.forecast"), "data-tip")
+    == "Storm, Mar 10, 02:00 to Mar 11, 10:00"
+}
+
+test "pointing at one chart reads them all at that hour" {
+  tab = open_tab("/")
+  width = tab.bounding_box(css("#layer .plot")).width
+  tab.point_at(css("#layer .plot"), width * 110.0 / 296.0, 10.0)
+
+  // From 13:00 to 14:00, that's 420 × (1 + 0.15 × cos 15°), plus the storm's peak of 650.
+  expect tab.texts(css("#inflow p > *")) == ["Inflow", "1131 m³/h", "Mar 5, 14:00"]
+  tab.point_at(css("#layer .plot"), width - 2.0, 10.0)
+  expect tab.texts(css("#inflow small")) == ["Mar 8, 08:00"]
+  tab.hover("Run")
+  expect tab.texts(css("#inflow small")) == ["Normal"]
+}
