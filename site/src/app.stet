@@ -1,6 +1,7 @@
 // A console on which a trainee runs a wastewater plant.
 import widgets/tooltips
 import ./desk
+import ./views/binder { Binder }
 import ./views/clock { ClockBar }
 import ./views/scene { Scene }
 import ./views/sliders { Sliders }
@@ -24,6 +25,7 @@ view Page() {
           />
           <Sliders/>
         </div>
+        <Binder/>
       </div>
       <div class="column charts"><Trends/></div>
     </main>

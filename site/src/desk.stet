@@ -36,3 +36,5 @@ pub fn advance(hours: Size) {
 }
 
 pub fn set(control: Control, value: Int) { @current.set(control, value) }
+
+pub fn take_sample() { @current.take_sample() }

@@ -4,12 +4,14 @@ import ../desk
 import ../rules/calendar
 import ../rules/meters { Meter }
 import ../rules/plant { Gauges }
+import ./lab_strips { LabStrips }
 import ./strip { Strip, height_of, percent_along }
 
 pub view Trends() {
   <section class="panel trends" aria-label="Trends">
     <Timeline/>
     for meter in Meter.all { <MeterStrip meter={meter}/> }
+    <LabStrips/>
   </section>
 }
 
