@@ -1,12 +1,14 @@
 // The tabs under the plant.
 import widgets/tabs
 import ./lab_bench { LabBench }
+import ./ledger { Ledger }
 
 table Section | label: Str {
   lab         | "Lab"
+  solids      | "Solids"
 }
 
-var open = Section.lab
+var open = Section.solids
 
 pub view Binder() {
   <section class="panel binder">
@@ -22,6 +24,7 @@ pub view Binder() {
     <tabs.Panel id="binder">
       match @open {
         :lab => <LabBench/>
+        :solids => <Ledger/>
       }
     </tabs.Panel>
   </section>

@@ -1,0 +1,44 @@
+import test_tabs { BrowserTab, css, open_tab }
+import ../helpers { skip_to }
+import ../rules/run { Run }
+
+fn kilograms(tab: BrowserTab, selector: Str) -> List<Int> {
+  tab.texts(css(selector))
+    .map(text => text.replace(",", "").replace(" kg", "").to_int() else panic("not a weight"))
+}
+
+test "the ledger has each weight under its heading, and balances after a rough storm"
+    with test_tabs {
+  var twin = Run(:first_storm)
+  twin.set(:air, 20)
+  twin.advance_to(224)
+  solids = twin.solids()
+
+  tab = open_tab("/")
+  tab.click("Solids")
+  tab.type("Air", "20")
+  skip_to(tab, 224)
+  expect tab.texts(css(".sides dt")) == [
+    "Here on Mar 1", "Arrived", "Grown", "Total", "Decayed", "Removed", "Discharged",
+    "Still present", "Total",
+  ]
+
+  total = solids.opening + solids.arrived + solids.grown
+  expected = [
+    solids.opening,
+    solids.arrived,
+    solids.grown,
+    total,
+    solids.decayed,
+    solids.removed,
+    solids.discharged,
+    solids.present(),
+    total,
+  ]
+  shown = kilograms(tab, ".sides dd")
+  for i, grams in expected { expect (shown[i] * 1000 - grams).abs() < 1000 }
+
+  expect shown[..3].sum() == shown[3] == shown[4..8].sum() == shown[8]
+  hauled = (solids.present() * 12 / 100 / 1000).with_commas()
+  expect tab.is_visible("Hauls off {hauled} kg a day. Acts over weeks.")
+}
