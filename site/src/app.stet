@@ -3,6 +3,7 @@ import widgets/tooltips
 import ./desk
 import ./views/binder { Binder }
 import ./views/clock { ClockBar }
+import ./views/mentor { Mentor }
 import ./views/scene { Scene }
 import ./views/sliders { Sliders }
 import ./views/trends { Trends }
@@ -25,6 +26,7 @@ view Page() {
           />
           <Sliders/>
         </div>
+        if not desk.current.is_over() { <Mentor/> }
         <Binder/>
       </div>
       <div class="column charts"><Trends/></div>

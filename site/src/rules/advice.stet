@@ -1,0 +1,126 @@
+// What an experienced operator would do next. She sees the console, and nothing that's still in
+// the lab.
+import ./controls { Control, Settings }
+import ./plant { Gauges }
+import ./run { Run }
+import ./targets
+
+const usual = Settings {}
+const usual_stock = plant.steady.solids.present()
+
+pub const storm_return = 600
+const sparing_removal = 5
+const firm_removal = 16
+
+// A reason only describes the plant. What to do about it is worded from the tip's own numbers.
+pub table Reason | words: Str {
+  blower_out     | "With one blower out, only half of the air arrives."
+  tearing        | "This much air tears the flocs apart."
+  gasping        | "Oxygen is low, which favors filaments that won't settle."
+  wasting_air    | "There's more oxygen than the microbes can use."
+  storm          | "Storm flow pushes sludge into the settling tank faster than it's being pumped back."
+  layer_high     | "The settling layer is too near the weir."
+  wasting_pump   | "The layer is low and no rain is due, so the pump is wasting power."
+  too_young      | "The sludge is younger than its target, and needs every microbe that it has."
+  stripping      | "At this rate the sludge will become too young, and take weeks to recover."
+  piling_up      | "The sludge is old enough, and it's piling up."
+}
+
+pub data Tip { key control: Control, from: Int, to: Int, reason: Reason }
+
+pub fn Tip.instruction(self) -> Text {
+  "{if @to > @from { "Raise" } else { "Lower" }} {@control.noun} to {@control.show(@to)}"
+}
+
+data Situation {
+  gauges: Gauges,
+  settings: Settings,
+  // The settings that the gauges reflect. They differ if she has only just moved a control.
+  felt: Settings,
+  // The solids in the plant, in grams.
+  stock: Int,
+  is_blower_out: Bool,
+  is_storm_near: Bool,
+}
+
+pub fn tips(run: Run) -> List<Tip> {
+  // Removing more sludge is never advised while its age is below target.
+  claim every tip in result {
+    if tip.control == :removal and run.gauges().age < targets.youngest {
+      tip.to < run.settings().removal
+    }
+  }
+
+  // Age lags days behind a washout, so nor is it advised while the plant is short of sludge.
+  claim every tip in result {
+    if tip.control == :removal and run.solids().present() < usual_stock {
+      tip.to < run.settings().removal
+    }
+  }
+
+  claim every tip in result {
+    tip.from == run.settings().get(tip.control) and tip.to != tip.from
+  }
+
+  Situation {
+    gauges: run.gauges(),
+    settings: run.settings(),
+    felt: controls.settings_at(run.changes, max(run.now() - 1, 0)),
+    stock: run.solids().present(),
+    is_blower_out: run.conditions().is_blower_out,
+    is_storm_near: run.known_upsets()
+      .any(upset => upset.kind is :storm(_) and run.now() < upset.end()),
+  }.tips()
+}
+
+fn Situation.tips(self) -> List<Tip> {
+  var found = List<Tip>()
+  if @air_tip() is some(tip) { found.push(tip) }
+  if @return_tip() is some(tip) { found.push(tip) }
+  if @removal_tip() is some(tip) { found.push(tip) }
+  found
+}
+
+fn Situation.air_tip(self) -> Tip? {
+  air = @settings.air
+  if @is_blower_out { return @raise(:air, 100, :blower_out) }
+  if air > 75 { return @lower(:air, usual.air, :tearing) }
+  if air != @felt.air { return none }
+  if @gauges.oxygen < targets.least_oxygen {
+    return @raise(:air, (air + 5).clamp(usual.air, 75), :gasping)
+  }
+
+  if @gauges.oxygen <= targets.most_oxygen or @is_storm_near { return none }
+  @lower(:air, max(air - 5, 55), :wasting_air)
+}
+
+fn Situation.return_tip(self) -> Tip? {
+  flow = @settings.return_flow
+  if @is_storm_near and flow < storm_return { return @raise(:return_flow, storm_return, :storm) }
+  if flow != @felt.return_flow { return none }
+  if @gauges.layer > targets.highest_layer {
+    return @raise(:return_flow, min(flow + 150, 900), :layer_high)
+  }
+
+  if @gauges.layer > 1.1 or @is_storm_near { return none }
+  @lower(:return_flow, usual.return_flow, :wasting_pump)
+}
+
+fn Situation.removal_tip(self) -> Tip? {
+  if @gauges.age < targets.youngest { return @lower(:removal, sparing_removal, :too_young) }
+  if @stock > usual_stock / 100 * 150 { return @raise(:removal, firm_removal, :piling_up) }
+  if @stock > usual_stock / 100 * 120 { return @raise(:removal, usual.removal, :piling_up) }
+  if @settings.removal < firm_removal { return none }
+  @lower(:removal, usual.removal, :stripping)
+}
+
+// There's no tip if the control is already that high.
+fn Situation.raise(self, control: Control, to: Int, reason: Reason) -> Tip? {
+  from = @settings.get(control)
+  if to > from { Tip { control, from, to, reason } } else { none }
+}
+
+fn Situation.lower(self, control: Control, to: Int, reason: Reason) -> Tip? {
+  from = @settings.get(control)
+  if to < from { Tip { control, from, to, reason } } else { none }
+}

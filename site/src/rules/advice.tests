@@ -1,0 +1,66 @@
+import ./calendar { march }
+
+fn instructions(run: Run) -> List<Text> { tips(run).map(tip => tip.instruction()) }
+
+test "a steady plant needs no advice at any hour of the day" {
+  var run = Run(:blower)
+  for _ in 0..24 {
+    run.advance_to(run.now() + 1)
+    expect tips(run) == []
+  }
+}
+
+test "the air goes up while a blower is out, and back down after its repair" {
+  var run = Run(:blower)
+  run.advance_to(march(9, 13))
+  expect instructions(run) == ["Raise the air to 100%"]
+  run.set(:air, 100)
+  expect instructions(run) == []
+  run.advance_to(march(13, 1))
+  expect instructions(run) == ["Lower the air to 60%"]
+}
+
+test "the return flow goes up for a storm, and back down after it" {
+  var run = Run(:first_storm)
+  run.advance_to(march(9, 2))
+  expect instructions(run) == ["Raise the return flow to 600 m³/h"]
+  run.set(:return_flow, 600)
+  run.advance_to(march(11, 12))
+  expect instructions(run) == ["Lower the return flow to 275 m³/h"]
+}
+
+test "a tip that has been taken isn't repeated before the gauges can answer" {
+  var run = Run(:month)
+  expect instructions(run) == [
+    "Raise the air to 60%",
+    "Raise the return flow to 425 m³/h",
+    "Raise sludge removal to 12% a day",
+  ]
+  for tip in tips(run) { run.set(tip.control, tip.to) }
+
+  expect instructions(run) == []
+}
+
+test "heavy removal is warned of before the age has fallen, and after" {
+  var run = Run(:blower)
+  run.set(:removal, 30)
+  expect instructions(run) == ["Lower sludge removal to 12% a day"]
+  expect instructions(Run(:stripped)).has("Lower sludge removal to 5% a day")
+}
+
+test "young sludge is kept even when the tank is overflowing with it" {
+  gauges = Gauges { ..plant.steady.gauges(), layer: 4.0, age: 4.99 }
+  settings = Settings { removal: 0, return_flow: 900 }
+  crowded = Situation {
+    gauges,
+    settings,
+    felt: settings,
+    stock: usual_stock * 2,
+    is_blower_out: false,
+    is_storm_near: false,
+  }
+
+  expect crowded.tips() == []
+  on_target = Situation { ..crowded, gauges: Gauges { ..gauges, age: 5.0 } }
+  expect on_target.tips() == [Tip { control: :removal, from: 0, to: 16, reason: :piling_up }]
+}

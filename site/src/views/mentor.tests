@@ -1,0 +1,13 @@
+import test_tabs { css, open_tab }
+
+test "taking a tip moves its control, and the tip goes" with test_tabs {
+  tab = open_tab("/")
+  expect tab.texts(css(".mentor li")) == ["Nothing needs changing just now. Let the clock run."]
+  tab.type("Sludge removal", "30")
+  tab.type("Air", "20")
+  tab.click("+1 hour")
+  tab.click("Lower sludge removal to 12% a day")
+  expect tab.value("Sludge removal") == "12" and tab.value("Air") == "20"
+  tab.click("Raise the air to 60%")
+  expect tab.texts(css(".mentor li")) == ["Hold these settings, and watch how the gauges answer."]
+}
