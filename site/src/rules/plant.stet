@@ -34,8 +34,9 @@ pub type Plant {
   // A layer that's pouring over the weir counts as higher than the tank.
   layer: F64 = 1.0,
   cloudiness: F64 = 8.0,
-  // How far the flocs have come apart for lack of oxygen, from 0 to 1.
+  // How far the flocs have come apart, from 0 to 1, for lack of oxygen and from too much air.
   suffocation: F64 = 0.0,
+  tearing: F64 = 0.0,
 }
 
 // A plant that has run on the usual settings through months of dry weather, with fresh accounts.
@@ -96,6 +97,7 @@ fn Plant.aerate(edit self, conditions: Conditions) {
   // Flocs come apart within hours, and take a day or so to knit again.
   lack = ramp(@water.oxygen, 0.7, 0.1)
   @suffocation = drift(@suffocation, lack, if lack > @suffocation { 12.0 } else { 24.0 }, step)
+  @tearing = drift(@tearing, ramp(@air, settling.gentle_air, 100.0), 6.0, step)
   @solids.decay((0.05 + 0.08 * @suffocation) * step / 24.0)
 }
 
@@ -112,7 +114,7 @@ fn Plant.settle(edit self, return_flow: F64) {
   @solids.pump_back(@solids.settling.share_of(pumped))
 
   @layer = drift(@layer, settling.layer_height(@solids.settling, through_flow), 1.0, step)
-  haze = Flocs { age: @age, suffocation: @suffocation, air: @air, through_flow }.haze()
+  haze = Flocs { age: @age, suffocation: @suffocation, tearing: @tearing, through_flow }.haze()
   escaping = (haze + settling.spill(@layer)) * @inflow * step
   @solids.discharge(@solids.settling.share_of(escaping))
 }

@@ -80,6 +80,11 @@ test "filaments outlast the shortage of air that bred them" {
   expect bulkiness[0] > 180.0 and bulkiness[1] > 115.0 and bulkiness[2] < 100.0
 }
 
+test "too much air clouds the water within a day, but not at once" {
+  expect after(steady, 3, Settings { air: 100 }).cloudiness < 20.0
+  expect after(steady, 24, Settings { air: 100 }).cloudiness > 35.0
+}
+
 test "a plant with no microbes left doesn't look clean" {
   dead = after(steady, 14 * 24, Settings { air: 0, removal: 40 })
   expect dead.solids.living() < 1000 and dead.cloudiness > 30.0 and dead.water.waste > 150.0

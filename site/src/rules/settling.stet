@@ -9,6 +9,9 @@ pub const depth = 4.0
 // Above this height, the current starts to lift the layer over the weir.
 pub const spill_height = 3.0
 
+// More air than this, in percent, tears the flocs.
+pub const gentle_air = 75.0
+
 // The volume that a gram of sludge settles into, in mL. Operators call it the sludge volume index.
 pub fn bulkiness(sludge: Sludge) -> F64 { 80.0 + 900.0 * sludge.share_of(F64(sludge.filaments)) }
 
@@ -31,13 +34,13 @@ pub fn underflow(sludge: Sludge) -> F64 {
 pub fn spill(layer: F64) -> F64 { 160.0 * max(layer - spill_height, 0.0).powi(2) }
 
 // What stops fine solids from joining a floc and sinking.
-pub data Flocs { age: F64, suffocation: F64, air: F64, through_flow: F64 }
+pub data Flocs { age: F64, suffocation: F64, tearing: F64, through_flow: F64 }
 
 // The fine solids that never settle, in mg/L.
 pub fn Flocs.haze(self) -> F64 {
   too_young = 48.0 * ramp(@age, 4.8, 2.4)
   too_old = 28.0 * ramp(@age, 7.5, 10.5)
-  torn = 24.0 * ramp(@air, 75.0, 100.0)
+  torn = 30.0 * @tearing
   stirred = 12.0 * ramp(@through_flow, 700.0, 2400.0)
   8.0 + too_young + too_old + torn + stirred + 45.0 * @suffocation
 }
