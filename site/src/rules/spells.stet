@@ -1,0 +1,68 @@
+// Spells of cloudy discharge, each of which gets an explanation of its own.
+import ./calendar { Hour }
+import ./targets { cloudy_above }
+
+// Water that clears overnight and clouds again the next day is still the same trouble.
+const longest_lull = 18
+
+// A spell is explained by its first day. After that, a jump of this many mg/L over the past day's
+// worst is new trouble.
+const onset_hours = 24
+const flare = 15.0
+
+// `first` and `last` are both cloudy hours.
+pub data Spell { key first: Hour, last: Hour }
+
+pub fn Spell.onset(self) -> Spell { Spell { ..self, last: min(@last, @first + onset_hours - 1) } }
+
+// Here and below, `cloudiness` has a reading for every hour.
+pub fn Spell.cloudy_hours(self, cloudiness: [F64]) -> Int {
+  cloudiness[@first..=@last].count(reading => reading > cloudy_above)
+}
+
+pub fn Spell.peak(self, cloudiness: [F64]) -> F64 { highest(cloudiness[@first..=@last]) }
+
+pub fn find(cloudiness: [F64]) -> List<Spell> {
+  var found = List<Spell>()
+  for hour, reading in cloudiness {
+    if reading <= cloudy_above { continue }
+    if found.last() is some(latest) and latest.runs_on_to(hour, cloudiness) {
+      found[found.size - 1].last = hour
+    } else {
+      found.push(Spell { first: hour, last: hour })
+    }
+  }
+
+  found
+}
+
+fn Spell.runs_on_to(self, hour: Hour, cloudiness: [F64]) -> Bool {
+  if hour - @last - 1 > longest_lull { return false }
+  if hour - @first < onset_hours { return true }
+
+  // A flare takes a few hours to build, so those are left out of what it has to beat.
+  cloudiness[hour] < highest(cloudiness[hour - onset_hours..hour - 3]) + flare
+}
+
+fn highest(readings: [F64]) -> F64 {
+  var most = 0.0
+  for reading in readings { most = max(most, reading) }
+
+  most
+}
+
+test "clear water, even at the limit, has no spells" {
+  expect find([]) == [] and find([8.0, 30.0]) == []
+}
+
+test "a short lull doesn't end a spell, but a long one does" {
+  readings = List.filled(2, 40.0) + List.filled(18, 8.0) + [55.0] + List.filled(19, 8.0) + [31.0]
+  expect find(readings) == [Spell { first: 0, last: 20 }, Spell { first: 40, last: 40 }]
+  expect find(readings)[0].cloudy_hours(readings) == 3 and find(readings)[0].peak(readings) == 55.0
+}
+
+test "a flare in the middle of a long spell starts another" {
+  readings = List.filled(60, 35.0) + [42.0, 49.0, 56.0, 90.0, 35.0]
+  expect find(readings) == [Spell { first: 0, last: 61 }, Spell { first: 62, last: 64 }]
+  expect find(readings).map(spell => spell.onset().last) == [23, 64]
+}

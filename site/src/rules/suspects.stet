@@ -1,0 +1,127 @@
+// What might have led to a cloudy spell, and what history would have been without each.
+import ./advice { storm_return }
+import ./calendar { Hour }
+import ./controls { Change, Control, Settings, settings_at }
+import ./plant { Gauges }
+import ./targets
+import ./upsets { Upset, conditions_at }
+
+// Changes this many hours apart or less, in one direction, are one slow drag of a slider.
+const drag_hours = 6
+
+// What someone did, or the moment at which they did nothing.
+pub type Slip = moved(from: Int) | storm_came | blower_failed | blower_mended | came_of_age
+
+// From `hour`, a control was at `actual`. It could have been held at `instead`, up to `until`.
+pub data Action { slip: Slip, control: Control, hour: Hour, until: Hour, actual: Int, instead: Int }
+
+pub fn Action.was_too_low(self) -> Bool { @actual < @instead }
+
+// The changes as they would have been without this action.
+pub fn Action.undone(self, changes: [Change]) -> List<Change> {
+  var others =
+    changes.filter(change => change.control != @control or not (@hour <= change.hour <= @until))
+  others.push(Change { hour: @hour, control: @control, value: @instead })
+  others.push(Change {
+    hour: @until,
+    control: @control,
+    value: settings_at(changes, @until).get(@control),
+  })
+
+  others.sorted_by(change => change.hour)
+}
+
+// Each time before `end` that a control was moved away from its usual setting. A move lasts until
+// the control is brought all the way back, so it answers for any fiddling in between.
+pub fn moves(changes: [Change], control: Control, end: Hour) -> List<Action> {
+  usual = Settings {}.get(control)
+  steps = drags(changes.filter(change => change.control == control and change.hour < end), usual)
+  var found = List<Action>(), from = usual
+  for i, step in steps {
+    is_cut = step.value < from
+    instead = if is_cut { min(from, usual) } else { max(from, usual) }
+    if is_beyond(step.value, instead, is_cut) {
+      until =
+        steps[i..].first_where(later => not is_beyond(later.value, instead, is_cut))?.hour else end
+      found.push(Action {
+        slip: :moved(from),
+        control,
+        hour: step.hour,
+        until,
+        actual: step.value,
+        instead,
+      })
+    }
+
+    from = step.value
+  }
+
+  found
+}
+
+fn is_beyond(value: Int, mark: Int, is_downward: Bool) -> Bool {
+  if is_downward { value < mark } else { value > mark }
+}
+
+// Joins one control's changes into drags, each with its first hour and its last value.
+fn drags(changes: [Change], start: Int) -> List<Change> {
+  var joined = List<Change>(), value = start, direction = 0, last_hour = 0
+  for change in changes {
+    heading = (change.value - value).sign()
+    if not joined.is_empty() and heading == direction and change.hour - last_hour <= drag_hours {
+      joined[joined.size - 1].value = change.value
+    } else {
+      joined.push(change)
+    }
+
+    (value, direction, last_hour) = (change.value, heading, change.hour)
+  }
+
+  joined
+}
+
+// Turning the air up while a blower is out is right. The slip would be to leave it up afterward.
+pub fn Action.was_called_for(self, troubles: [Upset]) -> Bool {
+  @control == :air and not @was_too_low() and conditions_at(troubles, @hour).is_blower_out
+}
+
+// What an upset called for, and nobody did.
+pub fn oversights(changes: [Change], upset: Upset, end: Hour) -> List<Action> {
+  (hour, until) = (upset.start, upset.end())
+  (before, after) = (settings_at(changes, hour), settings_at(changes, until))
+  var found = List<Action>()
+  if upset.kind == :blower_failure {
+    found.push(Action {
+      slip: :blower_failed,
+      control: :air,
+      hour,
+      until,
+      actual: before.air,
+      instead: 100,
+    })
+
+    instead = min(after.air, Settings {}.air)
+    found.push(Action {
+      slip: :blower_mended,
+      control: :air,
+      hour: until,
+      until: end,
+      actual: after.air,
+      instead,
+    })
+  } else {
+    actual = before.return_flow
+    instead = if actual < storm_return { storm_return } else { Control.return_flow.most }
+    found.push(Action { slip: :storm_came, control: :return_flow, hour, until, actual, instead })
+  }
+
+  found.filter(action => action.actual != action.instead and action.hour < end)
+}
+
+// Sparing a young sludge is right, but not after it has reached its target.
+pub fn overlong_rest(changes: [Change], readings: [Gauges], end: Hour) -> Action? {
+  hour = (try readings[..end].find_last_where(gauges => gauges.age < targets.youngest)) + 1
+  (actual, instead) = (settings_at(changes, hour).removal, Settings {}.removal)
+  if hour >= end or actual >= instead { return none }
+  Action { slip: :came_of_age, control: :removal, hour, until: end, actual, instead }
+}

@@ -1,0 +1,46 @@
+fn air(steps: [(Hour, Int)]) -> List<Change> {
+  steps.map(((hour, value)) => Change { hour, control: :air, value })
+}
+
+fn outline(actions: [Action]) -> List<(Int, Int, Int, Int)> {
+  actions.map(action => (Int(action.hour), Int(action.until), action.actual, action.instead))
+}
+
+test "a slow drag is one move, and going back to the usual setting isn't one" {
+  changes = air([(10, 55), (11, 45), (13, 30), (40, 60)])
+  expect moves(changes, :air, 99)
+    == [Action { slip: :moved(60), control: :air, hour: 10, until: 40, actual: 30, instead: 60 }]
+  expect moves(changes, :removal, 99) == [] and moves(changes, :air, 10) == []
+}
+
+test "a move that's partly taken back still stands, and a later one is a move of its own" {
+  expect outline(moves(air([(10, 20), (11, 50), (50, 35)]), :air, 99))
+    == [(10, 99, 20, 60), (50, 99, 35, 50)]
+}
+
+test "a swing past the usual setting is compared with the usual one" {
+  expect outline(moves(air([(10, 100), (30, 20)]), :air, 99))
+    == [(10, 30, 100, 60), (30, 99, 20, 60)]
+}
+
+test "undoing an action changes its own control, for just its own hours" {
+  changes = air([(5, 50), (12, 70)]) + [Change { hour: 15, control: :removal, value: 3 }]
+  undone = Action {
+    slip: :blower_failed,
+    control: :air,
+    hour: 10,
+    until: 20,
+    actual: 50,
+    instead: 100,
+  }.undone(changes)
+
+  expect [9, 10, 19, 20].map(hour => settings_at(undone, hour).air) == [50, 100, 100, 70]
+  expect settings_at(undone, 15).removal == 3
+}
+
+test "an upset that was answered leaves no oversight" {
+  failure = Upset { kind: :blower_failure, start: 10, hours: 20 }
+  expect outline(oversights([], failure, 99)) == [(10, 30, 60, 100)]
+  expect outline(oversights(air([(10, 100)]), failure, 99)) == [(30, 99, 100, 60)]
+  expect oversights(air([(10, 100), (30, 60)]), failure, 99) == []
+}
