@@ -49,6 +49,8 @@ pub fn Run.gauges_at(self, hour: Hour) -> Gauges { @history[hour].gauges() }
 // The gauges at every hour so far.
 pub fn Run.trace(self) -> List<Gauges> { @history.map(plant => plant.gauges()) }
 
+pub fn Run.cloudiness(self) -> List<F64> { @history.map(plant => plant.gauges().cloudiness) }
+
 pub fn Run.solids(self) -> Solids { @history[@now()].solids }
 
 pub fn Run.power_since_handover(self) -> F64 {

@@ -1,0 +1,138 @@
+// Finds what led to a cloudy spell, by replaying the plant without each suspect in turn.
+import ./calendar { Hour }
+import ./controls { Control }
+import ./curves { ramp }
+import ./plant { Gauges }
+import ./run { Run }
+import ./spells { Spell }
+import ./suspects { Action }
+import ./targets
+import ./upsets { Upset }
+
+// A suspect is named if it accounts for this share of the cloudiness, and leads if for most of it.
+const least_share = 0.2
+const leading_share = 0.6
+
+// Each replay takes time, so of a restless operator's actions only the likeliest are tried.
+const most_actions = 24
+
+const clear_water = plant.steady.gauges().cloudiness
+
+pub type Suspect = action(Action) | upset(Upset)
+
+pub fn Suspect.hour(self) -> Hour {
+  match self {
+    :action(action) => action.hour
+    :upset(upset) => upset.start
+  }
+}
+
+// `without` has the readings at every hour to the end of the spell's onset, had it not happened.
+pub data Cause { suspect: Suspect, share: F64, without: List<Gauges> }
+
+// The causes of a spell's first day, with the one to learn from first.
+pub fn of(run: Run, spell: Spell) -> List<Cause> {
+  onset = spell.onset()
+  readings = run.trace()
+  troubles = run.upsets.filter(upset => upset.start < onset.last)
+  actions = fair(likeliest(actions_before(run, troubles, onset), onset), readings, onset)
+
+  var causes = List<Cause>()
+  for action in actions {
+    without = run.replay(action.undone(run.changes), troubles, action.hour, onset.last)
+    causes.push(Cause { suspect: :action(action), share: share(onset, readings, without), without })
+  }
+
+  for upset in troubles {
+    without =
+      run.replay(run.changes, troubles.filter(other => other != upset), upset.start, onset.last)
+    causes.push(Cause { suspect: :upset(upset), share: share(onset, readings, without), without })
+  }
+
+  causes.retain(cause => cause.share >= least_share)
+  causes.sort_by(rank)
+  without_repeats(causes)
+}
+
+fn actions_before(run: Run, troubles: [Upset], onset: Spell) -> List<Action> {
+  var actions = Control.all.flat_map(control => suspects.moves(run.changes, control, onset.last))
+  actions.retain(action => not action.was_called_for(troubles))
+  for upset in troubles {
+    actions.append(suspects.oversights(run.changes, upset, onset.last))
+  }
+
+  if suspects.overlong_rest(run.changes, run.trace(), onset.last) is some(rest) {
+    actions.push(rest)
+  }
+
+  actions
+}
+
+// Large, long and recent actions are the likeliest.
+fn likeliest(take actions: List<Action>, onset: Spell) -> List<Action> {
+  actions.sort_by(action => {
+    percent = 100 * (action.actual - action.instead).abs() / action.control.most
+    hours_since = max(onset.first - action.until, 0)
+    0 - 100 * percent * (action.until - action.hour) / (12 + hours_since)
+  })
+
+  actions.truncate(most_actions)
+  actions
+}
+
+// Hindsight is advice too. So nobody is told that they should have removed more sludge, if its age
+// was below target at any hour from their action to the end of the spell's onset.
+fn fair(actions: [Action], readings: [Gauges], onset: Spell) -> List<Action> {
+  claim every action in result {
+    if action.control == :removal and action.instead > action.actual {
+      every hour in action.hour..=onset.last { not (readings[hour].age < targets.youngest) }
+    }
+  }
+
+  last_young =
+    readings[..=onset.last].find_last_where(gauges => gauges.age < targets.youngest) else -1
+  actions.filter(
+    action => action.control != :removal or not action.was_too_low() or action.hour > last_young
+  )
+}
+
+// How much of the way back to clear water the replay gets, on average over the cloudy hours.
+fn share(onset: Spell, readings: [Gauges], without: [Gauges]) -> F64 {
+  var shares = List<F64>()
+  for hour in onset.first..=onset.last {
+    real = readings[hour].cloudiness
+    if real > targets.cloudy_above {
+      shares.push(ramp(without[hour].cloudiness, real, clear_water))
+    }
+  }
+
+  shares.sum() / F64(shares.size)
+}
+
+// What someone did comes before what they failed to do, and that before what nobody could help.
+// Of two that explain about as much, the later is the one that tipped the plant over.
+fn rank(cause: Cause) -> (Bool, Int, Int, Int) {
+  kind = match cause.suspect {
+    :action(action) => if action.slip is :moved(_) { 0 } else { 1 }
+    :upset(_) => 2
+  }
+
+  fifths = (cause.share * 5.0).round().to_int_clamped(0, 5)
+  (cause.share < leading_share, kind, -fifths, -cause.suspect.hour())
+}
+
+// Keeps only the first cause for each way in which a control was wrong.
+fn without_repeats(take causes: List<Cause>) -> List<Cause> {
+  var kept = List<Cause>(), seen = Set<(Control, Bool)>()
+  for cause in take causes {
+    if cause.suspect is :action(action) {
+      fault = (action.control, action.was_too_low())
+      if seen.has(fault) { continue }
+      seen.add(fault)
+    }
+
+    kept.push(cause)
+  }
+
+  kept
+}

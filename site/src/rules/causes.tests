@@ -1,0 +1,73 @@
+import random
+import ./calendar { march, stamp }
+import ./plays { play }
+
+// The causes of the run's latest spell, in a few words each.
+fn blamed(run: Run) -> List<Text> {
+  spell = spells.find(run.cloudiness()).last() else panic("the water stayed clear")
+  of(run, spell).map(cause => match cause.suspect {
+    :action(action) => "{action.control.name} {action.actual} on {stamp(action.hour)}"
+    :upset(upset) => upset.title()
+  })
+}
+
+test "a slowed pump is blamed ahead of the storm that found it out" {
+  expect blamed(Run(:first_storm)) == ["return_flow 175 on Mar 3, 09:00", "Storm"]
+}
+
+test "doing nothing is blamed, and a slip that was mended isn't" {
+  expect blamed(play(:first_storm, [], march(12, 0)))
+    == ["return_flow 275 on Mar 10, 02:00", "Storm"]
+  expect blamed(play(:blower, [], march(11, 0))) == ["air 60 on Mar 9, 13:00", "Blower failure"]
+}
+
+test "the removal of six days ago is blamed, and not the latest change" {
+  run = play(:stripped, [(march(8, 8), :removal, 5), (march(8, 8), :air, 55)], march(10, 0))
+  expect blamed(run) == ["removal 35 on Mar 2, 09:00"]
+}
+
+test "of a harmless cut and a deep one, the deep one is blamed" {
+  run = play(:first_storm, [(march(8, 8), :air, 55), (march(8, 20), :air, 10)], march(9, 20))
+  expect blamed(run) == ["air 10 on Mar 8, 20:00"]
+}
+
+test "air that was rightly turned up is blamed only from the repair" {
+  run = play(:blower, [(march(9, 13), :air, 100)], march(15, 0))
+  expect blamed(run) == ["air 100 on Mar 13, 01:00"]
+}
+
+test "two slips that worked together are both named" {
+  expect blamed(play(:month, [], march(10, 0))).sorted()
+    == ["air 45 on Mar 6, 15:00", "removal 6 on Mar 3, 09:00"]
+}
+
+test "sparing a young sludge is blamed only from when it reached its target" {
+  run = play(
+    :stripped,
+    [(march(8, 8), :removal, 0), (march(23, 6), :return_flow, 900)],
+    march(26, 0),
+  )
+  of_age = (run.trace().find_last_where(gauges => gauges.age < 5.0) else 0) + 1
+  expect of_age > march(14, 0) and blamed(run) == ["removal 0 on {stamp(of_age)}", "Storm"]
+}
+
+test "an explanation doesn't change with what happens afterward" {
+  spell = spells.find(Run(:first_storm).cloudiness())[0]
+  later = play(:first_storm, [(march(8, 8), :air, 0)], march(12, 0))
+  expect of(later, spell) == of(Run(:first_storm), spell)
+}
+
+test "however a shift is played, each spell has a cause that came before it" (seed: u8) {
+  set_time_limit(120s)
+  var dice = random.new(seed), run = Run(:first_storm)
+  while not run.is_over() {
+    control = Control.all[dice.below(3)]
+    run.set(control, dice.below(control.most + 1))
+    run.advance_to(run.now() + dice.below(40))
+  }
+
+  for spell in spells.find(run.cloudiness()) {
+    causes = of(run, spell)
+    expect not causes.is_empty() and causes.all(cause => cause.suspect.hour() < spell.onset().last)
+  }
+}
