@@ -6,6 +6,7 @@
   --air: light-dark(#1668b8, #72b4f5);
   --return: light-dark(#9a5a12, #e5a85c);
   --removal: light-dark(#7b45b5, #c39cf2);
+  --replay: light-dark(#c2307c, #f58cc2);
   --desk: light-dark(#edf1f0, #0f1517);
 }
 

@@ -1,4 +1,5 @@
 // A console on which a trainee runs a wastewater plant.
+import widgets/dialog
 import widgets/tooltips
 import ./desk
 import ./views/binder { Binder }
@@ -31,6 +32,7 @@ view Page() {
       </div>
       <div class="column charts"><Trends/></div>
     </main>
+    <dialog.ConfirmDialog/>
     <tooltips.Tooltips/>
   </div>
 }

@@ -1,4 +1,5 @@
 // The state of the operator's desk: the run that's under way, and its clock.
+import ./rules/calendar { Hour }
 import ./rules/controls { Control }
 import ./rules/run { Run }
 
@@ -15,6 +16,7 @@ pub var speed = Speed.brisk
 pub live now = @current.now()
 pub live gauges = @current.gauges()
 pub live readings = @current.trace()
+pub live cloudiness = @current.cloudiness()
 pub live settings = @current.settings()
 
 task keep_time {
@@ -28,6 +30,8 @@ task keep_time {
 
 pub fn toggle_clock() { @is_playing = not @is_playing and not @current.is_over() }
 
+pub fn pause() { @is_playing = false }
+
 pub fn set_speed(chosen: Speed) { @speed = chosen }
 
 pub fn advance(hours: Size) {
@@ -38,3 +42,8 @@ pub fn advance(hours: Size) {
 pub fn set(control: Control, value: Int) { @current.set(control, value) }
 
 pub fn take_sample() { @current.take_sample() }
+
+pub fn rewind(hour: Hour) {
+  @is_playing = false
+  @current.rewind(hour)
+}

@@ -14,3 +14,16 @@ pub fn skip_to(tab: BrowserTab, hour: Hour) {
     tab.click(if hour - hour_shown(tab) >= 24 { "+1 day" } else { "+1 hour" })
   }
 }
+
+// Reads a chart's line back into values, hour by hour.
+pub fn plotted(tab: BrowserTab, selector: Str, top: F64) -> List<F64> {
+  path = tab.attribute(css(selector), "d") else panic("no line")
+  var values = List<F64>()
+  for hour, point in path[2..].split(' ').list() {
+    (x, y) = point.cut(',')
+    expect x == "{hour}"
+    values.push((100.0 - (y?.to_float() else panic("no height"))) * top / 100.0)
+  }
+
+  values
+}

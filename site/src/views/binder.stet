@@ -2,13 +2,15 @@
 import widgets/tabs
 import ./lab_bench { LabBench }
 import ./ledger { Ledger }
+import ./why { Why }
 
 table Section | label: Str {
+  why         | "Why it was cloudy"
   lab         | "Lab"
   solids      | "Solids"
 }
 
-var open = Section.solids
+var open = Section.why
 
 pub view Binder() {
   <section class="panel binder">
@@ -23,6 +25,7 @@ pub view Binder() {
     </tabs.Tabs>
     <tabs.Panel id="binder">
       match @open {
+        :why => <Why/>
         :lab => <LabBench/>
         :solids => <Ledger/>
       }

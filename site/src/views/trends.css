@@ -16,6 +16,9 @@
 .change.removal { top: 3.2rem }
 
 .line { fill: none; stroke: var(--primary-text); stroke-width: 1.75; stroke-linejoin: round }
+.spell { fill: var(--destructive); opacity: 0.12 }
+.origin { stroke: var(--replay) }
+.replay { fill: none; stroke: var(--replay); stroke-width: 1.75; stroke-dasharray: 3 3 }
 
 @media (max-width: 40rem) {
   .trends { --strip-columns: 6.5rem minmax(0, 1fr) 1.2rem; padding-inline: 0.6rem }

@@ -1,6 +1,7 @@
 // The instruments' charts, on one time axis.
 import icons { Icon }
 import ../desk
+import ../inquiry
 import ../rules/calendar
 import ../rules/meters { Meter }
 import ../rules/plant { Gauges }
@@ -51,7 +52,7 @@ view Timeline() {
 view MeterStrip(meter: Meter) {
   live value = meter.reading(desk.current.gauges_at(strip.inspected else desk.now))
   live level = meter.level(@value)
-  live top = meter.top(desk.readings)
+  live top = max(meter.top(desk.readings), meter.top(inquiry.story?.cause.without else []))
 
   <Strip
     id={meter.name}
@@ -62,6 +63,13 @@ view MeterStrip(meter: Meter) {
     top={@top}
     good={meters.good_range(meter)}
   >
+    if inquiry.spell is some(spell) {
+      <rect class="spell" x={spell.first - 1} width={spell.last - spell.first + 1} height="100"/>
+    }
+    if inquiry.story is some(story) {
+      <path class="origin" d="M {story.cause.suspect.hour()} 0 V 100"/>
+      <path class="replay" d={line(meter, story.cause.without, @top)}/>
+    }
     <path class="line" d={line(meter, desk.readings, @top)}/>
   </Strip>
 }

@@ -1,20 +1,8 @@
-import test_tabs { BrowserTab, css, open_tab }
+import test_tabs { css, open_tab }
+import ../helpers { plotted }
 import ../rules/run { Run }
 
 with test_tabs
-
-// Reads a chart's line back into values, hour by hour.
-fn plotted(tab: BrowserTab, selector: Str, top: F64) -> List<F64> {
-  path = tab.attribute(css(selector), "d") else panic("no line")
-  var values = List<F64>()
-  for hour, point in path[2..].split(' ').list() {
-    (x, y) = point.cut(',')
-    expect x == "{hour}"
-    values.push((100.0 - (y?.to_float() else panic("no height"))) * top / 100.0)
-  }
-
-  values
-}
 
 test "each chart draws its own gauge, up to the present hour" {
   tab = open_tab("/")

@@ -1,0 +1,47 @@
+// Which cloudy spell is being looked into, and which of its causes.
+import ./desk
+import ./rules/calendar { Hour }
+import ./rules/lab
+import ./rules/spells
+import ./rules/story { Story, explain }
+
+pub live all_spells = spells.find(desk.cloudiness)
+
+var chosen_spell: Hour? = none
+pub var chosen_story = 0
+pub var stories: List<Story> = []
+
+pub live spell =
+  @all_spells.first_where(other => other.first == @chosen_spell) else @all_spells.last()
+
+pub live story = @stories.get(@chosen_story)
+
+live onset = @spell.map(found => found.onset())
+live shift = desk.current.shift
+live evidence = lab.reported(desk.current.samples, :bulkiness, desk.now).size
+live suspects = @stories.map(told => told.headline)
+live spell_count = @all_spells.size
+
+// An explanation takes many replays, and once the onset is over only a lab result can add to it. As
+// a live value, it would be worked out again at every hour.
+task look_into_spell {
+  restart on @onset, @shift, @evidence
+
+  @stories = @onset.map(found => explain(desk.current, found)) else []
+}
+
+task open_leading_story {
+  restart on @suspects
+
+  @chosen_story = 0
+}
+
+task follow_latest_spell {
+  restart on @spell_count
+
+  @chosen_spell = none
+}
+
+pub fn choose_spell(first: Hour) { @chosen_spell = first }
+
+pub fn choose_story(position: Int) { @chosen_story = position }

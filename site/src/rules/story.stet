@@ -1,0 +1,144 @@
+// Puts a cause into words: what happened, what followed from it, and what would have been.
+import ./calendar { Hour }
+import ./causes { Cause, Suspect }
+import ./lab { Assay }
+import ./meters { Meter }
+import ./plant { Gauges }
+import ./run { Run }
+import ./settling
+import ./shifts { handover }
+import ./spells { Spell }
+import ./suspects { Action }
+import ./targets
+import ./upsets
+
+pub data Step { hour: Hour, words: Text }
+
+// The steps lead from the cause to the cloudy water.
+pub data Story { cause: Cause, headline: Text, steps: List<Step>, otherwise: Text }
+
+pub fn explain(run: Run, spell: Spell) -> List<Story> {
+  onset = spell.onset()
+  causes.of(run, spell).map(cause => Story {
+    cause,
+    headline: headline(cause.suspect),
+    steps: steps(run, onset, cause),
+    otherwise: otherwise(run, onset, cause),
+  })
+}
+
+fn headline(suspect: Suspect) -> Text {
+  match suspect {
+    :upset(upset) => if upset.kind == :blower_failure {
+      "A blower failed"
+    } else {
+      "A storm arrived"
+    }
+    :action(action) => "{if action.hour < handover { "Sam" } else { "You" }} {deed(action)}"
+  }
+}
+
+fn deed(action: Action) -> Text {
+  (noun, actual) = (action.control.noun, action.control.show(action.actual))
+  match action.slip {
+    :moved(from) =>
+      "{if action.actual < from { "lowered" } else { "raised" }} {noun} from {from} to {actual}"
+    :storm_came => "left {noun} at {actual} as a storm arrived"
+    :blower_failed => "left {noun} at {actual} when a blower failed"
+    :blower_mended => "left {noun} at {actual} after the blower was mended"
+    :came_of_age => "left {noun} at {actual} after the sludge reached its target age"
+  }
+}
+
+// The links that a chain from a cause to cloudy water can have.
+type Sign = surge | torn | short_of_oxygen | young | aged | layer_high | spilling
+
+fn Sign.shows_in(self, gauges: Gauges) -> Bool {
+  match self {
+    :surge => gauges.inflow > 2.0 * upsets.dry_flow
+    :torn => gauges.air > settling.gentle_air
+    :short_of_oxygen => gauges.oxygen < 1.0
+    :young => gauges.age < targets.youngest
+    :aged => gauges.age > targets.oldest
+    :layer_high => gauges.layer > targets.highest_layer
+    :spilling => gauges.layer > settling.spill_height
+  }
+}
+
+fn Sign.words(self, gauges: Gauges) -> Text {
+  (oxygen, age, layer) =
+    (Meter.oxygen.show(gauges.oxygen), Meter.age.show(gauges.age), Meter.layer.show(gauges.layer))
+  match self {
+    :surge =>
+      "Inflow reached {Meter.inflow.show(gauges.inflow)}, sweeping sludge into the settling tank."
+    :torn => "The rush of air began to tear the flocs apart."
+    :short_of_oxygen => "Oxygen was down to {oxygen}, which weakens the flocs and favors filaments."
+    :young => "Sludge age was down to {age}. Young microbes don't clump well enough to sink."
+    :aged => "Sludge age was up to {age}. Old flocs crumble into specks."
+    :layer_high => "The settling layer had risen to {layer}."
+    :spilling => "At {layer}, the layer began to spill over the weir."
+  }
+}
+
+// A sign is put down to the cause from the first hour when it showed in life but not in the replay.
+fn steps(run: Run, onset: Spell, cause: Cause) -> List<Step> {
+  var found = List<Step>()
+  for sign in Sign.all {
+    for hour in cause.suspect.hour()..=onset.last {
+      if sign.shows_in(run.gauges_at(hour)) and not sign.shows_in(cause.without[hour]) {
+        found.push(Step { hour, words: sign.words(run.gauges_at(hour)) })
+        break
+      }
+    }
+  }
+
+  if lab_evidence(run, onset, cause.suspect) is some(step) { found.push(step) }
+  if cause.suspect.hour() < onset.first {
+    found.push(Step { hour: onset.first, words: "The discharge {turn(run, onset)}." })
+  }
+
+  found.sorted_by(step => step.hour)
+}
+
+fn turn(run: Run, onset: Spell) -> Text {
+  if run.gauges_at(onset.first - 1).cloudiness > targets.cloudy_above {
+    "grew cloudier still"
+  } else {
+    "turned cloudy"
+  }
+}
+
+// Filaments can only be seen in the lab, so a story cites them only once a result is back.
+fn lab_evidence(run: Run, onset: Spell, suspect: Suspect) -> Step? {
+  is_about_air = match suspect {
+    :action(action) => action.control == :air and action.was_too_low()
+    :upset(upset) => upset.kind == :blower_failure
+  }
+
+  if not is_about_air { return none }
+  point = try lab.reported(run.samples, :bulkiness, run.now()).first_where(
+    result => suspect.hour() < result.taken <= onset.last and result.value > Assay.bulkiness.limit
+  )
+  Step {
+    hour: point.taken,
+    words: "Filaments had spread. The lab later put this hour's bulkiness at {lab.show(point.value)} mL/g.",
+  }
+}
+
+fn otherwise(run: Run, onset: Spell, cause: Cause) -> Text {
+  premise = match cause.suspect {
+    :action(action) => "with {action.control.noun} at {action.control.show(action.instead)}"
+    :upset(_) => "without it"
+  }
+
+  peak = onset.peak(cause.without.map(gauges => gauges.cloudiness))
+  (replayed, real) =
+    (Meter.cloudiness.show(peak), Meter.cloudiness.show(onset.peak(run.cloudiness())))
+  ending = if peak > targets.cloudy_above {
+    "so this was only part of the trouble"
+  } else {
+    "and the water stays clear"
+  }
+
+  "Replayed {premise}, the spell's first day peaks at {replayed} instead of {real}, {ending}."
+}

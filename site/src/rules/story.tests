@@ -1,0 +1,28 @@
+import ./calendar { march, stamp }
+import ./plays { play }
+
+fn told(run: Run) -> List<Text> {
+  story = explain(run, spells.find(run.cloudiness()).last() else panic("no spell"))[0]
+  [story.headline] + story.steps.map(step => "{stamp(step.hour)} {step.words}") + [story.otherwise]
+}
+
+test "a story runs from the action, through the gauges, to the cloudy water" {
+  expect told(play(:stripped, [], march(10, 0))) == [
+    "Sam raised sludge removal from 12 to 35% a day",
+    "Mar 4, 22:00 Sludge age was down to 4.9 days. Young microbes don't clump well enough to sink.",
+    "Mar 8, 01:00 The discharge turned cloudy.",
+    "Replayed with sludge removal at 12% a day, the spell's first day peaks at 8 mg/L instead of 38 mg/L, and the water stays clear.",
+  ]
+}
+
+test "a story cites a lab result only once it has been reported" {
+  // The sample of March 9 is the first that's too bulky, and it's due three days later.
+  var run =
+    play(:month, [(march(8, 8), :return_flow, 900), (march(8, 8), :removal, 12)], march(12, 9))
+  expect told(run)[0] == "Sam lowered the air from 60 to 45%"
+  expect not told(run).any(line => line.contains("The lab"))
+  run.advance_to(march(12, 10))
+  expect told(run).has(
+    "Mar 9, 10:00 Filaments had spread. The lab later put this hour's bulkiness at 179.0 mL/g."
+  )
+}

@@ -1,0 +1,2 @@
+.binder { padding-top: 0.25rem }
+.binder :global([role="tabpanel"]) { padding-top: 0.75rem }

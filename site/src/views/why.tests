@@ -1,0 +1,46 @@
+import test_tabs { css, open_tab }
+import ../helpers { hour_shown, plotted, skip_to }
+import ../rules/calendar { march }
+
+with test_tabs
+
+test "Sam's cloudy spell is explained from the start, and marked on the charts" {
+  tab = open_tab("/")
+  expect tab.texts(css(".cause strong"))
+    == ["Sam lowered the return flow from 275 to 175 m³/h", "A storm arrived"]
+  expect tab.texts(css(".cause small")) == ["2 days earlier", "9 hours earlier"]
+  expect tab.texts(css("article time"))
+    == ["Mar 3, 09:00", "Mar 5, 09:00", "Mar 5, 11:00", "Mar 5, 13:00"]
+  expect tab.attribute(css("#layer .origin"), "d") == "M 57 0 V 100"
+
+  cloudy = plotted(tab, "#cloudiness .line", 120.0).count(value => value > 30.0)
+  expect tab.texts(css("#extent")) == ["Cloudy for {cloudy} hours, peaking at 105 mg/L."]
+  expect plotted(tab, "#cloudiness .replay", 120.0).all(value => value < 13.5)
+  expect plotted(tab, "#inflow .replay", 2000.0)[110] > 1000.0
+
+  tab.click(css(".cause", showing: "A storm arrived"))
+  expect tab.attribute(css("#layer .origin"), "d") == "M 100 0 V 100"
+  expect plotted(tab, "#inflow .replay", 2000.0)[110] < 500.0
+}
+
+test "a new spell takes over, and she can go back to where it began" {
+  tab = open_tab("/")
+  skip_to(tab, march(11, 8))
+  expect tab.texts(css(".open strong"))
+    == ["You left the return flow at 275 m³/h as a storm arrived"]
+  tab.type("Cloudy spell", "Mar 5, 13:00")
+  expect tab.has_text(css(".open strong"), "Sam lowered")
+    and tab.is_visible("Go back to the handover")
+  tab.type("Cloudy spell", tab.texts(css(".summary option"))[1])
+
+  tab.click("Go back to that hour")
+  tab.press("escape")
+  expect hour_shown(tab) == march(11, 8)
+  tab.click("Go back to that hour")
+  tab.click("Go back")
+  expect hour_shown(tab) == march(10, 2) and tab.has_text(css(".open strong"), "Sam lowered")
+
+  tab.type("Return flow", "600")
+  skip_to(tab, march(11, 8))
+  expect tab.count(css(".summary option")) == 1
+}
