@@ -3,6 +3,7 @@ import widgets/dialog
 import widgets/tooltips
 import ./desk
 import ./views/binder { Binder }
+import ./views/bulletins { Bulletins }
 import ./views/clock { ClockBar }
 import ./views/mentor { Mentor }
 import ./views/scene { Scene }
@@ -18,6 +19,7 @@ view Page() {
     <main>
       <div class="column">
         <div class="panel flush">
+          <Bulletins/>
           <Scene
             hour={desk.now}
             gauges={desk.gauges}

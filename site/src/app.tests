@@ -28,3 +28,25 @@ test "the picture follows the controls" {
   expect tab.count(css(".bubble, .fish, .pipe.removal .stream")) == 0
   expect tab.attribute(css(".pipe.return .stream"), "stroke-width") == "10"
 }
+
+test "the clock stops for news, whether it's running or skipping a day" {
+  tab = open_tab("/")
+  expect tab.texts(css(".breaking strong")) == ["A note from Sam"]
+  tab.click("+1 day")
+  expect tab.texts(css("#now, .breaking strong")) == ["Tue Mar 9, 02:00", "A storm is forecast"]
+  expect tab.is_visible("It's due on Mar 10, 02:00, with about 3.6 times the usual flow.")
+
+  for (time, title) in [
+    ("Wed Mar 10, 02:00", "The storm is here"),
+    ("Wed Mar 10, 11:00", "The discharge turned cloudy"),
+  ] {
+    tab.click("Run")
+    wait(1m)
+    expect tab.texts(css("#now, .breaking strong")) == [time, title]
+  }
+
+  // The picture has 32 units to the meter.
+  layer = tab.texts(css("#layer strong"))[0].replace(" m", "").to_float() else panic("no reading")
+  height = tab.attribute(css(".scene .layer"), "height")?.to_float() else panic("no layer")
+  expect layer > 3.0 and (height / 32.0).is_near(layer, 0.12) and tab.count(css(".rain")) == 1
+}

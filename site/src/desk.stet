@@ -1,6 +1,7 @@
 // The state of the operator's desk: the run that's under way, and its clock.
 import ./rules/calendar { Hour }
 import ./rules/controls { Control }
+import ./rules/news
 import ./rules/run { Run }
 
 pub table Speed | label: Str | hour_takes: Duration {
@@ -34,9 +35,15 @@ pub fn pause() { @is_playing = false }
 
 pub fn set_speed(chosen: Speed) { @speed = chosen }
 
+// Stops early if there's news, so that nothing goes by unseen.
 pub fn advance(hours: Size) {
-  @current.advance_to(@now + hours)
-  if @current.is_over() { @is_playing = false }
+  for _ in 0..hours {
+    @current.advance_to(@current.now() + 1)
+    if @current.is_over() or news.is_breaking(@current) {
+      @is_playing = false
+      break
+    }
+  }
 }
 
 pub fn set(control: Control, value: Int) { @current.set(control, value) }

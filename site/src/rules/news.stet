@@ -1,0 +1,75 @@
+// What the operator has to be told. The clock stops for each bulletin.
+import ./calendar { stamp }
+import ./run { Run }
+import ./shifts { handover }
+import ./spells
+import ./upsets { Upset, dry_flow }
+
+pub table Topic | title: Str {
+  note          | "A note from Sam"
+  forecast      | "A storm is forecast"
+  storm         | "The storm is here"
+  storm_passed  | "The storm has passed"
+  blower_failed | "A blower has failed"
+  blower_mended | "The blower is mended"
+  cloudy        | "The discharge turned cloudy"
+}
+
+pub data Bulletin { hour: Int, topic: Topic, detail: Text }
+
+fn Bulletin.new(hour: Int, topic: Topic, detail: Str) -> Bulletin {
+  Bulletin { hour, topic, detail }
+}
+
+// The bulletins of the most recent hour that had any.
+pub fn latest(run: Run) -> List<Bulletin> {
+  var all = run.upsets.flat_map(about)
+  all.push(Bulletin(handover, :note, shifts.handover_note(run.shift)))
+  for spell in spells.find(run.cloudiness()) {
+    all.push(Bulletin(spell.first, :cloudy, "“Why it was cloudy”, below, traces it to its cause."))
+  }
+
+  newest = all.map(bulletin => bulletin.hour).filter(hour => hour <= run.now()).max()
+  all.filter(bulletin => bulletin.hour == newest)
+}
+
+pub fn is_breaking(run: Run) -> Bool { latest(run).any(bulletin => bulletin.hour == run.now()) }
+
+fn about(upset: Upset) -> List<Bulletin> {
+  (start, end) = (upset.start, upset.end())
+  match upset.kind {
+    :blower_failure => [
+      Bulletin(start, :blower_failed, "Only half of the air will arrive until {stamp(end)}."),
+      Bulletin(end, :blower_mended, "All of the air is reaching the tank again."),
+    ]
+    :storm(peak) => {
+      surge = "about {(1.0 + F64(peak) / dry_flow).to_fixed(1)} times the usual flow"
+      [
+        Bulletin(upset.known_from(), :forecast, "It's due on {stamp(start)}, with {surge}."),
+        Bulletin(start, :storm, "Expect {surge} within hours. Watch the settling layer."),
+        Bulletin(end, :storm_passed, "The inflow is settling back to normal."),
+      ]
+    }
+  }
+}
+
+test "each bulletin breaks at its own hour, and stands until the next" {
+  var run = Run(:blower), heard = List<Text>()
+  run.set(:return_flow, 900)
+  while not run.is_over() {
+    [bulletin] = latest(run) else panic("there should be just one")
+    if is_breaking(run) { heard.push("{stamp(run.now())} {bulletin.topic.title}") }
+    expect heard[heard.size - 1].ends_with(bulletin.topic.title)
+    run.set(:air, if run.conditions().is_blower_out { 100 } else { 60 })
+    run.advance_to(run.now() + 1)
+  }
+
+  expect heard == [
+    "Mar 8, 08:00 A note from Sam",
+    "Mar 9, 13:00 A blower has failed",
+    "Mar 13, 01:00 The blower is mended",
+    "Mar 16, 20:00 A storm is forecast",
+    "Mar 17, 20:00 The storm is here",
+    "Mar 19, 02:00 The storm has passed",
+  ]
+}

@@ -1,0 +1,30 @@
+// The latest news, above the plant.
+import icons { Icon }
+import ../desk
+import ../rules/calendar
+import ../rules/news { Topic }
+
+fn icon_for(topic: Topic) -> icons.Drawing {
+  match topic {
+    :note => icons.sticky_note
+    :forecast | :storm => icons.cloud_rain
+    :blower_failed => icons.fan
+    :cloudy => icons.triangle_alert
+    :storm_passed | :blower_mended => icons.circle_check
+  }
+}
+
+pub view Bulletins() {
+  <div role="status">
+    for i, bulletin in news.latest(desk.current) key i {
+      <div class="bulletin {bulletin.topic.name}" class.breaking={bulletin.hour == desk.now}>
+        <Icon name={icon_for(bulletin.topic)}/>
+        <p>
+          <strong>{bulletin.topic.title}</strong>
+          <time>{calendar.stamp(bulletin.hour)}</time>
+          <span>{bulletin.detail}</span>
+        </p>
+      </div>
+    }
+  </div>
+}
