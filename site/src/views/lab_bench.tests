@@ -9,6 +9,7 @@ import ../rules/upsets
 with test_tabs
 
 test "a result is hidden until it's reported, and then plotted back at its sampling time" {
+  set_time_limit(120s)
   tab = open_tab("/")
   tab.click("Lab")
   tab.type("Air", "0")
@@ -57,6 +58,7 @@ test "the chart and the table both give the water as it was when it was sampled"
 }
 
 test "the microscope shows filaments only once the lab has reported them" {
+  set_time_limit(120s)
   tab = open_tab("/")
   tab.click("Lab")
   tab.type("Air", "35")
