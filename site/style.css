@@ -24,8 +24,7 @@ html, body { background: var(--desk) }
   display: flex;
   flex-wrap: wrap;
   align-items: center;
-  justify-content: space-between;
-  gap: 0.4rem 1rem;
+  gap: 0.3rem 0.5rem;
   padding: 0.55rem max(1rem, 50% - 49rem);
   background: var(--card);
   border-bottom: 1px solid var(--border);
@@ -51,6 +50,11 @@ main {
 
 @media (prefers-reduced-motion: reduce) {
   svg * { animation-play-state: paused !important }
+}
+
+/* Where they fit, the charts stay in view beside whatever explains them. */
+@media (min-width: 64.01rem) and (min-height: 46rem) {
+  .charts { position: sticky; top: 4rem }
 }
 
 @media (max-width: 64rem) {

@@ -7,6 +7,8 @@ import ./views/bulletins { Bulletins }
 import ./views/clock { ClockBar }
 import ./views/mentor { Mentor }
 import ./views/scene { Scene }
+import ./views/scorecard { Report, Scorecard }
+import ./views/shift_picker { ShiftPicker }
 import ./views/sliders { Sliders }
 import ./views/trends { Trends }
 
@@ -14,12 +16,13 @@ view Page() {
   <div class="console" class.paused={not desk.is_playing}>
     <header class="top">
       <h1>"Keeping the Sludge Alive"</h1>
+      <ShiftPicker/>
       <ClockBar/>
     </header>
     <main>
       <div class="column">
         <div class="panel flush">
-          <Bulletins/>
+          if desk.current.is_over() { <Report/> } else { <Bulletins/> }
           <Scene
             hour={desk.now}
             gauges={desk.gauges}
@@ -32,7 +35,7 @@ view Page() {
         if not desk.current.is_over() { <Mentor/> }
         <Binder/>
       </div>
-      <div class="column charts"><Trends/></div>
+      <div class="column charts"><Scorecard/><Trends/></div>
     </main>
     <dialog.ConfirmDialog/>
     <tooltips.Tooltips/>

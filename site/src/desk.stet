@@ -3,6 +3,7 @@ import ./rules/calendar { Hour }
 import ./rules/controls { Control }
 import ./rules/news
 import ./rules/run { Run }
+import ./rules/shifts { Shift }
 
 pub table Speed | label: Str | hour_takes: Duration {
   slow          | "Slow"     | 500ms
@@ -53,4 +54,9 @@ pub fn take_sample() { @current.take_sample() }
 pub fn rewind(hour: Hour) {
   @is_playing = false
   @current.rewind(hour)
+}
+
+pub fn start(shift: Shift) {
+  @is_playing = false
+  @current = Run(shift)
 }

@@ -27,3 +27,8 @@ pub fn plotted(tab: BrowserTab, selector: Str, top: F64) -> List<F64> {
 
   values
 }
+
+pub fn start_shift(tab: BrowserTab, title: Str) {
+  tab.click(css("button", showing: "Shift: "))
+  tab.click(css(".shift", showing: title))
+}

@@ -1,0 +1,53 @@
+// How a shift is judged. Only what happens after the handover counts.
+import ./lab { Assay }
+import ./meters { Meter }
+import ./run { Run }
+import ./shifts { Shift, handover }
+import ./targets
+
+data Allowance { cloudy_hours: Int, bad_results: Int, kilowatt_hours: Int }
+
+table allowance(shift: Shift) -> Allowance {
+  :first_storm => Allowance { cloudy_hours: 2, bad_results: 0, kilowatt_hours: 16_000 }
+  :blower      => Allowance { cloudy_hours: 4, bad_results: 1, kilowatt_hours: 41_000 }
+  :stripped    => Allowance { cloudy_hours: 130, bad_results: 7, kilowatt_hours: 62_000 }
+  :month       => Allowance { cloudy_hours: 12, bad_results: 3, kilowatt_hours: 88_000 }
+}
+
+// Until the shift is over, `is_met` means that it's met so far.
+pub data Goal { key label: Text, standing: Text, aim: Text, is_met: Bool }
+
+pub fn of(run: Run) -> List<Goal> {
+  allowed = allowance(run.shift)
+  cloudy_hours = run.cloudiness()[handover + 1..].count(reading => reading > targets.cloudy_above)
+  power = run.power_since_handover().round().to_int_clamped()
+  age = run.gauges().age
+  [
+    at_most("Cloudy hours", cloudy_hours, allowed.cloudy_hours),
+    at_most("Lab failures", Assay.all.sum(assay => bad_results(run, assay)), allowed.bad_results),
+    at_most("Power, kWh", power, allowed.kilowatt_hours),
+    Goal {
+      label: "Sludge age",
+      standing: Meter.age.show(age),
+      aim: "end at {targets.youngest} to {targets.oldest}",
+      is_met: Meter.age.level(age) == :good,
+    },
+  ]
+}
+
+fn at_most(label: Str, count: Int, most: Int) -> Goal {
+  Goal {
+    label,
+    standing: count.with_commas(),
+    aim: "{most.with_commas()} allowed",
+    is_met: count <= most,
+  }
+}
+
+// A result that isn't back yet doesn't count, or the score would give it away. Nor does an extra
+// sample, so that she's never the worse for checking.
+fn bad_results(run: Run, assay: Assay) -> Int {
+  lab.reported(run.samples, assay, run.now())
+    .filter(point => point.taken > handover and point.taken % 24 == lab.sampling_time)
+    .count(point => point.value > assay.limit)
+}

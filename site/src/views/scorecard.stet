@@ -1,0 +1,37 @@
+// How the shift is going, and the report at its end.
+import icons { Icon }
+import ../desk
+import ../rules/goals
+import ../rules/shifts { Shift }
+
+live standings = goals.of(desk.current)
+
+pub view Scorecard() {
+  <dl class="panel scorecard" aria-label="Goals">
+    for goal in @standings {
+      <div class.missed={not goal.is_met}>
+        <dt>
+          <Icon name={if goal.is_met { icons.circle_check } else { icons.circle_x }}/>{goal.label}
+        </dt>
+        <dd><strong>{goal.standing}</strong> " " <small>{goal.aim}</small></dd>
+      </div>
+    }
+  </dl>
+}
+
+pub view Report() {
+  live missed = @standings.filter(goal => not goal.is_met)
+  live next = Shift.all.get(Int(desk.current.shift) + 1)
+
+  <section class="report" class.passed={@missed.is_empty()} role="status">
+    <div>
+      <h2>"Shift over: you met {@standings.size - @missed.size} of {@standings.size} goals"</h2>
+      if @missed.is_empty() { <p>"The sludge is alive and well, and so are the fish."</p> }
+      for goal in @missed { <p>"{goal.label}: {goal.standing} ({goal.aim})"</p> }
+    </div>
+    <button on.click={desk.start(desk.current.shift)}>"Try it again"</button>
+    if @next is some(shift) {
+      <button class="primary" on.click={desk.start(shift)}>"Next: {shift.title}"</button>
+    }
+  </section>
+}

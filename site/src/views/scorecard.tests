@@ -1,0 +1,55 @@
+import test_tabs { css, open_tab, wait }
+import ../helpers { hour_shown, skip_to, start_shift }
+import ../rules/calendar { march }
+
+with test_tabs
+
+test "a shift that's run well meets every goal, and leads on to the next" {
+  tab = open_tab("/")
+  skip_to(tab, march(10, 2))
+  tab.click("Raise the return flow to 600 m³/h")
+  skip_to(tab, march(11, 10))
+  tab.type("Return flow", "275")
+  skip_to(tab, march(13, 8))
+
+  // That's 120 hours at 112 kW, and 26 kW more for the 32 hours of the storm.
+  expect tab.texts(css(".scorecard strong"))[..3] == ["0", "0", "14,272"]
+  expect tab.is_visible("Shift over: you met 4 of 4 goals")
+  expect tab.is_disabled("Run") and tab.is_disabled("+1 hour") and tab.is_disabled("Air")
+  tab.click("Next: The failed blower")
+  expect tab.texts(css("#now, #left")) == ["Mon Mar 8, 08:00", "14 days left"]
+  expect tab.count(css(".replay, .cause")) == 0
+}
+
+test "a shift that's left alone says which goal it missed" {
+  tab = open_tab("/")
+  skip_to(tab, march(13, 8))
+  expect tab.texts(css(".report h2, .report p"))
+    == ["Shift over: you met 3 of 4 goals", "Cloudy hours: 9 (2 allowed)"]
+  expect tab.has_text(css("#extent"), "Cloudy for 9 hours")
+  tab.click("Try it again")
+  expect hour_shown(tab) == march(8, 8) and tab.count(css(".missed")) == 0
+}
+
+test "looking at the shifts pauses the clock, and only choosing one starts over" {
+  tab = open_tab("/")
+  tab.click("Run")
+  wait(300ms)
+  tab.click("Shift: First storm")
+  wait(5s)
+  tab.click("Keep going")
+  expect hour_shown(tab) == march(8, 10)
+  start_shift(tab, "Stripped bare")
+  expect hour_shown(tab) == march(8, 8) and tab.value("Sludge removal") == "35"
+  expect tab.texts(css(".cause strong")) == ["Sam raised sludge removal from 12 to 35% a day"]
+}
+
+test "while the sludge is too young, the advice is to remove less, and then to wait" {
+  tab = open_tab("/")
+  start_shift(tab, "Stripped bare")
+  tab.type("Air", "55")
+  expect tab.texts(css("#age small")) == ["Below target"]
+  expect tab.texts(css(".mentor button")) == ["Lower sludge removal to 5% a day"]
+  tab.type("Sludge removal", "0")
+  expect tab.texts(css(".mentor button")) == [] and tab.has_text(css(".mentor"), "Keep removal low")
+}
