@@ -1,4 +1,5 @@
 import test_tabs { css, open_tab, wait }
+import ./helpers { start_shift }
 
 with test_tabs
 
@@ -49,4 +50,40 @@ test "the clock stops for news, whether it's running or skipping a day" {
   layer = tab.texts(css("#layer strong"))[0].replace(" m", "").to_float() else panic("no reading")
   height = tab.attribute(css(".scene .layer"), "height")?.to_float() else panic("no layer")
   expect layer > 3.0 and (height / 32.0).is_near(layer, 0.12) and tab.count(css(".rain")) == 1
+}
+
+test "a reload resumes the shift where it was, paused" {
+  tab = open_tab("/")
+  start_shift(tab, "Stripped bare")
+  tab.type("Sludge removal", "3")
+  tab.click("+1 day")
+  tab.type("Air", "45")
+  before = tab.screen()
+  tab.click("Run")
+  tab.reload()
+  wait(5s)
+  expect tab.screen() == before and tab.value("Air") == "45"
+}
+
+test "a save that can't be read gives the first shift" {
+  tab = open_tab("/")
+  tab.click("+1 hour")
+  tab.store(:local, "bookmark", `{"shift": "picnic"}`)
+  tab.reload()
+  expect tab.is_visible("Shift: First storm") and tab.is_visible("Mon Mar 8, 08:00")
+}
+
+test "two tabs that run at once don't disturb each other" {
+  first = open_tab("/")
+  second = open_tab("/")
+  start_shift(second, "The failed blower")
+  first.click("Run")
+  second.click("Run")
+  wait(300ms)
+  first.click("Pause")
+  wait(250ms)
+  second.click("Pause")
+  expect first.is_visible("Shift: First storm") and first.is_visible("Mon Mar 8, 10:00")
+  first.reload()
+  expect first.is_visible("Shift: The failed blower") and first.is_visible("Mon Mar 8, 12:00")
 }

@@ -1,4 +1,6 @@
 // The state of the operator's desk: the run that's under way, and its clock.
+import storage
+import ./rules/bookmark { Bookmark }
 import ./rules/calendar { Hour }
 import ./rules/controls { Control }
 import ./rules/news
@@ -11,7 +13,9 @@ pub table Speed | label: Str | hour_takes: Duration {
   fast          | "Fast"     | 40ms
 }
 
-pub var current = Run(:first_storm)
+live saved = storage.slot("bookmark", Bookmark {})
+
+pub var current = @saved.value.resume()
 pub var is_playing = false
 pub var speed = Speed.brisk
 
@@ -20,6 +24,15 @@ pub live gauges = @current.gauges()
 pub live readings = @current.trace()
 pub live cloudiness = @current.cloudiness()
 pub live settings = @current.settings()
+
+live place = bookmark.of(@current)
+
+// Each tab plays its own run, and a reload resumes whichever moved last.
+task keep_place {
+  restart on @place
+
+  @saved.set(@place)
+}
 
 task keep_time {
   run while @is_playing

@@ -1,4 +1,5 @@
 // The three things that an operator can set, and the record of when she set them.
+import json { Json }
 import ./calendar { Hour }
 
 pub table Control | label: Str       | noun: Str         | unit: Str | least: Int | most: Int | step: Int {
@@ -6,6 +7,8 @@ pub table Control | label: Str       | noun: Str         | unit: Str | least: In
   return_flow     | "Return flow"    | "the return flow" | " m³/h"   | 50         | 900       | 25
   removal         | "Sludge removal" | "sludge removal"  | "% a day" | 0          | 40        | 1
 }
+
+pub Control is Json
 
 pub fn Control.show(self, value: Int) -> Text { "{value}{@unit}" }
 
@@ -36,6 +39,7 @@ pub fn Settings.set(edit self, control: Control, value: Int) {
 
 // A change takes effect from the start of its hour.
 pub data Change { hour: Hour, control: Control, value: Int }
+pub Change is Json
 
 // The changes have to be in the order that they were made.
 pub fn settings_at(changes: [Change], hour: Hour) -> Settings {

@@ -48,6 +48,6 @@ fn at_most(label: Str, count: Int, most: Int) -> Goal {
 // sample, so that she's never the worse for checking.
 fn bad_results(run: Run, assay: Assay) -> Int {
   lab.reported(run.samples, assay, run.now())
-    .filter(point => point.taken > handover and point.taken % 24 == lab.sampling_time)
+    .filter(point => point.taken > handover and lab.is_routine(point.taken))
     .count(point => point.value > assay.limit)
 }

@@ -3,8 +3,8 @@ import ./calendar { Hour }
 import ./plant { Plant }
 import ./settling
 
-// A routine sample is taken at this hour of each day.
-pub const sampling_time = 10
+// A routine sample is taken at 10:00 each day.
+pub fn is_routine(hour: Hour) -> Bool { hour % 24 == 10 }
 
 pub table Assay | label: Str      | unit: Str | days: Int | limit: Int {
   ammonia       | "Ammonia"       | "mg/L"    | 2         | 40

@@ -68,7 +68,7 @@ pub fn Run.advance_to(edit self, hour: Hour) {
     var next = @history[@now()]
     next.run_hour(@settings(), @conditions())
     @history.push(next)
-    if @now() % 24 == lab.sampling_time { @take_sample() }
+    if lab.is_routine(@now()) { @take_sample() }
   }
 }
 

@@ -1,4 +1,5 @@
 // The shifts that a trainee can take. Each follows a week in which Sam ran the plant.
+import json { Json }
 import ./calendar { Hour, march }
 import ./controls { Change }
 import ./upsets { Upset }
@@ -11,6 +12,8 @@ pub table Shift | title: Str          | days: Int {
   stripped      | "Stripped bare"     | 21
   month         | "A month alone"     | 28
 }
+
+pub Shift is Json
 
 pub fn Shift.end(self) -> Hour { handover + @days * 24 }
 

@@ -1,0 +1,39 @@
+// What's saved of a run. The plant has no randomness, so it's enough to keep what she did, and play
+// that again. No lab result is stored, and no saved text can make a plant that breaks the rules.
+import json { Json }
+import ./calendar { Hour }
+import ./controls { Change }
+import ./lab
+import ./run { Run }
+import ./shifts { Shift, handover }
+
+pub data Bookmark {
+  shift: Shift = :first_storm,
+  now: Hour = handover,
+  changes: List<Change> = [],
+  extra_samples: List<Hour> = [],
+}
+
+pub Bookmark is Json
+
+pub fn of(run: Run) -> Bookmark {
+  Bookmark {
+    shift: run.shift,
+    now: run.now(),
+    changes: run.changes.filter(change => change.hour >= handover),
+    extra_samples: run.samples.map(sample => sample.taken).filter(hour => not lab.is_routine(hour)),
+  }
+}
+
+pub fn Bookmark.resume(self) -> Run {
+  var run = Run(@shift)
+  for hour in handover..=min(@now, @shift.end()) {
+    run.advance_to(hour)
+    if @extra_samples.has(hour) { run.take_sample() }
+    for change in @changes {
+      if change.hour == hour { run.set(change.control, change.value) }
+    }
+  }
+
+  run
+}

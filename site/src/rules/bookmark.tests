@@ -1,0 +1,27 @@
+import ./controls { Control }
+
+type Step = wait(u8) | set(Control, u8) | sample | rewind(u8)
+
+test "a run resumes exactly as it was left" (steps: List<Step>) {
+  var run = Run(:first_storm)
+  for step in steps {
+    match step {
+      :wait(hours) => run.advance_to(run.now() + hours % 30)
+      :set(control, value) => run.set(control, value)
+      :sample => run.take_sample()
+      :rewind(hours) => run.rewind(handover + hours % 60)
+    }
+  }
+
+  expect json.decode<Bookmark>(json.encode(of(run))).resume() == run
+}
+
+test "a bookmark that was written by hand still gives a possible run" {
+  changes = [
+    Change { hour: 3, control: :air, value: 0 },
+    Change { hour: 180, control: :removal, value: -5 },
+  ]
+  run = Bookmark { now: Int.max_value(), changes, extra_samples: [9999] }.resume()
+  expect run.is_over() and run.settings() == controls.Settings { removal: 0 }
+  expect Bookmark { now: 0, changes }.resume() == Run(:first_storm)
+}
