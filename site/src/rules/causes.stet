@@ -15,6 +15,7 @@ const leading_share = 0.6
 
 // Each replay takes time, so of a restless operator's actions only the likeliest are tried.
 const most_actions = 24
+const most_paired = 9
 
 const clear_water = plant.steady.gauges().cloudiness
 
@@ -27,31 +28,62 @@ pub fn Suspect.hour(self) -> Hour {
   }
 }
 
-// `without` has the readings at every hour to the end of the spell's onset, had it not happened.
-pub data Cause { suspect: Suspect, share: F64, without: List<Gauges> }
+pub data Cause {
+  suspect: Suspect,
+  // Another suspect that would have clouded the water anyway, and so had to be undone as well.
+  accomplice: Suspect?,
+  share: F64,
+  // The replay's readings, at every hour up to the end of the spell's onset.
+  without: List<Gauges>,
+}
 
 // The causes of a spell's first day, with the one to learn from first.
 pub fn of(run: Run, spell: Spell) -> List<Cause> {
   onset = spell.onset()
-  readings = run.trace()
-  troubles = run.upsets.filter(upset => upset.start < onset.last)
-  actions = fair(likeliest(actions_before(run, troubles, onset), onset), readings, onset)
-
-  var causes = List<Cause>()
-  for action in actions {
-    without = run.replay(action.undone(run.changes), troubles, action.hour, onset.last)
-    causes.push(Cause { suspect: :action(action), share: share(onset, readings, without), without })
-  }
-
-  for upset in troubles {
-    without =
-      run.replay(run.changes, troubles.filter(other => other != upset), upset.start, onset.last)
-    causes.push(Cause { suspect: :upset(upset), share: share(onset, readings, without), without })
-  }
-
-  causes.retain(cause => cause.share >= least_share)
+  lineup = line_up(run, onset)
+  var causes = lineup.filter_map(suspect => trial(run, onset, suspect, none))
+  if causes.is_empty() { causes = guiltiest_pair(run, onset, lineup) }
   causes.sort_by(rank)
   without_repeats(causes)
+}
+
+fn line_up(run: Run, onset: Spell) -> List<Suspect> {
+  troubles = run.upsets.filter(upset => upset.start < onset.last)
+  actions = fair(likeliest(actions_before(run, troubles, onset), onset), run.trace(), onset)
+  troubles.map(upset => Suspect.upset(upset)) + actions.map(action => Suspect.action(action))
+}
+
+// Gives none if the water would have been about as cloudy without the accused.
+fn trial(run: Run, onset: Spell, suspect: Suspect, accomplice: Suspect?) -> Cause? {
+  var accused: List<Suspect> = [suspect]
+  if accomplice is some(other) { accused.push(other) }
+  var changes = copy run.changes, troubles = copy run.upsets, from = onset.last
+  for undone in accused {
+    from = min(from, undone.hour())
+    match undone {
+      :action(action) => changes = action.undone(changes)
+      :upset(upset) => troubles.retain(other => other != upset)
+    }
+  }
+
+  // The share is how much of the way back to clear water the replay gets.
+  without = run.replay(changes, troubles, from, onset.last)
+  replayed = onset.average(without.map(gauges => gauges.cloudiness))
+  real = onset.average(run.cloudiness())
+  share = ramp(replayed, real, clear_water)
+  if share < least_share { none } else { Cause { suspect, accomplice, share, without } }
+}
+
+// If either of two things was enough to cloud the water, then undoing just one shows nothing.
+fn guiltiest_pair(run: Run, onset: Spell, lineup: [Suspect]) -> List<Cause> {
+  var pairs = List<Cause>()
+  for i, suspect in lineup[..min(lineup.size, most_paired)] {
+    pairs.append(lineup[..i].filter_map(other => trial(run, onset, suspect, other)))
+  }
+
+  best = pairs.min_by(rank) else return []
+  other = best.accomplice else panic("a pair has an accomplice")
+  [best, Cause { ..best, suspect: other, accomplice: best.suspect }]
 }
 
 fn actions_before(run: Run, troubles: [Upset], onset: Spell) -> List<Action> {
@@ -94,19 +126,6 @@ fn fair(actions: [Action], readings: [Gauges], onset: Spell) -> List<Action> {
   actions.filter(
     action => action.control != :removal or not action.was_too_low() or action.hour > last_young
   )
-}
-
-// How much of the way back to clear water the replay gets, on average over the cloudy hours.
-fn share(onset: Spell, readings: [Gauges], without: [Gauges]) -> F64 {
-  var shares = List<F64>()
-  for hour in onset.first..=onset.last {
-    real = readings[hour].cloudiness
-    if real > targets.cloudy_above {
-      shares.push(ramp(without[hour].cloudiness, real, clear_water))
-    }
-  }
-
-  shares.sum() / F64(shares.size)
 }
 
 // What someone did comes before what they failed to do, and that before what nobody could help.

@@ -51,6 +51,20 @@ test "sparing a young sludge is blamed only from when it reached its target" {
   expect of_age > march(14, 0) and blamed(run) == ["removal 0 on {stamp(of_age)}", "Storm"]
 }
 
+test "a washout is put down to its storm, even in a plant that was already cloudy" {
+  expect blamed(play(:month, [], march(25, 0))).has("Storm")
+}
+
+test "two things that were each enough are named together" {
+  run = play(
+    :first_storm,
+    [(176, :air, 49), (185, :air, 2), (208, :removal, 7), (221, :air, 91)],
+    260,
+  )
+  expect blamed(run) == ["air 2 on Mar 8, 17:00", "Storm"]
+  expect of(run, spells.find(run.cloudiness())[2]).all(cause => cause.accomplice is not none)
+}
+
 test "an explanation doesn't change with what happens afterward" {
   spell = spells.find(Run(:first_storm).cloudiness())[0]
   later = play(:first_storm, [(march(8, 8), :air, 0)], march(12, 0))

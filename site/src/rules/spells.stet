@@ -22,6 +22,10 @@ pub fn Spell.cloudy_hours(self, cloudiness: [F64]) -> Int {
 
 pub fn Spell.peak(self, cloudiness: [F64]) -> F64 { highest(cloudiness[@first..=@last]) }
 
+pub fn Spell.average(self, cloudiness: [F64]) -> F64 {
+  cloudiness[@first..=@last].sum() / F64(@last - @first + 1)
+}
+
 pub fn find(cloudiness: [F64]) -> List<Spell> {
   var found = List<Spell>()
   for hour, reading in cloudiness {
@@ -64,5 +68,6 @@ test "a short lull doesn't end a spell, but a long one does" {
 test "a flare in the middle of a long spell starts another" {
   readings = List.filled(60, 35.0) + [42.0, 49.0, 56.0, 90.0, 35.0]
   expect find(readings) == [Spell { first: 0, last: 61 }, Spell { first: 62, last: 64 }]
+  expect Spell { first: 60, last: 62 }.average(readings) == 49.0
   expect find(readings).map(spell => spell.onset().last) == [23, 64]
 }

@@ -125,20 +125,27 @@ fn lab_evidence(run: Run, onset: Spell, suspect: Suspect) -> Step? {
   }
 }
 
-fn otherwise(run: Run, onset: Spell, cause: Cause) -> Text {
-  premise = match cause.suspect {
+fn absence(suspect: Suspect) -> Text {
+  match suspect {
     :action(action) => "with {action.control.noun} at {action.control.show(action.instead)}"
-    :upset(_) => "without it"
+    :upset(upset) => "without the {upset.title().lower_ascii()}"
+  }
+}
+
+fn otherwise(run: Run, onset: Spell, cause: Cause) -> Text {
+  premise = match cause.accomplice {
+    none => absence(cause.suspect)
+    some(other) => "both {absence(cause.suspect)} and {absence(other)}"
   }
 
-  peak = onset.peak(cause.without.map(gauges => gauges.cloudiness))
-  (replayed, real) =
-    (Meter.cloudiness.show(peak), Meter.cloudiness.show(onset.peak(run.cloudiness())))
-  ending = if peak > targets.cloudy_above {
-    "so this was only part of the trouble"
-  } else {
+  cloudiness = cause.without.map(gauges => gauges.cloudiness)
+  replayed = Meter.cloudiness.show(onset.average(cloudiness))
+  real = Meter.cloudiness.show(onset.average(run.cloudiness()))
+  ending = if onset.cloudy_hours(cloudiness) == 0 {
     "and the water stays clear"
+  } else {
+    "though the water still turns cloudy"
   }
 
-  "Replayed {premise}, the spell's first day peaks at {replayed} instead of {real}, {ending}."
+  "Replayed {premise}, the spell's first day averages {replayed} instead of {real}, {ending}."
 }

@@ -7,11 +7,13 @@ fn told(run: Run) -> List<Text> {
 }
 
 test "a story runs from the action, through the gauges, to the cloudy water" {
-  expect told(play(:stripped, [], march(10, 0))) == [
+  run = play(:stripped, [], march(10, 0))
+  average = (run.cloudiness()[march(8, 1)..march(9, 1)].sum() / 24.0).ceil()
+  expect told(run) == [
     "Sam raised sludge removal from 12 to 35% a day",
     "Mar 4, 22:00 Sludge age was down to 4.9 days. Young microbes don't clump well enough to sink.",
     "Mar 8, 01:00 The discharge turned cloudy.",
-    "Replayed with sludge removal at 12% a day, the spell's first day peaks at 8 mg/L instead of 38 mg/L, and the water stays clear.",
+    "Replayed with sludge removal at 12% a day, the spell's first day averages 8 mg/L instead of {average} mg/L, and the water stays clear.",
   ]
 }
 
