@@ -1,10 +1,12 @@
 // A console on which a trainee runs a wastewater plant.
 import widgets/dialog
+import widgets/shortcuts
 import widgets/tooltips
 import ./desk
 import ./views/binder { Binder }
 import ./views/bulletins { Bulletins }
 import ./views/clock { ClockBar }
+import ./views/help { Help }
 import ./views/mentor { Mentor }
 import ./views/scene { Scene }
 import ./views/scorecard { Report, Scorecard }
@@ -13,10 +15,16 @@ import ./views/sliders { Sliders }
 import ./views/trends { Trends }
 
 view Page() {
-  <div class="console" class.paused={not desk.is_playing}>
+  var listener = shortcuts.Listener()
+
+  <div
+    class.paused={not desk.is_playing}
+    on.keydown={if @listener.press(event, help.keys) is some(pressed) { help.press(pressed) }}
+  >
     <header class="top">
       <h1>"Keeping the Sludge Alive"</h1>
       <ShiftPicker/>
+      <Help/>
       <ClockBar/>
     </header>
     <main>

@@ -87,3 +87,19 @@ test "two tabs that run at once don't disturb each other" {
   first.reload()
   expect first.is_visible("Shift: The failed blower") and first.is_visible("Mon Mar 8, 12:00")
 }
+
+test "keys move the clock, even from a slider, but not while the primer is open" {
+  tab = open_tab("/")
+  tab.press("h")
+  tab.press_in("Air", "h")
+  expect tab.is_visible("Mon Mar 8, 10:00")
+  tab.press("r")
+  expect tab.is_visible("Pause")
+  tab.click("How it works")
+  tab.press("d")
+  wait(2s)
+  tab.click("Back to the plant")
+  expect tab.is_visible("Mon Mar 8, 10:00")
+  tab.press("d")
+  expect tab.is_visible("Tue Mar 9, 02:00")
+}

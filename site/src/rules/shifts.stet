@@ -18,7 +18,7 @@ pub Shift is Json
 pub fn Shift.end(self) -> Hour { handover + @days * 24 }
 
 pub table handover_note(shift: Shift) -> Str {
-  :first_storm => "I slowed the return pump last week, and Friday's rain made me regret it. It's back to normal now, but a bigger storm is due midweek."
+  :first_storm => "The plant's yours: keep the microbes alive and the river clear. Friday's rain caught me with the return flow too low, and a bigger storm is coming. Press Run, and use the three sliders as you go."
   :blower      => "A quiet week, except that blower 2 has started to rattle. If it goes, you'll have half the air until the part arrives."
   :stripped    => "I hauled off a lot of sludge last week, and it all looked fine for days. Now the water's turning cloudy. Nothing will mend this fast."
   :month       => "I've been saving on power and on trucks, and nothing has gone wrong yet. It's a wet month, and I'm away for all of it."
