@@ -34,6 +34,7 @@ h1 { margin: 0; font: 700 1.3rem Georgia, serif }
 main {
   display: grid;
   grid-template-columns: minmax(0, 4fr) minmax(0, 3fr);
+  grid-template-rows: auto 1fr;
   align-items: start;
   gap: 0.75rem;
   max-width: 100rem;
@@ -41,11 +42,12 @@ main {
   padding: 0.75rem 1rem;
 }
 .column { display: grid; grid-template-columns: minmax(0, 1fr); gap: 0.75rem }
+.charts { grid-row: span 2 }
 
 .panel { padding: 0.8rem 1rem; background: var(--card); border: 1px solid var(--border); border-radius: 0.75rem }
 .panel.flush { padding: 0; overflow: hidden }
 
-/* The picture only moves while the clock does. */
+/* Once the shift has begun, the picture only moves while the clock does. */
 .paused svg * { animation-play-state: paused !important }
 
 @media (prefers-reduced-motion: reduce) {
@@ -59,4 +61,11 @@ main {
 
 @media (max-width: 64rem) {
   main { grid-template-columns: minmax(0, 1fr); padding-inline: 0.5rem }
+}
+
+/* On a phone, the title scrolls away and only the clock stays. */
+@media (max-width: 40rem) {
+  .top { top: -4.3rem }
+  h1 { flex-basis: 100% }
+  .top > .ghost { padding-inline: 0 0.5rem }
 }

@@ -3,6 +3,7 @@ import widgets/dialog
 import widgets/shortcuts
 import widgets/tooltips
 import ./desk
+import ./rules/shifts { handover }
 import ./views/binder { Binder }
 import ./views/bulletins { Bulletins }
 import ./views/clock { ClockBar }
@@ -18,7 +19,7 @@ view Page() {
   var listener = shortcuts.Listener()
 
   <div
-    class.paused={not desk.is_playing}
+    class.paused={not desk.is_playing and desk.now > handover}
     on.keydown={if @listener.press(event, help.keys) is some(pressed) { help.press(pressed) }}
   >
     <header class="top">
@@ -41,9 +42,9 @@ view Page() {
           <Sliders/>
         </div>
         if not desk.current.is_over() { <Mentor/> }
-        <Binder/>
       </div>
       <div class="column charts"><Scorecard/><Trends/></div>
+      <Binder/>
     </main>
     <dialog.ConfirmDialog/>
     <tooltips.Tooltips/>

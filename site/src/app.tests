@@ -103,3 +103,18 @@ test "keys move the clock, even from a slider, but not while the primer is open"
   tab.press("d")
   expect tab.is_visible("Tue Mar 9, 02:00")
 }
+
+test "each tab of the console fits a phone" {
+  set_time_limit(120s)
+  tab = open_tab("/")
+  tab.resize(360, 740)
+  for section in ["Why it was cloudy", "Lab", "Solids"] {
+    tab.click(section)
+    expect not tab.overflows_horizontally(css("html"))
+  }
+}
+
+test "random clicking never breaks the page" {
+  set_time_limit(120s)
+  open_tab("/").run_random_steps(60)
+}

@@ -18,10 +18,10 @@ pub table Reason | words: Str {
   tearing        | "This much air tears the flocs apart."
   gasping        | "Oxygen is low, which favors filaments that won't settle."
   wasting_air    | "There's more oxygen than the microbes can use."
-  storm          | "Storm flow pushes sludge into the settling tank faster than it's being pumped back."
+  storm          | "A storm fills the settling tank faster than this empties it."
   layer_high     | "The settling layer is too near the weir."
   wasting_pump   | "The layer is low and no rain is due, so the pump is wasting power."
-  too_young      | "The sludge is younger than its target, and needs every microbe that it has."
+  too_young      | "The sludge is too young, and needs every microbe it has."
   stripping      | "At this rate the sludge will become too young, and take weeks to recover."
   piling_up      | "The sludge is old enough, and it's piling up."
 }

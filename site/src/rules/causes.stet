@@ -37,20 +37,24 @@ pub data Cause {
   without: List<Gauges>,
 }
 
+pub fn Cause.replays_more_removal(self) -> Bool {
+  [@suspect, @accomplice else @suspect].any(suspect => {
+    suspect is :action(action) and action.control == :removal and action.was_too_low()
+  })
+}
+
 // The causes of a spell's first day, with the one to learn from first.
 pub fn of(run: Run, spell: Spell) -> List<Cause> {
   onset = spell.onset()
-  lineup = line_up(run, onset)
+  troubles = run.upsets.filter(upset => upset.start < onset.last)
+  actions = likeliest(actions_before(run, troubles, onset), onset)
+  lineup = troubles.map(upset => Suspect.upset(upset))
+    + fair(actions, run.trace(), onset).map(action => Suspect.action(action))
+
   var causes = lineup.filter_map(suspect => trial(run, onset, suspect, none))
   if causes.is_empty() { causes = guiltiest_pair(run, onset, lineup) }
   causes.sort_by(rank)
   without_repeats(causes)
-}
-
-fn line_up(run: Run, onset: Spell) -> List<Suspect> {
-  troubles = run.upsets.filter(upset => upset.start < onset.last)
-  actions = fair(likeliest(actions_before(run, troubles, onset), onset), run.trace(), onset)
-  troubles.map(upset => Suspect.upset(upset)) + actions.map(action => Suspect.action(action))
 }
 
 // Gives none if the water would have been about as cloudy without the accused.
@@ -87,8 +91,13 @@ fn guiltiest_pair(run: Run, onset: Spell, lineup: [Suspect]) -> List<Cause> {
 }
 
 fn actions_before(run: Run, troubles: [Upset], onset: Spell) -> List<Action> {
-  var actions = Control.all.flat_map(control => suspects.moves(run.changes, control, onset.last))
-  actions.retain(action => not action.was_called_for(troubles))
+  var actions = List<Action>()
+  for control in Control.all {
+    moves = suspects.moves(run.changes, control, onset.last)
+      .filter(move => not move.was_called_for(troubles))
+    actions.append(moves + suspects.habits(moves, onset.last))
+  }
+
   for upset in troubles {
     actions.append(suspects.oversights(run.changes, upset, onset.last))
   }
@@ -128,12 +137,14 @@ fn fair(actions: [Action], readings: [Gauges], onset: Spell) -> List<Action> {
   )
 }
 
-// What someone did comes before what they failed to do, and that before what nobody could help.
+// A single move comes before an oversight, then a habit, and then what nobody could help.
 // Of two that explain about as much, the later is the one that tipped the plant over.
 fn rank(cause: Cause) -> (Bool, Int, Int, Int) {
   kind = match cause.suspect {
-    :action(action) => if action.slip is :moved(_) { 0 } else { 1 }
-    :upset(_) => 2
+    :action(action) if action.slip is :moved(_) => 0
+    :action(action) if action.slip != :habit => 1
+    :action(_) => 2
+    :upset(_) => 3
   }
 
   fifths = (cause.share * 5.0).round().to_int_clamped(0, 5)

@@ -65,6 +65,17 @@ test "two things that were each enough are named together" {
   expect of(run, spells.find(run.cloudiness())[2]).all(cause => cause.accomplice is not none)
 }
 
+test "many small hauls are blamed as one habit" {
+  var run = play(:blower, [(march(8, 8), :return_flow, 400)], march(8, 8))
+  while run.gauges().cloudiness <= 30.0 and not run.is_over() {
+    run.set(:air, if run.conditions().is_blower_out { 100 } else { 60 })
+    run.set(:removal, if run.now() % 8 == 7 { 12 } else { 40 })
+    run.advance_to(run.now() + 1)
+  }
+
+  expect blamed(run) == ["removal 40 on Mar 8, 08:00"]
+}
+
 test "an explanation doesn't change with what happens afterward" {
   spell = spells.find(Run(:first_storm).cloudiness())[0]
   later = play(:first_storm, [(march(8, 8), :air, 0)], march(12, 0))

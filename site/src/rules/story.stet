@@ -34,15 +34,27 @@ fn headline(suspect: Suspect) -> Text {
     } else {
       "A storm arrived"
     }
-    :action(action) => "{if action.hour < handover { "Sam" } else { "You" }} {deed(action)}"
+    :action(action) => "{doer(action)} {deed(action)}"
+  }
+}
+
+// Sam never makes the same slip twice, so a habit that he began is one that she took up.
+fn doer(action: Action) -> Text {
+  if action.hour >= handover {
+    "You"
+  } else if action.slip == :habit {
+    "You and Sam"
+  } else {
+    "Sam"
   }
 }
 
 fn deed(action: Action) -> Text {
   (noun, actual) = (action.control.noun, action.control.show(action.actual))
+  verb = if action.was_too_low() { "lowered" } else { "raised" }
   match action.slip {
-    :moved(from) =>
-      "{if action.actual < from { "lowered" } else { "raised" }} {noun} from {from} to {actual}"
+    :moved(from) => "{verb} {noun} from {from} to {actual}"
+    :habit => "{verb} {noun} more than once, as far as {actual}"
     :storm_came => "left {noun} at {actual} as a storm arrived"
     :blower_failed => "left {noun} at {actual} when a blower failed"
     :blower_mended => "left {noun} at {actual} after the blower was mended"

@@ -10,7 +10,7 @@ import ./upsets { Upset, conditions_at }
 const drag_hours = 6
 
 // What someone did, or the moment at which they did nothing.
-pub type Slip = moved(from: Int) | storm_came | blower_failed | blower_mended | came_of_age
+pub type Slip = moved(from: Int) | habit | storm_came | blower_failed | blower_mended | came_of_age
 
 // From `hour`, a control was at `actual`. It could have been held at `instead`, up to `until`.
 pub data Action { slip: Slip, control: Control, hour: Hour, until: Hour, actual: Int, instead: Int }
@@ -19,6 +19,19 @@ pub fn Action.was_too_low(self) -> Bool { @actual < @instead }
 
 // The changes as they would have been without this action.
 pub fn Action.undone(self, changes: [Change]) -> List<Change> {
+  if @slip == :habit { @curbed(changes) } else { @held(changes) }
+}
+
+fn Action.curbed(self, changes: [Change]) -> List<Change> {
+  changes.map(change => {
+    is_astray = change.control == @control
+      and change.hour >= @hour
+      and is_beyond(change.value, @instead, @was_too_low())
+    Change { ..change, value: if is_astray { @instead } else { change.value } }
+  })
+}
+
+fn Action.held(self, changes: [Change]) -> List<Change> {
   var others =
     changes.filter(change => change.control != @control or not (@hour <= change.hour <= @until))
   others.push(Change { hour: @hour, control: @control, value: @instead })
@@ -57,6 +70,17 @@ pub fn moves(changes: [Change], control: Control, end: Hour) -> List<Action> {
   }
 
   found
+}
+
+// A control's repeated moves to one side, taken as one action. Each alone may do little harm.
+pub fn habits(control_moves: [Action], end: Hour) -> List<Action> {
+  [true, false].filter_map(is_low => {
+    alike = control_moves.filter(move => move.was_too_low() == is_low)
+    if alike.size < 2 { return none }
+    instead = Settings {}.get(alike[0].control)
+    furthest = try alike.max_by(move => (move.actual - instead).abs())
+    Action { ..alike[0], slip: :habit, until: end, actual: furthest.actual, instead }
+  })
 }
 
 fn is_beyond(value: Int, mark: Int, is_downward: Bool) -> Bool {

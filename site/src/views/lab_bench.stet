@@ -51,7 +51,7 @@ view Results() {
 
   live table = data_table.table(@lines, line => "{line.taken}", @columns, is_paged: false)
 
-  <data_table.Table table={@table} label="Lab results" style.max-height="22rem">
+  <data_table.Table table={@table} label="Lab results" class="results">
     view cell(line, field) {
       match field {
         "ammonia" => <Finding assay={:ammonia} taken={line.taken} found={line.ammonia}/>

@@ -8,7 +8,7 @@ import ./strip { Strip, height_of }
 pub view LabStrips() {
   <p class="caption">
     <strong>"From the lab"</strong>
-    <span>"Plotted when sampled. The gray marks aren't back yet."</span>
+    <span>"Plotted when sampled. Gray marks are still due."</span>
   </p>
   for assay in Assay.all { <AssayStrip assay={assay}/> }
 }

@@ -3,7 +3,7 @@
 p, h3 { margin: 0 }
 .bar { display: flex; height: 1.4rem; overflow: hidden; border-radius: 0.3rem }
 dl { display: flex; flex-direction: column; gap: 0.3rem; margin: 0 }
-dl > div { display: flex; justify-content: space-between }
+dl > div { display: flex; align-items: baseline; justify-content: space-between }
 dt { color: inherit }
 dd { margin: 0; font-variant-numeric: tabular-nums }
 .swatch { display: inline-block; width: 0.7rem; height: 0.7rem; margin-right: 0.5rem; border-radius: 0.2rem }

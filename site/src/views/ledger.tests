@@ -40,5 +40,5 @@ test "the ledger has each weight under its heading, and balances after a rough s
 
   expect shown[..3].sum() == shown[3] == shown[4..8].sum() == shown[8]
   hauled = (solids.present() * 12 / 100 / 1000).with_commas()
-  expect tab.is_visible("Hauls off {hauled} kg a day. Acts over weeks.")
+  expect tab.is_visible("Hauls off {hauled} kg a day. Acts slowly.")
 }

@@ -5,7 +5,7 @@ text {
   font-weight: 600;
   text-anchor: middle;
   fill: #1d2f33;
-  stroke: #ffffffb0;
+  stroke: #fffe;
   stroke-width: 3;
   stroke-linejoin: round;
   paint-order: stroke;

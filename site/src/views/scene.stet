@@ -20,7 +20,7 @@ pub view Scene(
   aerating_kg: Int,
 ) {
   live is_cloudy = gauges.cloudiness > targets.cloudy_above
-  live murk = ramp(gauges.cloudiness, 10.0, 60.0)
+  live murk = ramp(gauges.cloudiness, 14.0, 36.0)
 
   <svg
     class="scene"

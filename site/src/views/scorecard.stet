@@ -13,7 +13,7 @@ pub view Scorecard() {
         <dt>
           <Icon name={if goal.is_met { icons.circle_check } else { icons.circle_x }}/>{goal.label}
         </dt>
-        <dd><strong>{goal.standing}</strong> " " <small>{goal.aim}</small></dd>
+        <dd><strong>{goal.standing}</strong> " " <small>"({goal.aim})"</small></dd>
       </div>
     }
   </dl>

@@ -31,11 +31,11 @@ view Slider(control: Control) {
 fn effect(control: Control) -> Text {
   match control {
     :air if desk.current.conditions().is_blower_out => "A blower is out, so only half arrives."
-    :air => "Feeds the microbes oxygen. Acts in an hour."
+    :air => "Supplies oxygen. Acts in an hour."
     :return_flow => "Draws the layer down. Acts in hours."
     :removal => {
       kilograms = desk.current.solids().present() * desk.settings.removal / 100_000
-      "Hauls off {kilograms.with_commas()} kg a day. Acts over weeks."
+      "Hauls off {kilograms.with_commas()} kg a day. Acts slowly."
     }
   }
 }

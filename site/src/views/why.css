@@ -15,6 +15,7 @@ li:first-child::before { background: var(--replay) }
 li span { flex: 1 1 16rem }
 time { width: 6.5rem; font-variant-numeric: tabular-nums }
 
+.alert { margin: 0.5rem 0.75rem 0 }
 footer { display: flex; flex-wrap: wrap; align-items: center; gap: 0.5rem 1rem; padding: 0.6rem 0.75rem }
 footer p { flex: 1 1 18rem }
 .key { color: var(--replay) }

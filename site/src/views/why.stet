@@ -64,6 +64,13 @@ view Telling(story: Story) {
       <li><time>{stamp(step.hour)}</time><span>{step.words}</span></li>
     }
   </ol>
+
+  // An old lesson mustn't be read as advice for a sludge that has since become too young.
+  if story.cause.replays_more_removal() and Meter.age.level(desk.gauges.age) == :low {
+    <p class="alert warning">
+      "That was then. The sludge is below its target age now, so don't remove more."
+    </p>
+  }
   <footer>
     <p id="otherwise">
       {story.otherwise} " " <span class="key">"That's the dashed line on the charts."</span>

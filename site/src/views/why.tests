@@ -1,5 +1,5 @@
 import test_tabs { css, open_tab }
-import ../helpers { hour_shown, plotted, skip_to }
+import ../helpers { hour_shown, plotted, skip_to, start_shift }
 import ../rules/calendar { march }
 
 with test_tabs
@@ -43,4 +43,16 @@ test "a new spell takes over, and she can go back to where it began" {
   tab.type("Return flow", "600")
   skip_to(tab, march(11, 8))
   expect tab.count(css(".summary option")) == 1
+}
+
+test "an old lesson about removing too little gets a warning once the sludge is young" {
+  warning = "That was then. The sludge is below its target age now, so don't remove more."
+  tab = open_tab("/")
+  start_shift(tab, "A month alone")
+  for (hour, is_young) in [(march(10, 14), false), (march(18, 18), true)] {
+    skip_to(tab, hour)
+    tab.type("Cloudy spell", "Mar 8, 14:00")
+    tab.click(css(".cause", showing: "Sam lowered sludge removal from 12 to 6% a day"))
+    expect tab.is_visible("Below target") == is_young and tab.is_visible(warning) == is_young
+  }
 }
