@@ -1,8 +1,10 @@
 // What the operator has to be told. The clock stops for each bulletin.
 import ./calendar { stamp }
+import ./plant { Gauges }
 import ./run { Run }
 import ./shifts { handover }
 import ./spells
+import ./targets
 import ./upsets { Upset, dry_flow }
 
 pub table Topic | title: Str {
@@ -13,6 +15,8 @@ pub table Topic | title: Str {
   blower_failed | "A blower has failed"
   blower_mended | "The blower is mended"
   cloudy        | "The discharge turned cloudy"
+  too_young     | "Sludge age fell below target"
+  of_age        | "Sludge age is back on target"
 }
 
 pub data Bulletin { hour: Int, topic: Topic, detail: Text }
@@ -23,7 +27,7 @@ fn Bulletin.new(hour: Int, topic: Topic, detail: Str) -> Bulletin {
 
 // The bulletins of the most recent hour that had any.
 pub fn latest(run: Run) -> List<Bulletin> {
-  var all = run.upsets.flat_map(about)
+  var all = run.upsets.flat_map(about) + about_age(run.trace())
   all.push(Bulletin(handover, :note, shifts.handover_note(run.shift)))
   for spell in spells.find(run.cloudiness()) {
     all.push(Bulletin(spell.first, :cloudy, "“Why it was cloudy”, below, traces it to its cause."))
@@ -51,6 +55,30 @@ fn about(upset: Upset) -> List<Bulletin> {
       ]
     }
   }
+}
+
+// The age wavers through the day, so it has to be clear of the target to count as back.
+fn about_age(readings: [Gauges]) -> List<Bulletin> {
+  var found = List<Bulletin>(), is_young = false
+  for hour, gauges in readings {
+    if not is_young and gauges.age < targets.youngest {
+      is_young = true
+      found.push(
+        Bulletin(hour, :too_young, "Too many microbes have been lost in the last few days.")
+      )
+    } else if is_young and gauges.age >= targets.youngest + 0.1 {
+      is_young = false
+      found.push(Bulletin(hour, :of_age, "The microbes are old enough to clump and sink again."))
+    }
+  }
+
+  found
+}
+
+test "an age that wavers about its target is news only once each way" {
+  readings = [5.2, 4.99, 5.02, 4.98, 5.2, 5.05].map(age => Gauges { ..plant.steady.gauges(), age })
+  expect about_age(readings).map(bulletin => (bulletin.hour, bulletin.topic))
+    == [(1, :too_young), (4, :of_age)]
 }
 
 test "each bulletin breaks at its own hour, and stands until the next" {

@@ -1,6 +1,6 @@
 .bulletin { display: flex; align-items: center; gap: 0.8rem; padding: 0.55rem 1rem; --tone: var(--warning); --tint: var(--warning-soft) }
 .blower_failed, .cloudy { --tone: var(--destructive); --tint: var(--destructive-soft) }
-.storm_passed, .blower_mended { --tone: var(--success); --tint: var(--success-soft) }
+.storm_passed, .blower_mended, .of_age { --tone: var(--success); --tint: var(--success-soft) }
 .breaking { background: var(--tint) }
 .bulletin :global(svg) { flex: none; width: 1.4rem; height: 1.4rem; color: var(--tone) }
 p { margin: 0 }
