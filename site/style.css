@@ -44,7 +44,12 @@ main {
 .column { display: grid; grid-template-columns: minmax(0, 1fr); gap: 0.75rem }
 .charts { grid-row: span 2 }
 
-.panel { padding: 0.8rem 1rem; background: var(--card); border: 1px solid var(--border); border-radius: 0.75rem }
+.panel {
+  padding: 0.8rem 1rem;
+  background: var(--card);
+  border: 1px solid var(--border);
+  border-radius: 0.75rem;
+}
 .panel.flush { padding: 0; overflow: hidden }
 
 /* Once the shift has begun, the picture only moves while the clock does. */

@@ -1,4 +1,11 @@
-.bulletin { display: flex; align-items: center; gap: 0.8rem; padding: 0.55rem 1rem; --tone: var(--warning); --tint: var(--warning-soft) }
+.bulletin {
+  display: flex;
+  align-items: center;
+  gap: 0.8rem;
+  padding: 0.55rem 1rem;
+  --tone: var(--warning);
+  --tint: var(--warning-soft);
+}
 .blower_failed, .cloudy { --tone: var(--destructive); --tint: var(--destructive-soft) }
 .storm_passed, .blower_mended, .of_age { --tone: var(--success); --tint: var(--success-soft) }
 .breaking { background: var(--tint) }

@@ -1,5 +1,11 @@
 .clock { display: flex; flex-wrap: wrap; align-items: center; gap: 0.4rem; margin-left: auto }
-.time { display: grid; margin: 0 0.6rem 0 0; text-align: end; line-height: 1.25; font-variant-numeric: tabular-nums }
+.time {
+  display: grid;
+  margin: 0 0.6rem 0 0;
+  text-align: end;
+  line-height: 1.25;
+  font-variant-numeric: tabular-nums;
+}
 .time small { color: var(--muted-foreground) }
 .play { min-width: 5.8rem }
 select { width: auto }

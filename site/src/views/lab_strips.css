@@ -1,4 +1,11 @@
-.caption { display: grid; grid-template-columns: var(--strip-columns); margin: 0.2rem 0 0; padding-top: 0.4rem; border-top: 1px solid var(--border); font-size: 0.75rem }
+.caption {
+  display: grid;
+  grid-template-columns: var(--strip-columns);
+  margin: 0.2rem 0 0;
+  padding-top: 0.4rem;
+  border-top: 1px solid var(--border);
+  font-size: 0.75rem;
+}
 .caption span { color: var(--muted-foreground) }
 
 /* A dot is a line with no length, so that it stays round in a stretched chart. */

@@ -17,7 +17,13 @@ text.scale { font-size: 11px; text-anchor: end; stroke-width: 2 }
 .liquor { fill: #b08a55; transition: opacity 0.4s }
 .settled, .floc, .sinking { fill: #6e4a26 }
 .layer { transition: y 0.3s, height 0.3s }
-.wall { fill: none; stroke: #d5dadc; stroke-width: 7; stroke-linejoin: round; stroke-linecap: round }
+.wall {
+  fill: none;
+  stroke: #d5dadc;
+  stroke-width: 7;
+  stroke-linejoin: round;
+  stroke-linecap: round;
+}
 .steel { fill: #b5c3cb }
 .airline { fill: none; stroke: #b5c3cb; stroke-width: 3.5; stroke-linecap: round }
 .tick { stroke: #1d2f33 }
@@ -30,7 +36,13 @@ text.scale { font-size: 11px; text-anchor: end; stroke-width: 2 }
 .sewage .stream { stroke: #c4ac7c }
 .sludge .stream { stroke: #c68f4c }
 .clean .stream { stroke: #8fd6e4 }
-.ripples { stroke: #fff9; stroke-width: 3; stroke-linecap: round; stroke-dasharray: 1 19; animation: flow 0.8s linear infinite }
+.ripples {
+  stroke: #fff9;
+  stroke-width: 3;
+  stroke-linecap: round;
+  stroke-dasharray: 1 19;
+  animation: flow 0.8s linear infinite;
+}
 
 .housing { fill: #17727a; stroke: #b5c3cb; stroke-width: 3 }
 .failed .housing { fill: #d2382c }

@@ -13,6 +13,11 @@
 
 .cloud { fill: #fff; opacity: 0.7 }
 .cloud.heavy { fill: #59636f; opacity: 0.95 }
-.rain path { stroke: #e3f1ff; stroke-width: 1.5; stroke-linecap: round; animation: fall 0.7s linear infinite }
+.rain path {
+  stroke: #e3f1ff;
+  stroke-width: 1.5;
+  stroke-linecap: round;
+  animation: fall 0.7s linear infinite;
+}
 
 @keyframes fall { to { transform: translate(-30px, 112px) } }
