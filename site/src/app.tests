@@ -1,5 +1,6 @@
 import test_tabs { css, open_tab, wait }
 import ./helpers { start_shift }
+import ./rules/run { Run }
 
 with test_tabs
 
@@ -20,6 +21,7 @@ test "the picture follows the controls" {
   tab = open_tab("/")
   expect tab.count(css(".bubble")) == 36 and tab.count(css(".fish")) == 3
   expect tab.count(css(".pipe.removal .stream")) == 1
+  expect tab.count(css(".floc")) == Run(:first_storm).solids().aerating.total() / 200_000
   tab.type("Air", "0")
   tab.type("Return flow", "900")
   tab.type("Sludge removal", "0")
@@ -50,6 +52,7 @@ test "the clock stops for news, whether it's running or skipping a day" {
   layer = tab.texts(css("#layer strong"))[0].replace(" m", "").to_float() else panic("no reading")
   height = tab.attribute(css(".scene .layer"), "height")?.to_float() else panic("no layer")
   expect layer > 3.0 and (height / 32.0).is_near(layer, 0.12) and tab.count(css(".rain")) == 1
+  expect tab.attribute(css(".scene .layer"), "y") == "{280.0 - height}"
 }
 
 test "a reload resumes the shift where it was, paused" {

@@ -51,6 +51,8 @@ test "the chart and the table both give the water as it was when it was sampled"
     "{bulkiness} mL/g",
     "{waste.to_fixed(1)} mg/L",
   ]
+  expect tab.texts(css("#waste p > *"))
+    == ["Uneaten waste", tab.texts(css("td"))[23], "Sampled Mar 2"]
   dot = "M 10 {(100.0 - waste / 24.0 * 100.0).round_to(1)} h 0"
   expect tab.attribute(css(`#waste .result[d^="M 10 "]`), "d") == dot
   expect ["ammonia", "bulkiness", "waste"].map(name => tab.count(css("#{name} .result")))

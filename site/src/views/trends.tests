@@ -38,6 +38,17 @@ test "the timeline has Sam's changes, and a storm only once it's forecast" {
     == "Storm, Mar 10, 02:00 to Mar 11, 10:00"
 }
 
+test "the timeline's marks line up with the charts' 296 hours" {
+  tab = open_tab("/")
+  for (mark, percent) in [
+    (css(".date", text: "Mar 10"), "72.97%"),
+    (css(".upset"), "33.78%"),
+    (css(".change:last-child"), "43.58%"),
+  ] {
+    expect (tab.attribute(mark, "style") else "").contains(percent)
+  }
+}
+
 test "pointing at one chart reads them all at that hour" {
   tab = open_tab("/")
   width = tab.bounding_box(css("#layer .plot")).width

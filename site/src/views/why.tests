@@ -13,6 +13,9 @@ test "Sam's cloudy spell is explained from the start, and marked on the charts" 
     == ["Mar 3, 09:00", "Mar 5, 09:00", "Mar 5, 11:00", "Mar 5, 13:00"]
   expect tab.attribute(css("#layer .origin"), "d") == "M 57 0 V 100"
 
+  // The first cloudy reading, at hour 109, is of the hour that began at 108.
+  expect tab.count(css(`#layer .spell[x="108"][width="7"]`)) == 1
+
   cloudy = plotted(tab, "#cloudiness .line", 120.0).count(value => value > 30.0)
   expect tab.texts(css("#extent")) == ["Cloudy for {cloudy} hours, peaking at 105 mg/L."]
   expect plotted(tab, "#cloudiness .replay", 120.0).all(value => value < 13.5)
