@@ -37,9 +37,12 @@ pub data Cause {
   without: List<Gauges>,
 }
 
-pub fn Cause.replays_more_removal(self) -> Bool {
+// Whether the replay removes more sludge than was removed then, or than is being removed now.
+pub fn Cause.replays_more_removal(self, removal_now: Int) -> Bool {
   [@suspect, @accomplice else @suspect].any(suspect => {
-    suspect is :action(action) and action.control == :removal and action.was_too_low()
+    suspect is :action(action)
+      and action.control == :removal
+      and action.instead > min(action.actual, removal_now)
   })
 }
 

@@ -59,3 +59,11 @@ test "an old lesson about removing too little gets a warning once the sludge is 
     expect tab.is_visible("Below target") == is_young and tab.is_visible(warning) == is_young
   }
 }
+
+test "so does a lesson about removing too much, once she's removing less than its replay" {
+  tab = open_tab("/")
+  start_shift(tab, "Stripped bare")
+  expect tab.count(css("article .alert")) == 0
+  tab.click("Lower sludge removal to 5% a day")
+  expect tab.has_text(css("article .alert"), "don't remove more")
+}
