@@ -1,4 +1,5 @@
 import ./calendar { march, stamp }
+import ./controls { Control }
 import ./plays { play }
 
 fn told(run: Run) -> List<Text> {
@@ -27,4 +28,27 @@ test "a story cites a lab result only once it has been reported" {
   expect told(run).has(
     "Mar 9, 10:00 Filaments had spread. The lab later put this hour's bulkiness at 179.0 mL/g."
   )
+}
+
+// The explanation of the spell that began at that hour, once its first day is over.
+fn explained(take run: Run, first: Hour) -> List<Story> {
+  run.advance_to(first + 24)
+  spell = spells.find(run.cloudiness()).first_where(found => found.first == first)
+  explain(run, spell else panic("no spell began on {stamp(first)}"))
+}
+
+fn headlines(stories: [Story]) -> List<Text> { stories.map(story => story.headline) }
+
+fn eased_in_first_storm() -> List<Story> {
+  moves = [(march(9, 2), Control.return_flow, 600), (march(10, 8), Control.return_flow, 275)]
+  explained(play(:first_storm, moves, 0), march(10, 12))
+}
+
+test "she isn't blamed for meeting a storm with a return flow that was enough" {
+  expect not headlines(eased_in_first_storm()).any(headline => headline.contains("You left"))
+}
+
+test "she's still blamed for meeting a failure with too little air, though she raised it later" {
+  stories = explained(play(:blower, [(march(11, 13), :air, 100)], 0), march(10, 1))
+  expect stories[0].headline == "You left the air at 60% when a blower failed"
 }
