@@ -1,6 +1,8 @@
 import random
 import ./calendar { march, stamp }
-import ./plays { play }
+import ./controls { settings_at }
+import ./plays { drawn, play }
+import ./shifts { handover }
 
 // The causes of the run's latest spell, in a few words each.
 fn blamed(run: Run) -> List<Text> {
@@ -94,5 +96,28 @@ test "however a shift is played, each spell has a cause that came before it" (se
   for spell in spells.find(run.cloudiness()) {
     causes = of(run, spell)
     expect not causes.is_empty() and causes.all(cause => cause.suspect.hour() < spell.onset().last)
+  }
+}
+
+// These tests find out what would have been by playing the shift afresh, and not by its replays.
+fn is_clear(run: Run, onset: Spell) -> Bool {
+  every hour in onset.first..=onset.last { run.gauges_at(hour).cloudiness <= 30.0 }
+}
+
+test "she's never blamed for leaving a setting that would have seen the upset through" (seed: u16) {
+  set_time_limit(120s)
+  (shift, moves) = drawn(seed)
+  run = play(shift, moves, shift.end())
+  for spell in spells.find(run.cloudiness()) {
+    for cause in of(run, spell) {
+      :action(action) = cause.suspect else continue
+      if action.slip is not (:storm_came | :blower_failed) or action.hour < handover { continue }
+      upset = run.upsets.first_where(found => found.start == action.hour) else panic("no upset")
+      held = moves.filter(
+        move => move.1 != action.control or not (upset.start < move.0 < upset.end())
+      ) + [(upset.end(), action.control, settings_at(run.changes, upset.end()).get(action.control))]
+      otherwise = play(shift, held.sorted_by(move => move.0), spell.onset().last)
+      expect not is_clear(otherwise, spell.onset())
+    }
   }
 }

@@ -1,8 +1,9 @@
 // Ways to play a shift, for the rules' tests.
+import random
 import ./calendar { Hour }
 import ./controls { Control }
 import ./run { Run }
-import ./shifts { Shift }
+import ./shifts { Shift, handover }
 
 pub fn play(shift: Shift, moves: [(Hour, Control, Int)], until: Hour) -> Run {
   var run = Run(shift)
@@ -13,4 +14,39 @@ pub fn play(shift: Shift, moves: [(Hour, Control, Int)], until: Hour) -> Run {
 
   run.advance_to(until)
   run
+}
+
+// A shift, and moves for it: an upset is answered, the answer is changed while it lasts, and a few
+// other moves come before or soon after. A control's moves are too far apart to be one slow drag.
+pub fn drawn(seed: Int) -> (Shift, List<(Hour, Control, Int)>) {
+  var dice = random.new(seed)
+  shift = Shift.all[dice.below(Shift.all.size)]
+  upsets = shift.upsets().filter(upset => upset.start > handover)
+  upset = upsets[dice.below(upsets.size)]
+  remedy: Control = if upset.kind == :blower_failure { :air } else { :return_flow }
+
+  // She mends most of what Sam left, or his spells would drown out hers.
+  var moves: List<(Hour, Control, Int)> = [
+    (handover, :air, 60),
+    (handover, :removal, if shift == :stripped { 5 } else { 12 }),
+    (upset.start - 2 + dice.below(5), remedy, remedy.most - remedy.step * dice.below(12)),
+  ]
+
+  for i in 0..5 {
+    is_answer = i < 2
+    control = if is_answer { remedy } else { Control.all[dice.below(Control.all.size)] }
+    hour = if is_answer {
+      upset.start + dice.below(upset.hours)
+    } else {
+      handover + dice.below(upset.end() + 24 - handover)
+    }
+
+    value =
+      control.least + control.step * dice.below((control.most - control.least) / control.step + 1)
+    if moves.all(other => other.1 != control or (other.0 - hour).abs() > 6) {
+      moves.push((hour, control, value))
+    }
+  }
+
+  (shift, moves.sorted_by(move => move.0))
 }
