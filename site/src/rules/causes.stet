@@ -102,7 +102,8 @@ fn actions_before(run: Run, troubles: [Upset], onset: Spell) -> List<Action> {
   }
 
   for upset in troubles {
-    actions.append(suspects.oversights(run.changes, upset, onset.last))
+    oversights = suspects.oversights(run.changes, upset, onset.last)
+    actions.append(oversights.filter(oversight => not was_enough(run, onset, oversight)))
   }
 
   if suspects.overlong_rest(run.changes, run.trace(), onset.last) is some(rest) {
@@ -110,6 +111,17 @@ fn actions_before(run: Run, troubles: [Upset], onset: Spell) -> List<Action> {
   }
 
   actions
+}
+
+// Whether the setting that met an upset would have kept the water clear, if it had been held.
+fn was_enough(run: Run, onset: Spell, oversight: Action) -> Bool {
+  was_changed = run.changes.any(
+    change => change.control == oversight.control and oversight.hour < change.hour < oversight.until
+  )
+  if oversight.slip == :blower_mended or not was_changed { return false }
+  held = Action { ..oversight, instead: oversight.actual }.undone(run.changes)
+  readings = run.replay(held, run.upsets, oversight.hour, onset.last)
+  onset.cloudy_hours(readings.map(gauges => gauges.cloudiness)) == 0
 }
 
 // Large, long and recent actions are the likeliest.
