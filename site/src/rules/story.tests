@@ -1,3 +1,4 @@
+import ./advice
 import ./calendar { march, stamp }
 import ./controls { Control }
 import ./plays { play }
@@ -51,4 +52,89 @@ test "she isn't blamed for meeting a storm with a return flow that was enough" {
 test "she's still blamed for meeting a failure with too little air, though she raised it later" {
   stories = explained(play(:blower, [(march(11, 13), :air, 100)], 0), march(10, 1))
   expect stories[0].headline == "You left the air at 60% when a blower failed"
+}
+
+fn lead(stories: [Story]) -> (Text, Text) {
+  (stories[0].headline, stamp(stories[0].cause.suspect.hour()))
+}
+
+test "lowering the return flow in a storm is blamed, even to the usual setting" {
+  stories = eased_in_first_storm()
+  expect lead(stories) == ("You lowered the return flow from 600 to 275 m³/h", "Mar 10, 08:00")
+  expect stories[0].otherwise
+    == "Replayed with the return flow at 600 m³/h, the spell's first day averages 18 mg/L instead of 97 mg/L, and the water stays clear."
+}
+
+test "lowering the air while a blower is out is blamed, even toward the usual setting" {
+  (air, first, real) = each((60, march(11, 1), 39), (70, march(11, 12), 33))
+  run = play(:blower, [(march(9, 13), :air, 100), (march(10, 13), :air, air)], 0)
+  stories = explained(run, first)
+  expect headlines(stories) == ["You lowered the air from 100 to {air}%", "A blower failed"]
+  expect stories[0].cause.suspect.hour() == march(10, 13)
+  expect stories[0].otherwise
+    == "Replayed with the air at 100%, the spell's first day averages 8 mg/L instead of {real} mg/L, and the water stays clear."
+}
+
+test "easing off is blamed, and not an hour's delay before it" {
+  run = play(:blower, [(march(9, 14), :air, 100), (march(11, 13), :air, 60)], 0)
+  expect headlines(explained(run, march(12, 1)))
+    == ["You lowered the air from 100 to 60%", "A blower failed"]
+}
+
+test "easing off is blamed, and not the advice that she took before it" {
+  var run = Run(:month)
+  for hour in handover..=march(23, 16) {
+    run.advance_to(hour)
+    for tip in advice.tips(run) { run.set(tip.control, tip.to) }
+  }
+
+  run.advance_to(march(24, 0))
+  run.set(:return_flow, 275)
+  run.advance_to(march(24, 3))
+  run.set(:air, 60)
+  stories = explained(run, march(24, 1))
+  expect headlines(stories)
+    == ["You lowered the return flow from 900 to 275 m³/h", "A storm arrived", "A blower failed"]
+  expect stories[0].otherwise.ends_with("the water stays clear.")
+}
+
+test "easing off past the usual setting is replayed where she had it" {
+  run = play(:first_storm, [(march(9, 2), :return_flow, 600), (march(10, 8), :return_flow, 200)], 0)
+  stories = explained(run, march(10, 11))
+  expect headlines(stories)
+    == ["You lowered the return flow from 600 to 200 m³/h", "A storm arrived"]
+  expect stories[0].otherwise.starts_with("Replayed with the return flow at 600 m³/h,")
+}
+
+test "going back to the usual settings isn't blamed once the upset is over, or in dry weather" {
+  run = play(
+    :blower,
+    [
+      (march(9, 13), :air, 100),
+      (march(13, 1), :air, 60),
+      (march(14, 8), :return_flow, 600),
+      (march(15, 8), :return_flow, 275),
+    ],
+    0,
+  )
+  expect headlines(explained(run, march(18, 4))) == [
+    "You left the return flow at 275 m³/h as a storm arrived",
+    "A storm arrived",
+    "A blower failed",
+  ]
+}
+
+test "easing off as one storm drains away isn't blamed for the next" {
+  run = play(
+    :month,
+    [
+      (handover, :air, 60),
+      (handover, :removal, 12),
+      (handover, :return_flow, 900),
+      (march(14, 16), :return_flow, 275),
+      (march(20, 3), :air, 100),
+    ],
+    march(24, 2),
+  )
+  expect told(run)[0] == "You left the return flow at 275 m³/h as a storm arrived"
 }

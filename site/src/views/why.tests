@@ -48,6 +48,23 @@ test "a new spell takes over, and she can go back to where it began" {
   expect tab.count(css(".summary option")) == 1
 }
 
+test "easing off in a storm is named, and she can go back to that hour" {
+  tab = open_tab("/")
+  for (hour, flow) in [(march(9, 2), "600"), (march(10, 8), "275")] {
+    skip_to(tab, hour)
+    tab.type("Return flow", flow)
+  }
+
+  skip_to(tab, march(11, 12))
+  expect tab.texts(css(".cause strong"))
+    == ["You lowered the return flow from 600 to 275 m³/h", "A storm arrived"]
+  expect tab.texts(css(".cause small")) == ["4 hours earlier", "10 hours earlier"]
+  expect tab.has_text(css("#otherwise"), "18 mg/L instead of 97 mg/L, and the water stays clear")
+  tab.click("Go back to that hour")
+  tab.click("Go back")
+  expect hour_shown(tab) == march(10, 8) and tab.value("Return flow") == "600"
+}
+
 test "an old lesson about removing too little gets a warning once the sludge is young" {
   warning = "That was then. The sludge is below its target age now, so don't remove more."
   tab = open_tab("/")
