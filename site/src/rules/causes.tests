@@ -1,6 +1,6 @@
 import random
 import ./calendar { march, stamp }
-import ./controls { settings_at }
+import ./controls { Change, settings_at }
 import ./plays { drawn, play }
 import ./shifts { handover }
 
@@ -118,6 +118,59 @@ test "she's never blamed for leaving a setting that would have seen the upset th
       ) + [(upset.end(), action.control, settings_at(run.changes, upset.end()).get(action.control))]
       otherwise = play(shift, held.sorted_by(move => move.0), spell.onset().last)
       expect not is_clear(otherwise, spell.onset())
+    }
+  }
+}
+
+fn setting_before(run: Run, change: Change) -> Int {
+  settings_at(run.changes, change.hour - 1).get(change.control)
+}
+
+// Checks each spell whose first day would have been clear without this change of hers.
+fn expect_named_if_decisive(run: Run, change: Change) {
+  others = run.changes
+    .filter(other => other.hour >= handover and other != change)
+    .map(other => (other.hour, other.control, other.value))
+  otherwise = play(run.shift, others, run.now())
+  for spell in spells.find(run.cloudiness()) {
+    if not is_clear(otherwise, spell.onset()) or is_excused(run, change, spell.onset()) { continue }
+    named = of(run, spell).map(cause => cause.suspect)
+    position = named.find_where(suspect => {
+      suspect is :action(action)
+        and action.slip == :moved(setting_before(run, change))
+        and (action.control, action.hour, action.actual)
+          == (change.control, change.hour, change.value)
+    })
+
+    expect position is some(place) and named[..place].all(suspect => {
+      suspect is :action(action) and (action.control != change.control or action.hour > change.hour)
+    })
+  }
+}
+
+// She's not expected to leave the pump running until a storm that hadn't been forecast.
+fn is_excused(run: Run, change: Change, onset: Spell) -> Bool {
+  change.control == :return_flow
+    and setting_before(run, change) > 275
+    and run.upsets.any(
+      upset => upset.kind is :storm(_) and change.hour + 24 < upset.start < onset.last
+    )
+}
+
+test "easing off during an upset is named first whenever it made the difference" (seed: u16) {
+  set_time_limit(120s)
+  (shift, moves) = drawn(seed)
+  run = play(shift, moves, shift.end())
+  for change in run.changes {
+    conditions = upsets.conditions_at(run.upsets, change.hour)
+    is_needed = match change.control {
+      :air => conditions.is_blower_out
+      :return_flow => conditions.rain > 0.0
+      :removal => false
+    }
+
+    if is_needed and change.value < setting_before(run, change) {
+      expect_named_if_decisive(run, change)
     }
   }
 }
