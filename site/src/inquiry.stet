@@ -1,6 +1,7 @@
 // Which cloudy spell is being looked into, and which of its causes.
 import ./desk
 import ./rules/calendar { Hour }
+import ./rules/causes
 import ./rules/lab
 import ./rules/spells
 import ./rules/story { Story, explain }
@@ -17,6 +18,7 @@ pub live spell =
 pub live story = @stories.get(@chosen_story)
 
 live onset = @spell.map(found => found.onset())
+live is_too_soon = @onset.map(found => causes.is_too_soon_to_tell(desk.current, found))
 live shift = desk.current.shift
 live evidence = lab.reported(desk.current.samples, :bulkiness, desk.now).size
 live suspects = @stories.map(told => told.headline)
@@ -25,7 +27,7 @@ live spell_count = @all_spells.size
 // An explanation takes many replays, and once the onset is over only a lab result can add to it. As
 // a live value, it would be worked out again at every hour.
 task look_into_spell {
-  restart on @onset, @shift, @evidence
+  restart on @onset, @is_too_soon, @shift, @evidence
 
   @stories = @onset.map(found => explain(desk.current, found)) else []
 }

@@ -4,6 +4,7 @@ import ./controls { Control }
 import ./curves { ramp }
 import ./plant { Gauges }
 import ./run { Run }
+import ./shifts { handover }
 import ./spells { Spell }
 import ./suspects { Action }
 import ./targets
@@ -33,6 +34,8 @@ pub data Cause {
   // Another suspect that would have clouded the water anyway, and so had to be undone as well.
   accomplice: Suspect?,
   share: F64,
+  // Whether it's an easily masked move of hers that made the difference between clear and cloudy.
+  is_decisive: Bool,
   // The replay's readings, at every hour up to the end of the spell's onset.
   without: List<Gauges>,
 }
@@ -54,10 +57,28 @@ pub fn of(run: Run, spell: Spell) -> List<Cause> {
   lineup = troubles.map(upset => Suspect.upset(upset))
     + fair(actions, run.trace(), onset).map(action => Suspect.action(action))
 
-  var causes = lineup.filter_map(suspect => trial(run, onset, suspect, none))
+  var causes = lineup.filter_map(
+    suspect => decisive_alone(run, troubles, onset, suspect) else trial(run, onset, suspect, none)
+  )
   if causes.is_empty() { causes = guiltiest_pair(run, onset, lineup) }
   causes.sort_by(rank)
+  lift_decisive(edit causes)
   without_repeats(causes)
+}
+
+// Tries a move with nothing else undone, unless that's just what its ordinary trial does.
+fn decisive_alone(run: Run, troubles: [Upset], onset: Spell, suspect: Suspect) -> Cause? {
+  :action(move) = suspect else return none
+  if not move.is_easily_masked(troubles) { return none }
+  lone = move.alone(run.changes, troubles, onset.last)
+  if lone == move { return none }
+  cause = try trial(run, onset, :action(lone), none)
+  if cause.is_decisive { cause } else { none }
+}
+
+// A spell's first hours are barely cloudy, so almost any move seems to have made the difference.
+pub fn is_too_soon_to_tell(run: Run, spell: Spell) -> Bool {
+  spell.is_unfolding(run.now()) and not run.is_over()
 }
 
 // Gives none if the water would have been about as cloudy without the accused.
@@ -75,10 +96,13 @@ fn trial(run: Run, onset: Spell, suspect: Suspect, accomplice: Suspect?) -> Caus
 
   // The share is how much of the way back to clear water the replay gets.
   without = run.replay(changes, troubles, from, onset.last)
-  replayed = onset.average(without.map(gauges => gauges.cloudiness))
-  real = onset.average(run.cloudiness())
-  share = ramp(replayed, real, clear_water)
-  if share < least_share { none } else { Cause { suspect, accomplice, share, without } }
+  replayed = without.map(gauges => gauges.cloudiness)
+  share = ramp(onset.average(replayed), onset.average(run.cloudiness()), clear_water)
+  is_decisive = accused is [:action(move)]
+    and move.is_easily_masked(run.upsets)
+    and onset.cloudy_hours(replayed) == 0
+  if share < least_share and (not is_decisive or is_too_soon_to_tell(run, onset)) { return none }
+  Cause { suspect, accomplice, share, is_decisive, without }
 }
 
 // If either of two things was enough to cloud the water, then undoing just one shows nothing.
@@ -99,6 +123,13 @@ fn actions_before(run: Run, troubles: [Upset], onset: Spell) -> List<Action> {
     moves = suspects.moves(run.changes, control, onset.last)
       .filter(move => not move.was_called_for(troubles))
     actions.append(moves + suspects.habits(moves, onset.last))
+  }
+
+  // An easing that began at the usual setting, or below it, is among the moves already.
+  for easing in suspects.easings(run.changes, troubles, onset.last) {
+    if not actions.any(move => easing == Action { ..move, until: easing.until }) {
+      actions.push(easing)
+    }
   }
 
   for upset in troubles {
@@ -153,8 +184,9 @@ fn fair(actions: [Action], readings: [Gauges], onset: Spell) -> List<Action> {
 }
 
 // A single move comes before an oversight, then a habit, and then what nobody could help.
-// Of two that explain about as much, the later is the one that tipped the plant over.
-fn rank(cause: Cause) -> (Bool, Int, Int, Int) {
+// Of two that explain about as much, the later is the one that tipped the plant over. Of two
+// replays of one move, the better is the one that leaves its control where it was.
+fn rank(cause: Cause) -> (Bool, Int, Int, Int, Bool) {
   kind = match cause.suspect {
     :action(action) if action.slip is :moved(_) => 0
     :action(action) if action.slip != :habit => 1
@@ -163,21 +195,42 @@ fn rank(cause: Cause) -> (Bool, Int, Int, Int) {
   }
 
   fifths = (cause.share * 5.0).round().to_int_clamped(0, 5)
-  (cause.share < leading_share, kind, -fifths, -cause.suspect.hour())
+  is_swing = cause.suspect is :action(move) and move.slip is :moved(from) and move.instead != from
+  (cause.share < leading_share, kind, -fifths, -cause.suspect.hour(), is_swing)
 }
 
-// Keeps only the first cause for each way in which a control was wrong.
-fn without_repeats(take causes: List<Cause>) -> List<Cause> {
-  var kept = List<Cause>(), seen = Set<(Control, Bool)>()
-  for cause in take causes {
-    if cause.suspect is :action(action) {
-      fault = (action.control, action.was_too_low())
-      if seen.has(fault) { continue }
-      seen.add(fault)
-    }
+// Moves each decisive move up until only her actions on other controls are ahead of it. The latest
+// is lifted last, and so ends up first.
+fn lift_decisive(edit causes: List<Cause>) {
+  decisive = causes.filter(cause => cause.is_decisive).reversed()
+  for lifted in decisive.sorted_by(cause => cause.suspect.hour()) {
+    :action(move) = lifted.suspect else panic("only a move is decisive")
+    from = causes.find(lifted) else panic("it came from this list")
+    to = causes[..from].find_where(cause => match cause.suspect {
+      :action(action) => action.control == move.control or action.hour < handover
+      :upset(_) => true
+    })
 
-    kept.push(cause)
+    causes.insert(to else from, causes.remove(from))
+  }
+}
+
+fn without_repeats(take causes: List<Cause>) -> List<Cause> {
+  var kept = List<Cause>()
+  for cause in take causes {
+    if not kept.any(higher => higher.stands_for(cause)) { kept.push(cause) }
   }
 
   kept
+}
+
+// Whether naming this cause leaves no need to name one that ranks lower.
+fn Cause.stands_for(self, lower: Cause) -> Bool {
+  (:action(named), :action(other)) = (@suspect, lower.suspect) else return false
+  if named.control != other.control { return false }
+
+  // A decisive move only gives way to one that its own replay undoes as well.
+  if lower.is_decisive { return named.hour < other.until }
+  if @is_decisive and other.hour <= named.hour { return true }
+  named.was_too_low() == other.was_too_low()
 }

@@ -138,3 +138,26 @@ test "easing off as one storm drains away isn't blamed for the next" {
   )
   expect told(run)[0] == "You left the return flow at 275 m³/h as a storm arrived"
 }
+
+test "a move that only just tipped the water over is named, but after a worse one elsewhere" {
+  run = play(
+    :blower,
+    [
+      (march(15, 15), :return_flow, 200),
+      (march(16, 4), :air, 35),
+      (march(17, 19), :return_flow, 700),
+      (march(18, 10), :return_flow, 400),
+      (march(18, 22), :return_flow, 200),
+      (march(19, 20), :return_flow, 625),
+    ],
+    0,
+  )
+  stories = explained(run, march(20, 14))
+  expect headlines(stories) == [
+    "You lowered the air from 60 to 35%",
+    "You lowered the return flow from 700 to 400 m³/h",
+    "A storm arrived",
+    "A blower failed",
+  ]
+  expect stories[1].otherwise.ends_with("28 mg/L instead of 32 mg/L, and the water stays clear.")
+}

@@ -3,6 +3,7 @@ import ./advice { storm_return }
 import ./calendar { Hour }
 import ./controls { Change, Control, Settings, settings_at }
 import ./plant { Gauges }
+import ./shifts { handover }
 import ./targets
 import ./upsets { Upset, conditions_at }
 
@@ -70,6 +71,65 @@ pub fn moves(changes: [Change], control: Control, end: Hour) -> List<Action> {
   }
 
   found
+}
+
+// Each time before `end` that an upset's remedy was lowered while it lasted, to whatever setting.
+pub fn easings(changes: [Change], troubles: [Upset], end: Hour) -> List<Action> {
+  var found = List<Action>()
+  for upset in troubles {
+    control = upset.remedy()
+    own = changes.filter(change => change.control == control and change.hour < end)
+    var from = settings_at(own.filter(change => change.hour < upset.start), end).get(control)
+    for step in drags(own.filter(change => upset.is_on(change.hour)), from) {
+      (hour, actual) = (step.hour, step.value)
+      if actual < from {
+        restored =
+          own.first_where(later => later.hour > hour and later.value >= from)?.hour else end
+
+        // The air that suits one blower would tear the flocs once there are two again.
+        limit = if control == :air { upset.end() } else { next_forecast(troubles, hour) else end }
+        until = min(restored, limit)
+        found.push(Action { slip: :moved(from), control, hour, until, actual, instead: from })
+      }
+
+      from = actual
+    }
+  }
+
+  found
+}
+
+// A high return flow isn't replayed past this hour. Each storm calls for its own answer, and it's
+// no lesson that the pump could have been left running since the last one.
+fn next_forecast(troubles: [Upset], hour: Hour) -> Hour? {
+  troubles
+    .filter(upset => upset.kind is :storm(_) and upset.known_from() > hour)
+    .map(upset => upset.known_from())
+    .min()
+}
+
+pub fn Action.is_her_move(self) -> Bool { @slip is :moved(_) and @hour >= handover }
+
+// Whether it's a move of hers for which something else would tend to get the blame.
+pub fn Action.is_easily_masked(self, troubles: [Upset]) -> Bool {
+  @is_her_move() and @eases_off(troubles)
+}
+
+fn Action.eases_off(self, troubles: [Upset]) -> Bool {
+  @was_too_low() and troubles.any(upset => upset.remedy() == @control and upset.is_on(@hour))
+}
+
+// The same move, to be undone alone: its control stays where it was until it's next moved.
+pub fn Action.alone(self, changes: [Change], troubles: [Upset], end: Hour) -> Action {
+  :moved(from) = @slip else panic("only a move can be undone alone")
+  since = changes.filter(change => change.control == @control and @hour <= change.hour < end)
+  drag_end = since.find_where(change => change.value == @actual) else panic("a move has a change")
+  var until = since.get(drag_end + 1)?.hour else end
+  if @control == :return_flow and from > Settings {}.return_flow {
+    until = min(until, next_forecast(troubles, @hour) else end)
+  }
+
+  Action { ..self, until, instead: from }
 }
 
 // A control's repeated moves to one side, taken as one action. Each alone may do little harm.

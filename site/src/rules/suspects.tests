@@ -44,3 +44,16 @@ test "an upset that was answered leaves no oversight" {
   expect outline(oversights(air([(10, 100)]), failure, 99)) == [(30, 99, 100, 60)]
   expect oversights(air([(10, 100), (30, 60)]), failure, 99) == []
 }
+
+test "an easing is only what was lowered during the upset, and its replay ends with a repair" {
+  failures = [Upset { kind: :blower_failure, start: 10, hours: 40 }]
+  changes = air([(2, 100), (8, 90), (10, 80), (12, 70), (20, 95), (48, 75), (50, 60)])
+  expect outline(easings(changes, failures, 99)) == [(10, 20, 70, 90), (48, 50, 75, 95)]
+  expect easings(changes, failures, 10) == []
+  expect easings(changes, [Upset { ..failures[0], kind: :storm(900) }], 99) == []
+}
+
+test "a move that's undone alone lasts until the next, and isn't held at the usual setting" {
+  changes = air([(10, 100), (30, 50), (32, 20), (50, 30)])
+  expect outline([moves(changes, :air, 99)[1].alone(changes, [], 99)]) == [(30, 50, 20, 100)]
+}

@@ -1,6 +1,7 @@
 // What the world does to the plant: the town's daily rhythm, storms and failed blowers.
 import math { tau }
 import ./calendar { Hour }
+import ./controls { Control }
 
 // The average inflow in dry weather, in m³/h.
 pub const dry_flow = 420.0
@@ -13,6 +14,9 @@ pub data Upset { kind: Kind, start: Hour, hours: Hour }
 pub fn Upset.title(self) -> Text {
   if @kind is :storm(_) { "Storm" } else { "Blower failure" }
 }
+
+// The control that has to be kept up while it lasts.
+pub fn Upset.remedy(self) -> Control { if @kind is :storm(_) { :return_flow } else { :air } }
 
 pub fn Upset.end(self) -> Hour { @start + @hours }
 

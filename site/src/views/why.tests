@@ -65,6 +65,31 @@ test "easing off in a storm is named, and she can go back to that hour" {
   expect hour_shown(tab) == march(10, 8) and tab.value("Return flow") == "600"
 }
 
+test "a move that barely made the difference is named once a brief spell has cleared" {
+  tab = open_tab("/")
+  start_shift(tab, "The failed blower")
+  for (hour, control, value) in [
+    (march(9, 11), "Air", "90"),
+    (march(9, 21), "Air", "20"),
+    (march(10, 20), "Air", "5"),
+    (march(11, 21), "Return flow", "600"),
+    (march(13, 11), "Air", "50"),
+  ] {
+    skip_to(tab, hour)
+    tab.type(control, value)
+  }
+
+  skip_to(tab, march(18, 12))
+  expect tab.texts(css(".cause strong"))
+    == ["You lowered the air from 90 to 20%", "A storm arrived"]
+  tab.click("+1 hour")
+  expect tab.texts(css(".cause strong")) == [
+    "You lowered the air from 20 to 5%",
+    "You lowered the air from 90 to 20%",
+    "A storm arrived",
+  ]
+}
+
 test "an old lesson about removing too little gets a warning once the sludge is young" {
   warning = "That was then. The sludge is below its target age now, so don't remove more."
   tab = open_tab("/")
