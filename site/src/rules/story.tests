@@ -161,3 +161,29 @@ test "a move that only just tipped the water over is named, but after a worse on
   ]
   expect stories[1].otherwise.ends_with("28 mg/L instead of 32 mg/L, and the water stays clear.")
 }
+
+test "removing too much too soon is put down to her, and the first spell to Sam alone" {
+  run = play(:stripped, [(handover, :removal, 5), (march(13, 8), :removal, 25)], march(19, 0))
+  stories = explained(run, march(17, 12))
+  expect lead(stories) == ("You raised sludge removal from 5 to 25% a day", "Mar 13, 08:00")
+  expect stories[0].otherwise.ends_with("the water stays clear.")
+  expect headlines(explained(run, march(8, 1)))
+    == ["Sam raised sludge removal from 12 to 35% a day"]
+}
+
+fn cut_in_month(hour: Hour) -> Run {
+  play(:month, [(handover, :return_flow, 725), (handover, :removal, 12), (hour, :air, 20)], 0)
+}
+
+test "her cut of the air is blamed, though Sam had cut it before" {
+  stories = explained(cut_in_month(march(9, 8)), march(9, 14))
+  expect lead(stories) == ("You lowered the air from 45 to 20%", "Mar 9, 08:00")
+  expect stories[0].otherwise.ends_with("the water stays clear.")
+}
+
+test "her cut follows Sam's if the water would have clouded without it, though less" {
+  stories = explained(cut_in_month(march(12, 8)), march(12, 15))
+  expect headlines(stories)[..2]
+    == ["Sam lowered the air from 60 to 45%", "You lowered the air from 45 to 20%"]
+  expect stories[1].otherwise.ends_with("though the water still turns cloudy.")
+}
