@@ -1,6 +1,6 @@
 import random
-import ./calendar { march, stamp }
-import ./controls { Change, settings_at }
+import ./calendar { Hour, march, stamp }
+import ./controls { Change, Settings, settings_at }
 import ./plays { drawn, play }
 import ./shifts { handover }
 
@@ -148,13 +148,22 @@ fn expect_named_if_decisive(run: Run, change: Change) {
   }
 }
 
-// She's not expected to leave the pump running until a storm that hadn't been forecast.
+// She's never told to have removed more of a young sludge, or to have left the pump running for a
+// storm that hadn't been forecast.
 fn is_excused(run: Run, change: Change, onset: Spell) -> Bool {
-  change.control == :return_flow
-    and setting_before(run, change) > 275
-    and run.upsets.any(
-      upset => upset.kind is :storm(_) and change.hour + 24 < upset.start < onset.last
-    )
+  before = setting_before(run, change)
+  match change.control {
+    :air => false
+    :removal => before > change.value and was_young(run, change.hour, onset.last)
+    :return_flow => before > 275
+      and run.upsets.any(
+        upset => upset.kind is :storm(_) and change.hour + 24 < upset.start < onset.last
+      )
+  }
+}
+
+fn was_young(run: Run, from: Hour, to: Hour) -> Bool {
+  any hour in from..=to { run.gauges_at(hour).age < 5.0 }
 }
 
 test "easing off during an upset is named first whenever it made the difference" (seed: u16) {
@@ -171,6 +180,41 @@ test "easing off during an upset is named first whenever it made the difference"
 
     if is_needed and change.value < setting_before(run, change) {
       expect_named_if_decisive(run, change)
+    }
+  }
+}
+
+test "so is a move away from the usual, though that control was moved that way before" (seed: u16) {
+  set_time_limit(120s)
+  (shift, moves) = drawn(seed)
+  run = play(shift, moves, shift.end())
+  for i, change in run.changes {
+    heading = (change.value - setting_before(run, change)).sign()
+    is_away = (change.value - Settings {}.get(change.control)).sign() == heading
+    is_repeat = run.changes[..i].any(earlier => {
+      earlier.control == change.control
+        and (earlier.value - setting_before(run, earlier)).sign() == heading
+    })
+
+    // More air for a failed blower is right, and is only blamed from the repair.
+    is_right = change.control == :air
+      and heading > 0
+      and upsets.conditions_at(run.upsets, change.hour).is_blower_out
+    if is_away and is_repeat and not is_right { expect_named_if_decisive(run, change) }
+  }
+}
+
+test "no cause's replay removes more of a sludge that was too young" (seed: u16) {
+  set_time_limit(120s)
+  (shift, moves) = drawn(seed)
+  run = play(shift, moves, shift.end())
+  for spell in spells.find(run.cloudiness()) {
+    for cause in of(run, spell) {
+      for suspect in [cause.suspect, cause.accomplice else cause.suspect] {
+        :action(action) = suspect else continue
+        if action.control != :removal or action.instead <= action.actual { continue }
+        expect not was_young(run, action.hour, spell.onset().last)
+      }
     }
   }
 }
