@@ -69,7 +69,7 @@ pub fn of(run: Run, spell: Spell) -> List<Cause> {
 // Tries a move with nothing else undone, unless that's just what its ordinary trial does.
 fn decisive_alone(run: Run, troubles: [Upset], onset: Spell, suspect: Suspect) -> Cause? {
   :action(move) = suspect else return none
-  if not move.is_easily_masked(troubles) { return none }
+  if not move.is_easily_masked(run.changes, troubles) { return none }
   lone = move.alone(run.changes, troubles, onset.last)
   if lone == move { return none }
   cause = try trial(run, onset, :action(lone), none)
@@ -99,7 +99,7 @@ fn trial(run: Run, onset: Spell, suspect: Suspect, accomplice: Suspect?) -> Caus
   replayed = without.map(gauges => gauges.cloudiness)
   share = ramp(onset.average(replayed), onset.average(run.cloudiness()), clear_water)
   is_decisive = accused is [:action(move)]
-    and move.is_easily_masked(run.upsets)
+    and move.is_easily_masked(run.changes, run.upsets)
     and onset.cloudy_hours(replayed) == 0
   if share < least_share and (not is_decisive or is_too_soon_to_tell(run, onset)) { return none }
   Cause { suspect, accomplice, share, is_decisive, without }
@@ -232,5 +232,6 @@ fn Cause.stands_for(self, lower: Cause) -> Bool {
   // A decisive move only gives way to one that its own replay undoes as well.
   if lower.is_decisive { return named.hour < other.until }
   if @is_decisive and other.hour <= named.hour { return true }
+  if other.is_her_move() and other.hour > named.hour { return false }
   named.was_too_low() == other.was_too_low()
 }

@@ -155,11 +155,13 @@ test "a move that only just tipped the water over is named, but after a worse on
   stories = explained(run, march(20, 14))
   expect headlines(stories) == [
     "You lowered the air from 60 to 35%",
+    "You raised the return flow from 200 to 625 m³/h",
     "You lowered the return flow from 700 to 400 m³/h",
     "A storm arrived",
     "A blower failed",
   ]
-  expect stories[1].otherwise.ends_with("28 mg/L instead of 32 mg/L, and the water stays clear.")
+  expect stories[1].otherwise.ends_with("the water stays clear.")
+  expect stories[2].otherwise.ends_with("28 mg/L instead of 32 mg/L, and the water stays clear.")
 }
 
 test "removing too much too soon is put down to her, and the first spell to Sam alone" {

@@ -110,9 +110,19 @@ fn next_forecast(troubles: [Upset], hour: Hour) -> Hour? {
 
 pub fn Action.is_her_move(self) -> Bool { @slip is :moved(_) and @hour >= handover }
 
-// Whether it's a move of hers for which something else would tend to get the blame.
-pub fn Action.is_easily_masked(self, troubles: [Upset]) -> Bool {
-  @is_her_move() and @eases_off(troubles)
+// Whether it's a move of hers for which an upset, or an earlier move, would tend to get the blame.
+pub fn Action.is_easily_masked(self, changes: [Change], troubles: [Upset]) -> Bool {
+  @is_her_move() and (@eases_off(troubles) or @is_repeat(changes))
+}
+
+fn Action.is_repeat(self, changes: [Change]) -> Bool {
+  var from = Settings {}.get(@control)
+  for change in changes.filter(change => change.control == @control and change.hour < @hour) {
+    if is_beyond(change.value, from, @was_too_low()) { return true }
+    from = change.value
+  }
+
+  false
 }
 
 fn Action.eases_off(self, troubles: [Upset]) -> Bool {

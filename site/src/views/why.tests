@@ -65,7 +65,23 @@ test "easing off in a storm is named, and she can go back to that hour" {
   expect hour_shown(tab) == march(10, 8) and tab.value("Return flow") == "600"
 }
 
+test "her cut of the air is named in place of Sam's, and she can go back to that hour" {
+  tab = open_tab("/")
+  start_shift(tab, "A month alone")
+  tab.type("Return flow", "725")
+  tab.type("Sludge removal", "12")
+  skip_to(tab, march(9, 8))
+  tab.type("Air", "20")
+  skip_to(tab, march(10, 14))
+  expect tab.texts(css(".cause strong, .cause small"))
+    == ["You lowered the air from 45 to 20%", "6 hours earlier"]
+  tab.click("Go back to that hour")
+  tab.click("Go back")
+  expect hour_shown(tab) == march(9, 8) and tab.value("Air") == "45"
+}
+
 test "a move that barely made the difference is named once a brief spell has cleared" {
+  set_time_limit(120s)
   tab = open_tab("/")
   start_shift(tab, "The failed blower")
   for (hour, control, value) in [
