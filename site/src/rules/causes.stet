@@ -229,9 +229,11 @@ fn Cause.stands_for(self, lower: Cause) -> Bool {
   (:action(named), :action(other)) = (@suspect, lower.suspect) else return false
   if named.control != other.control { return false }
 
-  // A decisive move only gives way to one that its own replay undoes as well.
-  if lower.is_decisive { return named.hour < other.until }
-  if @is_decisive and other.hour <= named.hour { return true }
+  // An earlier action can still be the greater cause, or have been decisive without undoing this.
+  if @is_decisive and other.hour < named.hour {
+    return @share >= leading_share and (not lower.is_decisive or named.hour < other.until)
+  }
+
   if other.is_her_move() and other.hour > named.hour { return false }
   named.was_too_low() == other.was_too_low()
 }

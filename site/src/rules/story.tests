@@ -189,3 +189,9 @@ test "her cut follows Sam's if the water would have clouded without it, though l
     == ["Sam lowered the air from 60 to 45%", "You lowered the air from 45 to 20%"]
   expect stories[1].otherwise.ends_with("though the water still turns cloudy.")
 }
+
+test "the last straw leads, and the greater move before it follows" {
+  run = play(:first_storm, [(handover, :air, 90), (march(9, 8), :air, 95)], march(10, 2))
+  expect headlines(explain(run, spells.find(run.cloudiness())[1]))
+    == ["You raised the air from 90 to 95%", "You raised the air from 60 to 90%"]
+}
