@@ -24,8 +24,8 @@ live evidence = lab.reported(desk.current.samples, :bulkiness, desk.now).size
 live suspects = @stories.map(told => told.headline)
 live spell_count = @all_spells.size
 
-// An explanation takes many replays, and once the onset is over only a lab result can add to it. As
-// a live value, it would be worked out again at every hour.
+// An explanation takes many replays, and once the onset is known to be over only a lab result can
+// add to it. As a live value, it would be worked out again at every hour.
 task look_into_spell {
   restart on @onset, @is_too_soon, @shift, @evidence
 

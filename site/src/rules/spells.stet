@@ -16,7 +16,9 @@ pub data Spell { key first: Hour, last: Hour }
 pub fn Spell.onset(self) -> Spell { Spell { ..self, last: min(@last, @first + onset_hours - 1) } }
 
 // Whether the water is cloudy now, with some of the spell's first day still to come.
-pub fn Spell.is_unfolding(self, now: Hour) -> Bool { @last == now and now < @first + onset_hours - 1 }
+pub fn Spell.is_unfolding(self, now: Hour) -> Bool {
+  @last == now and now < @first + onset_hours - 1
+}
 
 // Here and below, `cloudiness` has a reading for every hour.
 pub fn Spell.cloudy_hours(self, cloudiness: [F64]) -> Int {

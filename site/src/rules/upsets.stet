@@ -16,7 +16,9 @@ pub fn Upset.title(self) -> Text {
 }
 
 // The control that has to be kept up while it lasts.
-pub fn Upset.remedy(self) -> Control { if @kind is :storm(_) { :return_flow } else { :air } }
+pub fn Upset.remedy(self) -> Control {
+  if @kind is :storm(_) { :return_flow } else { :air }
+}
 
 pub fn Upset.end(self) -> Hour { @start + @hours }
 
