@@ -29,6 +29,9 @@ pub table Reason | words: Str {
 pub data Tip { key control: Control, from: Int, to: Int, reason: Reason }
 
 pub fn Tip.instruction(self) -> Text {
+  claim if @to < @from { result == "Lower {@control.noun} to {@control.show(@to)}" }
+  claim if @to > @from { result == "Raise {@control.noun} to {@control.show(@to)}" }
+
   "{if @to > @from { "Raise" } else { "Lower" }} {@control.noun} to {@control.show(@to)}"
 }
 
@@ -43,23 +46,48 @@ data Situation {
   is_storm_near: Bool,
 }
 
+spec fn advises(given: [Tip], control: Control, to: Int) -> Bool {
+  any tip in given { tip.control == control and tip.to == to }
+}
+
+// These claims spell out their numbers, so that a slip in a constant breaks them.
 pub fn tips(run: Run) -> List<Tip> {
+  spec is_young = run.gauges().age < 5.0
+  spec stock = run.solids().present()
+  spec set = run.settings()
+
   // Removing more sludge is never advised while its age is below target.
   claim every tip in result {
-    if tip.control == :removal and run.gauges().age < targets.youngest {
-      tip.to < run.settings().removal
-    }
+    if tip.control == :removal and is_young { tip.to < set.removal }
   }
 
   // Age lags days behind a washout, so nor is it advised while the plant is short of sludge.
   claim every tip in result {
-    if tip.control == :removal and run.solids().present() < usual_stock {
-      tip.to < run.settings().removal
+    if tip.control == :removal and stock < usual_stock { tip.to < set.removal }
+  }
+
+  // Nor is she left to strip the plant in silence, whether the age has fallen yet or not.
+  claim if is_young and set.removal > 5 { advises(result, :removal, 5) }
+  claim if not is_young and stock <= usual_stock and set.removal >= 16 {
+    advises(result, :removal, 12)
+  }
+
+  // A failed blower, its repair and a storm each get their answer.
+  claim if run.conditions().is_blower_out and set.air < 100 { advises(result, :air, 100) }
+  claim if not run.conditions().is_blower_out and set.air > 75 { advises(result, :air, 60) }
+  claim every upset in run.upsets {
+    if upset.kind is :storm(_)
+        and upset.start - 24 <= run.now() < upset.start + upset.hours
+        and set.return_flow < 600 {
+      advises(result, :return_flow, 600)
     }
   }
 
-  claim every tip in result {
-    tip.from == run.settings().get(tip.control) and tip.to != tip.from
+  // Each tip can be taken, and no two disagree.
+  claim every tip in result { tip.from == set.get(tip.control) and tip.to != tip.from }
+  claim every tip in result { tip.control.least <= tip.to <= tip.control.most }
+  claim every i in 0..result.size {
+    every earlier in 0..i { result[earlier].control != result[i].control }
   }
 
   Situation {

@@ -41,10 +41,36 @@ pub fn Settings.set(edit self, control: Control, value: Int) {
 pub data Change { hour: Hour, control: Control, value: Int }
 pub Change is Json
 
+// Where a control stands at an hour: where its last change put it, or else at its usual setting.
+pub spec fn setting_at(changes: [Change], control: Control, hour: Int) -> Int {
+  own = changes.filter(change => change.control == control and change.hour <= hour)
+  latest = own.last() else return Settings {}.get(control)
+  max(control.least, min(latest.value, control.most))
+}
+
+// Taking back one control's change leaves the others as they stood.
+pub proof fn others_stand(changes: [Change], control: Control, hour: Int, other: Control) {
+  require other != control
+
+  spec kept = changes.filter(change => change.hour != hour or change.control != control)
+  claim setting_at(kept, other, hour) == setting_at(changes, other, hour)
+
+  if changes.size > 0 {
+    others_stand(changes[..changes.size - 1], control, hour, other)
+  }
+}
+
 // The changes have to be in the order that they were made.
 pub fn settings_at(changes: [Change], hour: Hour) -> Settings {
+  claim every control: Control { result.get(control) == setting_at(changes, control, hour) }
+  claim every control: Control { control.least <= result.get(control) <= control.most }
+
   var settings = Settings {}
-  for change in changes {
+  for i, change in changes {
+    invariant every control: Control {
+      settings.get(control) == setting_at(changes[..i], control, hour)
+    }
+
     if change.hour <= hour { settings.set(change.control, change.value) }
   }
 

@@ -74,6 +74,16 @@ pub fn Run.advance_to(edit self, hour: Hour) {
 
 // Only the last setting in an hour counts, so moving a slider and moving it back leaves no record.
 pub fn Run.set(edit self, control: Control, value: Int) {
+  claim if not @is_over() and control.least <= value <= control.most {
+    @settings().get(control) == value
+  }
+
+  claim every other: Control {
+    if other != control { @settings().get(other) == old @settings().get(other) }
+  } by {
+    if other != control { controls.others_stand(old @changes, control, @now(), other) }
+  }
+
   if @is_over() { return }
   hour = @now()
   @changes.retain(change => change.hour != hour or change.control != control)
