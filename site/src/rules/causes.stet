@@ -40,22 +40,44 @@ pub data Cause {
   without: List<Gauges>,
 }
 
-// Whether the replay removes more sludge than was removed then, or than is being removed now.
-pub fn Cause.replays_more_removal(self, removal_now: Int) -> Bool {
-  [@suspect, @accomplice else @suspect].any(suspect => {
+// Hindsight is advice too. So nobody is told that they should have removed more sludge, if its age
+// was below target at any hour from their action to the end of the spell's onset.
+spec fn Suspect.is_fair(self, run: Run, onset: Spell) -> Bool {
+  :action(action) = self else return true
+  if action.control != :removal or action.instead <= action.actual { return true }
+  every hour in action.hour..=min(onset.last, run.now()) { not (run.gauges_at(hour).age < 5.0) }
+}
+
+pub spec fn Cause.is_fair(self, run: Run, onset: Spell) -> Bool {
+  @suspect.is_fair(run, onset) and (@accomplice else @suspect).is_fair(run, onset)
+}
+
+// An old lesson mustn't be read as advice for a sludge that has since become too young. So it gets
+// a warning if its replay removes more than was removed then, or than is being removed now.
+pub fn Cause.needs_warning(self, run: Run) -> Bool {
+  claim result
+    == (run.gauges().age < 5.0 and any action: Action {
+      (@suspect == :action(action) or @accomplice == some(Suspect.action(action)))
+        and action.control == :removal
+        and (action.instead > action.actual or action.instead > run.settings().removal)
+    })
+
+  run.gauges().age < targets.youngest and [@suspect, @accomplice else @suspect].any(suspect => {
     suspect is :action(action)
       and action.control == :removal
-      and action.instead > min(action.actual, removal_now)
+      and action.instead > min(action.actual, run.settings().removal)
   })
 }
 
 // The causes of a spell's first day, with the one to learn from first.
 pub fn of(run: Run, spell: Spell) -> List<Cause> {
+  claim every cause in result { cause.is_fair(run, spell.onset()) }
+
   onset = spell.onset()
   troubles = run.upsets.filter(upset => upset.start < onset.last)
   actions = likeliest(actions_before(run, troubles, onset), onset)
   lineup = troubles.map(upset => Suspect.upset(upset))
-    + fair(actions, run.trace(), onset).map(action => Suspect.action(action))
+    + fair(actions, run, onset).map(action => Suspect.action(action))
 
   var causes = lineup.filter_map(
     suspect => decisive_alone(run, troubles, onset, suspect) else trial(run, onset, suspect, none)
@@ -68,6 +90,8 @@ pub fn of(run: Run, spell: Spell) -> List<Cause> {
 
 // Tries a move with nothing else undone, unless that's just what its ordinary trial does.
 fn decisive_alone(run: Run, troubles: [Upset], onset: Spell, suspect: Suspect) -> Cause? {
+  claim if suspect.is_fair(run, onset) and result is some(cause) { cause.is_fair(run, onset) }
+
   :action(move) = suspect else return none
   if not move.is_easily_masked(run.changes, troubles) { return none }
   lone = move.alone(run.changes, troubles, onset.last)
@@ -83,6 +107,8 @@ pub fn is_too_soon_to_tell(run: Run, spell: Spell) -> Bool {
 
 // Gives none if the water would have been about as cloudy without the accused.
 fn trial(run: Run, onset: Spell, suspect: Suspect, accomplice: Suspect?) -> Cause? {
+  claim if result is some(cause) { cause.suspect == suspect and cause.accomplice == accomplice }
+
   var accused: List<Suspect> = [suspect]
   if accomplice is some(other) { accused.push(other) }
   var changes = copy run.changes, troubles = copy run.upsets, from = onset.last
@@ -107,6 +133,10 @@ fn trial(run: Run, onset: Spell, suspect: Suspect, accomplice: Suspect?) -> Caus
 
 // If either of two things was enough to cloud the water, then undoing just one shows nothing.
 fn guiltiest_pair(run: Run, onset: Spell, lineup: [Suspect]) -> List<Cause> {
+  claim if lineup.all(suspect => suspect.is_fair(run, onset)) {
+    every cause in result { cause.is_fair(run, onset) }
+  }
+
   var pairs = List<Cause>()
   for i, suspect in lineup[..min(lineup.size, most_paired)] {
     pairs.append(lineup[..i].filter_map(other => trial(run, onset, suspect, other)))
@@ -167,17 +197,11 @@ fn likeliest(take actions: List<Action>, onset: Spell) -> List<Action> {
   actions
 }
 
-// Hindsight is advice too. So nobody is told that they should have removed more sludge, if its age
-// was below target at any hour from their action to the end of the spell's onset.
-fn fair(actions: [Action], readings: [Gauges], onset: Spell) -> List<Action> {
-  claim every action in result {
-    if action.control == :removal and action.instead > action.actual {
-      every hour in action.hour..=onset.last { not (readings[hour].age < targets.youngest) }
-    }
-  }
+fn fair(actions: [Action], run: Run, onset: Spell) -> List<Action> {
+  claim every action in result { Suspect.action(action).is_fair(run, onset) }
 
   last_young =
-    readings[..=onset.last].find_last_where(gauges => gauges.age < targets.youngest) else -1
+    run.trace()[..=onset.last].find_last_where(gauges => gauges.age < targets.youngest) else -1
   actions.filter(
     action => action.control != :removal or not action.was_too_low() or action.hour > last_young
   )
@@ -202,6 +226,8 @@ fn rank(cause: Cause) -> (Bool, Int, Int, Int, Bool) {
 // Moves each decisive move up until only her actions on other controls are ahead of it. The latest
 // is lifted last, and so ends up first.
 fn lift_decisive(edit causes: List<Cause>) {
+  claim is_permutation(causes, old causes)
+
   decisive = causes.filter(cause => cause.is_decisive).reversed()
   for lifted in decisive.sorted_by(cause => cause.suspect.hour()) {
     :action(move) = lifted.suspect else panic("only a move is decisive")
@@ -216,6 +242,10 @@ fn lift_decisive(edit causes: List<Cause>) {
 }
 
 fn without_repeats(take causes: List<Cause>) -> List<Cause> {
+  claim every cause in result {
+    any given in causes { identical(cause, given) }
+  }
+
   var kept = List<Cause>()
   for cause in take causes {
     if not kept.any(higher => higher.stands_for(cause)) { kept.push(cause) }

@@ -18,6 +18,8 @@ pub data Step { hour: Hour, words: Text }
 pub data Story { cause: Cause, headline: Text, steps: List<Step>, otherwise: Text }
 
 pub fn explain(run: Run, spell: Spell) -> List<Story> {
+  claim every story in result { story.cause.is_fair(run, spell.onset()) }
+
   onset = spell.onset()
   causes.of(run, spell).map(cause => Story {
     cause,

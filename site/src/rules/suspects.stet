@@ -15,6 +15,9 @@ pub type Slip = moved(from: Int) | habit | storm_came | blower_failed | blower_m
 
 // From `hour`, a control was at `actual`. It could have been held at `instead`, up to `until`.
 pub data Action { slip: Slip, control: Control, hour: Hour, until: Hour, actual: Int, instead: Int }
+  // A move went the same way from where it began as from `instead`, so undoing it alone can't turn
+  // a charge of too much into one of too little.
+  where if slip is :moved(from) { (actual < from) == (actual < instead) }
 
 pub fn Action.was_too_low(self) -> Bool { @actual < @instead }
 

@@ -65,9 +65,7 @@ view Telling(story: Story) {
     }
   </ol>
 
-  // An old lesson mustn't be read as advice for a sludge that has since become too young.
-  if story.cause.replays_more_removal(desk.settings.removal)
-      and Meter.age.level(desk.gauges.age) == :low {
+  if story.cause.needs_warning(desk.current) {
     <p class="alert warning">
       "That was then. The sludge is below its target age now, so don't remove more."
     </p>
