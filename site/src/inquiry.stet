@@ -2,7 +2,6 @@
 import ./desk
 import ./rules/calendar { Hour }
 import ./rules/causes
-import ./rules/lab
 import ./rules/spells
 import ./rules/story { Story, explain }
 
@@ -20,7 +19,7 @@ pub live story = @stories.get(@chosen_story)
 live onset = @spell.map(found => found.onset())
 live is_too_soon = @onset.map(found => causes.is_too_soon_to_tell(desk.current, found))
 live shift = desk.current.shift
-live evidence = lab.reported(desk.current.samples, :bulkiness, desk.now).size
+live evidence = desk.current.reported(:bulkiness).size
 live suspects = @stories.map(told => told.headline)
 live spell_count = @all_spells.size
 

@@ -21,7 +21,7 @@ pub fn of(run: Run) -> Bookmark {
     shift: run.shift,
     now: run.now(),
     changes: run.changes.filter(change => change.hour >= handover),
-    extra_samples: run.samples.map(sample => sample.taken).filter(hour => not lab.is_routine(hour)),
+    extra_samples: run.sampled().filter(hour => not lab.is_routine(hour)),
   }
 }
 

@@ -47,7 +47,7 @@ fn at_most(label: Str, count: Int, most: Int) -> Goal {
 // A result that isn't back yet doesn't count, or the score would give it away. Nor does an extra
 // sample, so that she's never the worse for checking.
 fn bad_results(run: Run, assay: Assay) -> Int {
-  lab.reported(run.samples, assay, run.now())
+  run.reported(assay)
     .filter(point => point.taken > handover and lab.is_routine(point.taken))
     .count(point => point.value > assay.limit)
 }

@@ -1,4 +1,5 @@
 // The lab, which takes days to report on a sample. Values are in tenths of the test's unit.
+import fields
 import ./calendar { Hour }
 import ./plant { Plant }
 import ./settling
@@ -17,7 +18,22 @@ pub fn show(tenths: Int) -> Text { "{tenths / 10}.{tenths % 10}" }
 // A sealed bottle. Only this file can read what's in it.
 pub type Sample { pub readonly taken: Hour, ammonia: Int, bulkiness: Int, waste: Int }
 
+// What a test finds in the aerated tank.
+pub spec fn Assay.measure(self, plant: Plant) -> Int {
+  match self {
+    :ammonia => tenths(plant.water.ammonia)
+    :bulkiness => tenths(settling.bulkiness(plant.solids.aerating))
+    :waste => tenths(plant.water.waste)
+  }
+}
+
+pub spec fn Sample.is_from(self, plant: Plant) -> Bool {
+  every assay: Assay { @value(assay) == assay.measure(plant) }
+}
+
 pub fn Sample.new(plant: Plant, taken: Hour) -> Sample {
+  claim result.taken == taken and result.is_from(plant)
+
   Sample {
     taken,
     ammonia: tenths(plant.water.ammonia),
@@ -36,11 +52,24 @@ fn Sample.value(self, assay: Assay) -> Int {
   }
 }
 
-pub fn Assay.due(self, taken: Hour) -> Int { taken + @days * 24 }
+// How many hours a test takes. It's spelled out again, so that a slip in the table breaks a claim.
+pub spec fn Assay.wait(self) -> Int {
+  match self {
+    :ammonia => 48
+    :bulkiness => 72
+    :waste => 120
+  }
+}
+
+pub fn Assay.due(self, taken: Hour) -> Int {
+  claim result == taken + @wait()
+
+  taken + @days * 24
+}
 
 // The one way to learn what's in a sample.
-pub fn Sample.finding(self, assay: Assay, now: Hour) -> Int? {
-  claim if now - @taken < assay.days * 24 { result is none } else { result == @value(assay) }
+fn Sample.finding(self, assay: Assay, now: Hour) -> Int? {
+  claim if now - @taken < assay.wait() { result is none } else { result == @value(assay) }
 
   // Whatever the table says, nothing is known for at least two days.
   claim if now - @taken < 48 { result is none }
@@ -48,12 +77,33 @@ pub fn Sample.finding(self, assay: Assay, now: Hour) -> Int? {
   if now < assay.due(@taken) { none } else { @value(assay) }
 }
 
+// A sample's row in the lab's table.
+pub data Line { taken: Hour, ammonia: Int?, bulkiness: Int?, waste: Int? }
+pub Line is fields.Fields
+
+pub spec fn Line.finding(self, assay: Assay) -> Int? {
+  match assay {
+    :ammonia => @ammonia
+    :bulkiness => @bulkiness
+    :waste => @waste
+  }
+}
+
+pub fn Sample.line(self, now: Hour) -> Line {
+  Line {
+    taken: @taken,
+    ammonia: @finding(:ammonia, now),
+    bulkiness: @finding(:bulkiness, now),
+    waste: @finding(:waste, now),
+  }
+}
+
 // A reported value, at the hour when its sample was taken.
 pub data Point { taken: Hour, value: Int }
 
 // The points to plot, which are all of those that have been reported, and no others.
 pub fn reported(samples: [Sample], assay: Assay, now: Hour) -> List<Point> {
-  claim every point in result { now - point.taken >= assay.days * 24 }
+  claim every point in result { now - point.taken >= assay.wait() }
   claim every point in result {
     any sample in samples {
       point.taken == sample.taken and point.value == sample.value(assay)
@@ -61,7 +111,7 @@ pub fn reported(samples: [Sample], assay: Assay, now: Hour) -> List<Point> {
   }
 
   claim every sample in samples {
-    if now - sample.taken >= assay.days * 24 {
+    if now - sample.taken >= assay.wait() {
       result.has(Point { taken: sample.taken, value: sample.value(assay) })
     }
   }

@@ -1,7 +1,7 @@
 // One attempt at a shift: everything that has happened so far, hour by hour.
 import ./calendar { Hour }
 import ./controls { Change, Control, Settings, settings_at }
-import ./lab { Sample }
+import ./lab { Assay, Line, Point, Sample }
 import ./plant { Gauges, Plant }
 import ./shifts { Shift, handover }
 import ./solids { Solids }
@@ -11,14 +11,19 @@ pub type Run {
   pub readonly shift: Shift,
   pub readonly changes: List<Change>,
   pub readonly upsets: List<Upset>,
-  pub readonly samples: List<Sample> = [],
-  // The plant at the start of each hour. It's private, so that the page can't get round the lab.
+  // These two are private, so that the page can't get round the lab, or tell it a later time.
+  samples: List<Sample> = [],
+  // The plant at the start of each hour.
   history: List<Plant>,
 }
   claim @history.size >= 1
   // A sample holds the plant's water as it was at the hour on its label.
   claim every sample in @samples {
-    sample.taken < @history.size and sample == Sample(@history[sample.taken], sample.taken)
+    sample.taken < @history.size and sample.is_from(@history[sample.taken])
+  }
+  // The samples are in order, and no two share an hour.
+  claim every i in 0..@samples.size {
+    every earlier in 0..i { @samples[earlier].taken < @samples[i].taken }
   }
 
 // Plays Sam's week, and stops at the handover.
@@ -60,6 +65,49 @@ pub fn Run.power_since_handover(self) -> F64 {
 // The upsets that have happened, or been forecast.
 pub fn Run.known_upsets(self) -> List<Upset> {
   @upsets.filter(upset => upset.known_from() <= @now())
+}
+
+// The hours at which samples were taken.
+pub fn Run.sampled(self) -> List<Hour> { @samples.map(sample => sample.taken) }
+
+// A test's results, each at the hour when it was sampled. They're all those that are due, and no
+// others. This and `lab_table` are the only ways to learn what a sample holds.
+pub fn Run.reported(self, assay: Assay) -> List<Point> {
+  claim every point in result {
+    @sampled().has(point.taken)
+      and point.taken + assay.wait() <= @now()
+      and point.value == assay.measure(@history[point.taken])
+  }
+
+  claim every hour in @sampled() {
+    if hour + assay.wait() <= @now() {
+      any point in result { point.taken == hour }
+    }
+  }
+
+  lab.reported(@samples, assay, @now())
+}
+
+pub fn Run.awaited(self, assay: Assay) -> List<Hour> {
+  claim every hour: Hour {
+    result.has(hour) == (@sampled().has(hour) and @now() < hour + assay.wait())
+  }
+
+  lab.awaited(@samples, assay, @now())
+}
+
+// A line for each sample, which has a result once that's due, and not before.
+pub fn Run.lab_table(self) -> List<Line> {
+  claim result.map(line => line.taken) == @sampled()
+  claim every line in result, assay: Assay {
+    if line.taken + assay.wait() <= @now() {
+      line.finding(assay) == assay.measure(@history[line.taken])
+    } else {
+      line.finding(assay) is none
+    }
+  }
+
+  @samples.map(sample => sample.line(@now()))
 }
 
 // Time stops at the end of the shift.

@@ -130,7 +130,7 @@ fn lab_evidence(run: Run, onset: Spell, suspect: Suspect) -> Step? {
   }
 
   if not is_about_air { return none }
-  point = try lab.reported(run.samples, :bulkiness, run.now()).first_where(
+  point = try run.reported(:bulkiness).first_where(
     result => suspect.hour() < result.taken <= onset.last and result.value > Assay.bulkiness.limit
   )
   Step {

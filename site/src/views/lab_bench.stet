@@ -1,27 +1,14 @@
 // The lab's tab: a look at the sludge, and the results of every sample.
-import fields
 import icons { Icon }
 import extra/data_table
 import ../desk
 import ../rules/calendar { Hour }
-import ../rules/lab { Assay, Sample }
+import ../rules/lab { Assay }
 import ./microscope { Microscope }
-
-data Line { taken: Hour, ammonia: Int?, bulkiness: Int?, waste: Int? }
-Line is fields.Fields
-
-fn line_for(sample: Sample, now: Hour) -> Line {
-  Line {
-    taken: sample.taken,
-    ammonia: sample.finding(:ammonia, now),
-    bulkiness: sample.finding(:bulkiness, now),
-    waste: sample.finding(:waste, now),
-  }
-}
 
 pub view LabBench() {
   <div class="bench">
-    <Microscope sample={lab.reported(desk.current.samples, :bulkiness, desk.now).last()}/>
+    <Microscope sample={desk.current.reported(:bulkiness).last()}/>
     <div class="notes">
       <p>
         <strong>"Ammonia"</strong>
@@ -44,7 +31,7 @@ pub view LabBench() {
 }
 
 view Results() {
-  live lines = desk.current.samples.reversed().map(sample => line_for(sample, desk.now))
+  live lines = desk.current.lab_table().reversed()
   live columns = [data_table.column("taken", "Sampled")] + Assay.all.map(assay => {
     data_table.column(assay.name, "{assay.label} (limit {assay.limit / 10})", numeric: true)
   })

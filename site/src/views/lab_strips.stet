@@ -14,7 +14,7 @@ pub view LabStrips() {
 }
 
 view AssayStrip(assay: Assay) {
-  live points = lab.reported(desk.current.samples, assay, desk.now)
+  live points = desk.current.reported(assay)
   live latest = @points.last_where(point => point.taken <= (strip.inspected else desk.now))
   live limit = F64(assay.limit) / 10.0
   live highest = F64(@points.map(point => point.value).max() else 0) / 10.0
@@ -36,7 +36,7 @@ view AssayStrip(assay: Assay) {
         d="M {point.taken} {height_of(F64(point.value) / 10.0, @top)} h 0"
       />
     }
-    for taken in lab.awaited(desk.current.samples, assay, desk.now) {
+    for taken in desk.current.awaited(assay) {
       <path class="awaited" d="M {taken} 100 v -14"/>
     }
   </Strip>
