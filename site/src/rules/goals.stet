@@ -17,7 +17,26 @@ table allowance(shift: Shift) -> Allowance {
 // Until the shift is over, `is_met` means that it's met so far.
 pub data Goal { key label: Text, standing: Text, aim: Text, is_met: Bool }
 
+// The routine samples of her own shift that have come back over a test's limit.
+spec fn failures(run: Run, assay: Assay) -> Int {
+  run.reported(assay)
+    .count(point => point.taken > handover and point.taken % 24 == 10 and point.value > assay.limit)
+}
+
+// Two plants that look the same on the console get the same score, whatever is still in the lab.
+pub proof fn score_waits_for_the_lab(one: Run, other: Run) {
+  require one.shift == other.shift and identical(one.gauges(), other.gauges())
+  require identical(one.cloudiness(), other.cloudiness())
+  require identical(one.power_since_handover(), other.power_since_handover())
+  require every assay: Assay { one.reported(assay) == other.reported(assay) }
+  claim if of(one) returns score and of(other) returns other_score { score == other_score }
+}
+
 pub fn of(run: Run) -> List<Goal> {
+  spec failed = failures(run, :ammonia) + failures(run, :bulkiness) + failures(run, :waste)
+  claim result.size == 4 and result[1].standing == failed.with_commas()
+  claim result[1].is_met == (failed <= allowance(run.shift).bad_results)
+
   allowed = allowance(run.shift)
   cloudy_hours = run.cloudiness()[handover + 1..].count(reading => reading > targets.cloudy_above)
   power = run.power_since_handover().round().to_int_clamped()
@@ -47,7 +66,9 @@ fn at_most(label: Str, count: Int, most: Int) -> Goal {
 // A result that isn't back yet doesn't count, or the score would give it away. Nor does an extra
 // sample, so that she's never the worse for checking.
 fn bad_results(run: Run, assay: Assay) -> Int {
-  run.reported(assay)
-    .filter(point => point.taken > handover and lab.is_routine(point.taken))
-    .count(point => point.value > assay.limit)
+  claim result == failures(run, assay)
+
+  run.reported(assay).count(
+    point => point.taken > handover and lab.is_routine(point.taken) and point.value > assay.limit
+  )
 }

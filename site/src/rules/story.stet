@@ -20,6 +20,13 @@ pub data Story { cause: Cause, headline: Text, steps: List<Step>, otherwise: Tex
 pub fn explain(run: Run, spell: Spell) -> List<Story> {
   claim every story in result { story.cause.is_fair(run, spell.onset()) }
 
+  // Every lab figure that it prints has been reported. Nor does it wind a copy of the run forward.
+  claim before lab.show(value) {
+    any point in run.reported(:bulkiness) { point.value == value }
+  }
+
+  claim never uses Run.advance_to
+
   onset = spell.onset()
   causes.of(run, spell).map(cause => Story {
     cause,
@@ -124,6 +131,8 @@ fn turn(run: Run, onset: Spell) -> Text {
 
 // Filaments can only be seen in the lab, so a story cites them only once a result is back.
 fn lab_evidence(run: Run, onset: Spell, suspect: Suspect) -> Step? {
+  claim if result is some(step) { run.sampled().has(step.hour) and step.hour + 72 <= run.now() }
+
   is_about_air = match suspect {
     :action(action) => action.control == :air and action.was_too_low()
     :upset(upset) => upset.kind == :blower_failure
