@@ -37,7 +37,7 @@ view Page() {
             gauges={desk.gauges}
             settings={desk.settings}
             conditions={desk.current.conditions()}
-            aerating_kg={desk.current.solids().aerating.total() / 1000}
+            aerating_kg={desk.current.aerating() / 1000}
           />
           <Sliders/>
         </div>

@@ -21,7 +21,7 @@ test "the picture follows the controls" {
   tab = open_tab("/")
   expect tab.count(css(".bubble")) == 36 and tab.count(css(".fish")) == 3
   expect tab.count(css(".pipe.removal .stream")) == 1
-  expect tab.count(css(".floc")) == Run(:first_storm).solids().aerating.total() / 200_000
+  expect tab.count(css(".floc")) == Run(:first_storm).aerating() / 200_000
   tab.type("Air", "0")
   tab.type("Return flow", "900")
   tab.type("Sludge removal", "0")

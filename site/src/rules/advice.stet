@@ -53,7 +53,7 @@ spec fn advises(given: [Tip], control: Control, to: Int) -> Bool {
 // These claims spell out their numbers, so that a slip in a constant breaks them.
 pub fn tips(run: Run) -> List<Tip> {
   spec is_young = run.gauges().age < 5.0
-  spec stock = run.solids().present()
+  spec stock = run.stock()
   spec set = run.settings()
 
   // Removing more sludge is never advised while its age is below target.
@@ -94,7 +94,7 @@ pub fn tips(run: Run) -> List<Tip> {
     gauges: run.gauges(),
     settings: run.settings(),
     felt: controls.settings_at(run.changes, max(run.now() - 1, 0)),
-    stock: run.solids().present(),
+    stock: run.stock(),
     is_blower_out: run.conditions().is_blower_out,
     is_storm_near: run.known_upsets()
       .any(upset => upset.kind is :storm(_) and run.now() < upset.end()),

@@ -38,6 +38,8 @@ pub type Plant {
   suffocation: F64 = 0.0,
   tearing: F64 = 0.0,
 }
+  // A fresh account would balance too, so the plant has to keep to the one that it has.
+  claim every method { @solids.follows(old @solids) }
 
 // A plant that has run on the usual settings through months of dry weather, with fresh accounts.
 pub const steady = settle_in()

@@ -4,7 +4,9 @@ import ./controls { Change, Control, Settings, settings_at }
 import ./lab { Assay, Line, Point, Sample }
 import ./plant { Gauges, Plant }
 import ./shifts { Shift, handover }
+import ./sludge { Grams }
 import ./solids { Solids }
+import ./statement { Statement }
 import ./upsets { Conditions, Upset, conditions_at }
 
 pub type Run {
@@ -17,6 +19,8 @@ pub type Run {
   history: List<Plant>,
 }
   claim @history.size >= 1
+  // One account of solids runs from the first hour to the last.
+  claim every hour in 1..@history.size { @history[hour].solids.follows(@history[hour - 1].solids) }
   // A sample holds the plant's water as it was at the hour on its label.
   claim every sample in @samples {
     sample.taken < @history.size and sample.is_from(@history[sample.taken])
@@ -56,7 +60,24 @@ pub fn Run.trace(self) -> List<Gauges> { @history.map(plant => plant.gauges()) }
 
 pub fn Run.cloudiness(self) -> List<F64> { @history.map(plant => plant.gauges().cloudiness) }
 
-pub fn Run.solids(self) -> Solids { @history[@now()].solids }
+// Only weights leave this file, since what the sludge is made of would give away its bulkiness.
+fn Run.solids(self) -> Solids { @history[@now()].solids }
+
+// The solids in both tanks.
+pub fn Run.stock(self) -> Grams {
+  spec solids = @history[@now()].solids
+  claim result == solids.aerating.weight() + solids.settling.weight()
+
+  @solids().present()
+}
+
+pub fn Run.aerating(self) -> Grams { @solids().aerating.total() }
+
+pub fn Run.account(self) -> Statement {
+  claim result.is_true_to(@history[@now()].solids)
+
+  statement.of(@solids())
+}
 
 pub fn Run.power_since_handover(self) -> F64 {
   @history[@now()].kilowatt_hours - @history[handover].kilowatt_hours

@@ -63,3 +63,11 @@ test "a replay gives what playing those changes would have" {
   expect careless.replay(careful.changes, careless.upsets, 210, 250) == careful.trace()
   expect careless.trace() != careful.trace()
 }
+
+test "the weights that a run gives out are those of its plant now" {
+  var run = Run(:stripped)
+  run.advance_to(200)
+  solids = run.history[200].solids
+  expect run.aerating() == solids.aerating.total() and solids.settling.total() > 0
+  expect run.stock() == solids.aerating.total() + solids.settling.total()
+}

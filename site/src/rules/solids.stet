@@ -15,9 +15,22 @@ pub type Solids {
   // Every gram is accounted for.
   claim @opening + @arrived + @grown
     == @decayed + @removed + @discharged + @aerating.weight() + @settling.weight()
+  claim every method { @follows(old self) }
+
+// An account is never reopened, and nothing is struck from it.
+pub spec fn Solids.follows(self, earlier: Solids) -> Bool {
+  @opening == earlier.opening
+    and @arrived >= earlier.arrived
+    and @grown >= earlier.grown
+    and @decayed >= earlier.decayed
+    and @removed >= earlier.removed
+    and @discharged >= earlier.discharged
+}
 
 // Opens an account for what the two tanks hold.
 pub fn Solids.new(aerating: Sludge, settling: Sludge) -> Solids {
+  claim result.opening == aerating.weight() + settling.weight() == result.weight()
+
   Solids { aerating, settling, opening: aerating.total() + settling.total() }
 }
 

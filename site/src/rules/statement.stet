@@ -14,15 +14,22 @@ pub data Statement {
 
 spec fn is_close(kilograms: Int, grams: Int) -> Bool { -1000 < kilograms * 1000 - grams < 1000 }
 
+// Its two sides agree, and each figure is within a kilogram of the truth.
+pub spec fn Statement.is_true_to(self, solids: Solids) -> Bool {
+  @opening + @arrived + @grown == @decayed + @removed + @discharged + @present
+    and is_close(@opening, solids.opening)
+    and is_close(@arrived, solids.arrived)
+    and is_close(@grown, solids.grown)
+    and is_close(@decayed, solids.decayed)
+    and is_close(@removed, solids.removed)
+    and is_close(@discharged, solids.discharged)
+    and is_close(@present, solids.aerating.weight() + solids.settling.weight())
+}
+
 // Figures that were rounded one by one might not add up, so each is the step between two rounded
 // running totals. None of them is a remainder that's chosen to make the sides agree.
 pub fn of(solids: Solids) -> Statement {
-  claim result.opening + result.arrived + result.grown
-    == result.decayed + result.removed + result.discharged + result.present
-  claim is_close(result.opening, solids.opening) and is_close(result.arrived, solids.arrived)
-  claim is_close(result.grown, solids.grown) and is_close(result.decayed, solids.decayed)
-  claim is_close(result.removed, solids.removed) and is_close(result.discharged, solids.discharged)
-  claim is_close(result.present, solids.aerating.weight() + solids.settling.weight())
+  claim result.is_true_to(solids)
 
   var sources = 0, fates = 0
   Statement {

@@ -1,11 +1,10 @@
 // The account of solids, as two sides that always come to the same total.
 import ../desk
-import ../rules/statement
 
 data Entry { key label: Text, kilograms: Int, color: Literal }
 
 pub view Ledger() {
-  live account = statement.of(desk.current.solids())
+  live account = desk.current.account()
   live sources = [
     Entry { label: "Here on Mar 1", kilograms: @account.opening, color: "#8b959b" },
     Entry { label: "Arrived", kilograms: @account.arrived, color: "#d2b26e" },

@@ -1,6 +1,9 @@
 import test_tabs { BrowserTab, css, open_tab }
 import ../helpers { skip_to }
-import ../rules/run { Run }
+import ../rules/controls { Change, settings_at }
+import ../rules/plant
+import ../rules/shifts { Shift, handover }
+import ../rules/upsets { conditions_at }
 
 fn kilograms(tab: BrowserTab, selector: Str) -> List<Int> {
   tab.texts(css(selector))
@@ -9,10 +12,13 @@ fn kilograms(tab: BrowserTab, selector: Str) -> List<Int> {
 
 test "the ledger has each weight under its heading, and balances after a rough storm"
     with test_tabs {
-  var twin = Run(:first_storm)
-  twin.set(:air, 20)
-  twin.advance_to(224)
-  solids = twin.solids()
+  var twin = plant.steady
+  changes = Shift.first_storm.sams_changes() + [Change { hour: handover, control: :air, value: 20 }]
+  for hour in 0..224 {
+    twin.run_hour(settings_at(changes, hour), conditions_at(Shift.first_storm.upsets(), hour))
+  }
+
+  solids = twin.solids
 
   tab = open_tab("/")
   tab.click("Solids")
