@@ -72,6 +72,8 @@ pub fn Plant.gauges(self) -> Gauges {
 }
 
 pub fn Plant.run_hour(edit self, settings: Settings, conditions: Conditions) {
+  claim never panics except [solids.account_is_full]
+
   @inflow = conditions.inflow
 
   // There are two blowers, so losing one halves the air.
@@ -105,7 +107,7 @@ fn Plant.aerate(edit self, conditions: Conditions) {
 
 // Newborn microbes bring the average down. Decay and removal take all ages alike, so they only act
 // later, by leaving fewer old microbes to outweigh the new.
-fn average_age(age: F64, living: Int, newborn: Int) -> F64 {
+fn average_age(age: F64, living: Size, newborn: Size) -> F64 {
   if living == 0 { 0.0 } else { age * F64(living) / F64(living + newborn) }
 }
 

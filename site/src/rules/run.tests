@@ -71,3 +71,12 @@ test "the weights that a run gives out are those of its plant now" {
   expect run.aerating() == solids.aerating.total() and solids.settling.total() > 0
   expect run.stock() == solids.aerating.total() + solids.settling.total()
 }
+
+test "at any extreme of the controls, the longest shift comes nowhere near filling the account" {
+  var run = Run(:month)
+  for control in Control.all { run.set(control, each(control.least, control.most)) }
+
+  run.advance_to(run.shift.end())
+  solids = run.solids()
+  expect (solids.opening + solids.arrived + solids.grown) * 10_000 < sludge.most_grams
+}

@@ -1,7 +1,11 @@
 // Sludge is a mixture of living microbes and lifeless solids. It's weighed in whole grams, so that
 // moving it about never loses any to rounding.
 
-pub type Grams = Int where it >= 0
+// A million tonnes, where a month brings the plant less than a hundred. Sums of weights this size
+// can't overflow.
+pub const most_grams = 1_000_000_000_000
+
+pub type Grams = Int where 0 <= it <= most_grams
 
 pub data Sludge {
   // These eat waste, and clump into flocs that sink.
@@ -14,18 +18,19 @@ pub data Sludge {
   inert: Grams = 0,
 }
 
-pub fn Sludge.living(self) -> Grams { @floc_formers + @filaments + @nitrifiers }
+pub fn Sludge.living(self) -> Size { @floc_formers + @filaments + @nitrifiers }
 
-// What the claims mean by a weight. Unlike `total`, it can't overflow.
+// What the claims mean by a weight.
 pub spec fn Sludge.weight(self) -> Int { @floc_formers + @filaments + @nitrifiers + @inert }
 
-pub fn Sludge.total(self) -> Grams {
+pub fn Sludge.total(self) -> Size {
   claim result == @weight()
 
   @living() + @inert
 }
 
 pub fn Sludge.add(edit self, more: Sludge) {
+  proved require @weight() + more.weight() <= most_grams
   claim @weight() == old @weight() + more.weight()
 
   @floc_formers += more.floc_formers
@@ -59,7 +64,7 @@ pub fn Sludge.share_of(self, grams: F64) -> F64 {
   if @total() == 0 { 0.0 } else { grams / F64(@total()) }
 }
 
-pub fn whole_grams(grams: F64) -> Grams { grams.round().to_int_clamped(low: 0) }
+pub fn whole_grams(grams: F64) -> Grams { grams.round().to_int_clamped(0, most_grams) }
 
 fn take_share(edit grams: Grams, share: F64) -> Grams {
   taken = (F64(grams) * share).round().to_int_clamped(0, grams)

@@ -1,6 +1,6 @@
 // All the solids in the plant, and the account of where they came from and went. The simulation
 // has no other store of solids, and can only move them by the methods here.
-import ./sludge { Grams, Sludge }
+import ./sludge { Grams, Sludge, most_grams }
 
 pub type Solids {
   pub readonly aerating: Sludge,
@@ -15,6 +15,7 @@ pub type Solids {
   // Every gram is accounted for.
   claim @opening + @arrived + @grown
     == @decayed + @removed + @discharged + @aerating.weight() + @settling.weight()
+  claim @opening + @arrived + @grown <= most_grams
   claim every method { @follows(old self) }
 
 // An account is never reopened, and nothing is struck from it.
@@ -31,8 +32,14 @@ pub spec fn Solids.follows(self, earlier: Solids) -> Bool {
 pub fn Solids.new(aerating: Sludge, settling: Sludge) -> Solids {
   claim result.opening == aerating.weight() + settling.weight() == result.weight()
 
-  Solids { aerating, settling, opening: aerating.total() + settling.total() }
+  opening = Grams.of(aerating.total() + settling.total()) else account_is_full()
+  Solids { aerating, settling, opening }
 }
+
+// The one panic that isn't ruled out. What grows is worked out in floats, and has no proved limit.
+pub fn account_is_full() -> never { panic("a million tonnes of solids have come into the plant") }
+
+fn Solids.room(self) -> Int { most_grams - @opening - @arrived - @grown }
 
 spec fn Solids.weight(self) -> Int { @aerating.weight() + @settling.weight() }
 
@@ -47,6 +54,7 @@ pub fn Solids.living(self) -> Grams { @aerating.living() + @settling.living() }
 pub fn Solids.receive(edit self, inert: Grams) {
   claim @arrived == old @arrived + inert and @weight() == old @weight() + inert
 
+  if inert > @room() { account_is_full() }
   @aerating.add(Sludge { inert })
   @arrived += inert
 }
@@ -54,6 +62,7 @@ pub fn Solids.receive(edit self, inert: Grams) {
 pub fn Solids.grow(edit self, newborn: Sludge) {
   claim @grown == old @grown + newborn.weight() and @weight() == old @weight() + newborn.weight()
 
+  if newborn.total() > @room() { account_is_full() }
   @aerating.add(newborn)
   @grown += newborn.total()
 }

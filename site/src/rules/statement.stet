@@ -30,6 +30,7 @@ pub spec fn Statement.is_true_to(self, solids: Solids) -> Bool {
 // running totals. None of them is a remainder that's chosen to make the sides agree.
 pub fn of(solids: Solids) -> Statement {
   claim result.is_true_to(solids)
+  claim never panics
 
   var sources = 0, fates = 0
   Statement {
