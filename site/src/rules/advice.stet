@@ -90,6 +90,8 @@ pub fn tips(run: Run) -> List<Tip> {
     every earlier in 0..i { result[earlier].control != result[i].control }
   }
 
+  claim never panics
+
   Situation {
     gauges: run.gauges(),
     settings: run.settings(),

@@ -6,6 +6,7 @@ import ./controls { Change }
 import ./lab
 import ./run { Run }
 import ./shifts { Shift, handover }
+import ./solids
 
 pub data Bookmark {
   shift: Shift = :first_storm,
@@ -17,6 +18,8 @@ pub data Bookmark {
 pub Bookmark is Json
 
 pub fn of(run: Run) -> Bookmark {
+  claim never panics
+
   Bookmark {
     shift: run.shift,
     now: run.now(),
@@ -26,6 +29,9 @@ pub fn of(run: Run) -> Bookmark {
 }
 
 pub fn Bookmark.resume(self) -> Run {
+  // That's so whatever was saved, even settings that no slider could give.
+  claim never panics except [solids.account_is_full]
+
   var run = Run(@shift)
   for hour in handover..=min(@now, @shift.end()) {
     run.advance_to(hour)

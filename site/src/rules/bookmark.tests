@@ -25,3 +25,23 @@ test "a bookmark that was written by hand still gives a possible run" {
   expect run.is_over() and run.settings() == controls.Settings { removal: 0 }
   expect Bookmark { now: 0, changes }.resume() == Run(:first_storm)
 }
+
+test "a saved setting between a slider's steps is played as it was saved" {
+  changes = [Change { hour: 180, control: :air, value: 49 }]
+  saved = Bookmark { now: 200, changes }
+  expect saved.resume().gauges().air == 49.0 and of(saved.resume()) == saved
+}
+
+test "any save gives a run that can be saved and resumed again" (
+  shift: Shift,
+  now: u16,
+  moves: List<(u8, Control, Int)>,
+  samples: List<u8>,
+) {
+  // These hours fall on both sides of the handover, in no order.
+  changes = moves.map(((hour, control, value)) => Change { hour: 150 + Int(hour), control, value })
+  extra_samples: List<Hour> = samples.map(hour => 150 + Int(hour))
+  run = Bookmark { shift, now: 150 + Int(now), changes, extra_samples }.resume()
+  expect handover <= run.now() <= shift.end() and of(run).resume() == run
+  expect run.changes.all(change => change.control.least <= change.value <= change.control.most)
+}

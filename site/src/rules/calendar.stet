@@ -1,5 +1,6 @@
 // Time is counted in hours from midnight at the start of Monday, March 1.
 
+// A save can hold any of these. So an hour that's added to is a Size, which leaves room for that.
 pub type Hour = Int where it >= 0
 
 const weekdays = ["Mon", "Tue", "Wed", "Thu", "Fri", "Sat", "Sun"]

@@ -29,13 +29,14 @@ pub proof fn score_waits_for_the_lab(one: Run, other: Run) {
   require identical(one.cloudiness(), other.cloudiness())
   require identical(one.power_since_handover(), other.power_since_handover())
   require every assay: Assay { one.reported(assay) == other.reported(assay) }
-  claim if of(one) returns score and of(other) returns other_score { score == other_score }
+  claim of(one) == of(other)
 }
 
 pub fn of(run: Run) -> List<Goal> {
   spec failed = failures(run, :ammonia) + failures(run, :bulkiness) + failures(run, :waste)
   claim result.size == 4 and result[1].standing == failed.with_commas()
   claim result[1].is_met == (failed <= allowance(run.shift).bad_results)
+  claim never panics
 
   allowed = allowance(run.shift)
   cloudy_hours = run.cloudiness()[handover + 1..].count(reading => reading > targets.cloudy_above)
@@ -65,7 +66,7 @@ fn at_most(label: Str, count: Int, most: Int) -> Goal {
 
 // A result that isn't back yet doesn't count, or the score would give it away. Nor does an extra
 // sample, so that she's never the worse for checking.
-fn bad_results(run: Run, assay: Assay) -> Int {
+fn bad_results(run: Run, assay: Assay) -> Size {
   claim result == failures(run, assay)
 
   run.reported(assay).count(

@@ -16,7 +16,7 @@ pub table Assay | label: Str      | unit: Str | days: Int | limit: Int {
 pub fn show(tenths: Int) -> Text { "{tenths / 10}.{tenths % 10}" }
 
 // A sealed bottle. Only this file can read what's in it.
-pub type Sample { pub readonly taken: Hour, ammonia: Int, bulkiness: Int, waste: Int }
+pub type Sample { pub readonly taken: Size, ammonia: Int, bulkiness: Int, waste: Int }
 
 // What a test finds in the aerated tank.
 pub spec fn Assay.measure(self, plant: Plant) -> Int {
@@ -31,7 +31,7 @@ pub spec fn Sample.is_from(self, plant: Plant) -> Bool {
   every assay: Assay { @value(assay) == assay.measure(plant) }
 }
 
-pub fn Sample.new(plant: Plant, taken: Hour) -> Sample {
+pub fn Sample.new(plant: Plant, taken: Size) -> Sample {
   claim result.taken == taken and result.is_from(plant)
 
   Sample {
@@ -61,7 +61,7 @@ pub spec fn Assay.wait(self) -> Int {
   }
 }
 
-pub fn Assay.due(self, taken: Hour) -> Int {
+pub fn Assay.due(self, taken: Size) -> Hour {
   claim result == taken + @wait()
 
   taken + @days * 24
@@ -78,7 +78,7 @@ fn Sample.finding(self, assay: Assay, now: Hour) -> Int? {
 }
 
 // A sample's row in the lab's table.
-pub data Line { taken: Hour, ammonia: Int?, bulkiness: Int?, waste: Int? }
+pub data Line { taken: Size, ammonia: Int?, bulkiness: Int?, waste: Int? }
 pub Line is fields.Fields
 
 pub spec fn Line.finding(self, assay: Assay) -> Int? {

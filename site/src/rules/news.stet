@@ -27,6 +27,8 @@ fn Bulletin.new(hour: Int, topic: Topic, detail: Str) -> Bulletin {
 
 // The bulletins of the most recent hour that had any.
 pub fn latest(run: Run) -> List<Bulletin> {
+  claim never panics
+
   var all = run.upsets.flat_map(about) + about_age(run.trace())
   all.push(Bulletin(handover, :note, shifts.handover_note(run.shift)))
   for spell in spells.find(run.cloudiness()) {

@@ -18,32 +18,56 @@ pub type Run {
   // The plant at the start of each hour.
   history: List<Plant>,
 }
-  claim @history.size >= 1
-  // One account of solids runs from the first hour to the last.
-  claim every hour in 1..@history.size { @history[hour].solids.follows(@history[hour - 1].solids) }
-  // A sample holds the plant's water as it was at the hour on its label.
-  claim every sample in @samples {
-    sample.taken < @history.size and sample.is_from(@history[sample.taken])
+  // Sam's week has been played, and can't be undone.
+  claim @history.size > handover
+  claim has_one_account(@history) and are_samples_of(@samples, @history)
+
+// One account of solids runs from the first hour to the last.
+spec fn has_one_account(history: [Plant]) -> Bool {
+  every hour in 1..history.size { history[hour].solids.follows(history[hour - 1].solids) }
+}
+
+// Each sample holds the plant's water as it was at the hour on its label, and no two share an hour.
+spec fn are_samples_of(samples: [Sample], history: [Plant]) -> Bool {
+  every i, sample in samples {
+    sample.taken < history.size
+      and sample.is_from(history[sample.taken])
+      and every earlier in 0..i { samples[earlier].taken < sample.taken }
   }
-  // The samples are in order, and no two share an hour.
-  claim every i in 0..@samples.size {
-    every earlier in 0..i { @samples[earlier].taken < @samples[i].taken }
-  }
+}
 
 // Plays Sam's week, and stops at the handover.
 pub fn Run.new(shift: Shift) -> Run {
-  var run = Run {
-    shift,
-    changes: shift.sams_changes(),
-    upsets: shift.upsets(),
-    history: [plant.steady],
+  (changes, troubles) = (shift.sams_changes(), shift.upsets())
+  var history: List<Plant> = [plant.steady], samples = List<Sample>()
+  for hour in 0..handover {
+    invariant history.size == hour + 1
+    invariant has_one_account(history) and are_samples_of(samples, history)
+
+    play_hour(edit history, edit samples, changes, troubles)
   }
 
-  run.advance_to(handover)
-  run
+  Run { shift, changes, upsets: troubles, samples, history }
 }
 
-pub fn Run.now(self) -> Hour { @history.size - 1 }
+fn play_hour(
+  edit history: List<Plant>,
+  edit samples: List<Sample>,
+  changes: [Change],
+  troubles: [Upset],
+) {
+  proved require history.size > 0 and has_one_account(history) and are_samples_of(samples, history)
+  claim history.size == old history.size + 1
+  claim has_one_account(history) and are_samples_of(samples, history)
+
+  hour = history.size - 1
+  var next = history[hour]
+  next.run_hour(settings_at(changes, hour), conditions_at(troubles, hour))
+  history.push(next)
+  if lab.is_routine(hour + 1) { samples.push(Sample(next, hour + 1)) }
+}
+
+pub fn Run.now(self) -> Size { @history.size - 1 }
 
 pub fn Run.is_over(self) -> Bool { @now() >= @shift.end() }
 
@@ -53,7 +77,11 @@ pub fn Run.conditions(self) -> Conditions { conditions_at(@upsets, @now()) }
 
 pub fn Run.gauges(self) -> Gauges { @gauges_at(@now()) }
 
-pub fn Run.gauges_at(self, hour: Hour) -> Gauges { @history[hour].gauges() }
+pub fn Run.gauges_at(self, hour: Hour) -> Gauges {
+  require hour <= @now()
+
+  @history[hour].gauges()
+}
 
 // The gauges at every hour so far.
 pub fn Run.trace(self) -> List<Gauges> { @history.map(plant => plant.gauges()) }
@@ -134,10 +162,7 @@ pub fn Run.lab_table(self) -> List<Line> {
 // Time stops at the end of the shift.
 pub fn Run.advance_to(edit self, hour: Hour) {
   while @now() < hour and not @is_over() {
-    var next = @history[@now()]
-    next.run_hour(@settings(), @conditions())
-    @history.push(next)
-    if lab.is_routine(@now()) { @take_sample() }
+    play_hour(edit @history, edit @samples, @changes, @upsets)
   }
 }
 
@@ -173,7 +198,7 @@ pub fn Run.rewind(edit self, to: Hour) {
   hour = max(to, handover)
   @changes.retain(change => change.hour < hour)
   @samples.retain(sample => sample.taken <= hour)
-  @history.truncate(hour + 1)
+  @history.truncate(min(hour, @now()) + 1)
 }
 
 // What the gauges would have shown at every hour up to `to`, with other changes and upsets. Those

@@ -9,7 +9,7 @@ pub const dry_flow = 420.0
 // A storm's peak is what it adds to the inflow at its height, in m³/h.
 pub type Kind = storm(peak: Int) | blower_failure
 
-pub data Upset { kind: Kind, start: Hour, hours: Hour }
+pub data Upset { kind: Kind, start: Size, hours: Size }
 
 pub fn Upset.title(self) -> Text {
   if @kind is :storm(_) { "Storm" } else { "Blower failure" }

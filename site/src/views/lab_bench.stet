@@ -2,7 +2,7 @@
 import icons { Icon }
 import extra/data_table
 import ../desk
-import ../rules/calendar { Hour }
+import ../rules/calendar
 import ../rules/lab { Assay }
 import ./microscope { Microscope }
 
@@ -50,7 +50,7 @@ view Results() {
   </data_table.Table>
 }
 
-view Finding(assay: Assay, taken: Hour, found: Int?) {
+view Finding(assay: Assay, taken: Size, found: Int?) {
   match found {
     none => <span class="muted">"Due {calendar.stamp(assay.due(taken))}"</span>
     some(value) if value > assay.limit => <strong class="danger">
