@@ -41,6 +41,12 @@ pub fn Settings.set(edit self, control: Control, value: Int) {
 pub data Change { hour: Hour, control: Control, value: Int }
 pub Change is Json
 
+pub spec fn are_in_order(changes: [Change]) -> Bool {
+  every i, change in changes {
+    every earlier in 0..i { changes[earlier].hour <= change.hour }
+  }
+}
+
 // Where a control stands at an hour: where its last change put it, or else at its usual setting.
 pub spec fn setting_at(changes: [Change], control: Control, hour: Int) -> Int {
   own = changes.filter(change => change.control == control and change.hour <= hour)

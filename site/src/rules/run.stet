@@ -20,6 +20,7 @@ pub type Run {
 }
   // Sam's week has been played, and can't be undone.
   claim @history.size > handover
+  claim controls.are_in_order(@changes) and @changes.all(change => change.hour < @history.size)
   claim has_one_account(@history) and are_samples_of(@samples, @history)
 
 // One account of solids runs from the first hour to the last.
@@ -210,6 +211,9 @@ pub fn Run.replay(
   from: Hour,
   to: Hour,
 ) -> List<Gauges> {
+  require from <= to <= @now()
+  claim result.size == to + 1
+
   var gauges = @history[..=from].map(plant => plant.gauges())
   var twin = copy @history[from]
   for hour in from..to {

@@ -11,7 +11,7 @@ const onset_hours = 24
 const flare = 15.0
 
 // `first` and `last` are both cloudy hours.
-pub data Spell { key first: Hour, last: Hour }
+pub data Spell { key first: Size, last: Size } where first <= last
 
 pub fn Spell.onset(self) -> Spell { Spell { ..self, last: min(@last, @first + onset_hours - 1) } }
 
@@ -22,16 +22,40 @@ pub fn Spell.is_unfolding(self, now: Hour) -> Bool {
 
 // Here and below, `cloudiness` has a reading for every hour.
 pub fn Spell.cloudy_hours(self, cloudiness: [F64]) -> Int {
+  require @last < cloudiness.size
+
   cloudiness[@first..=@last].count(reading => reading > cloudy_above)
 }
 
-pub fn Spell.peak(self, cloudiness: [F64]) -> F64 { highest(cloudiness[@first..=@last]) }
+pub fn Spell.peak(self, cloudiness: [F64]) -> F64 {
+  require @last < cloudiness.size
+
+  highest(cloudiness[@first..=@last])
+}
 
 pub fn Spell.average(self, cloudiness: [F64]) -> F64 {
+  require @last < cloudiness.size
+
   cloudiness[@first..=@last].sum() / F64(@last - @first + 1)
 }
 
 pub fn find(cloudiness: [F64]) -> List<Spell> {
+  claim every spell in result {
+    spell.last < cloudiness.size
+      and not (cloudiness[spell.first] <= 30.0)
+      and not (cloudiness[spell.last] <= 30.0)
+  }
+
+  // Each cloudy hour is in a spell, and so gets an explanation. No two spells overlap.
+  claim every hour, reading in cloudiness {
+    if reading > 30.0 {
+      any spell in result { spell.first <= hour <= spell.last }
+    }
+  }
+
+  claim every i in 1..result.size { result[i - 1].last < result[i].first }
+  claim never panics
+
   var found = List<Spell>()
   for hour, reading in cloudiness {
     if reading <= cloudy_above { continue }
@@ -46,6 +70,8 @@ pub fn find(cloudiness: [F64]) -> List<Spell> {
 }
 
 fn Spell.runs_on_to(self, hour: Hour, cloudiness: [F64]) -> Bool {
+  require hour < cloudiness.size
+
   if hour - @last - 1 > longest_lull { return false }
   if hour - @first < onset_hours { return true }
 
