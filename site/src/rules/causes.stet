@@ -5,6 +5,7 @@ import ./curves { ramp }
 import ./plant { Gauges }
 import ./run { Run }
 import ./shifts { handover }
+import ./solids
 import ./spells { Spell }
 import ./suspects { Action }
 import ./targets
@@ -38,7 +39,7 @@ pub data Cause {
   is_decisive: Bool,
   // The replay's readings, at every hour up to the end of the spell's onset.
   without: List<Gauges>,
-}
+} where if is_decisive { suspect is :action(_) and accomplice is none }
 
 // Hindsight is advice too. So nobody is told that they should have removed more sludge, if its age
 // was below target at any hour from their action to the end of the spell's onset.
@@ -48,8 +49,16 @@ spec fn Suspect.is_fair(self, run: Run, onset: Spell) -> Bool {
   every hour in action.hour..=min(onset.last, run.now()) { not (run.gauges_at(hour).age < 5.0) }
 }
 
-pub spec fn Cause.is_fair(self, run: Run, onset: Spell) -> Bool {
-  @suspect.is_fair(run, onset) and (@accomplice else @suspect).is_fair(run, onset)
+// Nor is anyone charged with a move that they didn't make.
+spec fn Suspect.can_be_named(self, run: Run, onset: Spell) -> Bool {
+  @is_fair(run, onset) and if self is :action(action) { action.was_made(run.changes, onset.last) }
+}
+
+// Both of a pair can be named, and the replay runs to the end of the onset.
+pub spec fn Cause.can_be_told(self, run: Run, onset: Spell) -> Bool {
+  @suspect.can_be_named(run, onset)
+    and (@accomplice else @suspect).can_be_named(run, onset)
+    and @without.size == onset.last + 1
 }
 
 // An old lesson mustn't be read as advice for a sludge that has since become too young. So it gets
@@ -71,7 +80,9 @@ pub fn Cause.needs_warning(self, run: Run) -> Bool {
 
 // The causes of a spell's first day, with the one to learn from first.
 pub fn of(run: Run, spell: Spell) -> List<Cause> {
-  claim every cause in result { cause.is_fair(run, spell.onset()) }
+  require spell.last <= run.now()
+  claim every cause in result { cause.can_be_told(run, spell.onset()) }
+  claim never panics except [solids.account_is_full]
 
   onset = spell.onset()
   troubles = run.upsets.filter(upset => upset.start < onset.last)
@@ -90,7 +101,8 @@ pub fn of(run: Run, spell: Spell) -> List<Cause> {
 
 // Tries a move with nothing else undone, unless that's just what its ordinary trial does.
 fn decisive_alone(run: Run, troubles: [Upset], onset: Spell, suspect: Suspect) -> Cause? {
-  claim if suspect.is_fair(run, onset) and result is some(cause) { cause.is_fair(run, onset) }
+  proved require onset.last <= run.now() and suspect.can_be_named(run, onset)
+  claim if result is some(cause) { cause.can_be_told(run, onset) }
 
   :action(move) = suspect else return none
   if not move.is_easily_masked(run.changes, troubles) { return none }
@@ -107,7 +119,14 @@ pub fn is_too_soon_to_tell(run: Run, spell: Spell) -> Bool {
 
 // Gives none if the water would have been about as cloudy without the accused.
 fn trial(run: Run, onset: Spell, suspect: Suspect, accomplice: Suspect?) -> Cause? {
-  claim if result is some(cause) { cause.suspect == suspect and cause.accomplice == accomplice }
+  proved require onset.last <= run.now()
+  claim if result is some(cause) {
+    cause.suspect == suspect
+      and cause.accomplice == accomplice
+      and cause.without.size == onset.last + 1
+  }
+
+  claim never panics except [solids.account_is_full]
 
   var accused: List<Suspect> = [suspect]
   if accomplice is some(other) { accused.push(other) }
@@ -133,21 +152,32 @@ fn trial(run: Run, onset: Spell, suspect: Suspect, accomplice: Suspect?) -> Caus
 
 // If either of two things was enough to cloud the water, then undoing just one shows nothing.
 fn guiltiest_pair(run: Run, onset: Spell, lineup: [Suspect]) -> List<Cause> {
-  claim if lineup.all(suspect => suspect.is_fair(run, onset)) {
-    every cause in result { cause.is_fair(run, onset) }
-  }
+  proved require onset.last <= run.now()
+  proved require every suspect in lineup { suspect.can_be_named(run, onset) }
+  claim every cause in result { cause.can_be_told(run, onset) }
+  claim never panics except [solids.account_is_full]
 
   var pairs = List<Cause>()
   for i, suspect in lineup[..min(lineup.size, most_paired)] {
-    pairs.append(lineup[..i].filter_map(other => trial(run, onset, suspect, other)))
+    invariant every pair in pairs { pair.accomplice is not none and pair.can_be_told(run, onset) }
+
+    for other in lineup[..i] {
+      invariant every pair in pairs { pair.accomplice is not none and pair.can_be_told(run, onset) }
+
+      if trial(run, onset, suspect, other) is some(pair) { pairs.push(pair) }
+    }
   }
 
   best = pairs.min_by(rank) else return []
-  other = best.accomplice else panic("a pair has an accomplice")
+  prove any pair in pairs { identical(pair, best) }
+  other = best.accomplice else never
   [best, Cause { ..best, suspect: other, accomplice: best.suspect }]
 }
 
 fn actions_before(run: Run, troubles: [Upset], onset: Spell) -> List<Action> {
+  proved require onset.last <= run.now()
+  claim every action in result { action.was_made(run.changes, onset.last) }
+
   var actions = List<Action>()
   for control in Control.all {
     moves = suspects.moves(run.changes, control, onset.last)
@@ -176,6 +206,8 @@ fn actions_before(run: Run, troubles: [Upset], onset: Spell) -> List<Action> {
 
 // Whether the setting that met an upset would have kept the water clear, if it had been held.
 fn was_enough(run: Run, onset: Spell, oversight: Action) -> Bool {
+  proved require oversight.slip is not :moved(_) and oversight.hour <= onset.last <= run.now()
+
   was_changed = run.changes.any(
     change => change.control == oversight.control and oversight.hour < change.hour < oversight.until
   )
@@ -187,10 +219,14 @@ fn was_enough(run: Run, onset: Spell, oversight: Action) -> Bool {
 
 // Large, long and recent actions are the likeliest.
 fn likeliest(take actions: List<Action>, onset: Spell) -> List<Action> {
+  claim every action in result { actions.has(action) }
+
+  // This is worked out in floats, which can't overflow, and are exact for any real action.
   actions.sort_by(action => {
-    percent = 100 * (action.actual - action.instead).abs() / action.control.most
-    hours_since = max(onset.first - action.until, 0)
-    0 - 100 * percent * (action.until - action.hour) / (12 + hours_since)
+    size = (F64(action.actual) - F64(action.instead)).abs()
+    percent = (100.0 * size / F64(action.control.most)).floor()
+    hours_since = F64(max(onset.first - action.until, 0))
+    (-100.0 * percent * F64(action.until - action.hour) / (12.0 + hours_since)).to_int_clamped()
   })
 
   actions.truncate(most_actions)
@@ -198,7 +234,10 @@ fn likeliest(take actions: List<Action>, onset: Spell) -> List<Action> {
 }
 
 fn fair(actions: [Action], run: Run, onset: Spell) -> List<Action> {
-  claim every action in result { Suspect.action(action).is_fair(run, onset) }
+  proved require onset.last <= run.now()
+  claim every action in result {
+    actions.has(action) and Suspect.action(action).is_fair(run, onset)
+  }
 
   last_young =
     run.trace()[..=onset.last].find_last_where(gauges => gauges.age < targets.youngest) else -1
@@ -227,11 +266,16 @@ fn rank(cause: Cause) -> (Bool, Int, Int, Int, Bool) {
 // is lifted last, and so ends up first.
 fn lift_decisive(edit causes: List<Cause>) {
   claim is_permutation(causes, old causes)
+  claim never panics
 
   decisive = causes.filter(cause => cause.is_decisive).reversed()
   for lifted in decisive.sorted_by(cause => cause.suspect.hour()) {
-    :action(move) = lifted.suspect else panic("only a move is decisive")
-    from = causes.find(lifted) else panic("it came from this list")
+    invariant is_permutation(causes, old causes)
+
+    prove any cause in old causes { identical(cause, lifted) }
+    prove any cause in causes { identical(cause, lifted) }
+    :action(move) = lifted.suspect else never
+    from = causes.find_where(cause => cause.suspect == lifted.suspect) else never
     to = causes[..from].find_where(cause => match cause.suspect {
       :action(action) => action.control == move.control or action.hour < handover
       :upset(_) => true

@@ -7,6 +7,7 @@ import ./plant { Gauges }
 import ./run { Run }
 import ./settling
 import ./shifts { handover }
+import ./solids
 import ./spells { Spell }
 import ./suspects { Action }
 import ./targets
@@ -18,7 +19,9 @@ pub data Step { hour: Hour, words: Text }
 pub data Story { cause: Cause, headline: Text, steps: List<Step>, otherwise: Text }
 
 pub fn explain(run: Run, spell: Spell) -> List<Story> {
-  claim every story in result { story.cause.is_fair(run, spell.onset()) }
+  require spell.last <= run.now()
+  claim every story in result { story.cause.can_be_told(run, spell.onset()) }
+  claim never panics except [solids.account_is_full]
 
   // Every lab figure that it prints has been reported. Nor does it wind a copy of the run forward.
   claim before lab.show(value) {
@@ -103,6 +106,8 @@ fn Sign.words(self, gauges: Gauges) -> Text {
 
 // A sign is put down to the cause from the first hour when it showed in life but not in the replay.
 fn steps(run: Run, onset: Spell, cause: Cause) -> List<Step> {
+  proved require onset.last <= run.now() and onset.last < cause.without.size
+
   var found = List<Step>()
   for sign in Sign.all {
     for hour in cause.suspect.hour()..=onset.last {
@@ -122,6 +127,8 @@ fn steps(run: Run, onset: Spell, cause: Cause) -> List<Step> {
 }
 
 fn turn(run: Run, onset: Spell) -> Text {
+  proved require 0 < onset.first <= run.now()
+
   if run.gauges_at(onset.first - 1).cloudiness > targets.cloudy_above {
     "grew cloudier still"
   } else {
@@ -156,6 +163,8 @@ fn absence(suspect: Suspect) -> Text {
 }
 
 fn otherwise(run: Run, onset: Spell, cause: Cause) -> Text {
+  proved require onset.last <= run.now() and onset.last < cause.without.size
+
   premise = match cause.accomplice {
     none => absence(cause.suspect)
     some(other) => "both {absence(cause.suspect)} and {absence(other)}"

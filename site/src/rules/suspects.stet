@@ -1,7 +1,7 @@
 // What might have led to a cloudy spell, and what history would have been without each.
 import ./advice { storm_return }
 import ./calendar { Hour }
-import ./controls { Change, Control, Settings, settings_at }
+import ./controls { Change, Control, Settings, are_in_order, settings_at }
 import ./plant { Gauges }
 import ./shifts { handover }
 import ./targets
@@ -20,6 +20,13 @@ pub data Action { slip: Slip, control: Control, hour: Hour, until: Hour, actual:
   where if slip is :moved(from) { (actual < from) == (actual < instead) }
 
 pub fn Action.was_too_low(self) -> Bool { @actual < @instead }
+
+// A move isn't made up: its control really was set to `actual`, between its hour and `end`.
+pub spec fn Action.was_made(self, changes: [Change], end: Int) -> Bool {
+  @slip is not :moved(_) or any change in changes {
+    change.control == @control and change.value == @actual and @hour <= change.hour < end
+  }
+}
 
 // The changes as they would have been without this action.
 pub fn Action.undone(self, changes: [Change]) -> List<Change> {
@@ -51,6 +58,9 @@ fn Action.held(self, changes: [Change]) -> List<Change> {
 // Each time before `end` that a control was moved away from its usual setting. A move lasts until
 // the control is brought all the way back, so it answers for any fiddling in between.
 pub fn moves(changes: [Change], control: Control, end: Hour) -> List<Action> {
+  proved require are_in_order(changes)
+  claim every move in result { move.was_made(changes, end) }
+
   usual = Settings {}.get(control)
   steps = drags(changes.filter(change => change.control == control and change.hour < end), usual)
   var found = List<Action>(), from = usual
@@ -78,6 +88,9 @@ pub fn moves(changes: [Change], control: Control, end: Hour) -> List<Action> {
 
 // Each time before `end` that an upset's remedy was lowered while it lasted, to whatever setting.
 pub fn easings(changes: [Change], troubles: [Upset], end: Hour) -> List<Action> {
+  proved require are_in_order(changes)
+  claim every easing in result { easing.was_made(changes, end) }
+
   var found = List<Action>()
   for upset in troubles {
     control = upset.remedy()
@@ -134,9 +147,11 @@ fn Action.eases_off(self, troubles: [Upset]) -> Bool {
 
 // The same move, to be undone alone: its control stays where it was until it's next moved.
 pub fn Action.alone(self, changes: [Change], troubles: [Upset], end: Hour) -> Action {
-  :moved(from) = @slip else panic("only a move can be undone alone")
+  proved require @slip is :moved(_) and @was_made(changes, end)
+
+  :moved(from) = @slip else never
   since = changes.filter(change => change.control == @control and @hour <= change.hour < end)
-  drag_end = since.find_where(change => change.value == @actual) else panic("a move has a change")
+  drag_end = since.find_where(change => change.value == @actual) else never
   var until = since.get(drag_end + 1)?.hour else end
   if @control == :return_flow and from > Settings {}.return_flow {
     until = min(until, next_forecast(troubles, @hour) else end)
@@ -151,8 +166,9 @@ pub fn habits(control_moves: [Action], end: Hour) -> List<Action> {
     alike = control_moves.filter(move => move.was_too_low() == is_low)
     if alike.size < 2 { return none }
     instead = Settings {}.get(alike[0].control)
-    furthest = try alike.max_by(move => (move.actual - instead).abs())
-    Action { ..alike[0], slip: :habit, until: end, actual: furthest.actual, instead }
+    reached = alike.map(move => move.actual)
+    furthest = try (if is_low { reached.min() } else { reached.max() })
+    Action { ..alike[0], slip: :habit, until: end, actual: furthest, instead }
   })
 }
 
@@ -162,9 +178,14 @@ fn is_beyond(value: Int, mark: Int, is_downward: Bool) -> Bool {
 
 // Joins one control's changes into drags, each with its first hour and its last value.
 fn drags(changes: [Change], start: Int) -> List<Change> {
+  proved require are_in_order(changes)
+  claim every drag in result {
+    any change in changes { change.value == drag.value and change.hour >= drag.hour }
+  }
+
   var joined = List<Change>(), value = start, direction = 0, last_hour = 0
   for change in changes {
-    heading = (change.value - value).sign()
+    heading = if change.value > value { 1 } else if change.value < value { -1 } else { 0 }
     if not joined.is_empty() and heading == direction and change.hour - last_hour <= drag_hours {
       joined[joined.size - 1].value = change.value
     } else {
@@ -184,6 +205,8 @@ pub fn Action.was_called_for(self, troubles: [Upset]) -> Bool {
 
 // What an upset called for, and nobody did.
 pub fn oversights(changes: [Change], upset: Upset, end: Hour) -> List<Action> {
+  claim every oversight in result { oversight.slip is not :moved(_) and oversight.hour < end }
+
   (hour, until) = (upset.start, upset.end())
   (before, after) = (settings_at(changes, hour), settings_at(changes, until))
   var found = List<Action>()
@@ -217,6 +240,8 @@ pub fn oversights(changes: [Change], upset: Upset, end: Hour) -> List<Action> {
 
 // Sparing a young sludge is right, but not after it has reached its target.
 pub fn overlong_rest(changes: [Change], readings: [Gauges], end: Hour) -> Action? {
+  require end <= readings.size
+
   hour = (try readings[..end].find_last_where(gauges => gauges.age < targets.youngest)) + 1
   (actual, instead) = (settings_at(changes, hour).removal, Settings {}.removal)
   if hour >= end or actual >= instead { return none }
