@@ -1,4 +1,6 @@
 // A console on which a trainee runs a wastewater plant.
+must only panic explicitly
+
 import widgets/dialog
 import widgets/shortcuts
 import widgets/tooltips

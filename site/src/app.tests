@@ -121,3 +121,18 @@ test "random clicking never breaks the page" {
   set_time_limit(120s)
   open_tab("/").run_random_steps(60)
 }
+
+test "a save with settings that no slider could give is resumed, and its spells are explained" {
+  tab = open_tab("/")
+  changes = [
+    `{"hour": 221, "control": "air", "value": 91}`,
+    `{"hour": 176, "control": "air", "value": 49}`,
+    `{"hour": 185, "control": "air", "value": 2}`,
+    `{"hour": 208, "control": "removal", "value": 7}`,
+    `{"hour": 260, "control": "return_flow", "value": -9999}`,
+  ]
+  tab.store(:local, "bookmark", `{"now": 260, "changes": [` + changes.join(",") + "]}")
+  tab.reload()
+  expect tab.texts(css(".slider strong")) == ["91%", "50 m³/h", "7% a day"]
+  expect tab.texts(css(".cause strong")) == ["You lowered the air from 49 to 2%", "A storm arrived"]
+}

@@ -11,8 +11,8 @@ var chosen_spell: Hour? = none
 pub var chosen_story = 0
 pub var stories: List<Story> = []
 
-pub live spell =
-  @all_spells.first_where(other => other.first == @chosen_spell) else @all_spells.last()
+pub live extent = spells.pick(desk.cloudiness, @chosen_spell)
+pub live spell = @extent?.spell
 
 pub live story = @stories.get(@chosen_story)
 
@@ -28,7 +28,10 @@ live spell_count = @all_spells.size
 task look_into_spell {
   restart on @onset, @is_too_soon, @shift, @evidence
 
-  @stories = @onset.map(found => explain(desk.current, found)) else []
+  // The spell is picked from this very run, so it can't reach past the run's last hour.
+  current = desk.current
+  picked = spells.pick(current.cloudiness(), @chosen_spell)
+  @stories = if picked is some(found) { explain(current, found.spell) } else { [] }
 }
 
 task open_leading_story {

@@ -7,7 +7,11 @@ const weekdays = ["Mon", "Tue", "Wed", "Thu", "Fri", "Sat", "Sun"]
 const days_in_march = 31
 
 // The days run on into April, so March 32 is April 1.
-pub fn march(day: Int, o_clock: Int) -> Hour { (day - 1) * 24 + o_clock }
+pub fn march(day: Int, o_clock: Int) -> Hour {
+  require 1 <= day <= 61 and 0 <= o_clock < 24
+
+  (day - 1) * 24 + o_clock
+}
 
 pub fn weekday(hour: Hour) -> Text { weekdays[hour / 24 % 7] }
 
@@ -23,7 +27,7 @@ pub fn stamp(hour: Hour) -> Text { "{date(hour)}, {time_of_day(hour)}" }
 
 // A length of time, in hours up to two days, and after that to the nearest day.
 pub fn span(hours: Int) -> Text {
-  if hours < 48 { hours.with_noun("hour") } else { ((hours + 12) / 24).with_noun("day") }
+  if hours < 48 { hours.with_noun("hour") } else { (hours / 24 + hours % 24 / 12).with_noun("day") }
 }
 
 expect stamp(0) == "Mar 1, 00:00" and weekday(0) == "Mon"

@@ -15,8 +15,10 @@ pub table Assay | label: Str      | unit: Str | days: Int | limit: Int {
 
 pub fn show(tenths: Int) -> Text { "{tenths / 10}.{tenths % 10}" }
 
+pub type Tenths = Int where it >= 0
+
 // A sealed bottle. Only this file can read what's in it.
-pub type Sample { pub readonly taken: Size, ammonia: Int, bulkiness: Int, waste: Int }
+pub type Sample { pub readonly taken: Size, ammonia: Tenths, bulkiness: Tenths, waste: Tenths }
 
 // What a test finds in the aerated tank.
 pub spec fn Assay.measure(self, plant: Plant) -> Int {
@@ -42,9 +44,9 @@ pub fn Sample.new(plant: Plant, taken: Size) -> Sample {
   }
 }
 
-fn tenths(value: F64) -> Int { (value * 10.0).round().to_int_clamped(low: 0) }
+fn tenths(value: F64) -> Tenths { (value * 10.0).round().to_int_clamped(low: 0) }
 
-fn Sample.value(self, assay: Assay) -> Int {
+fn Sample.value(self, assay: Assay) -> Tenths {
   match assay {
     :ammonia => @ammonia
     :bulkiness => @bulkiness
@@ -68,7 +70,7 @@ pub fn Assay.due(self, taken: Size) -> Hour {
 }
 
 // The one way to learn what's in a sample.
-fn Sample.finding(self, assay: Assay, now: Hour) -> Int? {
+fn Sample.finding(self, assay: Assay, now: Hour) -> Tenths? {
   claim if now - @taken < assay.wait() { result is none } else { result == @value(assay) }
 
   // Whatever the table says, nothing is known for at least two days.
@@ -99,7 +101,7 @@ pub fn Sample.line(self, now: Hour) -> Line {
 }
 
 // A reported value, at the hour when its sample was taken.
-pub data Point { taken: Hour, value: Int }
+pub data Point { taken: Hour, value: Tenths }
 
 // The points to plot, which are all of those that have been reported, and no others.
 pub fn reported(samples: [Sample], assay: Assay, now: Hour) -> List<Point> {

@@ -1,5 +1,5 @@
 // What the operator has to be told. The clock stops for each bulletin.
-import ./calendar { stamp }
+import ./calendar { Hour, stamp }
 import ./plant { Gauges }
 import ./run { Run }
 import ./shifts { handover }
@@ -19,9 +19,9 @@ pub table Topic | title: Str {
   of_age        | "Sludge age is back on target"
 }
 
-pub data Bulletin { hour: Int, topic: Topic, detail: Text }
+pub data Bulletin { hour: Hour, topic: Topic, detail: Text }
 
-fn Bulletin.new(hour: Int, topic: Topic, detail: Str) -> Bulletin {
+fn Bulletin.new(hour: Hour, topic: Topic, detail: Str) -> Bulletin {
   Bulletin { hour, topic, detail }
 }
 

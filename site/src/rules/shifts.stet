@@ -53,10 +53,10 @@ pub fn Shift.upsets(self) -> List<Upset> {
   }
 }
 
-fn storm(start: Hour, hours: Hour, peak: Int) -> Upset {
+fn storm(start: Size, hours: Size, peak: Int) -> Upset {
   Upset { kind: :storm(peak), start, hours }
 }
 
-fn blower_failure(start: Hour, hours: Hour) -> Upset {
+fn blower_failure(start: Size, hours: Size) -> Upset {
   Upset { kind: :blower_failure, start, hours }
 }

@@ -69,6 +69,18 @@ pub fn find(cloudiness: [F64]) -> List<Spell> {
   found
 }
 
+pub data Extent { spell: Spell, cloudy_hours: Int, peak: F64 }
+
+// The spell that began at that hour, or else the latest.
+pub fn pick(cloudiness: [F64], first: Hour?) -> Extent? {
+  claim if result is some(picked) { picked.spell.last < cloudiness.size }
+  claim never panics
+
+  all = find(cloudiness)
+  spell = try (all.first_where(other => other.first == first) else all.last())
+  Extent { spell, cloudy_hours: spell.cloudy_hours(cloudiness), peak: spell.peak(cloudiness) }
+}
+
 fn Spell.runs_on_to(self, hour: Hour, cloudiness: [F64]) -> Bool {
   require hour < cloudiness.size
 
@@ -101,4 +113,12 @@ test "a flare in the middle of a long spell starts another" {
   expect find(readings) == [Spell { first: 0, last: 61 }, Spell { first: 62, last: 64 }]
   expect Spell { first: 60, last: 62 }.average(readings) == 49.0
   expect find(readings).map(spell => spell.onset().last) == [23, 64]
+}
+
+test "the latest spell is picked, unless another began at the hour that's asked for" {
+  readings = [40.0, 8.0, 55.0] + List.filled(19, 8.0) + [31.0]
+  latest = Extent { spell: Spell { first: 22, last: 22 }, cloudy_hours: 1, peak: 31.0 }
+  expect pick(readings, none) == latest and pick(readings, 2) == latest and pick([8.0], 0) is none
+  expect pick(readings, 0)
+    == Extent { spell: Spell { first: 0, last: 2 }, cloudy_hours: 2, peak: 55.0 }
 }

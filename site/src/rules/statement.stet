@@ -1,16 +1,20 @@
 // The account of solids as the page prints it, in whole kilograms.
-import ./sludge
+import ./sludge { Grams }
 import ./solids { Solids }
 
 pub data Statement {
-  opening: Int,
-  arrived: Int,
-  grown: Int,
-  decayed: Int,
-  removed: Int,
-  discharged: Int,
-  present: Int,
+  opening: Size,
+  arrived: Size,
+  grown: Size,
+  decayed: Size,
+  removed: Size,
+  discharged: Size,
+  present: Size,
 }
+
+pub fn Statement.sources(self) -> Int { @opening + @arrived + @grown }
+
+pub fn Statement.fates(self) -> Int { @decayed + @removed + @discharged + @present }
 
 spec fn is_close(kilograms: Int, grams: Int) -> Bool { -1000 < kilograms * 1000 - grams < 1000 }
 
@@ -30,9 +34,10 @@ pub spec fn Statement.is_true_to(self, solids: Solids) -> Bool {
 // running totals. None of them is a remainder that's chosen to make the sides agree.
 pub fn of(solids: Solids) -> Statement {
   claim result.is_true_to(solids)
+  claim result.sources() == result.fates()
   claim never panics
 
-  var sources = 0, fates = 0
+  var sources: Grams = 0, fates: Grams = 0
   Statement {
     opening: tally(edit sources, solids.opening),
     arrived: tally(edit sources, solids.arrived),
@@ -45,7 +50,9 @@ pub fn of(solids: Solids) -> Statement {
 }
 
 // Adds grams to a total, and returns how many whole kilograms it has gained.
-fn tally(edit total: Int, grams: Int) -> Int {
+fn tally(edit total: Grams, grams: Grams) -> Size {
+  require total + grams <= sludge.most_grams
+
   before = total / 1000
   total += grams
   total / 1000 - before

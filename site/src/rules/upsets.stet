@@ -25,8 +25,8 @@ pub fn Upset.end(self) -> Hour { @start + @hours }
 pub fn Upset.is_on(self, hour: Hour) -> Bool { @start <= hour < @end() }
 
 // A storm is forecast a day ahead, but a blower gives no warning.
-pub fn Upset.known_from(self) -> Int {
-  if @kind is :storm(_) { @start - 24 } else { @start }
+pub fn Upset.known_from(self) -> Hour {
+  if @kind is :storm(_) { max(@start - 24, 0) } else { @start }
 }
 
 pub data Conditions {

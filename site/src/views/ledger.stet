@@ -21,12 +21,17 @@ pub view Ledger() {
     "Every kilogram that has arrived from the sewer or grown in the tank is somewhere."
   </p>
   <div class="sides">
-    <Side id="sources" title="Where solids came from" entries={@sources}/>
-    <Side id="fates" title="Where they are now" entries={@fates}/>
+    <Side
+      id="sources"
+      title="Where solids came from"
+      entries={@sources}
+      total={@account.sources()}
+    />
+    <Side id="fates" title="Where they are now" entries={@fates} total={@account.fates()}/>
   </div>
 }
 
-view Side(title: Str, entries: List<Entry>, ...div) {
+view Side(title: Str, entries: List<Entry>, total: Int, ...div) {
   <div ...>
     <h3>{title}</h3>
     <div class="bar">
@@ -42,7 +47,7 @@ view Side(title: Str, entries: List<Entry>, ...div) {
         </div>
       }
       <div class="total">
-        <dt>"Total"</dt><dd>"{entries.sum(entry => entry.kilograms).with_commas()} kg"</dd>
+        <dt>"Total"</dt><dd>"{total.with_commas()} kg"</dd>
       </div>
     </dl>
   </div>

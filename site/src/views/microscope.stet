@@ -30,7 +30,7 @@ pub view Microscope(sample: Point?) {
   </figure>
 }
 
-view Floc(x: F64, y: F64, cells: Int) {
+view Floc(x: F64, y: F64, cells: Size) {
   <g class="floc" transform="translate({x} {y})">
     for i in 0..cells {
       <circle

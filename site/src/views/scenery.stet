@@ -6,6 +6,8 @@ import ../rules/curves { ramp }
 // A number from 0 to 1 for each of an item's three axes. Items are spread evenly but not in a grid,
 // and each keeps its place however many there are.
 pub fn scatter(item: Int, axis: Int) -> F64 {
+  require 0 <= axis < 3
+
   (0.5 + F64(item) * [0.7548777, 0.5698403, 0.618034][axis]).floor_mod(1.0)
 }
 

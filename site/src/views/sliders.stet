@@ -34,7 +34,7 @@ fn effect(control: Control) -> Text {
     :air => "Supplies oxygen. Acts in an hour."
     :return_flow => "Draws the layer down. Acts in hours."
     :removal => {
-      kilograms = desk.current.stock() * desk.settings.removal / 100_000
+      kilograms = desk.current.stock() * desk.current.settings().removal / 100_000
       "Hauls off {kilograms.with_commas()} kg a day. Acts slowly."
     }
   }

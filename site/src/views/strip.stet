@@ -7,7 +7,7 @@ import ../rules/calendar { Hour }
 var hovered: Hour? = none
 
 // The strips show their readings for this hour in place of the present one.
-pub live inspected = @hovered.map(hour => min(hour, desk.now))
+pub live inspected: Hour? = @hovered.map(hour => min(hour, desk.now))
 
 pub live last_hour = desk.current.shift.end()
 

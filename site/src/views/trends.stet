@@ -2,9 +2,10 @@
 import icons { Icon }
 import ../desk
 import ../inquiry
-import ../rules/calendar
+import ../rules/calendar { Hour }
 import ../rules/meters { Meter }
 import ../rules/plant { Gauges }
+import ../rules/run { Run }
 import ./lab_strips { LabStrips }
 import ./strip { Strip, height_of, percent_along }
 
@@ -18,7 +19,7 @@ pub view Trends() {
 
 // The dates, and under them the upsets and each change to a control.
 view Timeline() {
-  live days = strip.last_hour / 24
+  live days: Hour = strip.last_hour / 24
 
   <div class="timeline">
     <p><span>"Events"</span><span>"Changes"</span></p>
@@ -50,7 +51,7 @@ view Timeline() {
 }
 
 view MeterStrip(meter: Meter) {
-  live value = meter.reading(desk.current.gauges_at(strip.inspected else desk.now))
+  live value = meter.reading(gauges_shown(desk.current, strip.inspected))
   live level = meter.level(@value)
   live top = max(meter.top(desk.readings), meter.top(inquiry.story?.cause.without else []))
 
@@ -72,6 +73,10 @@ view MeterStrip(meter: Meter) {
     }
     <path class="line" d={line(meter, desk.readings, @top)}/>
   </Strip>
+}
+
+fn gauges_shown(run: Run, inspected: Hour?) -> Gauges {
+  if inspected is some(hour) and hour < run.now() { run.gauges_at(hour) } else { run.gauges() }
 }
 
 fn line(meter: Meter, readings: [Gauges], top: F64) -> Text {

@@ -10,8 +10,8 @@ import ../rules/spells { Spell }
 import ../rules/story { Story }
 
 pub view Why() {
-  if inquiry.spell is some(spell) {
-    <Inquiry spell={spell}/>
+  if inquiry.extent is some(extent) {
+    <Inquiry spell={extent.spell} cloudy_hours={extent.cloudy_hours} peak={extent.peak}/>
   } else {
     <p class="muted">
       "The discharge has stayed clear. If it turns cloudy, this will trace the trouble back to what caused it."
@@ -19,7 +19,7 @@ pub view Why() {
   }
 }
 
-view Inquiry(spell: Spell) {
+view Inquiry(spell: Spell, cloudy_hours: Int, peak: F64) {
   <div class="summary">
     <select aria-label="Cloudy spell" value={spell.first} on.change={inquiry.choose_spell(value)}>
       for other in inquiry.all_spells {
@@ -27,7 +27,7 @@ view Inquiry(spell: Spell) {
       }
     </select>
     <p id="extent">
-      "Cloudy for {spell.cloudy_hours(desk.cloudiness).with_noun("hour")}, peaking at {Meter.cloudiness.show(spell.peak(desk.cloudiness))}."
+      "Cloudy for {cloudy_hours.with_noun("hour")}, peaking at {Meter.cloudiness.show(peak)}."
     </p>
   </div>
   for i, story in inquiry.stories key i {
