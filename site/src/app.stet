@@ -5,6 +5,9 @@ import widgets/dialog
 import widgets/shortcuts
 import widgets/tooltips
 import ./desk
+import ./rules/bookmark { Bookmark }
+import ./rules/plant { Plant }
+import ./rules/run { Run }
 import ./rules/shifts { handover }
 import ./views/binder { Binder }
 import ./views/bulletins { Bulletins }
@@ -16,6 +19,10 @@ import ./views/scorecard { Report, Scorecard }
 import ./views/shift_picker { ShiftPicker }
 import ./views/sliders { Sliders }
 import ./views/trends { Trends }
+
+// Nothing gets round the lab by running a plant of its own, or by winding a copy of the run forward.
+claim never uses Plant.run_hour except [Run.new, Run.advance_to, Run.replay]
+claim never uses Run.advance_to except [desk.advance, Bookmark.resume]
 
 view Page() {
   var listener = shortcuts.Listener()

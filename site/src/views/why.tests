@@ -125,3 +125,19 @@ test "so does a lesson about removing too much, once she's removing less than it
   tab.click("Lower sludge removal to 5% a day")
   expect tab.has_text(css("article .alert"), "don't remove more")
 }
+
+test "an open story gains a lab result when it's reported, and loses it when she goes back" {
+  set_time_limit(120s)
+  evidence = "Filaments had spread. The lab later put this hour's bulkiness at 179.0 mL/g."
+  tab = open_tab("/")
+  start_shift(tab, "A month alone")
+  tab.type("Return flow", "900")
+  tab.type("Sludge removal", "12")
+  skip_to(tab, march(12, 9))
+  expect tab.has_text(css(".open strong"), "Sam lowered the air") and not tab.is_visible(evidence)
+  tab.click("+1 hour")
+  expect tab.is_visible(evidence)
+  tab.click("Go back to the handover")
+  tab.click("Go back")
+  expect hour_shown(tab) == march(8, 8) and not tab.screen().contains("179.0")
+}
