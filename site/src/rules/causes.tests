@@ -1,7 +1,7 @@
 import random
 import ./calendar { Hour, march, stamp }
 import ./controls { Change, Settings, settings_at }
-import ./plays { drawn, play }
+import ./plays { drawn, play, restless }
 import ./shifts { handover }
 
 // The causes of the run's latest spell, in a few words each.
@@ -217,4 +217,68 @@ test "no cause's replay removes more of a sludge that was too young" (seed: u16)
       }
     }
   }
+}
+
+// The claims are about what a cause says. The tests below are about what its replay really does.
+fn accused(cause: Cause) -> List<Suspect> {
+  if cause.accomplice is some(other) { [cause.suspect, other] } else { [cause.suspect] }
+}
+
+fn settings_without(run: Run, actions: [Action], hour: Hour) -> Settings {
+  var settings = settings_at(run.changes, hour)
+  for action in actions {
+    real = settings.get(action.control)
+    is_astray = (real - action.instead).sign() == (action.actual - action.instead).sign()
+    if action.hour <= hour < action.until and (action.slip != :habit or is_astray) {
+      settings.set(action.control, action.instead)
+    }
+  }
+
+  settings
+}
+
+// Returns how many hours of the replays removed more of a young sludge than she did. That may only
+// be where she's charged with removing too much, and was still dragging the slider up past 12%.
+fn check_replays(run: Run) -> Int {
+  var hours_of_more = 0
+  for spell in spells.find(run.cloudiness()) {
+    for cause in of(run, spell) {
+      actions =
+        accused(cause).filter_map(suspect => if suspect is :action(action) { action } else { none })
+      troubles = run.upsets.filter(upset => not accused(cause).has(:upset(upset)))
+      var twin = plant.steady, readings: List<Gauges> = [plant.steady.gauges()]
+      for hour in 0..spell.onset().last {
+        settings = settings_without(run, actions, hour)
+        twin.run_hour(settings, upsets.conditions_at(troubles, hour))
+        readings.push(twin.gauges())
+        if was_young(run, hour, hour)
+            and settings.removal > settings_at(run.changes, hour).removal {
+          hours_of_more += 1
+          expect settings.removal == 12
+          expect actions.any(action => action.control == :removal and action.actual > 12)
+        }
+      }
+
+      expect cause.without == readings
+    }
+  }
+
+  hours_of_more
+}
+
+test "a cause's replay is what a fresh plant does with just that undone" (seed: u16) {
+  set_time_limit(120s)
+  _ = check_replays(restless(seed))
+}
+
+test "so is a pair's" {
+  moves: List<(Hour, Control, Int)> = [
+    (176, :air, 49), (185, :air, 2), (208, :removal, 7), (221, :air, 91),
+  ]
+  expect check_replays(play(:first_storm, moves, 260)) == 0
+}
+
+test "a slow raise of removal from below the usual is replayed at the usual from its first hour" {
+  run = play(:month, [(march(15, 8), :removal, 8), (march(15, 12), :removal, 40)], march(21, 0))
+  expect blamed(run).has("removal 40 on Mar 15, 08:00") and check_replays(run) == 4
 }

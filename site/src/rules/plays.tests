@@ -50,3 +50,18 @@ pub fn drawn(seed: Int) -> (Shift, List<(Hour, Control, Int)>) {
 
   (shift, moves.sorted_by(move => move.0))
 }
+
+// A shift that's played for a while with slow drags, swings, and settings between a slider's steps.
+pub fn restless(seed: Int) -> Run {
+  var dice = random.new(seed), run = Run(Shift.all[dice.below(Shift.all.size)])
+  longest_wait = [3, 7, 20, 90][dice.below(4)]
+  stop = min(run.shift.end(), handover + 48 + dice.below(300))
+  while run.now() < stop {
+    control = Control.all[dice.below(Control.all.size)]
+    nudged = run.settings().get(control) + control.step * (dice.below(7) - 3)
+    run.set(control, if dice.below(2) == 0 { nudged } else { dice.below(control.most + 1) })
+    run.advance_to(min(stop, run.now() + dice.below(longest_wait)))
+  }
+
+  run
+}
