@@ -46,8 +46,10 @@ data Situation {
   is_storm_near: Bool,
 }
 
-spec fn advises(given: [Tip], control: Control, to: Int) -> Bool {
-  any tip in given { tip.control == control and tip.to == to }
+spec fn advises(given: [Tip], control: Control, to: Int, reason: Reason) -> Bool {
+  any tip in given {
+    tip.control == control and tip.to == to and tip.reason == reason
+  }
 }
 
 // These claims spell out their numbers, so that a slip in a constant breaks them.
@@ -67,19 +69,25 @@ pub fn tips(run: Run) -> List<Tip> {
   }
 
   // Nor is she left to strip the plant in silence, whether the age has fallen yet or not.
-  claim if is_young and set.removal > 5 { advises(result, :removal, 5) }
+  claim if is_young and set.removal > 5 { advises(result, :removal, 5, :too_young) }
   claim if not is_young and stock <= usual_stock and set.removal >= 16 {
-    advises(result, :removal, 12)
+    advises(result, :removal, 12, :stripping)
   }
 
   // A failed blower, its repair and a storm each get their answer.
-  claim if run.conditions().is_blower_out and set.air < 100 { advises(result, :air, 100) }
-  claim if not run.conditions().is_blower_out and set.air > 75 { advises(result, :air, 60) }
+  claim if run.conditions().is_blower_out and set.air < 100 {
+    advises(result, :air, 100, :blower_out)
+  }
+
+  claim if not run.conditions().is_blower_out and set.air > 75 {
+    advises(result, :air, 60, :tearing)
+  }
+
   claim every upset in run.upsets {
     if upset.kind is :storm(_)
         and upset.start - 24 <= run.now() < upset.start + upset.hours
         and set.return_flow < 600 {
-      advises(result, :return_flow, 600)
+      advises(result, :return_flow, 600, :storm)
     }
   }
 

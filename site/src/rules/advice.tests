@@ -1,4 +1,5 @@
 import ./calendar { march }
+import ./shifts { Shift }
 
 fn instructions(run: Run) -> List<Text> { tips(run).map(tip => tip.instruction()) }
 
@@ -63,4 +64,13 @@ test "young sludge is kept even when the tank is overflowing with it" {
   expect crowded.tips() == []
   on_target = Situation { ..crowded, gauges: Gauges { ..gauges, age: 5.0 } }
   expect on_target.tips() == [Tip { control: :removal, from: 0, to: 16, reason: :piling_up }]
+}
+
+test "spare oxygen is trimmed a step at a time, but not before a storm" {
+  (shift, is_trimmed) = each((Shift.blower, true), (Shift.first_storm, false))
+  var run = Run(shift)
+  run.set(:air, 75)
+  run.advance_to(march(9, 3))
+  expect run.gauges().oxygen > 3.5
+  expect tips(run).has(Tip { control: :air, from: 75, to: 70, reason: :wasting_air }) == is_trimmed
 }

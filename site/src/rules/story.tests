@@ -195,3 +195,23 @@ test "the last straw leads, and the greater move before it follows" {
   expect headlines(explain(run, spells.find(run.cloudiness())[1]))
     == ["You raised the air from 90 to 95%", "You raised the air from 60 to 90%"]
 }
+
+test "a control that was left too long is worded by what it was left after" {
+  expect told(play(:blower, [(march(9, 13), :air, 100)], march(15, 0)))[0]
+    == "You left the air at 100% after the blower was mended"
+  rested =
+    play(:stripped, [(handover, :removal, 0), (march(23, 6), :return_flow, 900)], march(26, 0))
+  expect told(rested)[0]
+    == "You left sludge removal at 0% a day after the sludge reached its target age"
+}
+
+test "a habit is worded by its furthest setting, and shared with Sam if he began it" {
+  changes = [
+    (57, 45), (80, 60), (200, 20), (220, 60), (240, 50), (260, 70), (280, 60), (290, 90),
+  ].map(((hour, value)) => controls.Change { hour, control: :air, value })
+  habits = suspects.habits(suspects.moves(changes, :air, 300), 300)
+  expect habits.map(habit => headline(:action(habit))) == [
+    "You and Sam lowered the air more than once, as far as 20%",
+    "You raised the air more than once, as far as 90%",
+  ]
+}
