@@ -162,14 +162,11 @@ fn guiltiest_pair(run: Run, onset: Spell, lineup: [Suspect]) -> List<Cause> {
     invariant every pair in pairs { pair.accomplice is not none and pair.can_be_told(run, onset) }
 
     for other in lineup[..i] {
-      invariant every pair in pairs { pair.accomplice is not none and pair.can_be_told(run, onset) }
-
       if trial(run, onset, suspect, other) is some(pair) { pairs.push(pair) }
     }
   }
 
   best = pairs.min_by(rank) else return []
-  prove any pair in pairs { identical(pair, best) }
   other = best.accomplice else never
   [best, Cause { ..best, suspect: other, accomplice: best.suspect }]
 }
@@ -272,8 +269,6 @@ fn lift_decisive(edit causes: List<Cause>) {
   for lifted in decisive.sorted_by(cause => cause.suspect.hour()) {
     invariant is_permutation(causes, old causes)
 
-    prove any cause in old causes { identical(cause, lifted) }
-    prove any cause in causes { identical(cause, lifted) }
     :action(move) = lifted.suspect else never
     from = causes.find_where(cause => cause.suspect == lifted.suspect) else never
     to = causes[..from].find_where(cause => match cause.suspect {

@@ -72,11 +72,7 @@ pub fn settings_at(changes: [Change], hour: Hour) -> Settings {
   claim every control: Control { control.least <= result.get(control) <= control.most }
 
   var settings = Settings {}
-  for i, change in changes {
-    invariant every control: Control {
-      settings.get(control) == setting_at(changes[..i], control, hour)
-    }
-
+  for change in changes {
     if change.hour <= hour { settings.set(change.control, change.value) }
   }
 

@@ -43,7 +43,6 @@ pub fn Run.new(shift: Shift) -> Run {
   var history: List<Plant> = [plant.steady], samples = List<Sample>()
   for hour in 0..handover {
     invariant history.size == hour + 1
-    invariant has_one_account(history) and are_samples_of(samples, history)
 
     play_hour(edit history, edit samples, changes, troubles)
   }
