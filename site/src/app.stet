@@ -20,7 +20,8 @@ import ./views/shift_picker { ShiftPicker }
 import ./views/sliders { Sliders }
 import ./views/trends { Trends }
 
-// Nothing gets round the lab by running a plant of its own, or by winding a copy of the run forward.
+// Nothing gets round the lab by running a plant of its own, or by winding a copy of the run
+// forward.
 claim never uses Plant.run_hour except [Run.new, Run.advance_to, Run.replay]
 claim never uses Run.advance_to except [desk.advance, Bookmark.resume]
 

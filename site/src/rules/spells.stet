@@ -13,7 +13,11 @@ const flare = 15.0
 // `first` and `last` are both cloudy hours.
 pub data Spell { key first: Size, last: Size } where first <= last
 
-pub fn Spell.onset(self) -> Spell { Spell { ..self, last: min(@last, @first + onset_hours - 1) } }
+pub fn Spell.onset(self) -> Spell {
+  claim result.first == @first and result.last == min(@last, @first + 23)
+
+  Spell { ..self, last: min(@last, @first + onset_hours - 1) }
+}
 
 // Whether the water is cloudy now, with some of the spell's first day still to come.
 pub fn Spell.is_unfolding(self, now: Hour) -> Bool {
