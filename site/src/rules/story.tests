@@ -215,3 +215,14 @@ test "a habit is worded by its furthest setting, and shared with Sam if he began
     "You raised the air more than once, as far as 90%",
   ]
 }
+
+test "an hour's delay in turning the air down isn't blamed for the shortage that came after" {
+  run = play(:blower, [(march(9, 13), :air, 100), (march(13, 2), :air, 40)], 0)
+  expect headlines(explained(run, march(14, 17)))
+    == ["You lowered the air from 100 to 40%", "A blower failed"]
+}
+
+test "a late answer to a failed blower isn't blamed for a cut that came days after it" {
+  run = play(:blower, [(march(10, 6), :air, 100), (march(12, 17), :air, 35)], 0)
+  expect headlines(explained(run, march(13, 2))) == ["You lowered the air from 100 to 35%"]
+}
