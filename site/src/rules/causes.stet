@@ -49,7 +49,7 @@ spec fn Suspect.is_fair(self, run: Run, onset: Spell) -> Bool {
   every hour in action.hour..=min(onset.last, run.now()) { not (run.gauges_at(hour).age < 5.0) }
 }
 
-// Nor is anyone charged with a move that they didn't make.
+// Nor is anyone charged with a move that they didn't make, or a delay that they had put right.
 spec fn Suspect.can_be_named(self, run: Run, onset: Spell) -> Bool {
   @is_fair(run, onset) and if self is :action(action) { action.was_made(run.changes, onset.last) }
 }

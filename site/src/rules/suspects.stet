@@ -21,10 +21,19 @@ pub data Action { slip: Slip, control: Control, hour: Hour, until: Hour, actual:
 
 pub fn Action.was_too_low(self) -> Bool { @actual < @instead }
 
-// A move isn't made up: its control really was set to `actual`, between its hour and `end`.
+// An action isn't made up. A move's control really was set to `actual`, between its hour and `end`.
+// A control that was left as it was stayed on that side of `instead` for as long as it's replayed.
 pub spec fn Action.was_made(self, changes: [Change], end: Int) -> Bool {
-  @slip is not :moved(_) or any change in changes {
-    change.control == @control and change.value == @actual and @hour <= change.hour < end
+  match @slip {
+    :moved(_) => any change in changes {
+      change.control == @control and change.value == @actual and @hour <= change.hour < end
+    }
+    :habit => true
+    else => every change in changes {
+      if change.control == @control and @hour < change.hour < @until {
+        if @actual < @instead { change.value < @instead } else { change.value > @instead }
+      }
+    }
   }
 }
 
@@ -206,6 +215,7 @@ pub fn Action.was_called_for(self, troubles: [Upset]) -> Bool {
 // What an upset called for, and nobody did.
 pub fn oversights(changes: [Change], upset: Upset, end: Hour) -> List<Action> {
   claim every oversight in result { oversight.slip is not :moved(_) and oversight.hour < end }
+  claim every oversight in result { oversight.was_made(changes, end) }
 
   (hour, until) = (upset.start, upset.end())
   (before, after) = (settings_at(changes, hour), settings_at(changes, until))
@@ -241,6 +251,7 @@ pub fn oversights(changes: [Change], upset: Upset, end: Hour) -> List<Action> {
 // Sparing a young sludge is right, but not after it has reached its target.
 pub fn overlong_rest(changes: [Change], readings: [Gauges], end: Hour) -> Action? {
   require end <= readings.size
+  claim if result is some(rest) { rest.was_made(changes, end) }
 
   hour = (try readings[..end].find_last_where(gauges => gauges.age < targets.youngest)) + 1
   (actual, instead) = (settings_at(changes, hour).removal, Settings {}.removal)
