@@ -191,7 +191,7 @@ fn actions_before(run: Run, troubles: [Upset], onset: Spell) -> List<Action> {
 
   for upset in troubles {
     oversights = suspects.oversights(run.changes, upset, onset.last)
-    actions.append(oversights.filter(oversight => not was_enough(run, onset, oversight)))
+    actions.append(oversights.filter(oversight => not was_enough(run, onset, upset, oversight)))
   }
 
   if suspects.overlong_rest(run.changes, run.trace(), onset.last) is some(rest) {
@@ -202,14 +202,14 @@ fn actions_before(run: Run, troubles: [Upset], onset: Spell) -> List<Action> {
 }
 
 // Whether the setting that met an upset would have kept the water clear, if it had been held.
-fn was_enough(run: Run, onset: Spell, oversight: Action) -> Bool {
+fn was_enough(run: Run, onset: Spell, upset: Upset, oversight: Action) -> Bool {
   proved require oversight.slip is not :moved(_) and oversight.hour <= onset.last <= run.now()
 
   was_changed = run.changes.any(
-    change => change.control == oversight.control and oversight.hour < change.hour < oversight.until
+    change => change.control == oversight.control and oversight.hour < change.hour < upset.end()
   )
   if oversight.slip == :blower_mended or not was_changed { return false }
-  held = Action { ..oversight, instead: oversight.actual }.undone(run.changes)
+  held = Action { ..oversight, until: upset.end(), instead: oversight.actual }.undone(run.changes)
   readings = run.replay(held, run.upsets, oversight.hour, onset.last)
   onset.cloudy_hours(readings.map(gauges => gauges.cloudiness)) == 0
 }

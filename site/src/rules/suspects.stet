@@ -245,7 +245,23 @@ pub fn oversights(changes: [Change], upset: Upset, end: Hour) -> List<Action> {
     found.push(Action { slip: :storm_came, control: :return_flow, hour, until, actual, instead })
   }
 
-  found.filter(action => action.actual != action.instead and action.hour < end)
+  found
+    .filter(action => action.actual != action.instead and action.hour < end)
+    .map(action => action.until_put_right(changes))
+}
+
+// An oversight ends when its control is put right, or its replay would undo later moves as well.
+fn Action.until_put_right(self, changes: [Change]) -> Action {
+  claim result == Action { ..self, until: result.until }
+  claim if @slip is not :moved(_) { result.was_made(changes, result.until) }
+
+  var until = @until
+  for change in changes {
+    is_right = change.control == @control and not is_beyond(change.value, @instead, @was_too_low())
+    if is_right and @hour < change.hour < until { until = change.hour }
+  }
+
+  Action { ..self, until }
 }
 
 // Sparing a young sludge is right, but not after it has reached its target.
@@ -256,5 +272,6 @@ pub fn overlong_rest(changes: [Change], readings: [Gauges], end: Hour) -> Action
   hour = (try readings[..end].find_last_where(gauges => gauges.age < targets.youngest)) + 1
   (actual, instead) = (settings_at(changes, hour).removal, Settings {}.removal)
   if hour >= end or actual >= instead { return none }
-  Action { slip: :came_of_age, control: :removal, hour, until: end, actual, instead }
+  rest = Action { slip: :came_of_age, control: :removal, hour, until: end, actual, instead }
+  rest.until_put_right(changes)
 }
