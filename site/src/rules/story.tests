@@ -226,3 +226,9 @@ test "a late answer to a failed blower isn't blamed for a cut that came days aft
   run = play(:blower, [(march(10, 6), :air, 100), (march(12, 17), :air, 35)], 0)
   expect headlines(explained(run, march(13, 2))) == ["You lowered the air from 100 to 35%"]
 }
+
+test "raising the return flow for a storm isn't blamed, when it held off a far worse spill" {
+  moves = [(march(9, 8), Control.return_flow, 600), (march(10, 10), Control.return_flow, 375)]
+  expect headlines(explained(play(:first_storm, moves, 0), march(10, 16)))
+    == ["You lowered the return flow from 600 to 375 m³/h", "A storm arrived"]
+}
