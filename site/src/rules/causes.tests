@@ -282,3 +282,20 @@ test "a slow raise of removal from below the usual is replayed at the usual from
   run = play(:month, [(march(15, 8), :removal, 8), (march(15, 12), :removal, 40)], march(21, 0))
   expect blamed(run).has("removal 40 on Mar 15, 08:00") and check_replays(run) == 4
 }
+
+// How far over the limit the discharge was, added up over all the hours.
+fn excess(readings: [Gauges]) -> F64 { readings.sum(gauges => max(gauges.cloudiness - 30.0, 0.0)) }
+
+test "more air or return flow is blamed only if the river was the worse for it" (seed: u16) {
+  set_time_limit(120s)
+  (shift, moves) = drawn(seed)
+  for run in [play(shift, moves, shift.end()), restless(seed)] {
+    for spell in spells.find(run.cloudiness()) {
+      for cause in of(run, spell) {
+        :action(action) = cause.suspect else continue
+        if action.control == :removal or action.actual < action.instead { continue }
+        expect excess(cause.without) < excess(run.trace()[..=spell.onset().last])
+      }
+    }
+  }
+}
