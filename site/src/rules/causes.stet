@@ -30,6 +30,10 @@ pub fn Suspect.hour(self) -> Hour {
   }
 }
 
+fn Suspect.keeps_sludge_in(self) -> Bool {
+  self is :action(action) and action.control != :removal and not action.was_too_low()
+}
+
 pub data Cause {
   suspect: Suspect,
   // Another suspect that would have clouded the water anyway, and so had to be undone as well.
@@ -117,7 +121,7 @@ pub fn is_too_soon_to_tell(run: Run, spell: Spell) -> Bool {
   spell.is_unfolding(run.now()) and not run.is_over()
 }
 
-// Gives none if the water would have been about as cloudy without the accused.
+// Gives none if the water would have been about as cloudy without the accused, or cloudier sooner.
 fn trial(run: Run, onset: Spell, suspect: Suspect, accomplice: Suspect?) -> Cause? {
   proved require onset.last <= run.now()
   claim if result is some(cause) {
@@ -147,6 +151,10 @@ fn trial(run: Run, onset: Spell, suspect: Suspect, accomplice: Suspect?) -> Caus
     and move.is_easily_masked(run.changes, run.upsets)
     and onset.cloudy_hours(replayed) == 0
   if share < least_share and (not is_decisive or is_too_soon_to_tell(run, onset)) { return none }
+
+  // Without more air or return flow, a replay can be clear just because its sludge has spilled.
+  is_no_better = spells.excess(replayed) >= spells.excess(run.cloudiness()[..=onset.last])
+  if is_no_better and accused.any(undone => undone.keeps_sludge_in()) { return none }
   Cause { suspect, accomplice, share, is_decisive, without }
 }
 

@@ -122,6 +122,9 @@ test "she's never blamed for leaving a setting that would have seen the upset th
   }
 }
 
+// How far over the limit the discharge was, added up over all the hours.
+fn excess(readings: [Gauges]) -> F64 { readings.sum(gauges => max(gauges.cloudiness - 30.0, 0.0)) }
+
 fn setting_before(run: Run, change: Change) -> Int {
   settings_at(run.changes, change.hour - 1).get(change.control)
 }
@@ -134,6 +137,12 @@ fn expect_named_if_decisive(run: Run, change: Change) {
   otherwise = play(run.shift, others, run.now())
   for spell in spells.find(run.cloudiness()) {
     if not is_clear(otherwise, spell.onset()) or is_excused(run, change, spell.onset()) { continue }
+
+    // Nor did more air or return flow cloud the water, if it held off worse.
+    last = spell.onset().last
+    is_boost = change.control != :removal and change.value > setting_before(run, change)
+    if is_boost and excess(otherwise.trace()[..=last]) >= excess(run.trace()[..=last]) { continue }
+
     named = of(run, spell).map(cause => cause.suspect)
     position = named.find_where(suspect => {
       suspect is :action(action)
@@ -282,9 +291,6 @@ test "a slow raise of removal from below the usual is replayed at the usual from
   run = play(:month, [(march(15, 8), :removal, 8), (march(15, 12), :removal, 40)], march(21, 0))
   expect blamed(run).has("removal 40 on Mar 15, 08:00") and check_replays(run) == 4
 }
-
-// How far over the limit the discharge was, added up over all the hours.
-fn excess(readings: [Gauges]) -> F64 { readings.sum(gauges => max(gauges.cloudiness - 30.0, 0.0)) }
 
 test "more air or return flow is blamed only if the river was the worse for it" (seed: u16) {
   set_time_limit(120s)

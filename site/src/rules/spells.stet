@@ -43,6 +43,11 @@ pub fn Spell.average(self, cloudiness: [F64]) -> F64 {
   cloudiness[@first..=@last].sum() / F64(@last - @first + 1)
 }
 
+// How far over the limit the water was, added up over all the hours.
+pub fn excess(cloudiness: [F64]) -> F64 {
+  cloudiness.sum(reading => max(reading - cloudy_above, 0.0))
+}
+
 pub fn find(cloudiness: [F64]) -> List<Spell> {
   claim every spell in result {
     spell.last < cloudiness.size
