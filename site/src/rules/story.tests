@@ -232,3 +232,11 @@ test "raising the return flow for a storm isn't blamed, when it held off a far w
   expect headlines(explained(play(:first_storm, moves, 0), march(10, 16)))
     == ["You lowered the return flow from 600 to 375 m³/h", "A storm arrived"]
 }
+
+test "a replay that clouds the water at another time isn't said to stay clear" {
+  run = play(:blower, [(march(9, 13), :air, 100), (march(9, 23), :air, 75)], 0)
+  story = explained(run, march(11, 18))[1]
+  expect story.headline == "A blower failed"
+  expect story.cause.without[march(9, 22)].cloudiness > 30.0
+  expect not story.otherwise.contains("stays clear")
+}
