@@ -1,7 +1,7 @@
 import ./advice
 import ./calendar { march, stamp }
 import ./controls { Control }
-import ./plays { play }
+import ./plays { play, restless }
 
 fn told(run: Run) -> List<Text> {
   story = explain(run, spells.find(run.cloudiness()).last() else panic("no spell"))[0]
@@ -239,4 +239,20 @@ test "a replay that clouds the water at another time isn't said to stay clear" {
   expect story.headline == "A blower failed"
   expect story.cause.without[march(9, 22)].cloudiness > 30.0
   expect not story.otherwise.contains("stays clear")
+}
+
+test "the water is said to stay clear just when the replay ends the spell and starts no other" (
+  seed: u16,
+) {
+  set_time_limit(120s)
+  run = restless(seed)
+  for spell in spells.find(run.cloudiness()) {
+    for story in explain(run, spell) {
+      is_clear = every hour, gauges in story.cause.without {
+        gauges.cloudiness <= 30.0 or (hour < spell.first and run.gauges_at(hour).cloudiness > 30.0)
+      }
+
+      expect story.otherwise.ends_with("the water stays clear.") == is_clear
+    }
+  }
 }
