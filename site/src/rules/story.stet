@@ -1,5 +1,5 @@
 // Puts a cause into words: what happened, what followed from it, and what would have been.
-import ./calendar { Hour }
+import ./calendar { Hour, stamp }
 import ./causes { Cause, Suspect }
 import ./lab { Assay }
 import ./meters { Meter }
@@ -173,11 +173,24 @@ fn otherwise(run: Run, onset: Spell, cause: Cause) -> Text {
   cloudiness = cause.without.map(gauges => gauges.cloudiness)
   replayed = Meter.cloudiness.show(onset.average(cloudiness))
   real = Meter.cloudiness.show(onset.average(run.cloudiness()))
-  ending = if onset.cloudy_hours(cloudiness) == 0 {
-    "and the water stays clear"
-  } else {
+  ending = if onset.cloudy_hours(cloudiness) > 0 {
     "though the water still turns cloudy"
+  } else if first_newly_cloudy(run, cloudiness[..onset.first]) is some(hour) {
+    "though it's cloudy on {stamp(hour)}, when the real water was clear"
+  } else {
+    "and the water stays clear"
   }
 
   "Replayed {premise}, the spell's first day averages {replayed} instead of {real}, {ending}."
+}
+
+fn first_newly_cloudy(run: Run, replayed: [F64]) -> Hour? {
+  proved require replayed.size <= run.now()
+
+  for hour, reading in replayed {
+    was_clear = run.gauges_at(hour).cloudiness <= targets.cloudy_above
+    if was_clear and reading > targets.cloudy_above { return hour }
+  }
+
+  none
 }

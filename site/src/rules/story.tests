@@ -238,7 +238,7 @@ test "a replay that clouds the water at another time isn't said to stay clear" {
   story = explained(run, march(11, 18))[1]
   expect story.headline == "A blower failed"
   expect story.cause.without[march(9, 22)].cloudiness > 30.0
-  expect not story.otherwise.contains("stays clear")
+  expect story.otherwise.ends_with("it's cloudy on Mar 9, 22:00, when the real water was clear.")
 }
 
 test "the water is said to stay clear just when the replay ends the spell and starts no other" (
