@@ -256,3 +256,12 @@ test "the water is said to stay clear just when the replay ends the spell and st
     }
   }
 }
+
+test "going back to a young sludge, she isn't shown more removal than it had" {
+  run = play(:month, [(march(15, 8), :removal, 40)], march(19, 0))
+  expect run.gauges_at(march(15, 8)).age < 5.0
+  stories = explain(run, spells.find(run.cloudiness())[3])
+  story = stories.first_where(found => found.headline.starts_with("You raised")) else panic("none")
+  expect story.headline == "You raised sludge removal from 6 to 40% a day"
+  expect story.otherwise.starts_with("Replayed with sludge removal at 6% a day,")
+}
