@@ -46,11 +46,17 @@ pub data Cause {
 } where if is_decisive { suspect is :action(_) and accomplice is none }
 
 // Hindsight is advice too. So nobody is told that they should have removed more sludge, if its age
-// was below target at any hour from their action to the end of the spell's onset.
+// was below target at any hour from their action to the end of the spell's onset. And if it was
+// young when they acted, they aren't shown more removal than it already had.
 spec fn Suspect.is_fair(self, run: Run, onset: Spell) -> Bool {
   :action(action) = self else return true
-  if action.control != :removal or action.instead <= action.actual { return true }
-  every hour in action.hour..=min(onset.last, run.now()) { not (run.gauges_at(hour).age < 5.0) }
+  if action.control != :removal { return true }
+  had = controls.setting_at(run.changes, :removal, action.hour - 1)
+  every hour in action.hour..=min(onset.last, run.now()) {
+    if run.gauges_at(hour).age < 5.0 {
+      action.instead <= action.actual and (hour > action.hour or action.instead <= had)
+    }
+  }
 }
 
 // Nor is anyone charged with a move that they didn't make, or a delay that they had put right.

@@ -238,7 +238,7 @@ fn settings_without(run: Run, actions: [Action], hour: Hour) -> Settings {
   for action in actions {
     real = settings.get(action.control)
     is_astray = (real - action.instead).sign() == (action.actual - action.instead).sign()
-    if action.hour <= hour < action.until and (action.slip != :habit or is_astray) {
+    if action.hour <= hour < action.until and is_astray {
       settings.set(action.control, action.instead)
     }
   }
@@ -246,10 +246,8 @@ fn settings_without(run: Run, actions: [Action], hour: Hour) -> Settings {
   settings
 }
 
-// Returns how many hours of the replays removed more of a young sludge than she did. That may only
-// be where she's charged with removing too much, and was still dragging the slider up past 12%.
-fn check_replays(run: Run) -> Int {
-  var hours_of_more = 0
+// No replay may remove more of a young sludge than was really removed at that hour.
+fn check_replays(run: Run) {
   for spell in spells.find(run.cloudiness()) {
     for cause in of(run, spell) {
       actions =
@@ -260,36 +258,32 @@ fn check_replays(run: Run) -> Int {
         settings = settings_without(run, actions, hour)
         twin.run_hour(settings, upsets.conditions_at(troubles, hour))
         readings.push(twin.gauges())
-        if was_young(run, hour, hour)
-            and settings.removal > settings_at(run.changes, hour).removal {
-          hours_of_more += 1
-          expect settings.removal == 12
-          expect actions.any(action => action.control == :removal and action.actual > 12)
+        if was_young(run, hour, hour) {
+          expect settings.removal <= settings_at(run.changes, hour).removal
         }
       }
 
       expect cause.without == readings
     }
   }
-
-  hours_of_more
 }
 
 test "a cause's replay is what a fresh plant does with just that undone" (seed: u16) {
   set_time_limit(120s)
-  _ = check_replays(restless(seed))
+  check_replays(restless(seed))
 }
 
 test "so is a pair's" {
   moves: List<(Hour, Control, Int)> = [
     (176, :air, 49), (185, :air, 2), (208, :removal, 7), (221, :air, 91),
   ]
-  expect check_replays(play(:first_storm, moves, 260)) == 0
+  check_replays(play(:first_storm, moves, 260))
 }
 
-test "a slow raise of removal from below the usual is replayed at the usual from its first hour" {
+test "so is that of a slow raise of removal, which begins below the usual" {
   run = play(:month, [(march(15, 8), :removal, 8), (march(15, 12), :removal, 40)], march(21, 0))
-  expect blamed(run).has("removal 40 on Mar 15, 08:00") and check_replays(run) == 4
+  expect blamed(run).has("removal 40 on Mar 15, 08:00")
+  check_replays(run)
 }
 
 test "more air or return flow is blamed only if the river was the worse for it" (seed: u16) {
