@@ -51,7 +51,7 @@ pub data Cause {
 spec fn Suspect.is_fair(self, run: Run, onset: Spell) -> Bool {
   :action(action) = self else return true
   if action.control != :removal { return true }
-  had = controls.setting_at(run.changes, :removal, action.hour - 1)
+  had = controls.setting_at(run.changes, :removal, max(action.hour - 1, 0))
   every hour in action.hour..=min(onset.last, run.now()) {
     if run.gauges_at(hour).age < 5.0 {
       action.instead <= action.actual and (hour > action.hour or action.instead <= had)
@@ -116,7 +116,7 @@ fn decisive_alone(run: Run, troubles: [Upset], onset: Spell, suspect: Suspect) -
 
   :action(move) = suspect else return none
   if not move.is_easily_masked(run.changes, troubles) { return none }
-  lone = move.alone(run.changes, troubles, onset.last)
+  lone = sparing(move.alone(run.changes, troubles, onset.last), run)
   if lone == move { return none }
   cause = try trial(run, onset, :action(lone), none)
   if cause.is_decisive { cause } else { none }
@@ -223,7 +223,7 @@ fn was_enough(run: Run, onset: Spell, upset: Upset, oversight: Action) -> Bool {
     change => change.control == oversight.control and oversight.hour < change.hour < upset.end()
   )
   if oversight.slip == :blower_mended or not was_changed { return false }
-  held = Action { ..oversight, until: upset.end(), instead: oversight.actual }.undone(run.changes)
+  held = suspects.held(run.changes, oversight.control, oversight.hour, upset.end())
   readings = run.replay(held, run.upsets, oversight.hour, onset.last)
   onset.cloudy_hours(readings.map(gauges => gauges.cloudiness)) == 0
 }
@@ -246,15 +246,25 @@ fn likeliest(take actions: List<Action>, onset: Spell) -> List<Action> {
 
 fn fair(actions: [Action], run: Run, onset: Spell) -> List<Action> {
   proved require onset.last <= run.now()
-  claim every action in result {
-    actions.has(action) and Suspect.action(action).is_fair(run, onset)
-  }
+  proved require every action in actions { action.was_made(run.changes, onset.last) }
+  claim every action in result { Suspect.action(action).can_be_named(run, onset) }
 
   last_young =
     run.trace()[..=onset.last].find_last_where(gauges => gauges.age < targets.youngest) else -1
-  actions.filter(
-    action => action.control != :removal or not action.was_too_low() or action.hour > last_young
-  )
+  actions
+    .filter(
+      action => action.control != :removal or not action.was_too_low() or action.hour > last_young
+    )
+    .map(action => sparing(action, run))
+}
+
+// A raise of removal is replayed no higher than where it began, if the sludge was young then.
+fn sparing(action: Action, run: Run) -> Action {
+  is_raise = action.control == :removal and not action.was_too_low()
+  was_young = action.hour <= run.now() and run.gauges_at(action.hour).age < targets.youngest
+  if not (is_raise and was_young) { return action }
+  had = controls.settings_at(run.changes, max(action.hour - 1, 0)).removal
+  Action { ..action, instead: min(action.instead, had) }
 }
 
 // A single move comes before an oversight, then a habit, and then what nobody could help.

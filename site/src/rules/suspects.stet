@@ -13,7 +13,7 @@ const drag_hours = 6
 // What someone did, or the moment at which they did nothing.
 pub type Slip = moved(from: Int) | habit | storm_came | blower_failed | blower_mended | came_of_age
 
-// From `hour`, a control was at `actual`. It could have been held at `instead`, up to `until`.
+// From `hour`, a control was at `actual`. It could have stopped at `instead`, up to `until`.
 pub data Action { slip: Slip, control: Control, hour: Hour, until: Hour, actual: Int, instead: Int }
   // A move went the same way from where it began as from `instead`, so undoing it alone can't turn
   // a charge of too much into one of too little.
@@ -37,31 +37,27 @@ pub spec fn Action.was_made(self, changes: [Change], end: Int) -> Bool {
   }
 }
 
-// The changes as they would have been without this action.
+// The changes as they would have been without this action. Its control is only ever brought back to
+// `instead`, so undoing a slow raise can't raise its first hours.
 pub fn Action.undone(self, changes: [Change]) -> List<Change> {
-  if @slip == :habit { @curbed(changes) } else { @held(changes) }
-}
-
-fn Action.curbed(self, changes: [Change]) -> List<Change> {
-  changes.map(change => {
+  restated(restated(changes, @control, @hour), @control, @until).map(change => {
     is_astray = change.control == @control
-      and change.hour >= @hour
+      and @hour <= change.hour < @until
       and is_beyond(change.value, @instead, @was_too_low())
     Change { ..change, value: if is_astray { @instead } else { change.value } }
   })
 }
 
-fn Action.held(self, changes: [Change]) -> List<Change> {
-  var others =
-    changes.filter(change => change.control != @control or not (@hour <= change.hour <= @until))
-  others.push(Change { hour: @hour, control: @control, value: @instead })
-  others.push(Change {
-    hour: @until,
-    control: @control,
-    value: settings_at(changes, @until).get(@control),
-  })
+// The changes as they would have been if a control hadn't been touched between two hours.
+pub fn held(changes: [Change], control: Control, from: Hour, until: Hour) -> List<Change> {
+  restated(changes, control, until)
+    .filter(change => change.control != control or not (from < change.hour < until))
+}
 
-  others.sorted_by(change => change.hour)
+// Adds a change that sets a control to where it already stands, for a replay to start or end at.
+fn restated(changes: [Change], control: Control, hour: Hour) -> List<Change> {
+  repeat = Change { hour, control, value: settings_at(changes, hour).get(control) }
+  (changes + [repeat]).sorted_by(change => change.hour)
 }
 
 // Each time before `end` that a control was moved away from its usual setting. A move lasts until
