@@ -265,3 +265,18 @@ test "going back to a young sludge, she isn't shown more removal than it had" {
   expect story.headline == "You raised sludge removal from 6 to 40% a day"
   expect story.otherwise.starts_with("Replayed with sludge removal at 6% a day,")
 }
+
+test "turning the air up just after a repair isn't hidden by a raise just before it" {
+  run = play(
+    :blower,
+    [
+      (march(9, 13), :air, 100),
+      (march(12, 16), :air, 60),
+      (march(12, 23), :air, 65),
+      (march(13, 3), :air, 100),
+    ],
+    0,
+  )
+  expect lead(explained(run, march(13, 5)))
+    == ("You raised the air from 65 to 100%", "Mar 13, 03:00")
+}
