@@ -191,7 +191,7 @@ fn actions_before(run: Run, troubles: [Upset], onset: Spell) -> List<Action> {
 
   var actions = List<Action>()
   for control in Control.all {
-    moves = suspects.moves(run.changes, control, onset.last)
+    moves = suspects.moves(run.changes, control, onset.last, troubles: troubles)
       .filter(move => not move.was_called_for(troubles))
     actions.append(moves + suspects.habits(moves, onset.last))
   }

@@ -5,7 +5,7 @@ import ./controls { Change, Control, Settings, are_in_order, settings_at }
 import ./plant { Gauges }
 import ./shifts { handover }
 import ./targets
-import ./upsets { Upset, conditions_at }
+import ./upsets { Upset, is_blower_out }
 
 // Changes this many hours apart or less, in one direction, are one slow drag of a slider.
 const drag_hours = 6
@@ -62,12 +62,18 @@ fn restated(changes: [Change], control: Control, hour: Hour) -> List<Change> {
 
 // Each time before `end` that a control was moved away from its usual setting. A move lasts until
 // the control is brought all the way back, so it answers for any fiddling in between.
-pub fn moves(changes: [Change], control: Control, end: Hour) -> List<Action> {
+pub fn moves(
+  changes: [Change],
+  control: Control,
+  end: Hour,
+  troubles: [Upset] = [],
+) -> List<Action> {
   proved require are_in_order(changes)
   claim every move in result { move.was_made(changes, end) }
 
   usual = Settings {}.get(control)
-  steps = drags(changes.filter(change => change.control == control and change.hour < end), usual)
+  own = changes.filter(change => change.control == control and change.hour < end)
+  steps = drags(own, usual, troubles)
   var found = List<Action>(), from = usual
   for i, step in steps {
     is_cut = step.value < from
@@ -101,7 +107,7 @@ pub fn easings(changes: [Change], troubles: [Upset], end: Hour) -> List<Action> 
     control = upset.remedy()
     own = changes.filter(change => change.control == control and change.hour < end)
     var from = settings_at(own.filter(change => change.hour < upset.start), end).get(control)
-    for step in drags(own.filter(change => upset.is_on(change.hour)), from) {
+    for step in drags(own.filter(change => upset.is_on(change.hour)), from, troubles) {
       (hour, actual) = (step.hour, step.value)
       if actual < from {
         restored =
@@ -181,17 +187,21 @@ fn is_beyond(value: Int, mark: Int, is_downward: Bool) -> Bool {
   if is_downward { value < mark } else { value > mark }
 }
 
-// Joins one control's changes into drags, each with its first hour and its last value.
-fn drags(changes: [Change], start: Int) -> List<Change> {
+// Joins one control's changes into drags, each with its first hour and its last value. A drag of
+// the air ends when a blower fails or is mended, since what's right before that is wrong after.
+fn drags(changes: [Change], start: Int, troubles: [Upset]) -> List<Change> {
   proved require are_in_order(changes)
   claim every drag in result {
     any change in changes { change.value == drag.value and change.hour >= drag.hour }
   }
 
-  var joined = List<Change>(), value = start, direction = 0, last_hour = 0
+  var joined = List<Change>(), value = start, direction = 0, last_hour: Hour = 0
   for change in changes {
     heading = if change.value > value { 1 } else if change.value < value { -1 } else { 0 }
-    if not joined.is_empty() and heading == direction and change.hour - last_hour <= drag_hours {
+    is_cut_short = change.control == :air
+      and is_blower_out(troubles, last_hour) != is_blower_out(troubles, change.hour)
+    is_same_drag = heading == direction and change.hour - last_hour <= drag_hours
+    if not joined.is_empty() and is_same_drag and not is_cut_short {
       joined[joined.size - 1].value = change.value
     } else {
       joined.push(change)
@@ -205,7 +215,7 @@ fn drags(changes: [Change], start: Int) -> List<Change> {
 
 // Turning the air up while a blower is out is right. The slip would be to leave it up afterward.
 pub fn Action.was_called_for(self, troubles: [Upset]) -> Bool {
-  @control == :air and not @was_too_low() and conditions_at(troubles, @hour).is_blower_out
+  @control == :air and not @was_too_low() and is_blower_out(troubles, @hour)
 }
 
 // What an upset called for, and nobody did.

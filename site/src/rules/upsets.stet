@@ -46,8 +46,12 @@ pub fn conditions_at(upsets: [Upset], hour: Hour) -> Conditions {
     inflow: dry_flow * (1.0 + 0.15 * bustle) + rain,
     rain,
     load: 1.0 + 0.12 * bustle,
-    is_blower_out: upsets.any(upset => upset.kind == :blower_failure and upset.is_on(hour)),
+    is_blower_out: is_blower_out(upsets, hour),
   }
+}
+
+pub fn is_blower_out(upsets: [Upset], hour: Hour) -> Bool {
+  upsets.any(upset => upset.kind == :blower_failure and upset.is_on(hour))
 }
 
 // A storm builds over its first quarter, holds for the second, and drains away over the rest.
