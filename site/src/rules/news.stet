@@ -103,3 +103,10 @@ test "each bulletin breaks at its own hour, and stands until the next" {
     "Mar 19, 02:00 The storm has passed",
   ]
 }
+
+test "a flare in water that's cloudy already isn't announced as the water turning cloudy" {
+  var run = Run(:month)
+  run.advance_to(calendar.march(9, 14))
+  expect run.gauges_at(run.now() - 1).cloudiness > 30.0 and is_breaking(run)
+  expect latest(run).map(bulletin => bulletin.topic.title) == ["The discharge grew cloudier"]
+}
