@@ -15,6 +15,7 @@ pub table Topic | title: Str {
   blower_failed | "A blower has failed"
   blower_mended | "The blower is mended"
   cloudy        | "The discharge turned cloudy"
+  cloudier      | "The discharge grew cloudier"
   too_young     | "Sludge age fell below target"
   of_age        | "Sludge age is back on target"
 }
@@ -31,8 +32,10 @@ pub fn latest(run: Run) -> List<Bulletin> {
 
   var all = run.upsets.flat_map(about) + about_age(run.trace())
   all.push(Bulletin(handover, :note, shifts.handover_note(run.shift)))
-  for spell in spells.find(run.cloudiness()) {
-    all.push(Bulletin(spell.first, :cloudy, "“Why it was cloudy”, below, traces it to its cause."))
+  cloudiness = run.cloudiness()
+  for spell in spells.find(cloudiness) {
+    topic: Topic = if spell.is_flare(cloudiness) { :cloudier } else { :cloudy }
+    all.push(Bulletin(spell.first, topic, "“Why it was cloudy”, below, traces it to its cause."))
   }
 
   newest = all.map(bulletin => bulletin.hour).filter(hour => hour <= run.now()).max()

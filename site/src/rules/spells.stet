@@ -31,6 +31,13 @@ pub fn Spell.cloudy_hours(self, cloudiness: [F64]) -> Int {
   cloudiness[@first..=@last].count(reading => reading > cloudy_above)
 }
 
+// Whether it began in water that was cloudy already.
+pub fn Spell.is_flare(self, cloudiness: [F64]) -> Bool {
+  require @last < cloudiness.size
+
+  @first > 0 and cloudiness[@first - 1] > cloudy_above
+}
+
 pub fn Spell.peak(self, cloudiness: [F64]) -> F64 {
   require @last < cloudiness.size
 

@@ -120,20 +120,11 @@ fn steps(run: Run, onset: Spell, cause: Cause) -> List<Step> {
 
   if lab_evidence(run, onset, cause.suspect) is some(step) { found.push(step) }
   if cause.suspect.hour() < onset.first {
-    found.push(Step { hour: onset.first, words: "The discharge {turn(run, onset)}." })
+    turn = if onset.is_flare(run.cloudiness()) { "grew cloudier still" } else { "turned cloudy" }
+    found.push(Step { hour: onset.first, words: "The discharge {turn}." })
   }
 
   found.sorted_by(step => step.hour)
-}
-
-fn turn(run: Run, onset: Spell) -> Text {
-  proved require 0 < onset.first <= run.now()
-
-  if run.gauges_at(onset.first - 1).cloudiness > targets.cloudy_above {
-    "grew cloudier still"
-  } else {
-    "turned cloudy"
-  }
 }
 
 // Filaments can only be seen in the lab, so a story cites them only once a result is back.

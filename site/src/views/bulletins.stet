@@ -9,7 +9,7 @@ fn icon_for(topic: Topic) -> icons.Drawing {
     :note => icons.sticky_note
     :forecast | :storm => icons.cloud_rain
     :blower_failed => icons.fan
-    :cloudy | :too_young => icons.triangle_alert
+    :cloudy | :cloudier | :too_young => icons.triangle_alert
     :storm_passed | :blower_mended | :of_age => icons.circle_check
   }
 }
