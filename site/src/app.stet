@@ -21,9 +21,10 @@ import ./views/sliders { Sliders }
 import ./views/trends { Trends }
 
 // Nothing gets round the lab by running a plant of its own, or by winding a copy of the run
-// forward.
+// forward. Resuming a bookmark does that too, so only the one that was saved may be resumed.
 claim never uses Plant.run_hour except [Run.new, Run.advance_to, Run.replay]
 claim never uses Run.advance_to except [desk.advance, Bookmark.resume]
+claim never uses Bookmark.resume except [desk.resume_saved]
 
 view Page() {
   var listener = shortcuts.Listener()

@@ -15,7 +15,9 @@ pub table Speed | label: Str | hour_takes: Duration {
 
 live saved = storage.slot("bookmark", Bookmark {})
 
-pub var current = @saved.value.resume()
+fn resume_saved() -> Run { @saved.value.resume() }
+
+pub var current = resume_saved()
 pub var is_playing = false
 pub var speed = Speed.brisk
 
