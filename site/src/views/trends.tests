@@ -1,4 +1,4 @@
-import test_tabs { css, open_tab }
+import test_tabs { css, open_tab, wait }
 import ../helpers { plotted }
 import ../rules/run { Run }
 
@@ -60,4 +60,28 @@ test "pointing at one chart reads them all at that hour" {
   expect tab.texts(css("#inflow small")) == ["Mar 8, 08:00"]
   tab.hover("Run")
   expect tab.texts(css("#inflow small")) == ["Normal"]
+}
+
+test "the keyboard reads the charts at an earlier hour too" {
+  tab = open_tab("/")
+  tab.focus(css(".trends"))
+  for name in List.filled(3, "pageup") + List.filled(7, "right") + ["left"] { tab.press(name) }
+
+  expect tab.texts(css("#inflow p > *")) == ["Inflow", "1131 m³/h", "Mar 5, 14:00"]
+  tab.press("escape")
+  expect tab.texts(css("#inflow small")) == ["Normal"]
+}
+
+test "the keyboard shows what each mark on the timeline stands for" {
+  tab = open_tab("/")
+  tab.focus(css(".trends"))
+  for (name, tip) in [
+    ("tab", "Storm, Mar 5, 04:00 to Mar 6, 04:00"),
+    ("tab", "Return flow to 275 m³/h, Mar 6, 09:00"),
+    ("left", "Return flow to 175 m³/h, Mar 3, 09:00"),
+  ] {
+    tab.press(name)
+    wait(1s)
+    expect tab.is_visible(tip) and tab.texts(css("#inflow small")) == ["Normal"]
+  }
 }
