@@ -1,5 +1,6 @@
 import test_tabs { css, open_tab, wait }
-import ../helpers { plotted }
+import ../helpers { plotted, skip_to, start_shift }
+import ../rules/calendar { march }
 import ../rules/run { Run }
 
 with test_tabs
@@ -84,4 +85,46 @@ test "the keyboard shows what each mark on the timeline stands for" {
     wait(1s)
     expect tab.is_visible(tip) and tab.texts(css("#inflow small")) == ["Normal"]
   }
+}
+
+test "whatever has a tooltip can be reached by Tab and the arrows" {
+  tab = open_tab("/")
+  start_shift(tab, "A month alone")
+  for (control, value) in [("Air", "60"), ("Return flow", "900"), ("Sludge removal", "12")] {
+    tab.type(control, value)
+  }
+
+  skip_to(tab, march(12, 16))
+  tab.focus("How it works")
+  var reached = Set<Text>()
+  for _ in 0..30 {
+    tab.press("tab")
+    while tab.count(css("[data-tip]:focus")) == 1 {
+      tip = tab.attribute(css(":focus"), "data-tip") else panic("no tip")
+      if reached.has(tip) { break }
+      reached.add(tip)
+      tab.press("left")
+    }
+  }
+
+  expect reached.size == tab.count(css("[data-tip]")) and reached.size == 6
+}
+
+test "the keys and the pointer give the same readings, from the first hour to the present" {
+  hour = each(0, 1, 57, 175, 176)
+  tab = open_tab("/")
+  width = tab.bounding_box(css("#layer .plot")).width
+  tab.point_at(css("#layer .plot"), width * (F64(hour) + 0.3) / 296.0, 10.0)
+  pointed = tab.texts(css(".strip p"))
+  tab.hover("Run")
+
+  // A key that would go past either end stops there.
+  tab.focus(css(".trends"))
+  for name in ["right", "home", "left"] { tab.press(name) }
+  for _ in 0..hour / 24 { tab.press("pagedown") }
+  for _ in 0..hour % 24 { tab.press("right") }
+
+  expect tab.texts(css(".strip p")) == pointed
+  tab.press("tab")
+  expect tab.texts(css("#inflow small")) == ["Normal"]
 }
