@@ -50,6 +50,9 @@ pub view Help() {
         " sets the microbes' average age, which should be {targets.youngest} to {targets.oldest} days. The age answers days late, and takes weeks to win back, so never remove more while it's below target."
       </p>
       <p>"The clock stops by itself whenever there's news."</p>
+      <p>
+        "To read an earlier hour or change, point at it on the charts, or Tab to them and use the arrow keys."
+      </p>
       <shortcuts.Sheet class="wide-only" commands={keys}/>
       <footer>
         <button class="primary" on.click={@is_open = false}>"Back to the plant"</button>

@@ -3,11 +3,11 @@
 import ../desk
 import ../rules/calendar { Hour }
 
-// The hour that the pointer is over, in any strip.
-var hovered: Hour? = none
+// The hour that the pointer is over in any strip, or that the keys have gone to.
+var picked: Hour? = none
 
 // The strips show their readings for this hour in place of the present one.
-pub live inspected: Hour? = @hovered.map(hour => min(hour, desk.now))
+pub live inspected: Hour? = @picked.map(hour => min(hour, desk.now))
 
 pub live last_hour = desk.current.shift.end()
 
@@ -17,7 +17,25 @@ pub fn height_of(value: F64, top: F64) -> F64 { (100.0 - 100.0 * value / top).ro
 pub fn percent_along(hour: Int) -> F64 { (100.0 * F64(hour) / F64(@last_hour)).round_to(2) }
 
 fn hover(event: PointerEvent) {
-  @hovered = (event.x / event.width * F64(@last_hour)).round().to_int_clamped(0, @last_hour)
+  @picked = (event.x / event.width * F64(@last_hour)).round().to_int_clamped(0, @last_hour)
+}
+
+pub fn show_present() { @picked = none }
+
+pub fn press(event: KeyEvent) {
+  if event.alt or event.ctrl or event.meta { return }
+  hour = @inspected else desk.now
+  @picked = match event.key {
+    "ArrowLeft" => max(hour - 1, 0)
+    "ArrowRight" => min(hour + 1, desk.now)
+    "PageUp" => max(hour - 24, 0)
+    "PageDown" => min(hour + 24, desk.now)
+    "Home" => 0
+    "End" | "Escape" => none
+    else => return
+  }
+
+  event.prevent_default()
 }
 
 // The good range is shaded, and the children are drawn over it.
@@ -39,7 +57,7 @@ pub view Strip(
       <strong>{reading}</strong>
       <small>{note}</small>
     </p>
-    <div class="plot" on.pointermove={hover(event)} on.pointerleave={@hovered = none}>
+    <div class="plot" on.pointermove={hover(event)} on.pointerleave={show_present()}>
       <svg
         viewBox="0 0 {@last_hour} 100"
         preserveAspectRatio="none"

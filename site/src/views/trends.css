@@ -1,4 +1,21 @@
-.trends { --strip-columns: 7.2rem minmax(0, 1fr) 1.3rem; display: grid; gap: 0.35rem }
+.trends {
+  --strip-columns: 7.2rem minmax(0, 1fr) 1.3rem;
+  position: relative;
+  display: grid;
+  gap: 0.35rem;
+}
+
+#trend-keys {
+  display: none;
+  position: absolute;
+  top: -0.7rem;
+  left: 1rem;
+  margin: 0;
+  padding-inline: 0.4rem;
+  font-size: 0.72rem;
+  background: var(--card);
+}
+.trends:focus-visible > #trend-keys { display: block }
 
 .timeline {
   display: grid;

@@ -10,7 +10,15 @@ import ./lab_strips { LabStrips }
 import ./strip { Strip, height_of, percent_along }
 
 pub view Trends() {
-  <section class="panel trends" aria-label="Trends">
+  <section
+    class="panel trends"
+    aria-label="Trends"
+    aria-describedby="trend-keys"
+    tabindex="0"
+    on.keydown={if event.target_is_self { strip.press(event) }}
+    on.blur={strip.show_present()}
+  >
+    <p id="trend-keys">"← and → move an hour, and Page Up and Page Down a day."</p>
     <Timeline/>
     for meter in Meter.all { <MeterStrip meter={meter}/> }
     <LabStrips/>
@@ -28,26 +36,50 @@ view Timeline() {
         <span class="date" style.left="{percent_along(day * 24)}%">{calendar.date(day * 24)}</span>
       }
       for i, upset in desk.current.known_upsets() key i {
+        tip = "{upset.title()}, {calendar.stamp(upset.start)} to {calendar.stamp(upset.end())}"
         <span
           class="upset"
           class.failure={upset.kind == :blower_failure}
           class.forecast={upset.start > desk.now}
           style.left="{percent_along(upset.start)}%"
           style.width="{percent_along(min(upset.end(), strip.last_hour) - upset.start)}%"
-          data-tip="{upset.title()}, {calendar.stamp(upset.start)} to {calendar.stamp(upset.end())}"
+          role="img"
+          aria-label={tip}
+          data-tip={tip}
+          tabindex="0"
         >
           <Icon name={if upset.kind == :blower_failure { icons.fan } else { icons.cloud_rain }}/>
         </span>
       }
-      for i, change in desk.current.changes key i {
-        <span
-          class="change {change.control.name}"
-          style.left="{percent_along(change.hour)}%"
-          data-tip="{change.control.label} to {change.control.show(change.value)}, {calendar.stamp(change.hour)}"
-        ></span>
-      }
+      <Changes/>
     </div>
   </div>
+}
+
+// There can be hundreds, so Tab stops at just one, and the arrows go on from there.
+view Changes() {
+  var focused: Size? = none
+
+  live last = desk.current.changes.size - 1
+  live tab_stop = min(@focused else @last, @last)
+
+  for i, change in desk.current.changes key i {
+    setting = "{change.control.label} to {change.control.show(change.value)}"
+    tip = "{setting}, {calendar.stamp(change.hour)}"
+    <span
+      id="change-{i}"
+      class="change {change.control.name}"
+      style.left="{percent_along(change.hour)}%"
+      role="img"
+      aria-label={tip}
+      data-tip={tip}
+      tabindex={if i == @tab_stop { 0 } else { -1 }}
+      on.focus={@focused = i}
+      on.blur={@focused = none}
+      on.keydown.left.prevent={Window.focus("change-{max(i - 1, 0)}")}
+      on.keydown.right.prevent={Window.focus("change-{min(i + 1, @last)}")}
+    ></span>
+  }
 }
 
 view MeterStrip(meter: Meter) {

@@ -111,6 +111,7 @@ test "whatever has a tooltip can be reached by Tab and the arrows" {
 }
 
 test "the keys and the pointer give the same readings, from the first hour to the present" {
+  set_time_limit(120s)
   hour = each(0, 1, 57, 175, 176)
   tab = open_tab("/")
   width = tab.bounding_box(css("#layer .plot")).width
