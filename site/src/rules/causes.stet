@@ -127,7 +127,7 @@ pub fn is_too_soon_to_tell(run: Run, spell: Spell) -> Bool {
   spell.is_unfolding(run.now()) and not run.is_over()
 }
 
-// Gives none if the water would have been about as cloudy without the accused, or cloudier sooner.
+// Gives none if the water would have been about as cloudy without the accused.
 fn trial(run: Run, onset: Spell, suspect: Suspect, accomplice: Suspect?) -> Cause? {
   proved require onset.last <= run.now()
   claim if result is some(cause) {

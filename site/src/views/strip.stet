@@ -24,7 +24,7 @@ pub fn show_present() { @picked = none }
 
 pub fn press(event: KeyEvent) {
   if event.alt or event.ctrl or event.meta { return }
-  hour = @inspected else desk.now
+  hour = min(@picked else desk.now, desk.now)
   @picked = match event.key {
     "ArrowLeft" => max(hour - 1, 0)
     "ArrowRight" => min(hour + 1, desk.now)
