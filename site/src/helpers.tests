@@ -1,6 +1,17 @@
 // Steps that the page tests share.
-import test_tabs { BrowserTab, css }
+import json
+import test_tabs { BrowserTab, css, open_blank_tab }
+import ./rules/bookmark
 import ./rules/calendar { Hour, march }
+import ./rules/run { Run }
+
+// Opens the page on a save of this run, which is quicker than clicking through its weeks.
+pub fn open_saved(run: Run) -> BrowserTab {
+  tab = open_blank_tab()
+  tab.store(:local, "bookmark", json.encode(bookmark.of(run)))
+  tab.visit("/")
+  tab
+}
 
 // Reads the clock, which says something like "Mon Mar 8, 08:00".
 pub fn hour_shown(tab: BrowserTab) -> Hour {

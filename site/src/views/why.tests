@@ -1,6 +1,7 @@
 import test_tabs { css, open_tab }
-import ../helpers { hour_shown, plotted, skip_to, start_shift }
+import ../helpers { hour_shown, open_saved, plotted, skip_to, start_shift }
 import ../rules/calendar { march }
+import ../rules/plays { play }
 
 with test_tabs
 
@@ -140,4 +141,48 @@ test "an open story gains a lab result when it's reported, and loses it when she
   tab.click("Go back to the handover")
   tab.click("Go back")
   expect hour_shown(tab) == march(8, 8) and not tab.screen().contains("179.0")
+}
+
+test "a long spell is explained again, and names the raise that kept it going" {
+  set_time_limit(120s)
+  tab = open_saved(
+    play(:stripped, [(handover, :removal, 5), (march(11, 8), :removal, 30)], march(29, 8))
+  )
+  listed = tab.texts(css(".summary option"))
+  expect listed
+    == ["Mar 8, 01:00"] + [11, 14, 17, 20, 23, 26, 29].map(day => "Mar {day}, 01:00 (still cloudy)")
+  extent = tab.texts(css("#extent"))
+  expect extent[0].starts_with("Cloudy for 512 hours,")
+  for entry in listed {
+    tab.type("Cloudy spell", entry)
+    expect tab.texts(css("#extent")) == extent
+  }
+
+  tab.type("Cloudy spell", "Mar 8, 01:00")
+  expect tab.texts(css(".cause strong")) == ["Sam raised sludge removal from 12 to 35% a day"]
+
+  tab.type("Cloudy spell", "Mar 14, 01:00 (still cloudy)")
+  expect tab.texts(css(".open strong, .open small"))
+    == ["You raised sludge removal from 5 to 30% a day", "3 days earlier"]
+  expect tab.has_text(css("#otherwise"), "Replayed with sludge removal at 5% a day, that day")
+  expect tab.has_text(css("#otherwise"), "instead of 40 mg/L, and the water stays clear.")
+  replay = plotted(tab, "#cloudiness .replay", 80.0)
+  expect replay.size == march(15, 1) and replay[march(14, 1)..].all(value => value <= 30.0)
+  expect tab.texts(css(".scorecard strong"))[0] == "504"
+}
+
+test "a later explanation appears at its hour and is opened, without stopping the clock" {
+  set_time_limit(120s)
+  tab = open_saved(play(:stripped, [(handover, :removal, 5)], march(11, 0)))
+  expect tab.texts(css(".summary option")) == ["Mar 8, 01:00"]
+  tab.click("+1 hour")
+  expect tab.value("Cloudy spell") == "{march(11, 1)}" and tab.count(css(".breaking")) == 0
+
+  skip_to(tab, march(15, 0))
+  expect tab.texts(css(".summary option")) == ["Mar 8, 01:00", "Mar 11, 01:00 (still cloudy)"]
+  expect tab.texts(css(".cause strong")) == ["Sam raised sludge removal from 12 to 35% a day"]
+  expect tab.texts(css("article li")).last() == "Mar 11, 01:00 The discharge was still cloudy."
+
+  // The charts mark the whole spell, up to its last cloudy hour on Mar 13, 06:00.
+  expect tab.count(css(`#layer .spell[x="168"][width="126"]`)) == 1
 }
