@@ -1,7 +1,7 @@
 import test_tabs { css, open_tab }
 import ../helpers { hour_shown, open_saved, plotted, skip_to, start_shift }
-import ../rules/calendar { march }
-import ../rules/plays { play }
+import ../rules/calendar { march, stamp }
+import ../rules/plays { play, restless }
 
 with test_tabs
 
@@ -185,4 +185,19 @@ test "a later explanation appears at its hour and is opened, without stopping th
 
   // The charts mark the whole spell, up to its last cloudy hour on Mar 13, 06:00.
   expect tab.count(css(`#layer .spell[x="168"][width="126"]`)) == 1
+}
+
+test "no cloudy hour is three days past the last explanation, and none is repeated sooner" (
+  seed: u16,
+) {
+  set_time_limit(120s)
+  run = restless(seed)
+  listed = open_saved(run).texts(css(".summary option"))
+  var began = -72
+  for hour, reading in run.cloudiness() {
+    if listed.has(stamp(hour)) { began = hour }
+    is_due = reading > 30.0 and hour - began >= 72
+    expect listed.has("{stamp(hour)} (still cloudy)") == is_due
+    if is_due { began = hour }
+  }
 }
