@@ -5,7 +5,7 @@ import ./rules/causes
 import ./rules/spells
 import ./rules/story { Story, explain }
 
-pub live all_spells = spells.find(desk.cloudiness)
+pub live all_spells = spells.to_explain(desk.cloudiness)
 
 var chosen_spell: Hour? = none
 pub var chosen_story = 0
@@ -16,7 +16,7 @@ pub live spell = @extent?.spell
 
 pub live story = @stories.get(@chosen_story)
 
-live onset = @spell.map(found => found.onset())
+live onset = @extent.map(found => found.part.onset())
 live is_too_soon = @onset.map(found => causes.is_too_soon_to_tell(desk.current, found))
 live shift = desk.current.shift
 live evidence = desk.current.reported(:bulkiness).size
@@ -31,7 +31,7 @@ task look_into_spell {
   // The spell is picked from this very run, so it can't reach past the run's last hour.
   current = desk.current
   picked = spells.pick(current.cloudiness(), @chosen_spell)
-  @stories = if picked is some(found) { explain(current, found.spell) } else { [] }
+  @stories = if picked is some(found) { explain(current, found.part) } else { [] }
 }
 
 task open_leading_story {

@@ -88,7 +88,7 @@ pub fn Cause.needs_warning(self, run: Run) -> Bool {
   })
 }
 
-// The causes of a spell's first day, with the one to learn from first.
+// The causes of a spell's first day, or of a later one, with the one to learn from first.
 pub fn of(run: Run, spell: Spell) -> List<Cause> {
   require spell.last <= run.now()
   claim every cause in result { cause.can_be_told(run, spell.onset()) }

@@ -10,11 +10,20 @@ const longest_lull = 18
 const onset_hours = 24
 const flare = 15.0
 
-// `first` and `last` are both cloudy hours.
-pub data Spell { key first: Size, last: Size } where first <= last
+// A spell that drags on is explained again after this many hours.
+const hours_to_next = 72
 
+// `first` and `last` are both cloudy hours.
+pub data Spell {
+  key first: Size,
+  last: Size,
+  // Whether this is just the rest of a spell, from an hour at which that's explained again.
+  is_later: Bool = false,
+} where first <= last
+
+// The day that an explanation covers.
 pub fn Spell.onset(self) -> Spell {
-  claim result.first == @first and result.last == min(@last, @first + 23)
+  claim result == Spell { ..self, last: min(@last, @first + 23) }
 
   Spell { ..self, last: min(@last, @first + onset_hours - 1) }
 }
@@ -85,16 +94,47 @@ pub fn find(cloudiness: [F64]) -> List<Spell> {
   found
 }
 
-pub data Extent { spell: Spell, cloudy_hours: Int, peak: F64 }
+// Each spell, followed by the rest of it from each hour at which it's explained again.
+pub fn to_explain(cloudiness: [F64]) -> List<Spell> {
+  // No cloudy hour is three days past the start of an explanation of its spell.
+  claim every hour, reading in cloudiness {
+    if reading > 30.0 {
+      any part in result { part.first <= hour <= part.last and hour < part.first + 72 }
+    }
+  }
 
-// The spell that began at that hour, or else the latest.
-pub fn pick(cloudiness: [F64], first: Hour?) -> Extent? {
-  claim if result is some(picked) { picked.spell.last < cloudiness.size }
+  claim every part in result { part.last < cloudiness.size }
   claim never panics
 
-  all = find(cloudiness)
-  spell = try (all.first_where(other => other.first == first) else all.last())
-  Extent { spell, cloudy_hours: spell.cloudy_hours(cloudiness), peak: spell.peak(cloudiness) }
+  find(cloudiness).flat_map(spell => spell.parts(cloudiness))
+}
+
+fn Spell.parts(self, cloudiness: [F64]) -> List<Spell> {
+  require @last < cloudiness.size
+
+  var found: List<Spell> = [self], began = @first
+  for hour in @first..=@last {
+    if cloudiness[hour] > cloudy_above and hour - began >= hours_to_next {
+      found.push(Spell { first: hour, last: @last, is_later: true })
+      began = hour
+    }
+  }
+
+  found
+}
+
+// The length and the peak are the whole spell's, whichever part of it is explained.
+pub data Extent { spell: Spell, part: Spell, cloudy_hours: Int, peak: F64 }
+
+// The explanation that begins at that hour, or else the latest.
+pub fn pick(cloudiness: [F64], first: Hour?) -> Extent? {
+  claim if result is some(picked) { picked.part.last < cloudiness.size }
+  claim never panics
+
+  all = to_explain(cloudiness)
+  part = try (all.first_where(other => other.first == first) else all.last())
+  spell = find(cloudiness).first_where(whole => whole.last == part.last) else never
+  Extent { spell, part, cloudy_hours: spell.cloudy_hours(cloudiness), peak: spell.peak(cloudiness) }
 }
 
 fn Spell.runs_on_to(self, hour: Hour, cloudiness: [F64]) -> Bool {
@@ -133,8 +173,24 @@ test "a flare in the middle of a long spell starts another" {
 
 test "the latest spell is picked, unless another began at the hour that's asked for" {
   readings = [40.0, 8.0, 55.0] + List.filled(19, 8.0) + [31.0]
-  latest = Extent { spell: Spell { first: 22, last: 22 }, cloudy_hours: 1, peak: 31.0 }
+  (early, late) = (Spell { first: 0, last: 2 }, Spell { first: 22, last: 22 })
+  latest = Extent { spell: late, part: late, cloudy_hours: 1, peak: 31.0 }
   expect pick(readings, none) == latest and pick(readings, 2) == latest and pick([8.0], 0) is none
-  expect pick(readings, 0)
-    == Extent { spell: Spell { first: 0, last: 2 }, cloudy_hours: 2, peak: 55.0 }
+  expect pick(readings, 0) == Extent { spell: early, part: early, cloudy_hours: 2, peak: 55.0 }
+}
+
+test "a later explanation waits out a lull, and the next is counted from it" {
+  readings = [44.0] + List.filled(69, 35.0) + List.filled(10, 30.0) + List.filled(73, 35.0)
+  expect to_explain(readings).map(part => (part.first, part.onset().last, part.is_later))
+    == [(0, 23, false), (80, 103, true), (152, 152, true)]
+  expect to_explain(readings[..152]).size == 2
+
+  (spell, part) = (Spell { first: 0, last: 152 }, Spell { first: 80, last: 152, is_later: true })
+  expect pick(readings, 80) == Extent { spell, part, cloudy_hours: 143, peak: 44.0 }
+}
+
+test "a flare is a new spell, so the three days start again" {
+  readings = List.filled(60, 35.0) + List.filled(73, 55.0)
+  expect to_explain(readings).map(part => (part.first, part.is_later))
+    == [(0, false), (60, false), (132, true)]
 }

@@ -120,7 +120,14 @@ fn steps(run: Run, onset: Spell, cause: Cause) -> List<Step> {
 
   if lab_evidence(run, onset, cause.suspect) is some(step) { found.push(step) }
   if cause.suspect.hour() < onset.first {
-    turn = if onset.is_flare(run.cloudiness()) { "grew cloudier still" } else { "turned cloudy" }
+    turn = if onset.is_later {
+      "was still cloudy"
+    } else if onset.is_flare(run.cloudiness()) {
+      "grew cloudier still"
+    } else {
+      "turned cloudy"
+    }
+
     found.push(Step { hour: onset.first, words: "The discharge {turn}." })
   }
 
@@ -165,14 +172,19 @@ fn otherwise(run: Run, onset: Spell, cause: Cause) -> Text {
   replayed = Meter.cloudiness.show(onset.average(cloudiness))
   real = Meter.cloudiness.show(onset.average(run.cloudiness()))
   ending = if onset.cloudy_hours(cloudiness) > 0 {
-    "though the water still turns cloudy"
+    if onset.is_later {
+      "though the water is still cloudy"
+    } else {
+      "though the water still turns cloudy"
+    }
   } else if first_newly_cloudy(run, cloudiness[..onset.first]) is some(hour) {
     "though it's cloudy on {stamp(hour)}, when the real water was clear"
   } else {
     "and the water stays clear"
   }
 
-  "Replayed {premise}, the spell's first day averages {replayed} instead of {real}, {ending}."
+  day = if onset.is_later { "that day" } else { "the spell's first day" }
+  "Replayed {premise}, {day} averages {replayed} instead of {real}, {ending}."
 }
 
 fn first_newly_cloudy(run: Run, replayed: [F64]) -> Hour? {

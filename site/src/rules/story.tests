@@ -246,7 +246,7 @@ test "the water is said to stay clear just when the replay ends the spell and st
 ) {
   set_time_limit(120s)
   run = restless(seed)
-  for spell in spells.find(run.cloudiness()) {
+  for spell in spells.to_explain(run.cloudiness()) {
     for story in explain(run, spell) {
       is_clear = every hour, gauges in story.cause.without {
         gauges.cloudiness <= 30.0 or (hour < spell.first and run.gauges_at(hour).cloudiness > 30.0)
@@ -279,4 +279,16 @@ test "turning the air up just after a repair isn't hidden by a raise just before
   )
   expect lead(explained(run, march(13, 5)))
     == ("You raised the air from 65 to 100%", "Mar 13, 03:00")
+}
+
+test "only a spell's own first day is called that, or said to turn or grow cloudy" (seed: u16) {
+  set_time_limit(120s)
+  run = restless(seed)
+  for spell in spells.to_explain(run.cloudiness()) {
+    for story in explain(run, spell) {
+      words = (story.steps.map(step => step.words) + [story.otherwise]).join(" ")
+      is_a_start = ["first day", "turned", "turns", "grew"].any(word => words.contains(word))
+      expect is_a_start != spell.is_later
+    }
+  }
 }

@@ -11,7 +11,7 @@ import ../rules/story { Story }
 
 pub view Why() {
   if inquiry.extent is some(extent) {
-    <Inquiry spell={extent.spell} cloudy_hours={extent.cloudy_hours} peak={extent.peak}/>
+    <Inquiry spell={extent.part} cloudy_hours={extent.cloudy_hours} peak={extent.peak}/>
   } else {
     <p class="muted">
       "The discharge has stayed clear. If it turns cloudy, this will trace the trouble back to what caused it."
@@ -23,7 +23,10 @@ view Inquiry(spell: Spell, cloudy_hours: Int, peak: F64) {
   <div class="summary">
     <select aria-label="Cloudy spell" value={spell.first} on.change={inquiry.choose_spell(value)}>
       for other in inquiry.all_spells {
-        <option value={other.first}>{stamp(other.first)}</option>
+        <option value={other.first}>
+          {stamp(other.first)}
+          if other.is_later { " (still cloudy)" }
+        </option>
       }
     </select>
     <p id="extent">
