@@ -31,11 +31,11 @@ test "a story cites a lab result only once it has been reported" {
   )
 }
 
-// The explanation of the spell that began at that hour, once its first day is over.
+// The explanation that begins at that hour, once its day is over.
 fn explained(take run: Run, first: Hour) -> List<Story> {
   run.advance_to(first + 24)
-  spell = spells.find(run.cloudiness()).first_where(found => found.first == first)
-  explain(run, spell else panic("no spell began on {stamp(first)}"))
+  spell = spells.to_explain(run.cloudiness()).first_where(found => found.first == first)
+  explain(run, spell else panic("no explanation began on {stamp(first)}"))
 }
 
 fn headlines(stories: [Story]) -> List<Text> { stories.map(story => story.headline) }
@@ -291,4 +291,17 @@ test "only a spell's own first day is called that, or said to turn or grow cloud
       expect is_a_start != spell.is_later
     }
   }
+}
+
+test "her many small hauls aren't hidden behind Sam's large one" {
+  var run = play(:stripped, [(handover, :removal, 5)], march(9, 12))
+  while run.now() < march(18, 0) {
+    run.set(:removal, if run.now() % 12 < 7 { 40 } else { 5 })
+    run.advance_to(run.now() + 1)
+  }
+
+  stories = explained(run, march(17, 1))
+  expect lead(stories)
+    == ("You raised sludge removal more than once, as far as 40% a day", "Mar 9, 12:00")
+  expect stories[0].otherwise.starts_with("Replayed with sludge removal at 5% a day,")
 }

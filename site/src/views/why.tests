@@ -201,3 +201,28 @@ test "no cloudy hour is three days past the last explanation, and none is repeat
     if is_due { began = hour }
   }
 }
+
+test "leaving Sam's removal alone is put down to her, and leads once it makes the difference" {
+  set_time_limit(120s)
+  sams = "Sam raised sludge removal from 12 to 35% a day"
+  hers = "You left sludge removal at 35% a day when you took over a young sludge"
+  tab = open_saved(play(:stripped, [], march(10, 12)))
+  expect tab.texts(css(".cause strong")) == [sams]
+  for _ in 0..2 { tab.click("+1 day") }
+
+  expect hour_shown(tab) == march(12, 12) and tab.texts(css(".cause strong")) == [sams, hers]
+  tab.click(css(".cause", showing: hers))
+  expect tab.texts(css("article time"))[0] == "Mar 8, 08:00"
+  expect tab.has_text(
+    css("#otherwise"),
+    "at 5% a day, that day averages 36 mg/L instead of 53 mg/L, though the water is still cloudy.",
+  )
+
+  for _ in 0..3 { tab.click("+1 day") }
+
+  expect hour_shown(tab) == march(15, 12) and tab.texts(css(".cause strong")) == [hers, sams]
+  expect tab.has_text(css("#otherwise"), "and the water stays clear.")
+  tab.click("Go back to that hour")
+  tab.click("Go back")
+  expect hour_shown(tab) == handover and tab.texts(css(".cause strong")) == [sams]
+}
