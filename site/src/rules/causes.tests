@@ -1,7 +1,7 @@
 import random
 import ./calendar { Hour, march, stamp }
 import ./controls { Change, Settings, settings_at }
-import ./plays { drawn, play, restless }
+import ./plays { drawn, neglectful, play, restless }
 import ./shifts { handover }
 
 // The causes of the run's latest spell, in a few words each.
@@ -324,5 +324,64 @@ test "however quickly the air is moved, a raise is tried just when both blowers 
     })
 
     expect is_tried != failure.is_on(change.hour)
+  }
+}
+
+fn later_days(run: Run) -> List<Spell> {
+  spells.to_explain(run.cloudiness()).filter(part => part.is_later).map(part => part.onset())
+}
+
+// `otherwise` is the shift without something that she did to this control. If that would have taken
+// a fifth off the day's trouble she's told, and if it would have cleared the day she's told first.
+fn expect_told(run: Run, otherwise: Run, day: Spell, control: Control) {
+  real = day.average(run.cloudiness())
+  gain = real - day.average(otherwise.cloudiness())
+  if not is_clear(otherwise, day) and gain < (real - 7.0) / 5.0 { return }
+
+  named = of(run, day).map(cause => cause.suspect)
+  position = named.find_where(
+    suspect => suspect is :action(action) and action.control == control and action.hour >= handover
+  )
+  expect position is some(place)
+    and not (is_clear(otherwise, day)
+      and named[..place].any(suspect => suspect is :action(action) and action.hour < handover))
+}
+
+test "on a later day, Sam never hides that she left a young sludge's removal above 5%" (seed: u16) {
+  set_time_limit(120s)
+  (shift, moves) = neglectful(seed)
+  run = play(shift, moves, shift.end())
+  for hour in handover..shift.end() {
+    is_newly_young =
+      was_young(run, hour, hour) and (hour == handover or not was_young(run, hour - 1, hour - 1))
+    if not is_newly_young or settings_at(run.changes, hour).removal <= 5 { continue }
+
+    put_right = moves.first_where(move => move.0 > hour and move.1 == :removal and move.2 <= 5)?.0
+    spared = moves.filter(
+      move => move.1 != :removal or not (hour <= move.0 < (put_right else 9999))
+    ) + [(hour, Control.removal, 5)]
+    otherwise = play(shift, spared.sorted_by(move => move.0), shift.end())
+    for day in later_days(run) {
+      if hour < day.last { expect_told(run, otherwise, day, :removal) }
+    }
+  }
+}
+
+test "nor a move of hers away from the usual, without which that day was clear" (seed: u16) {
+  set_time_limit(120s)
+  (shift, moves) = neglectful(seed)
+  run = play(shift, moves, shift.end())
+  for change in run.changes.filter(change => change.hour >= handover) {
+    heading = (change.value - setting_before(run, change)).sign()
+    if (change.value - Settings {}.get(change.control)).sign() != heading { continue }
+
+    is_boost = change.control != :removal and heading > 0
+    is_right = is_boost and change.control == :air and upsets.is_blower_out(run.upsets, change.hour)
+    otherwise = play(shift, moves.filter(move => move.0 != change.hour), shift.end())
+    for day in later_days(run) {
+      if is_right or is_excused(run, change, day) or not is_clear(otherwise, day) { continue }
+      held_off_worse = excess(otherwise.trace()[..=day.last]) >= excess(run.trace()[..=day.last])
+      if not (is_boost and held_off_worse) { expect_told(run, otherwise, day, change.control) }
+    }
   }
 }

@@ -65,3 +65,19 @@ pub fn restless(seed: Int) -> Run {
 
   run
 }
+
+// A shift, and a few moves that are left standing for days, as makes for long spells. Half are of
+// removal, and each is too far from the last to be part of one slow drag.
+pub fn neglectful(seed: Int) -> (Shift, List<(Hour, Control, Int)>) {
+  var dice = random.new(seed), hour = handover + dice.below(2) * dice.below(48)
+  shift = [Shift.blower, Shift.stripped, Shift.stripped, Shift.month][dice.below(4)]
+  var moves = List<(Hour, Control, Int)>()
+  for _ in 0..dice.below(6) {
+    control = [Control.air, Control.return_flow, Control.removal, Control.removal][dice.below(4)]
+    is_sparing = control == :removal and dice.below(3) == 0
+    moves.push((hour, control, dice.below(if is_sparing { 7 } else { control.most + 1 })))
+    hour += 7 + dice.below(90)
+  }
+
+  (shift, moves)
+}
