@@ -9,7 +9,7 @@ const usual = Settings {}
 const usual_stock = plant.steady.solids.present()
 
 pub const storm_return = 600
-const sparing_removal = 5
+pub const sparing_removal = 5
 const firm_removal = 16
 
 // A reason only describes the plant. What to do about it is worded from the tip's own numbers.

@@ -30,6 +30,11 @@ pub fn Suspect.hour(self) -> Hour {
   }
 }
 
+fn Suspect.is_hers(self) -> Bool { self is :action(action) and action.hour >= handover }
+
+// A habit that he began counts as his.
+fn Suspect.is_sams(self) -> Bool { self is :action(action) and action.hour < handover }
+
 fn Suspect.keeps_sludge_in(self) -> Bool {
   self is :action(action) and action.control != :removal and not action.was_too_low()
 }
@@ -41,9 +46,13 @@ pub data Cause {
   share: F64,
   // Whether it's an easily masked move of hers that made the difference between clear and cloudy.
   is_decisive: Bool,
+  // Whether it's an action of hers without which a later day of the spell would have been clear.
+  kept_it_cloudy: Bool,
   // The replay's readings, at every hour up to the end of the spell's onset.
   without: List<Gauges>,
-} where if is_decisive { suspect is :action(_) and accomplice is none }
+}
+  where (if is_decisive { suspect is :action(_) and accomplice is none })
+    and (if kept_it_cloudy { suspect.is_hers() and accomplice is none })
 
 // Hindsight is advice too. So nobody is told that they should have removed more sludge, if its age
 // was below target at any hour from their action to the end of the spell's onset. And if it was
@@ -71,6 +80,17 @@ pub spec fn Cause.can_be_told(self, run: Run, onset: Spell) -> Bool {
     and @without.size == onset.last + 1
 }
 
+// Nothing from before the handover comes ahead of what kept the water cloudy.
+spec fn has_sam_behind(causes: [Cause]) -> Bool {
+  every i, cause in causes {
+    every earlier in 0..i {
+      if cause.kept_it_cloudy and causes[earlier].suspect is :action(action) {
+        action.hour >= handover
+      }
+    }
+  }
+}
+
 // An old lesson mustn't be read as advice for a sludge that has since become too young. So it gets
 // a warning if its replay removes more than was removed then, or than is being removed now.
 pub fn Cause.needs_warning(self, run: Run) -> Bool {
@@ -92,6 +112,7 @@ pub fn Cause.needs_warning(self, run: Run) -> Bool {
 pub fn of(run: Run, spell: Spell) -> List<Cause> {
   require spell.last <= run.now()
   claim every cause in result { cause.can_be_told(run, spell.onset()) }
+  claim has_sam_behind(result)
   claim never panics except [solids.account_is_full]
 
   onset = spell.onset()
@@ -100,26 +121,40 @@ pub fn of(run: Run, spell: Spell) -> List<Cause> {
   lineup = troubles.map(upset => Suspect.upset(upset))
     + fair(actions, run, onset).map(action => Suspect.action(action))
 
-  var causes = lineup.filter_map(
-    suspect => decisive_alone(run, troubles, onset, suspect) else trial(run, onset, suspect, none)
-  )
+  var causes = lineup.filter_map(suspect => judge(run, troubles, onset, suspect))
   if causes.is_empty() { causes = guiltiest_pair(run, onset, lineup) }
   causes.sort_by(rank)
   lift_decisive(edit causes)
-  without_repeats(causes)
+  ahead_of_sam(without_repeats(causes, onset))
 }
 
-// Tries a move with nothing else undone, unless that's just what its ordinary trial does.
-fn decisive_alone(run: Run, troubles: [Upset], onset: Spell, suspect: Suspect) -> Cause? {
+// An easily masked move is first undone alone. On a later day, so is any other move of hers, once
+// its ordinary replay has left the water cloudy.
+fn judge(run: Run, troubles: [Upset], onset: Spell, suspect: Suspect) -> Cause? {
   proved require onset.last <= run.now() and suspect.can_be_named(run, onset)
   claim if result is some(cause) { cause.can_be_told(run, onset) }
 
-  :action(move) = suspect else return none
-  if not move.is_easily_masked(run.changes, troubles) { return none }
+  if suspect is :action(move) and move.is_easily_masked(run.changes, troubles) {
+    return clear_alone(run, troubles, onset, move) else trial(run, onset, suspect, none)
+  }
+
+  ordinary = trial(run, onset, suspect, none)
+  if not onset.is_later or (ordinary is some(cause) and cause.kept_it_cloudy) { return ordinary }
+  :action(move) = suspect else return ordinary
+  clear_alone(run, troubles, onset, move) else ordinary
+}
+
+// Tries a move of hers with nothing else undone, unless that's just what its ordinary trial does.
+// Gives none unless that keeps the day clear.
+fn clear_alone(run: Run, troubles: [Upset], onset: Spell, move: Action) -> Cause? {
+  proved require onset.last <= run.now() and Suspect.action(move).can_be_named(run, onset)
+  claim if result is some(cause) { cause.can_be_told(run, onset) }
+
+  if not move.is_her_move() { return none }
   lone = sparing(move.alone(run.changes, troubles, onset.last), run)
   if lone == move { return none }
   cause = try trial(run, onset, :action(lone), none)
-  if cause.is_decisive { cause } else { none }
+  if cause.is_decisive or cause.kept_it_cloudy { cause } else { none }
 }
 
 // A spell's first hours are barely cloudy, so almost any move seems to have made the difference.
@@ -153,15 +188,17 @@ fn trial(run: Run, onset: Spell, suspect: Suspect, accomplice: Suspect?) -> Caus
   without = run.replay(changes, troubles, from, onset.last)
   replayed = without.map(gauges => gauges.cloudiness)
   share = ramp(onset.average(replayed), onset.average(run.cloudiness()), clear_water)
-  is_decisive = accused is [:action(move)]
-    and move.is_easily_masked(run.changes, run.upsets)
-    and onset.cloudy_hours(replayed) == 0
-  if share < least_share and (not is_decisive or is_too_soon_to_tell(run, onset)) { return none }
+  is_sole_cause = accomplice is none and onset.cloudy_hours(replayed) == 0
+  is_decisive =
+    is_sole_cause and suspect is :action(move) and move.is_easily_masked(run.changes, run.upsets)
+  kept_it_cloudy = is_sole_cause and onset.is_later and suspect.is_hers()
+  needs_no_share = (is_decisive or kept_it_cloudy) and not is_too_soon_to_tell(run, onset)
+  if share < least_share and not needs_no_share { return none }
 
   // Without more air or return flow, a replay can be clear just because its sludge has spilled.
   is_no_better = spells.excess(replayed) >= spells.excess(run.cloudiness()[..=onset.last])
   if is_no_better and accused.any(undone => undone.keeps_sludge_in()) { return none }
-  Cause { suspect, accomplice, share, is_decisive, without }
+  Cause { suspect, accomplice, share, is_decisive, kept_it_cloudy, without }
 }
 
 // If either of two things was enough to cloud the water, then undoing just one shows nothing.
@@ -193,7 +230,14 @@ fn actions_before(run: Run, troubles: [Upset], onset: Spell) -> List<Action> {
   for control in Control.all {
     moves = suspects.moves(run.changes, control, onset.last, troubles: troubles)
       .filter(move => not move.was_called_for(troubles))
-    actions.append(moves + suspects.habits(moves, onset.last))
+    habits = suspects.habits(moves, onset.last)
+    actions.append(moves + habits)
+
+    // Her part in a habit that Sam began would otherwise be left out for his first move.
+    if onset.is_later {
+      own = suspects.habits(moves.filter(move => move.is_her_move()), onset.last)
+      actions.append(own.filter(habit => not habits.has(habit)))
+    }
   }
 
   // An easing that began at the usual setting, or below it, is among the moves already.
@@ -210,6 +254,10 @@ fn actions_before(run: Run, troubles: [Upset], onset: Spell) -> List<Action> {
 
   if suspects.overlong_rest(run.changes, run.trace(), onset.last) is some(rest) {
     actions.push(rest)
+  }
+
+  if onset.is_later {
+    actions.append(suspects.failures_to_spare(run.changes, run.trace(), onset.last))
   }
 
   actions
@@ -304,23 +352,35 @@ fn lift_decisive(edit causes: List<Cause>) {
   }
 }
 
-fn without_repeats(take causes: List<Cause>) -> List<Cause> {
+// Moves whatever kept the water cloudy up ahead of Sam's first cause.
+fn ahead_of_sam(causes: [Cause]) -> List<Cause> {
+  claim is_permutation(result, causes) and has_sam_behind(result)
+
+  first = causes.find_where(cause => cause.suspect.is_sams()) else causes.size
+  causes[..first]
+    + causes[first..].filter(cause => cause.kept_it_cloudy)
+    + causes[first..].filter(cause => not cause.kept_it_cloudy)
+}
+
+fn without_repeats(take causes: List<Cause>, onset: Spell) -> List<Cause> {
   claim every cause in result {
     any given in causes { identical(cause, given) }
   }
 
   var kept = List<Cause>()
   for cause in take causes {
-    if not kept.any(higher => higher.stands_for(cause)) { kept.push(cause) }
+    if not kept.any(higher => higher.stands_for(cause, onset)) { kept.push(cause) }
   }
 
   kept
 }
 
 // Whether naming this cause leaves no need to name one that ranks lower.
-fn Cause.stands_for(self, lower: Cause) -> Bool {
+fn Cause.stands_for(self, lower: Cause, onset: Spell) -> Bool {
   (:action(named), :action(other)) = (@suspect, lower.suspect) else return false
   if named.control != other.control { return false }
+  if onset.is_later and @suspect.is_sams() and lower.suspect.is_hers() { return false }
+  if lower.kept_it_cloudy and not @kept_it_cloudy { return false }
 
   // An earlier action can still be the greater cause, or have been decisive without undoing this.
   if @is_decisive and other.hour < named.hour {

@@ -273,6 +273,12 @@ test "a cause's replay is what a fresh plant does with just that undone" (seed: 
   check_replays(restless(seed))
 }
 
+test "so is one on the later days of a long spell" (seed: u16) {
+  set_time_limit(120s)
+  (shift, moves) = neglectful(seed)
+  check_replays(play(shift, moves, min(shift.end(), march(21, 0))))
+}
+
 test "so is a pair's" {
   moves: List<(Hour, Control, Int)> = [
     (176, :air, 49), (185, :air, 2), (208, :removal, 7), (221, :air, 91),
@@ -384,4 +390,26 @@ test "nor a move of hers away from the usual, without which that day was clear" 
       if not (is_boost and held_off_worse) { expect_told(run, otherwise, day, change.control) }
     }
   }
+}
+
+test "a swing past the usual setting is named on a later day, if only undoing it alone clears it" {
+  moves: List<(Hour, Control, Int)> = [
+    (178, :air, 13), (258, :return_flow, 197), (332, :removal, 3), (345, :removal, 31),
+  ]
+  run = play(:month, moves, 840)
+  expect of(run, Spell { first: 817, last: 840, is_later: true }).any(cause => {
+    cause.suspect is :action(move) and (move.hour, move.instead) == (345, 3)
+  })
+}
+
+test "removal that she raised as the sludge turned young is replayed no higher than it had been" {
+  var run = play(:month, [(march(14, 0), :removal, 3)], march(14, 0))
+  while run.gauges().age >= 5.0 { run.advance_to(run.now() + 1) }
+
+  fell = run.now()
+  run.set(:removal, 11)
+  run.advance_to(fell + 48)
+  day = Spell { first: fell + 24, last: fell + 47, is_later: true }
+  tried = fair(actions_before(run, [], day), run, day).filter(action => action.slip == :fell_young)
+  expect tried.map(action => (action.hour, action.actual, action.instead)) == [(fell, 11, 3)]
 }

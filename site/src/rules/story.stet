@@ -71,6 +71,8 @@ fn deed(action: Action) -> Text {
     :blower_failed => "left {noun} at {actual} when a blower failed"
     :blower_mended => "left {noun} at {actual} after the blower was mended"
     :came_of_age => "left {noun} at {actual} after the sludge reached its target age"
+    :took_over_young => "left {noun} at {actual} when you took over a young sludge"
+    :fell_young => "left {noun} at {actual} when the sludge fell below its target age"
   }
 }
 

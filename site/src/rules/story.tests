@@ -305,3 +305,20 @@ test "her many small hauls aren't hidden behind Sam's large one" {
     == ("You raised sludge removal more than once, as far as 40% a day", "Mar 9, 12:00")
   expect stories[0].otherwise.starts_with("Replayed with sludge removal at 5% a day,")
 }
+
+test "leaving removal up is dated from when the sludge fell below target, on later days only" {
+  moves = [
+    (handover, Control.air, 60),
+    (handover, Control.removal, 12),
+    (march(12, 8), Control.removal, 19),
+  ]
+  run = play(:month, moves, march(36, 8))
+  expect run.gauges_at(march(18, 10)).age >= 5.0 and run.gauges_at(march(18, 11)).age < 5.0
+  left = "You left sludge removal at 19% a day when the sludge fell below its target age"
+  stories = explained(run, march(35, 13))
+  expect lead(stories) == (left, "Mar 18, 11:00")
+  expect stories[0].otherwise.starts_with("Replayed with sludge removal at 5% a day, that day")
+
+  // The very same hours, if they were a spell's first.
+  expect not headlines(explain(run, Spell { first: march(35, 13), last: march(36, 8) })).has(left)
+}

@@ -1,5 +1,5 @@
 // What might have led to a cloudy spell, and what history would have been without each.
-import ./advice { storm_return }
+import ./advice { sparing_removal, storm_return }
 import ./calendar { Hour }
 import ./controls { Change, Control, Settings, are_in_order, settings_at }
 import ./plant { Gauges }
@@ -11,7 +11,15 @@ import ./upsets { Upset, is_blower_out }
 const drag_hours = 6
 
 // What someone did, or the moment at which they did nothing.
-pub type Slip = moved(from: Int) | habit | storm_came | blower_failed | blower_mended | came_of_age
+pub type Slip =
+  | moved(from: Int)
+  | habit
+  | storm_came
+  | blower_failed
+  | blower_mended
+  | came_of_age
+  | took_over_young
+  | fell_young
 
 // From `hour`, a control was at `actual`. It could have stopped at `instead`, up to `until`.
 pub data Action { slip: Slip, control: Control, hour: Hour, until: Hour, actual: Int, instead: Int }
@@ -280,4 +288,25 @@ pub fn overlong_rest(changes: [Change], readings: [Gauges], end: Hour) -> Action
   if hour >= end or actual >= instead { return none }
   rest = Action { slip: :came_of_age, control: :removal, hour, until: end, actual, instead }
   rest.until_put_right(changes)
+}
+
+// Each time before `end` that she was faced with a young sludge, and didn't spare it.
+pub fn failures_to_spare(changes: [Change], readings: [Gauges], end: Hour) -> List<Action> {
+  require end <= readings.size
+  claim every failure in result { failure.was_made(changes, end) }
+
+  var found = List<Action>(), was_young = false
+  for hour in handover..end {
+    is_young = readings[hour].age < targets.youngest
+    if is_young and not was_young {
+      slip: Slip = if hour == handover { :took_over_young } else { :fell_young }
+      (actual, instead) = (settings_at(changes, hour).removal, sparing_removal)
+      left = Action { slip, control: :removal, hour, until: end, actual, instead }
+      if actual > instead { found.push(left.until_put_right(changes)) }
+    }
+
+    was_young = is_young
+  }
+
+  found
 }

@@ -57,3 +57,15 @@ test "a move that's undone alone lasts until the next, and isn't held at the usu
   changes = air([(10, 100), (30, 50), (32, 20), (50, 30)])
   expect outline([moves(changes, :air, 99)[1].alone(changes, [], 99)]) == [(30, 50, 20, 100)]
 }
+
+test "a young sludge that isn't spared counts from the handover or its fall, until it's spared" {
+  is_young = List.filled(180, true) + List.filled(20, false) + List.filled(30, true)
+  readings =
+    is_young.map(young => Gauges { ..plant.steady.gauges(), age: if young { 4.99 } else { 5.0 } })
+  changes = [(9, 35), (177, 6), (178, 5), (190, 6), (210, 0), (220, 30)].map(
+    ((hour, value)) => Change { hour, control: :removal, value }
+  )
+  expect outline(failures_to_spare(changes, readings, 230)) == [(176, 178, 35, 5), (200, 210, 6, 5)]
+  expect outline(failures_to_spare(changes, readings, 200)) == [(176, 178, 35, 5)]
+  expect failures_to_spare([Change { hour: 176, control: :removal, value: 5 }], readings, 230) == []
+}
