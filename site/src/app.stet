@@ -19,6 +19,7 @@ import ./views/scorecard { Report, Scorecard }
 import ./views/shift_picker { ShiftPicker }
 import ./views/sliders { Sliders }
 import ./views/trends { Trends }
+import ./views/unsaved { Unsaved }
 
 // Nothing gets round the lab by running a plant of its own, or by winding a copy of the run
 // forward. Resuming a bookmark does that too, so only the one that was saved may be resumed.
@@ -38,6 +39,7 @@ view Page() {
       <ShiftPicker/>
       <Help/>
       <ClockBar/>
+      <Unsaved/>
     </header>
     <main>
       <div class="column">

@@ -13,7 +13,7 @@ pub table Speed | label: Str | hour_takes: Duration {
   fast          | "Fast"     | 40ms
 }
 
-live saved = storage.slot("bookmark", Bookmark {})
+live saved = storage.slot("bookmark", Bookmark {}, on.outside_change: note_rival())
 
 fn resume_saved() -> Run { @saved.value.resume() }
 
@@ -29,11 +29,33 @@ pub live settings = @current.settings()
 
 live place = bookmark.of(@current)
 
-// Each tab plays its own run, and a reload resumes whichever moved last.
+// Where this tab was when it loaded or last wrote the save.
+var kept_place = bookmark.of(@current)
+
+// What another tab has saved since then. While there is one, this tab plays on without saving.
+pub var rival: Bookmark? = none
+
+fn note_rival() { @rival = @saved.found }
+
+// Just opening a tab writes nothing, or it could undo the latest hour of one that's running.
 task keep_place {
   restart on @place
 
+  // A tab that was frozen hasn't heard of what was saved meanwhile.
+  @saved.read_again()
+  if @rival is none and @place != @kept_place { save_this_one() }
+}
+
+pub fn save_this_one() {
   @saved.set(@place)
+  (@kept_place, @rival) = (@place, none)
+}
+
+pub fn go_to_saved() {
+  @saved.read_again()
+  @is_playing = false
+  @current = resume_saved()
+  (@kept_place, @rival) = (@place, none)
 }
 
 task keep_time {

@@ -19,14 +19,15 @@ pub live story = @stories.get(@chosen_story)
 live onset = @extent.map(found => found.part.onset())
 live is_too_soon = @onset.map(found => causes.is_too_soon_to_tell(desk.current, found))
 live shift = desk.current.shift
-live evidence = desk.current.reported(:bulkiness).size
+live moves = @onset.map(found => desk.current.changes.filter(change => change.hour < found.last))
+live evidence = desk.current.reported(:bulkiness)
 live suspects = @stories.map(told => told.headline)
 live spell_count = @all_spells.size
 
-// An explanation takes many replays, and once the onset is known to be over only a lab result can
-// add to it. As a live value, it would be worked out again at every hour.
+// An explanation takes many replays, and once the onset is known to be over only a lab result, or
+// going to another tab's run, can change it. As a live value, it would be worked out at every hour.
 task look_into_spell {
-  restart on @onset, @is_too_soon, @shift, @evidence
+  restart on @onset, @is_too_soon, @shift, @moves, @evidence
 
   // The spell is picked from this very run, so it can't reach past the run's last hour.
   current = desk.current

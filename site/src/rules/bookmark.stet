@@ -28,6 +28,9 @@ pub fn of(run: Run) -> Bookmark {
   }
 }
 
+// The hour at which it resumes.
+pub fn Bookmark.hour(self) -> Hour { @now.clamp(handover, @shift.end()) }
+
 pub fn Bookmark.resume(self) -> Run {
   // That's so whatever was saved, even settings that no slider could give.
   claim never panics except [solids.account_is_full]

@@ -41,7 +41,9 @@ test "any save gives a run that can be saved and resumed again" (
   // These hours fall on both sides of the handover, in no order.
   changes = moves.map(((hour, control, value)) => Change { hour: 150 + Int(hour), control, value })
   extra_samples: List<Hour> = samples.map(hour => 150 + Int(hour))
-  run = Bookmark { shift, now: 150 + Int(now), changes, extra_samples }.resume()
+  saved = Bookmark { shift, now: 150 + Int(now), changes, extra_samples }
+  run = saved.resume()
+  expect run.now() == saved.hour()
   expect handover <= run.now() <= shift.end() and of(run).resume() == run
   expect run.changes.all(change => change.control.least <= change.value <= change.control.most)
 }
