@@ -1,4 +1,5 @@
 import test_tabs { css, open_tab }
+import ../helpers { start_shift }
 
 test "taking a tip moves its control, and the tip goes" with test_tabs {
   tab = open_tab("/")
@@ -10,4 +11,17 @@ test "taking a tip moves its control, and the tip goes" with test_tabs {
   expect tab.value("Sludge removal") == "12" and tab.value("Air") == "20"
   tab.click("Raise the air to 60%")
   expect tab.texts(css(".mentor li")) == ["Hold these settings, and watch how the gauges answer."]
+}
+
+test "a setting isn't approved before the gauges have felt it" with test_tabs {
+  tab = open_tab("/")
+  start_shift(tab, "The failed blower")
+  tab.type("Air", "0")
+  expect tab.texts(css(".mentor li"))
+    == ["The gauges haven't felt that change yet. Go on an hour, and look again."]
+  tab.type("Air", "60")
+  expect tab.texts(css(".mentor li")) == ["Nothing needs changing just now. Let the clock run."]
+  tab.type("Air", "0")
+  tab.click("+1 hour")
+  expect tab.texts(css(".mentor button")) == ["Raise the air to 60%"]
 }
