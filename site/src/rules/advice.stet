@@ -1,6 +1,7 @@
 // What an experienced operator would do next. She sees the console, and nothing that's still in
 // the lab.
 import ./controls { Control, Settings }
+import ./meters { Meter }
 import ./plant { Gauges }
 import ./run { Run }
 import ./targets
@@ -161,4 +162,25 @@ fn Situation.raise(self, control: Control, to: Int, reason: Reason) -> Tip? {
 fn Situation.lower(self, control: Control, to: Int, reason: Reason) -> Tip? {
   from = @settings.get(control)
   if to < from { Tip { control, from, to, reason } } else { none }
+}
+
+// What's said when there's no tip.
+pub table Outlook | words: Str {
+  unfelt          | "The gauges haven't felt that change yet. Go on an hour, and look again."
+  young           | "The sludge is still too young, and only time will age it. Keep removal low, and wait."
+  unsettled       | "Hold these settings, and watch how the gauges answer."
+  steady          | "Nothing needs changing just now. Let the clock run."
+}
+
+pub fn outlook(run: Run) -> Outlook {
+  // She's told to stay as she is just when the gauges have had an hour of this air and return flow.
+  claim (result != :unfelt) == every control in [Control.air, Control.return_flow] {
+    controls.setting_at(run.changes, control, run.now())
+      == controls.setting_at(run.changes, control, run.now() - 1)
+  }
+
+  gauges = run.gauges()
+  if Meter.age.level(gauges.age) == :low { return :young }
+  is_good = Meter.all.all(meter => meter.level(meter.reading(gauges)) == :good)
+  if is_good { :steady } else { :unsettled }
 }
