@@ -104,13 +104,15 @@ pub fn tips(run: Run) -> List<Tip> {
   Situation {
     gauges: run.gauges(),
     settings: run.settings(),
-    felt: controls.settings_at(run.changes, max(run.now() - 1, 0)),
+    felt: felt_settings(run),
     stock: run.stock(),
     is_blower_out: run.conditions().is_blower_out,
     is_storm_near: run.known_upsets()
       .any(upset => upset.kind is :storm(_) and run.now() < upset.end()),
   }.tips()
 }
+
+fn felt_settings(run: Run) -> Settings { controls.settings_at(run.changes, max(run.now() - 1, 0)) }
 
 fn Situation.tips(self) -> List<Tip> {
   var found = List<Tip>()
@@ -179,7 +181,8 @@ pub fn outlook(run: Run) -> Outlook {
       == controls.setting_at(run.changes, control, run.now() - 1)
   }
 
-  gauges = run.gauges()
+  (gauges, set, felt) = (run.gauges(), run.settings(), felt_settings(run))
+  if set.air != felt.air or set.return_flow != felt.return_flow { return :unfelt }
   if Meter.age.level(gauges.age) == :low { return :young }
   is_good = Meter.all.all(meter => meter.level(meter.reading(gauges)) == :good)
   if is_good { :steady } else { :unsettled }

@@ -74,3 +74,13 @@ test "spare oxygen is trimmed a step at a time, but not before a storm" {
   expect run.gauges().oxygen > 3.5
   expect tips(run).has(Tip { control: :air, from: 75, to: 70, reason: :wasting_air }) == is_trimmed
 }
+
+test "the return flow has to be felt too, even by a young sludge, but removal doesn't" {
+  var run = Run(:stripped)
+  run.set(:removal, 5)
+  expect outlook(run) == :young
+  run.set(:return_flow, 250)
+  expect outlook(run) == :unfelt
+  run.advance_to(run.now() + 1)
+  expect outlook(run) == :young
+}
