@@ -103,7 +103,10 @@ pub fn to_explain(cloudiness: [F64]) -> List<Spell> {
     }
   }
 
-  claim every part in result { part.last < cloudiness.size }
+  claim every part in result {
+    any spell in find(cloudiness) { part.last == spell.last }
+  }
+
   claim never panics
 
   find(cloudiness).flat_map(spell => spell.parts(cloudiness))
@@ -111,9 +114,22 @@ pub fn to_explain(cloudiness: [F64]) -> List<Spell> {
 
 fn Spell.parts(self, cloudiness: [F64]) -> List<Spell> {
   require @last < cloudiness.size
+  claim every part in result { part.last == @last }
+  claim every hour in @first..=@last {
+    if cloudiness[hour] > 30.0 {
+      any part in result { part.first <= hour < part.first + 72 }
+    }
+  }
 
   var found: List<Spell> = [self], began = @first
   for hour in @first..=@last {
+    invariant began <= hour and any part in found { part.first == began }
+    invariant every past in @first..hour {
+      if cloudiness[past] > 30.0 {
+        any part in found { part.first <= past < part.first + 72 }
+      }
+    }
+
     if cloudiness[hour] > cloudy_above and hour - began >= hours_to_next {
       found.push(Spell { first: hour, last: @last, is_later: true })
       began = hour

@@ -181,6 +181,8 @@ pub fn Action.alone(self, changes: [Change], troubles: [Upset], end: Hour) -> Ac
 
 // A control's repeated moves to one side, taken as one action. Each alone may do little harm.
 pub fn habits(control_moves: [Action], end: Hour) -> List<Action> {
+  claim every habit in result { habit.slip == :habit }
+
   [true, false].filter_map(is_low => {
     alike = control_moves.filter(move => move.was_too_low() == is_low)
     if alike.size < 2 { return none }
