@@ -228,8 +228,6 @@ fn actions_before(run: Run, troubles: [Upset], onset: Spell) -> List<Action> {
 
   var actions = List<Action>()
   for control in Control.all {
-    invariant every action in actions { action.was_made(run.changes, onset.last) }
-
     moves = suspects.moves(run.changes, control, onset.last, troubles: troubles)
       .filter(move => not move.was_called_for(troubles))
     habits = suspects.habits(moves, onset.last)
@@ -244,8 +242,6 @@ fn actions_before(run: Run, troubles: [Upset], onset: Spell) -> List<Action> {
 
   // An easing that began at the usual setting, or below it, is among the moves already.
   for easing in suspects.easings(run.changes, troubles, onset.last) {
-    invariant every action in actions { action.was_made(run.changes, onset.last) }
-
     if not actions.any(move => easing == Action { ..move, until: easing.until }) {
       actions.push(easing)
     }

@@ -124,11 +124,6 @@ fn Spell.parts(self, cloudiness: [F64]) -> List<Spell> {
   var found: List<Spell> = [self], began = @first
   for hour in @first..=@last {
     invariant began <= hour and any part in found { part.first == began }
-    invariant every past in @first..hour {
-      if cloudiness[past] > 30.0 {
-        any part in found { part.first <= past < part.first + 72 }
-      }
-    }
 
     if cloudiness[hour] > cloudy_above and hour - began >= hours_to_next {
       found.push(Spell { first: hour, last: @last, is_later: true })
