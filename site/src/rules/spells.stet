@@ -139,7 +139,7 @@ pub data Extent { spell: Spell, part: Spell, cloudy_hours: Int, peak: F64 }
 
 // The explanation that begins at that hour, or else the latest.
 pub fn pick(cloudiness: [F64], first: Hour?) -> Extent? {
-  claim if result is some(picked) { picked.part.last < cloudiness.size }
+  claim if result is some(picked) { picked.part.last == picked.spell.last < cloudiness.size }
   claim never panics
 
   all = to_explain(cloudiness)
