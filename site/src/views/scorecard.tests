@@ -51,5 +51,7 @@ test "while the sludge is too young, the advice is to remove less, and then to w
   expect tab.texts(css("#age small")) == ["Below target"]
   expect tab.texts(css(".mentor button")) == ["Lower sludge removal to 5% a day"]
   tab.type("Sludge removal", "0")
+  expect tab.has_text(css(".mentor"), "The gauges haven't felt that change yet.")
+  tab.click("+1 hour")
   expect tab.texts(css(".mentor button")) == [] and tab.has_text(css(".mentor"), "Keep removal low")
 }
