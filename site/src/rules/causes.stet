@@ -226,9 +226,13 @@ fn actions_before(run: Run, troubles: [Upset], onset: Spell) -> List<Action> {
   proved require onset.last <= run.now()
   claim every action in result { action.was_made(run.changes, onset.last) }
 
-  var actions = List<Action>()
+  var actions = List<Action>(), young = List<Hour>()
+  for hour in handover..onset.last {
+    if onset.is_later and run.gauges_at(hour).age < targets.youngest { young.push(hour) }
+  }
+
   for control in Control.all {
-    moves = suspects.moves(run.changes, control, onset.last, troubles: troubles)
+    moves = suspects.moves(run.changes, control, onset.last, troubles: troubles, young: young)
       .filter(move => not move.was_called_for(troubles))
     habits = suspects.habits(moves, onset.last)
     actions.append(moves + habits)

@@ -392,6 +392,18 @@ test "nor a move of hers away from the usual, without which that day was clear" 
   }
 }
 
+test "nor that she raised a young sludge's removal again, however little" (seed: u16) {
+  set_time_limit(120s)
+  var dice = random.new(seed)
+  spared = [(handover, Control.removal, dice.below(6))]
+  raise = (handover + 7 + dice.below(72), Control.removal, 6 + dice.below(7))
+  run = play(:stripped, spared + [raise], march(18, 0))
+  otherwise = play(:stripped, spared, march(18, 0))
+  for day in later_days(run) {
+    if raise.0 < day.last { expect_told(run, otherwise, day, :removal) }
+  }
+}
+
 test "a swing past the usual setting is named on a later day, if only undoing it alone clears it" {
   moves: List<(Hour, Control, Int)> = [
     (178, :air, 13), (258, :return_flow, 197), (332, :removal, 3), (345, :removal, 31),

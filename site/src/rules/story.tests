@@ -322,3 +322,29 @@ test "leaving removal up is dated from when the sludge fell below target, on lat
   // The very same hours, if they were a spell's first.
   expect not headlines(explain(run, Spell { first: march(35, 13), last: march(36, 8) })).has(left)
 }
+
+test "going back to the usual removal too soon is put down to her, on later days only" {
+  run = play(:stripped, [(handover, :removal, 5), (march(9, 8), :removal, 12)], march(15, 1))
+  hers = "You raised sludge removal from 5 to 12% a day"
+  stories = explained(run, march(14, 1))
+  expect lead(stories) == (hers, "Mar 9, 08:00")
+  expect stories[0].otherwise.starts_with(
+    "Replayed with sludge removal at 5% a day, that day averages 25 mg/L instead of"
+  )
+  expect stories[0].otherwise.ends_with("and the water stays clear.")
+  expect headlines(explained(run, march(8, 1)))
+    == ["Sam raised sludge removal from 12 to 35% a day"]
+
+  // The very same hours, if they were a spell's first.
+  expect not headlines(explain(run, Spell { first: march(14, 1), last: march(15, 0) })).has(hers)
+}
+
+test "so it is if she overshoots on the way there" {
+  moves: List<(Hour, Control, Int)> = [
+    (handover, :removal, 5),
+    (march(9, 8), :removal, 14),
+    (march(9, 9), :removal, 12),
+  ]
+  expect lead(explained(play(:stripped, moves, 0), march(14, 1)))
+    == ("You raised sludge removal from 5 to 14% a day", "Mar 9, 08:00")
+}

@@ -69,12 +69,14 @@ fn restated(changes: [Change], control: Control, hour: Hour) -> List<Change> {
 }
 
 // Each time before `end` that a control was moved away from its usual setting. A move lasts until
-// the control is brought all the way back, so it answers for any fiddling in between.
+// the control is brought all the way back, so it answers for any fiddling in between. In the hours
+// that are `young`, even the usual removal is too much, so any raise past sparing is a move.
 pub fn moves(
   changes: [Change],
   control: Control,
   end: Hour,
   troubles: [Upset] = [],
+  young: [Hour] = [],
 ) -> List<Action> {
   proved require are_in_order(changes)
   claim every move in result { move.was_made(changes, end) }
@@ -85,10 +87,13 @@ pub fn moves(
   var found = List<Action>(), from = usual
   for i, step in steps {
     is_cut = step.value < from
-    instead = if is_cut { min(from, usual) } else { max(from, usual) }
-    if is_beyond(step.value, instead, is_cut) {
+    is_hasty = control == :removal and not is_cut and young.has(step.hour)
+    harmless = if is_hasty { sparing_removal } else { usual }
+    mark = if is_cut { min(from, harmless) } else { max(from, harmless) }
+    if is_beyond(step.value, mark, is_cut) {
+      instead = if is_hasty { from } else { mark }
       until =
-        steps[i..].first_where(later => not is_beyond(later.value, instead, is_cut))?.hour else end
+        steps[i..].first_where(later => not is_beyond(later.value, mark, is_cut))?.hour else end
       found.push(Action {
         slip: :moved(from),
         control,
@@ -186,7 +191,10 @@ pub fn habits(control_moves: [Action], end: Hour) -> List<Action> {
   [true, false].filter_map(is_low => {
     alike = control_moves.filter(move => move.was_too_low() == is_low)
     if alike.size < 2 { return none }
-    instead = Settings {}.get(alike[0].control)
+
+    // One that began with a hasty raise is replayed where that began, as the raise is.
+    usual = Settings {}.get(alike[0].control)
+    instead = if is_low { usual } else { min(usual, alike[0].instead) }
     reached = alike.map(move => move.actual)
     furthest = try (if is_low { reached.min() } else { reached.max() })
     Action { ..alike[0], slip: :habit, until: end, actual: furthest, instead }

@@ -69,3 +69,28 @@ test "a young sludge that isn't spared counts from the handover or its fall, unt
   expect outline(failures_to_spare(changes, readings, 200)) == [(176, 178, 35, 5)]
   expect failures_to_spare([Change { hour: 176, control: :removal, value: 5 }], readings, 230) == []
 }
+
+fn removal(steps: [(Hour, Int)]) -> List<Change> {
+  steps.map(((hour, value)) => Change { hour, control: :removal, value })
+}
+
+test "a raise of removal past 5% is a move if the sludge is young, until it's back or at 5%" {
+  changes = removal([(10, 0), (20, 5), (30, 6), (40, 12), (50, 6), (60, 2), (70, 9), (80, 5)])
+  raises = moves(changes, :removal, 99, young: [20, 30, 40, 50, 60, 70, 80])
+    .filter(move => not move.was_too_low())
+  expect outline(raises) == [(30, 60, 6, 5), (40, 50, 12, 6), (70, 80, 9, 2)]
+  expect moves(changes, :removal, 99, young: [29, 31]).all(move => move.was_too_low())
+  expect moves(air([(10, 20), (30, 60)]), :air, 99, young: [10, 30]).size == 1
+}
+
+test "a hasty raise isn't over when it only comes back to the usual setting" {
+  changes = removal([(10, 5), (30, 20), (31, 12)])
+  expect outline(moves(changes, :removal, 99, young: [30])[1..]) == [(30, 99, 20, 5)]
+  expect outline(moves(changes, :removal, 99)[1..]) == [(30, 31, 20, 12)]
+}
+
+test "hasty raises make a habit of removing too much, even below the usual setting" {
+  changes = removal([(10, 5), (20, 10), (30, 5), (40, 9)])
+  found = habits(moves(changes, :removal, 99, young: [20, 40]), 99)
+  expect outline(found.filter(habit => habit.hour == 20)) == [(20, 99, 10, 5)]
+}
