@@ -88,6 +88,8 @@ pub fn set(control: Control, value: Int) { @current.set(control, value) }
 
 pub fn take_sample() { @current.take_sample() }
 
+pub fn wait_for_lab() { @current.wait_for_lab() }
+
 pub fn rewind(hour: Hour) {
   @is_playing = false
   @current.rewind(hour)

@@ -150,6 +150,15 @@ test "a tab that was frozen while another saved finds out before it writes" {
   expect hour_shown(tab) == march(9, 7) and notice(tab) == []
 }
 
+test "a wait for the lab in one tab is a save, which another is told of and can go to" {
+  waiting = open_saved(play(:first_storm, [], march(13, 8)))
+  other = open_tab("/")
+  waiting.click("Wait for the lab")
+  expect notice(other) == ["First storm at Mar 18, 08:00"] and hour_shown(other) == march(13, 8)
+  other.click("Go to the saved shift")
+  expect hour_shown(other) == march(18, 8) and other.is_visible("Shift over: you met 3 of 4 goals")
+}
+
 test "a lone tab never has the notice, whatever save it opened" {
   text = each(
     `{"shift": "picnic"}`,

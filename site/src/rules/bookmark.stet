@@ -13,6 +13,7 @@ pub data Bookmark {
   now: Hour = handover,
   changes: List<Change> = [],
   extra_samples: List<Hour> = [],
+  has_waited: Bool = false,
 }
 
 pub Bookmark is Json
@@ -25,11 +26,15 @@ pub fn of(run: Run) -> Bookmark {
     now: run.now(),
     changes: run.changes.filter(change => change.hour >= handover),
     extra_samples: run.sampled().filter(hour => not lab.is_routine(hour)),
+    has_waited: run.has_waited,
   }
 }
 
-// The hour at which it resumes.
-pub fn Bookmark.hour(self) -> Hour { @now.clamp(handover, @shift.end()) }
+// What the clock reads when it resumes.
+pub fn Bookmark.hour(self) -> Hour {
+  if @has_waited and @now >= @shift.end() { return @shift.end() + lab.longest_wait }
+  @now.clamp(handover, @shift.end())
+}
 
 pub fn Bookmark.resume(self) -> Run {
   // That's so whatever was saved, even settings that no slider could give.
@@ -44,5 +49,6 @@ pub fn Bookmark.resume(self) -> Run {
     }
   }
 
+  if @has_waited { run.wait_for_lab() }
   run
 }

@@ -13,6 +13,9 @@ pub table Assay | label: Str      | unit: Str | days: Int | limit: Int {
   waste         | "Uneaten waste" | "mg/L"    | 5         | 120
 }
 
+// The hours that the slowest test takes.
+pub const longest_wait = Assay.waste.days * 24
+
 pub fn show(tenths: Int) -> Text { "{tenths / 10}.{tenths % 10}" }
 
 pub type Tenths = Int where it >= 0

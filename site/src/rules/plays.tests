@@ -1,6 +1,6 @@
 // Ways to play a shift, for the rules' tests.
 import random
-import ./calendar { Hour }
+import ./calendar { Hour, march }
 import ./controls { Control }
 import ./run { Run }
 import ./shifts { Shift, handover }
@@ -14,6 +14,18 @@ pub fn play(shift: Shift, moves: [(Hour, Control, Int)], until: Hour) -> Run {
 
   run.advance_to(until)
   run
+}
+
+// She sees the first storm through, and then spoils the sludge too late for the lab to say so.
+pub fn spoiled_late() -> Run {
+  moves: List<(Hour, Control, Int)> = [
+    (march(9, 2), :return_flow, 600),
+    (march(11, 12), :return_flow, 275),
+    (march(11, 12), :removal, 40),
+    (march(11, 12), :air, 35),
+  ]
+
+  play(:first_storm, moves, march(13, 8))
 }
 
 // A shift, and moves for it: an upset is answered, the answer is changed while it lasts, and a few

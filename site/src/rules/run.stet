@@ -17,11 +17,14 @@ pub type Run {
   samples: List<Sample> = [],
   // The plant at the start of each hour.
   history: List<Plant>,
+  // Whether she has waited for the lab's last results.
+  pub readonly has_waited: Bool = false,
 }
   // Sam's week has been played, and can't be undone.
   claim @history.size > handover
   claim controls.are_in_order(@changes) and @changes.all(change => change.hour < @history.size)
   claim has_one_account(@history) and are_samples_of(@samples, @history)
+  claim if @has_waited { @history.size > @shift.end() }
 
 // One account of solids runs from the first hour to the last.
 spec fn has_one_account(history: [Plant]) -> Bool {
@@ -67,7 +70,15 @@ fn play_hour(
   if lab.is_routine(hour + 1) { samples.push(Sample(next, hour + 1)) }
 }
 
+// The plant's latest hour.
 pub fn Run.now(self) -> Size { @history.size - 1 }
+
+// The time on the wall, which the lab goes by. It's the plant's, until she waits for the lab.
+pub fn Run.clock(self) -> Hour {
+  claim result == @now() + (if @has_waited { 120 } else { 0 })
+
+  if @has_waited { @now() + lab.longest_wait } else { @now() }
+}
 
 pub fn Run.is_over(self) -> Bool { @now() >= @shift.end() }
 
@@ -124,39 +135,42 @@ pub fn Run.sampled(self) -> List<Hour> { @samples.map(sample => sample.taken) }
 pub fn Run.reported(self, assay: Assay) -> List<Point> {
   claim every point in result {
     @sampled().has(point.taken)
-      and point.taken + assay.wait() <= @now()
+      and point.taken + assay.wait() <= @clock()
       and point.value == assay.measure(@history[point.taken])
   }
 
   claim every hour in @sampled() {
-    if hour + assay.wait() <= @now() {
+    if hour + assay.wait() <= @clock() {
       any point in result { point.taken == hour }
     }
   }
 
-  lab.reported(@samples, assay, @now())
+  lab.reported(@samples, assay, @clock())
 }
 
 pub fn Run.awaited(self, assay: Assay) -> List<Hour> {
   claim every hour: Hour {
-    result.has(hour) == (@sampled().has(hour) and @now() < hour + assay.wait())
+    result.has(hour) == (@sampled().has(hour) and @clock() < hour + assay.wait())
   }
 
-  lab.awaited(@samples, assay, @now())
+  lab.awaited(@samples, assay, @clock())
 }
+
+// How many results the lab still has, of all three tests.
+pub fn Run.still_in_lab(self) -> Int { Assay.all.sum(assay => @awaited(assay).size) }
 
 // A line for each sample, which has a result once that's due, and not before.
 pub fn Run.lab_table(self) -> List<Line> {
   claim result.map(line => line.taken) == @sampled()
   claim every line in result, assay: Assay {
-    if line.taken + assay.wait() <= @now() {
+    if line.taken + assay.wait() <= @clock() {
       line.finding(assay) == assay.measure(@history[line.taken])
     } else {
       line.finding(assay) is none
     }
   }
 
-  @samples.map(sample => sample.line(@now()))
+  @samples.map(sample => sample.line(@clock()))
 }
 
 // Time stops at the end of the shift.
@@ -164,6 +178,13 @@ pub fn Run.advance_to(edit self, hour: Hour) {
   while @now() < hour and not @is_over() {
     play_hour(edit @history, edit @samples, @changes, @upsets)
   }
+}
+
+// Once the shift is over, the clock can go on until every result is in.
+pub fn Run.wait_for_lab(edit self) {
+  claim identical(self, Run { ..old self, has_waited: @is_over() })
+
+  @has_waited = @is_over()
 }
 
 // Only the last setting in an hour counts, so moving a slider and moving it back leaves no record.
@@ -195,7 +216,10 @@ pub fn Run.take_sample(edit self) {
 
 // Goes back to the start of an hour, before anything was set in it. Sam's week can't be undone.
 pub fn Run.rewind(edit self, to: Hour) {
+  claim not @has_waited
+
   hour = max(to, handover)
+  @has_waited = false
   @changes.retain(change => change.hour < hour)
   @samples.retain(sample => sample.taken <= hour)
   @history.truncate(min(hour, @now()) + 1)

@@ -80,3 +80,26 @@ test "at any extreme of the controls, the longest shift comes nowhere near filli
   solids = run.solids()
   expect (solids.opening + solids.arrived + solids.grown) * 10_000 < sludge.most_grams
 }
+
+test "waiting for the lab brings in even the last hour's sample, and leaves the plant alone" {
+  var run = Run(:first_storm)
+  run.advance_to(march(13, 7))
+  run.take_sample()
+  run.wait_for_lab()
+  expect not run.has_waited and run.clock() == march(13, 7)
+
+  run.advance_to(march(13, 8))
+  before = copy run
+  expect run.still_in_lab() == 13
+  for _ in 0..2 { run.wait_for_lab() }
+
+  run.advance_to(march(20, 0))
+  run.take_sample()
+  run.set(:air, 0)
+  expect run.clock() == march(18, 8) and run.still_in_lab() == 0
+  expect run == Run { ..before, has_waited: true }
+  expect run.reported(:waste).map(point => point.taken) == before.sampled()
+
+  run.rewind(march(13, 7))
+  expect run.clock() == march(13, 7) and run.still_in_lab() == 13
+}

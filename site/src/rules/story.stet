@@ -29,6 +29,7 @@ pub fn explain(run: Run, spell: Spell) -> List<Story> {
   }
 
   claim never uses Run.advance_to
+  claim never uses Run.wait_for_lab
 
   onset = spell.onset()
   causes.of(run, spell).map(cause => Story {
@@ -138,7 +139,7 @@ fn steps(run: Run, onset: Spell, cause: Cause) -> List<Step> {
 
 // Filaments can only be seen in the lab, so a story cites them only once a result is back.
 fn lab_evidence(run: Run, onset: Spell, suspect: Suspect) -> Step? {
-  claim if result is some(step) { run.sampled().has(step.hour) and step.hour + 72 <= run.now() }
+  claim if result is some(step) { run.sampled().has(step.hour) and step.hour + 72 <= run.clock() }
 
   is_about_air = match suspect {
     :action(action) => action.control == :air and action.was_too_low()

@@ -5,10 +5,11 @@ import ../rules/calendar
 
 pub view ClockBar() {
   live is_over = desk.current.is_over()
+  live hour = desk.current.clock()
 
   <div class="clock">
     <p class="time">
-      <strong id="now">"{calendar.weekday(desk.now)} {calendar.stamp(desk.now)}"</strong>
+      <strong id="now">"{calendar.weekday(@hour)} {calendar.stamp(@hour)}"</strong>
       <small id="left">
         if @is_over {
           "Shift over"

@@ -28,6 +28,7 @@ small { font-size: 0.72rem; color: var(--muted-foreground); white-space: nowrap 
   padding: 0.8rem 1rem;
   background: var(--warning-soft);
 }
+.report.pending { background: var(--muted) }
 .report.passed { background: var(--success-soft) }
 .report > div { flex: 1 1 18rem }
 h2 { margin: 0; font-size: 1.1rem }
