@@ -45,7 +45,8 @@ view Page() {
     <main>
       <div class="column">
         <div class="panel flush">
-          if desk.current.is_over() { <Report/> } else { <Bulletins/> }
+          <Bulletins/>
+          if desk.current.is_over() { <Report/> }
           <Scene
             hour={desk.now}
             gauges={desk.gauges}

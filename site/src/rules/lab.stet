@@ -104,7 +104,7 @@ pub fn Sample.line(self, now: Hour) -> Line {
 }
 
 // A reported value, at the hour when its sample was taken.
-pub data Point { taken: Hour, value: Tenths }
+pub data Point { taken: Size, value: Tenths }
 
 // The points to plot, which are all of those that have been reported, and no others.
 pub fn reported(samples: [Sample], assay: Assay, now: Hour) -> List<Point> {

@@ -1,9 +1,11 @@
 // What the operator has to be told. The clock stops for each bulletin.
 import ./calendar { Hour, stamp }
+import ./lab { Assay, Point }
 import ./plant { Gauges }
 import ./run { Run }
 import ./shifts { handover }
 import ./spells
+import ./streaks
 import ./targets
 import ./upsets { Upset, dry_flow }
 
@@ -18,15 +20,22 @@ pub table Topic | title: Str {
   cloudier      | "The discharge grew cloudier"
   too_young     | "Sludge age fell below target"
   of_age        | "Sludge age is back on target"
+  over_limit    | "is over its limit"
+  within_limit  | "is back within its limit"
 }
 
-pub data Bulletin { hour: Hour, topic: Topic, detail: Text }
+// The lab's bulletins each name a test.
+pub data Bulletin { hour: Hour, topic: Topic, detail: Text, assay: Assay? = none }
+
+pub fn Bulletin.title(self) -> Text {
+  if @assay is some(assay) { "{assay.label} {@topic.title}" } else { @topic.title }
+}
 
 fn Bulletin.new(hour: Hour, topic: Topic, detail: Str) -> Bulletin {
   Bulletin { hour, topic, detail }
 }
 
-// The bulletins of the most recent hour that had any.
+// The bulletins of the plant's most recent hour that had any.
 pub fn latest(run: Run) -> List<Bulletin> {
   claim never panics
 
@@ -38,11 +47,36 @@ pub fn latest(run: Run) -> List<Bulletin> {
     all.push(Bulletin(spell.first, topic, "“Why it was cloudy”, below, traces it to its cause."))
   }
 
+  for assay in Assay.all {
+    all.append(streaks.turns(assay, run.reported(assay)).map(point => about_result(assay, point)))
+  }
+
   newest = all.map(bulletin => bulletin.hour).filter(hour => hour <= run.now()).max()
   all.filter(bulletin => bulletin.hour == newest)
 }
 
 pub fn is_breaking(run: Run) -> Bool { latest(run).any(bulletin => bulletin.hour == run.now()) }
+
+// The report takes the place of the news, except for a result that came in the shift's last hour.
+pub fn to_show(run: Run) -> List<Bulletin> {
+  claim if run.has_waited { result.is_empty() }
+
+  if not run.is_over() { return latest(run) }
+  if run.has_waited { return [] }
+  latest(run).filter(bulletin => bulletin.assay is not none and bulletin.hour == run.now())
+}
+
+fn about_result(assay: Assay, point: Point) -> Bulletin {
+  is_over = point.value > assay.limit
+  figures = "{lab.show(point.value)} {assay.unit}, against a limit of {lab.show(assay.limit)}"
+  pointer = if is_over { " “Why the lab failed”, below, traces it to its cause." } else { "" }
+  Bulletin {
+    hour: assay.due(point.taken),
+    topic: if is_over { :over_limit } else { :within_limit },
+    detail: "The sample of {stamp(point.taken)} had {figures}.{pointer}",
+    assay,
+  }
+}
 
 fn about(upset: Upset) -> List<Bulletin> {
   (start, end) = (upset.start, upset.end())

@@ -6,8 +6,14 @@
   --tone: var(--warning);
   --tint: var(--warning-soft);
 }
-.blower_failed, .cloudy, .cloudier { --tone: var(--destructive); --tint: var(--destructive-soft) }
-.storm_passed, .blower_mended, .of_age { --tone: var(--success); --tint: var(--success-soft) }
+.blower_failed, .cloudy, .cloudier, .over_limit {
+  --tone: var(--destructive);
+  --tint: var(--destructive-soft);
+}
+.storm_passed, .blower_mended, .of_age, .within_limit {
+  --tone: var(--success);
+  --tint: var(--success-soft);
+}
 .breaking { background: var(--tint) }
 .bulletin :global(svg) { flex: none; width: 1.4rem; height: 1.4rem; color: var(--tone) }
 p { margin: 0 }

@@ -210,7 +210,10 @@ test "leaving Sam's removal alone is put down to her, and leads once it makes th
   expect tab.texts(css(".cause strong")) == [sams]
   for _ in 0..2 { tab.click("+1 day") }
 
-  expect hour_shown(tab) == march(12, 12) and tab.texts(css(".cause strong")) == [sams, hers]
+  // Only the lab's news of Mar 11, 10:00 has stopped the clock.
+  expect hour_shown(tab) == march(12, 10)
+  skip_to(tab, march(12, 12))
+  expect tab.texts(css(".cause strong")) == [sams, hers]
   tab.click(css(".cause", showing: hers))
   expect tab.texts(css("article time"))[0] == "Mar 8, 08:00"
   expect tab.has_text(
@@ -218,9 +221,8 @@ test "leaving Sam's removal alone is put down to her, and leads once it makes th
     "at 5% a day, that day averages 36 mg/L instead of 53 mg/L, though the water is still cloudy.",
   )
 
-  for _ in 0..3 { tab.click("+1 day") }
-
-  expect hour_shown(tab) == march(15, 12) and tab.texts(css(".cause strong")) == [hers, sams]
+  skip_to(tab, march(15, 12))
+  expect tab.texts(css(".cause strong")) == [hers, sams]
   expect tab.has_text(css("#otherwise"), "and the water stays clear.")
   tab.click("Go back to that hour")
   tab.click("Go back")
