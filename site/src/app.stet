@@ -23,7 +23,7 @@ import ./views/unsaved { Unsaved }
 
 // Nothing gets round the lab by running a plant of its own, or by winding a copy of the run
 // forward. Resuming a bookmark does that too, so only the one that was saved may be resumed.
-claim never uses Plant.run_hour except [Run.new, Run.advance_to, Run.replay]
+claim never uses Plant.run_hour except [Run.new, Run.advance_to, Run.replay, Run.retest]
 claim never uses Run.advance_to except [desk.advance, Bookmark.resume]
 claim never uses Run.wait_for_lab except [desk.wait_for_lab, Bookmark.resume]
 claim never uses Bookmark.resume except [desk.resume_saved]

@@ -131,7 +131,7 @@ pub fn Run.known_upsets(self) -> List<Upset> {
 pub fn Run.sampled(self) -> List<Hour> { @samples.map(sample => sample.taken) }
 
 // A test's results, each at the hour when it was sampled. They're all those that are due, and no
-// others. This and `lab_table` are the only ways to learn what a sample holds.
+// others. This, `lab_table` and `retest` are the only ways to learn what a sample holds.
 pub fn Run.reported(self, assay: Assay) -> List<Point> {
   claim every point in result {
     @sampled().has(point.taken)
@@ -245,4 +245,34 @@ pub fn Run.replay(
   }
 
   gauges
+}
+
+// What a test would have found in the samples from `from` to `to`, in such a replay. Each of these
+// results is hidden for as long as the real one is.
+pub fn Run.retest(
+  self,
+  assay: Assay,
+  changes: [Change],
+  other_upsets: [Upset],
+  from: Hour,
+  to: Hour,
+) -> List<Point> {
+  require from <= to <= @now()
+  claim every point in result {
+    from <= point.taken <= to
+      and @sampled().has(point.taken)
+      and point.taken + assay.wait() <= @clock()
+  }
+
+  var twin = copy @history[from], reached = from, bottles = List<Sample>()
+  for sample in @samples.filter(sample => from <= sample.taken <= to) {
+    for hour in reached..sample.taken {
+      twin.run_hour(settings_at(changes, hour), conditions_at(other_upsets, hour))
+    }
+
+    reached = sample.taken
+    bottles.push(Sample(twin, sample.taken))
+  }
+
+  lab.reported(bottles, assay, @clock())
 }

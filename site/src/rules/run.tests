@@ -64,6 +64,20 @@ test "a replay gives what playing those changes would have" {
   expect careless.trace() != careful.trace()
 }
 
+test "a retest gives what the lab would have reported by now, and no more" {
+  assay = each(Assay.all)
+  var careless = Run(:first_storm), careful = Run(:first_storm)
+  careless.set(:air, 30)
+  careless.take_sample()
+  careful.take_sample()
+  for hour in [223, 224, 247, 248, 295, 296] {
+    careless.advance_to(hour)
+    careful.advance_to(hour)
+    expect careless.retest(assay, careful.changes, careless.upsets, handover, 202)
+      == careful.reported(assay).filter(point => handover <= point.taken <= 202)
+  }
+}
+
 test "the weights that a run gives out are those of its plant now" {
   var run = Run(:stripped)
   run.advance_to(200)
