@@ -1,7 +1,8 @@
 // Finds what led to a cloudy spell, by replaying the plant without each suspect in turn.
 import ./calendar { Hour }
-import ./controls { Control }
+import ./controls { Change, Control }
 import ./curves { ramp }
+import ./lab { Assay }
 import ./plant { Gauges }
 import ./run { Run }
 import ./shifts { handover }
@@ -30,13 +31,25 @@ pub fn Suspect.hour(self) -> Hour {
   }
 }
 
-fn Suspect.is_hers(self) -> Bool { self is :action(action) and action.hour >= handover }
+pub fn Suspect.is_hers(self) -> Bool { self is :action(action) and action.hour >= handover }
 
 // A habit that he began counts as his.
-fn Suspect.is_sams(self) -> Bool { self is :action(action) and action.hour < handover }
+pub fn Suspect.is_sams(self) -> Bool { self is :action(action) and action.hour < handover }
 
 fn Suspect.keeps_sludge_in(self) -> Bool {
   self is :action(action) and action.control != :removal and not action.was_too_low()
+}
+
+pub fn Suspect.raises_return_flow(self) -> Bool {
+  self is :action(action) and action.control == :return_flow and action.actual > action.instead
+}
+
+// Rewrites history as it would have been without this.
+pub fn Suspect.undo(self, edit changes: List<Change>, edit troubles: List<Upset>) {
+  match self {
+    :action(action) => changes = action.undone(changes)
+    :upset(upset) => troubles.retain(other => other != upset)
+  }
 }
 
 pub data Cause {
@@ -69,7 +82,7 @@ spec fn Suspect.is_fair(self, run: Run, onset: Spell) -> Bool {
 }
 
 // Nor is anyone charged with a move that they didn't make, or a delay that they had put right.
-spec fn Suspect.can_be_named(self, run: Run, onset: Spell) -> Bool {
+pub spec fn Suspect.can_be_named(self, run: Run, onset: Spell) -> Bool {
   @is_fair(run, onset) and if self is :action(action) { action.was_made(run.changes, onset.last) }
 }
 
@@ -116,16 +129,27 @@ pub fn of(run: Run, spell: Spell) -> List<Cause> {
   claim never panics except [solids.account_is_full]
 
   onset = spell.onset()
-  troubles = run.upsets.filter(upset => upset.start < onset.last)
-  actions = likeliest(actions_before(run, troubles, onset), onset)
-  lineup = troubles.map(upset => Suspect.upset(upset))
-    + fair(actions, run, onset).map(action => Suspect.action(action))
-
-  var causes = lineup.filter_map(suspect => judge(run, troubles, onset, suspect))
-  if causes.is_empty() { causes = guiltiest_pair(run, onset, lineup) }
+  (troubles, accused) = (troubles_before(run, onset), lineup(run, onset))
+  var causes = accused.filter_map(suspect => judge(run, troubles, onset, suspect))
+  if causes.is_empty() { causes = guiltiest_pair(run, onset, accused) }
   causes.sort_by(rank)
   lift_decisive(edit causes)
   ahead_of_sam(without_repeats(causes, onset))
+}
+
+// The suspects for some hours of cloudy water, or for the hour of a sample that `failed` a test.
+pub fn lineup(run: Run, onset: Spell, failed: Assay? = none) -> List<Suspect> {
+  proved require onset.last <= run.now()
+  claim every suspect in result { suspect.can_be_named(run, onset) }
+
+  troubles = troubles_before(run, onset)
+  actions = likeliest(actions_before(run, troubles, onset, failed: failed), onset)
+  troubles.map(upset => Suspect.upset(upset))
+    + fair(actions, run, onset).map(action => Suspect.action(action))
+}
+
+fn troubles_before(run: Run, onset: Spell) -> List<Upset> {
+  run.upsets.filter(upset => upset.start < onset.last)
 }
 
 // An easily masked move is first undone alone. On a later day, so is any other move of hers, once
@@ -178,10 +202,7 @@ fn trial(run: Run, onset: Spell, suspect: Suspect, accomplice: Suspect?) -> Caus
   var changes = copy run.changes, troubles = copy run.upsets, from = onset.last
   for undone in accused {
     from = min(from, undone.hour())
-    match undone {
-      :action(action) => changes = action.undone(changes)
-      :upset(upset) => troubles.retain(other => other != upset)
-    }
+    undone.undo(edit changes, edit troubles)
   }
 
   // The share is how much of the way back to clear water the replay gets.
@@ -202,17 +223,17 @@ fn trial(run: Run, onset: Spell, suspect: Suspect, accomplice: Suspect?) -> Caus
 }
 
 // If either of two things was enough to cloud the water, then undoing just one shows nothing.
-fn guiltiest_pair(run: Run, onset: Spell, lineup: [Suspect]) -> List<Cause> {
+fn guiltiest_pair(run: Run, onset: Spell, accused: [Suspect]) -> List<Cause> {
   proved require onset.last <= run.now()
-  proved require every suspect in lineup { suspect.can_be_named(run, onset) }
+  proved require every suspect in accused { suspect.can_be_named(run, onset) }
   claim every cause in result { cause.can_be_told(run, onset) }
   claim never panics except [solids.account_is_full]
 
   var pairs = List<Cause>()
-  for i, suspect in lineup[..min(lineup.size, most_paired)] {
+  for i, suspect in accused[..min(accused.size, most_paired)] {
     invariant every pair in pairs { pair.accomplice is not none and pair.can_be_told(run, onset) }
 
-    for other in lineup[..i] {
+    for other in accused[..i] {
       if trial(run, onset, suspect, other) is some(pair) { pairs.push(pair) }
     }
   }
@@ -222,7 +243,12 @@ fn guiltiest_pair(run: Run, onset: Spell, lineup: [Suspect]) -> List<Cause> {
   [best, Cause { ..best, suspect: other, accomplice: best.suspect }]
 }
 
-fn actions_before(run: Run, troubles: [Upset], onset: Spell) -> List<Action> {
+fn actions_before(
+  run: Run,
+  troubles: [Upset],
+  onset: Spell,
+  failed: Assay? = none,
+) -> List<Action> {
   proved require onset.last <= run.now()
   claim every action in result { action.was_made(run.changes, onset.last) }
 
@@ -255,7 +281,9 @@ fn actions_before(run: Run, troubles: [Upset], onset: Spell) -> List<Action> {
     invariant every action in actions { action.was_made(run.changes, onset.last) }
 
     oversights = suspects.oversights(run.changes, upset, onset.last)
-    actions.append(oversights.filter(oversight => not was_enough(run, onset, upset, oversight)))
+    actions.append(
+      oversights.filter(oversight => not was_enough(run, onset, upset, oversight, failed))
+    )
   }
 
   if suspects.overlong_rest(run.changes, run.trace(), onset.last) is some(rest) {
@@ -269,8 +297,9 @@ fn actions_before(run: Run, troubles: [Upset], onset: Spell) -> List<Action> {
   actions
 }
 
-// Whether the setting that met an upset would have kept the water clear, if it had been held.
-fn was_enough(run: Run, onset: Spell, upset: Upset, oversight: Action) -> Bool {
+// Whether the setting that met an upset would have kept the water clear, if it had been held. Clear
+// water can fail a test, so it's no excuse for a lab failure unless it would have passed as well.
+fn was_enough(run: Run, onset: Spell, upset: Upset, oversight: Action, failed: Assay?) -> Bool {
   proved require oversight.slip is not :moved(_) and oversight.hour <= onset.last <= run.now()
 
   was_changed = run.changes.any(
@@ -278,6 +307,13 @@ fn was_enough(run: Run, onset: Spell, upset: Upset, oversight: Action) -> Bool {
   )
   if oversight.slip == :blower_mended or not was_changed { return false }
   held = suspects.held(run.changes, oversight.control, oversight.hour, upset.end())
+  if failed is some(assay) {
+    results = run.retest(assay, held, run.upsets, oversight.hour, onset.last)
+    if results.any(point => point.taken == onset.last and point.value > assay.limit) {
+      return false
+    }
+  }
+
   readings = run.replay(held, run.upsets, oversight.hour, onset.last)
   onset.cloudy_hours(readings.map(gauges => gauges.cloudiness)) == 0
 }

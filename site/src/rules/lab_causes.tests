@@ -1,0 +1,180 @@
+import ./calendar { Hour, march, stamp }
+import ./controls { Change, Control, Settings, settings_at }
+import ./lab { Assay, Sample }
+import ./plant
+import ./plays { drawn, neglectful, play, restless, spoiled_late }
+import ./shifts { handover }
+import ./upsets { conditions_at }
+
+fn failure_at(run: Run, assay: Assay, taken: Hour) -> Failure {
+  streaks.to_explain(run).first_where(found => (found.assay, found.point.taken) == (assay, taken))
+    else panic("that result isn't explained")
+}
+
+// A failure's value, and then each cause in a few words, with the value of its replay.
+fn blamed(run: Run, assay: Assay, taken: Hour) -> List<Text> {
+  failure = failure_at(run, assay, taken)
+  [lab.show(failure.point.value)] + of(run, failure).map(cause => {
+    name = match cause.suspect {
+      :action(action) => "{action.control.name} {action.actual} on {stamp(action.hour)}"
+      :upset(upset) => upset.title()
+    }
+
+    "{name}: {lab.show(cause.value)}"
+  })
+}
+
+test "what she left undone comes ahead of an upset, though undoing that does more" {
+  run = play(:blower, [], march(22, 8))
+  expect blamed(run, :ammonia, march(10, 10))
+    == ["13.1", "air 60 on Mar 9, 13:00: 2.5", "Blower failure: 1.9"]
+  expect blamed(run, :ammonia, march(19, 10)) == [
+    "4.9",
+    "air 60 on Mar 9, 13:00: 2.5",
+    "return_flow 275 on Mar 17, 20:00: 3.1",
+    "Blower failure: 2.2",
+  ]
+}
+
+test "an extra sample is explained, and turning the air up afterward doesn't excuse her" {
+  var run = play(:blower, [], march(9, 19))
+  run.take_sample()
+  run.advance_to(march(11, 19))
+  told = blamed(run, :ammonia, march(9, 19))
+  expect told[..2] == ["10.2", "air 60 on Mar 9, 13:00: 3.6"]
+  expect run.gauges_at(march(9, 19)).cloudiness <= 30.0
+
+  run.set(:air, 100)
+  expect blamed(run, :ammonia, march(9, 19)) == told
+}
+
+test "late results are explained once they're in" {
+  var run = spoiled_late()
+  expect streaks.to_explain(run) == []
+  run.wait_for_lab()
+  expect streaks.to_explain(run).size == 3
+  expect Assay.all.map(assay => blamed(run, assay, march(12, 10))) == [
+    ["9.4", "air 35 on Mar 11, 12:00: 2.8"],
+    ["152.0", "air 35 on Mar 11, 12:00: 91.8", "removal 40 on Mar 11, 12:00: 145.8"],
+    ["15.2", "air 35 on Mar 11, 12:00: 8.6"],
+  ]
+}
+
+test "she comes ahead of Sam only once her replay passes" {
+  run = play(:stripped, [], march(14, 10))
+  (sams, hers) = ("removal 35 on Mar 2, 09:00", "removal 35 on Mar 8, 08:00")
+  expect blamed(run, :ammonia, march(6, 10)) == ["4.6", "{sams}: 1.9"]
+  expect blamed(run, :ammonia, march(9, 10)) == ["8.5", "{sams}: 1.9", "{hers}: 5.8"]
+  expect blamed(run, :ammonia, march(12, 10)) == ["14.1", "{hers}: 3.2", "{sams}: 1.9"]
+}
+
+// Plays a fresh plant without the suspect, and tests its water at each sample up to the failure's.
+fn afresh(run: Run, failure: Failure, suspect: Suspect) -> List<Point> {
+  troubles = run.upsets.filter(upset => suspect != :upset(upset))
+  var twin = plant.steady, bottles = List<Sample>()
+  for hour in 0..=failure.point.taken {
+    if hour >= suspect.hour() and run.sampled().has(hour) { bottles.push(Sample(twin, hour)) }
+    real = settings_at(run.changes, hour)
+    var settings = copy real
+    if suspect is :action(action) and action.hour <= hour < action.until {
+      side = (real.get(action.control) - action.instead).sign()
+      if side == (action.actual - action.instead).sign() {
+        settings.set(action.control, action.instead)
+      }
+    }
+
+    // No replay removes more of a young sludge than was really removed.
+    if hour < failure.point.taken and run.gauges_at(hour).age < 5.0 {
+      expect settings.removal <= real.removal
+    }
+
+    twin.run_hour(settings, conditions_at(troubles, hour))
+  }
+
+  lab.reported(bottles, failure.assay, 9999)
+}
+
+// The ticket's rule, followed slowly: the best that's left is named, and those like it are struck.
+fn modeled(run: Run, failure: Failure) -> List<Cause> {
+  (taken, limit) = (failure.point.taken, failure.assay.limit)
+  var left = List<(List<Int>, Text, Cause)>()
+  hour = Spell { first: taken, last: taken, is_later: true }
+  for suspect in causes.lineup(run, hour, failed: failure.assay) {
+    var (person, kind, group) = (2, 1, "upset at {suspect.hour()}")
+    if suspect is :action(action) {
+      if action.control == :return_flow and action.actual > action.instead { continue }
+      person = if action.hour >= 176 { 0 } else { 1 }
+      kind = if action.slip is :moved(_) { 0 } else { 1 }
+      group = "{person} {action.control.name}"
+    }
+
+    results = afresh(run, failure, suspect)
+    value = results[results.size - 1].value
+    if value <= limit or F64(value) / F64(failure.point.value) <= 0.8 {
+      order: List<Int> = [if value <= limit { 0 } else { 1 }, person, kind, value, -suspect.hour()]
+      left.push((order, group, Cause { suspect, value, results }))
+    }
+  }
+
+  var named = List<Cause>()
+  for _ in 0..3 {
+    (_, group, best) = copy (left.min_by(entry => entry.0) else break)
+    named.push(best)
+    left.retain(entry => entry.1 != group)
+  }
+
+  named
+}
+
+// A shift that's over and waited for, and one of its failures.
+fn drawn_failure(seed: u16) -> (Run, Failure)? {
+  (shift, moves) = if seed % 3 == 0 { drawn(seed) } else { neglectful(seed) }
+  var run = if seed % 3 == 2 { restless(seed) } else { play(shift, moves, march(11, 19)) }
+  run.take_sample()
+  run.advance_to(run.shift.end())
+  run.wait_for_lab()
+  all = streaks.to_explain(run)
+  if all.is_empty() { none } else { (run, all[seed % all.size]) }
+}
+
+test "the causes are those that fresh plants give, in the ticket's order" (seed: u16) {
+  set_time_limit(120s)
+  (run, failure) = drawn_failure(seed) else return
+  expect of(run, failure) == modeled(run, failure)
+}
+
+test "an explanation doesn't change with what she does after the sample" (seed: u16) {
+  set_time_limit(120s)
+  (shift, moves) = drawn(seed)
+  run = play(shift, moves, shift.end())
+  failure = streaks.to_explain(run).last() else return
+  untouched = play(shift, moves.filter(move => move.0 < failure.point.taken), shift.end())
+  outline = [run, untouched].map(
+    played => of(played, failure).map(cause => (cause.suspect.hour(), cause.results))
+  )
+  expect outline[0] == outline[1]
+}
+
+test "going back to the usual removal too soon is a cause in the lab too" {
+  run = play(:stripped, [(handover, :removal, 5), (march(9, 8), :removal, 12)], march(15, 0))
+  expect blamed(run, :ammonia, march(12, 10))
+    == ["4.2", "removal 12 on Mar 9, 08:00: 3.2", "removal 35 on Mar 2, 09:00: 1.8"]
+}
+
+test "she isn't blamed for meeting a failure with air that would have passed" {
+  run = play(:blower, [(march(9, 13), :air, 95), (march(10, 13), :air, 40)], march(14, 0))
+  tried = causes.lineup(
+    run,
+    Spell { first: march(11, 10), last: march(11, 10), is_later: true },
+    failed: Assay.ammonia,
+  )
+  expect not tried.any(suspect => suspect is :action(action) and action.slip == :blower_failed)
+}
+
+test "she is for air that would only have kept the water clear" {
+  var run = play(:blower, [(march(9, 18), :air, 100)], march(9, 19))
+  run.take_sample()
+  run.advance_to(march(11, 19))
+  expect play(:blower, [], march(9, 19)).gauges().cloudiness <= 30.0
+  expect blamed(run, :ammonia, march(9, 19))[1] == "air 60 on Mar 9, 13:00: 3.6"
+}
