@@ -111,7 +111,7 @@ test "each tab of the console fits a phone" {
   set_time_limit(120s)
   tab = open_tab("/")
   tab.resize(360, 740)
-  for section in ["Why it was cloudy", "Lab", "Solids"] {
+  for section in ["Why it was cloudy", "Why the lab failed", "Lab", "Solids"] {
     tab.click(section)
     expect not tab.overflows_horizontally(css("html"))
   }

@@ -106,6 +106,19 @@ spec fn has_sam_behind(causes: [Cause]) -> Bool {
 
 // An old lesson mustn't be read as advice for a sludge that has since become too young. So it gets
 // a warning if its replay removes more than was removed then, or than is being removed now.
+pub fn Suspect.needs_warning(self, run: Run) -> Bool {
+  claim result
+    == (run.gauges().age < 5.0
+      and self is :action(action)
+      and action.control == :removal
+      and (action.instead > action.actual or action.instead > run.settings().removal))
+
+  :action(action) = self else return false
+  run.gauges().age < targets.youngest
+    and action.control == :removal
+    and action.instead > min(action.actual, run.settings().removal)
+}
+
 pub fn Cause.needs_warning(self, run: Run) -> Bool {
   claim result
     == (run.gauges().age < 5.0 and any action: Action {
@@ -114,11 +127,7 @@ pub fn Cause.needs_warning(self, run: Run) -> Bool {
         and (action.instead > action.actual or action.instead > run.settings().removal)
     })
 
-  run.gauges().age < targets.youngest and [@suspect, @accomplice else @suspect].any(suspect => {
-    suspect is :action(action)
-      and action.control == :removal
-      and action.instead > min(action.actual, run.settings().removal)
-  })
+  [@suspect, @accomplice else @suspect].any(suspect => suspect.needs_warning(run))
 }
 
 // The causes of a spell's first day, or of a later one, with the one to learn from first.

@@ -18,6 +18,10 @@ pub const longest_wait = Assay.waste.days * 24
 
 pub fn show(tenths: Int) -> Text { "{tenths / 10}.{tenths % 10}" }
 
+pub fn Assay.against_limit(self, tenths: Int) -> Text {
+  "{show(tenths)} {@unit}, against a limit of {show(@limit)}"
+}
+
 pub type Tenths = Int where it >= 0
 
 // A sealed bottle. Only this file can read what's in it.

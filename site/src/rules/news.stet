@@ -68,12 +68,11 @@ pub fn to_show(run: Run) -> List<Bulletin> {
 
 fn about_result(assay: Assay, point: Point) -> Bulletin {
   is_over = point.value > assay.limit
-  figures = "{lab.show(point.value)} {assay.unit}, against a limit of {lab.show(assay.limit)}"
   pointer = if is_over { " “Why the lab failed”, below, traces it to its cause." } else { "" }
   Bulletin {
     hour: assay.due(point.taken),
     topic: if is_over { :over_limit } else { :within_limit },
-    detail: "The sample of {stamp(point.taken)} had {figures}.{pointer}",
+    detail: "The sample of {stamp(point.taken)} had {assay.against_limit(point.value)}.{pointer}",
     assay,
   }
 }

@@ -2,6 +2,7 @@
 import ./calendar { Hour, stamp }
 import ./causes { Cause, Suspect }
 import ./lab { Assay }
+import ./lab_causes
 import ./meters { Meter }
 import ./plant { Gauges }
 import ./run { Run }
@@ -9,6 +10,7 @@ import ./settling
 import ./shifts { handover }
 import ./solids
 import ./spells { Spell }
+import ./streaks { Failure }
 import ./suspects { Action }
 import ./targets
 import ./upsets
@@ -37,6 +39,31 @@ pub fn explain(run: Run, spell: Spell) -> List<Story> {
     headline: headline(cause.suspect),
     steps: steps(run, onset, cause),
     otherwise: otherwise(run, onset, cause),
+  })
+}
+
+// `without` has the replay's readings, at every hour up to the sample's.
+pub data LabStory { cause: lab_causes.Cause, headline: Text, otherwise: Text, without: List<Gauges> }
+
+pub fn explain_failure(run: Run, failure: Failure) -> List<LabStory> {
+  proved require failure.is_reported(run)
+  claim every story in result { story.cause.can_be_told(run, failure) }
+  claim never panics except [solids.account_is_full]
+  claim never uses Run.advance_to
+  claim never uses Run.wait_for_lab
+
+  (assay, real) = (failure.assay, failure.point)
+  lab_causes.of(run, failure).map(cause => {
+    var changes = copy run.changes, troubles = copy run.upsets
+    cause.suspect.undo(edit changes, edit troubles)
+    figures = "{lab.show(cause.value)} {assay.unit} instead of {lab.show(real.value)} {assay.unit}"
+    ending = if cause.value > assay.limit { "but still fails" } else { "and passes" }
+    LabStory {
+      cause,
+      headline: headline(cause.suspect),
+      otherwise: "Replayed {absence(cause.suspect)}, that sample has {figures}, {ending}.",
+      without: run.replay(changes, troubles, min(cause.suspect.hour(), real.taken), real.taken),
+    }
   })
 }
 

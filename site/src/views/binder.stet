@@ -2,15 +2,18 @@
 import widgets/tabs
 import ./lab_bench { LabBench }
 import ./ledger { Ledger }
-import ./why { Why }
+import ./why { Why, WhyLab }
 
 table Section | label: Str {
   why         | "Why it was cloudy"
+  why_lab     | "Why the lab failed"
   lab         | "Lab"
   solids      | "Solids"
 }
 
 var open = Section.why
+
+pub live is_on_lab_failures = @open == :why_lab
 
 pub view Binder() {
   <section class="panel binder">
@@ -26,6 +29,7 @@ pub view Binder() {
     <tabs.Panel id="binder">
       match @open {
         :why => <Why/>
+        :why_lab => <WhyLab/>
         :lab => <LabBench/>
         :solids => <Ledger/>
       }
