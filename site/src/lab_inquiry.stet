@@ -1,5 +1,6 @@
 // Which lab failure is being looked into, and which of its causes.
 import ./desk
+import ./rules/lab { Assay, Point }
 import ./rules/story { LabStory, explain_failure }
 import ./rules/streaks
 import ./views/binder
@@ -42,6 +43,11 @@ task follow_latest_failure {
   restart on @all_failures
 
   @chosen_failure = none
+}
+
+// What a test would have found without the open cause, if it's the test that's being explained.
+pub fn replayed(assay: Assay) -> List<Point> {
+  if @story is some(story) and @failure?.assay == assay { story.cause.results } else { [] }
 }
 
 pub fn choose_failure(position: Int) { @chosen_failure = position }

@@ -1,6 +1,6 @@
 import json
 import test_tabs { BrowserTab, css }
-import ./helpers { hour_shown, open_saved, skip_to }
+import ./helpers { hour_shown, open_saved, plotted, skip_to }
 import ./rules/bookmark
 import ./rules/calendar { march }
 import ./rules/plays { play, spoiled_late }
@@ -110,6 +110,41 @@ test "a replay that still fails says so, and a young sludge gets its warning" {
   tab.click(css(".cause", showing: hers))
   expect tab.has_text(css("#otherwise"), "5.8 mg/L instead of 8.5 mg/L, but still fails.")
   expect tab.count(css("article .alert")) == 0
+}
+
+test "the charts show the lab's open cause in place of the cloudy one, while its tab is open" {
+  set_time_limit(120s)
+  tab = open_saved(play(:stripped, [], march(14, 10)))
+  cloudy_replay = tab.attribute(css("#age .replay"), "d")
+  expect tab.count(css(".ring")) == 0
+
+  tab.click("Why the lab failed")
+  tab.type("Lab failure", "Ammonia, Mar 12, 10:00 (still over)")
+  expect tab.has_text(css(".open strong"), "You left sludge removal at 35%")
+  expect tab.texts(css("#ammonia .tick"))[0] == "16"
+  expect tab.count(css("#ammonia .ring")) == 5 and tab.count(css(".ring")) == 5
+  for day, value in [6.9, 5.8, 4.6, 3.8, 3.2] {
+    hour = march(8 + day, 10)
+    expect tab.attribute(css(`.ring[d^="M ` + "{hour} \"]"), "d")
+      == "M {hour} {(100.0 - 100.0 * value / 16.0).round_to(1)} h 0"
+  }
+
+  spared = play(:stripped, [(march(8, 8), :removal, 5)], march(12, 10))
+  ages = plotted(tab, "#age .replay", 10.0)
+  expect ages.size == march(12, 10) + 1 and ages[ages.size - 1].is_near(spared.gauges().age, 0.01)
+  expect tab.attribute(css("#age .origin"), "d") == "M 176 0 V 100"
+
+  tab.click(css(".cause", showing: "Sam raised"))
+  expect tab.count(css("#ammonia .ring")) == 11
+  expect tab.attribute(css("#age .origin"), "d") == "M 33 0 V 100"
+
+  tab.click("Lab")
+  expect tab.count(css(".ring")) == 0 and tab.attribute(css("#age .replay"), "d") == cloudy_replay
+}
+
+test "with no failure to explain, its tab leaves the charts without a replay" {
+  tab = open_failures(Run(:first_storm))
+  expect has_nothing_to_explain(tab) and tab.count(css(".replay, .origin, .ring")) == 0
 }
 
 test "going to another tab's save explains that one's failure" {

@@ -2,12 +2,29 @@
 import icons { Icon }
 import ../desk
 import ../inquiry
+import ../lab_inquiry
 import ../rules/calendar { Hour }
 import ../rules/meters { Meter }
 import ../rules/plant { Gauges }
 import ../rules/run { Run }
+import ./binder
 import ./lab_strips { LabStrips }
 import ./strip { Strip, height_of, percent_along }
+
+// A cause's hour, and the readings without it.
+data Replay { origin: Hour, readings: List<Gauges> }
+
+live replay = if binder.is_on_lab_failures {
+  lab_inquiry.story.map(story => Replay {
+    origin: story.cause.suspect.hour(),
+    readings: story.without,
+  })
+} else {
+  inquiry.story.map(story => Replay {
+    origin: story.cause.suspect.hour(),
+    readings: story.cause.without,
+  })
+}
 
 pub view Trends() {
   <section
@@ -85,7 +102,7 @@ view Changes() {
 view MeterStrip(meter: Meter) {
   live value = meter.reading(gauges_shown(desk.current, strip.inspected))
   live level = meter.level(@value)
-  live top = max(meter.top(desk.readings), meter.top(inquiry.story?.cause.without else []))
+  live top = max(meter.top(desk.readings), meter.top(@replay?.readings else []))
 
   <Strip
     id={meter.name}
@@ -99,9 +116,9 @@ view MeterStrip(meter: Meter) {
     if inquiry.spell is some(spell) {
       <rect class="spell" x={spell.first - 1} width={spell.last - spell.first + 1} height="100"/>
     }
-    if inquiry.story is some(story) {
-      <path class="origin" d="M {story.cause.suspect.hour()} 0 V 100"/>
-      <path class="replay" d={line(meter, story.cause.without, @top)}/>
+    if @replay is some(replay) {
+      <path class="origin" d="M {replay.origin} 0 V 100"/>
+      <path class="replay" d={line(meter, replay.readings, @top)}/>
     }
     <path class="line" d={line(meter, desk.readings, @top)}/>
   </Strip>
