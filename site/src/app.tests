@@ -115,6 +115,16 @@ test "each tab of the console fits a phone" {
     tab.click(section)
     expect not tab.overflows_horizontally(css("html"))
   }
+
+  expect not tab.overflows_horizontally(css("[role=tablist]"))
+}
+
+test "the primer tells her of the lab's part" {
+  tab = open_tab("/")
+  tab.click("How it works")
+  for words in ["takes 2 to 5 days", "“Why the lab failed”", "wait for the lab"] {
+    expect tab.has_text(css("dialog[open]"), words)
+  }
 }
 
 test "random clicking never breaks the page" {

@@ -1,1 +1,2 @@
 strong { color: var(--control) }
+h2:focus { outline: none }

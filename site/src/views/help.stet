@@ -3,6 +3,7 @@ import icons { Icon }
 import widgets/dialog
 import widgets/shortcuts
 import ../desk
+import ../rules/lab { Assay }
 import ../rules/settling
 import ../rules/targets
 
@@ -33,7 +34,8 @@ pub view Help() {
   <button class="ghost" on.click={open()}><Icon name={icons.book_open}/>"How it works"</button>
   if @is_open {
     <dialog.Dialog aria-label="How it works" on.close={@is_open = false}>
-      <h2>"How the plant works"</h2>
+      // The focus starts here, or a phone would open the primer scrolled to its button.
+      <h2 tabindex="-1" autofocus>"How the plant works"</h2>
       <p>
         "Microbes eat the town's waste in the aerated tank, and clump into flocs. Those sink in the settling tank as sludge, and clear water runs over its edge, the weir, to the river. Above {targets.cloudy_above} mg/L of solids, that water is cloudy."
       </p>
@@ -48,6 +50,10 @@ pub view Help() {
       <p class="removal">
         <strong>"Sludge removal"</strong>
         " sets the microbes' average age, which should be {targets.youngest} to {targets.oldest} days. The age answers days late, and takes weeks to win back, so never remove more while it's below target."
+      </p>
+      <p>
+        <strong>"The lab"</strong>
+        " tests a sample from 10:00 each day, and takes {Assay.ammonia.days} to {Assay.waste.days} days to report. You're told when a test goes over its limit and when it's back, and “Why the lab failed” traces the cause. Each daily result over its limit counts against your shift, but extra samples never do. Some are still due when the shift ends, so wait for the lab to get your verdict."
       </p>
       <p>"The clock stops by itself whenever there's news."</p>
       <p>

@@ -40,4 +40,5 @@ p { margin: 0 }
 
 @media (max-width: 40rem) {
   .scorecard { grid-template-columns: 1fr 1fr }
+  .pending .primary { flex-basis: 100% }
 }
