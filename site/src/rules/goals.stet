@@ -32,6 +32,12 @@ pub proof fn score_waits_for_the_lab(one: Run, other: Run) {
   claim of(one) == of(other)
 }
 
+// Once she has waited, the results that are scored have just one for each day of her shift.
+pub proof fn verdict_misses_no_day(run: Run, assay: Assay, hour: Int) {
+  require run.has_waited and handover < hour <= run.shift.end() and hour % 24 == 10
+  claim run.reported(assay).count(point => point.taken == hour) == 1
+}
+
 pub fn of(run: Run) -> List<Goal> {
   spec failed = failures(run, :ammonia) + failures(run, :bulkiness) + failures(run, :waste)
   claim result.size == 4 and result[1].standing == failed.with_commas()

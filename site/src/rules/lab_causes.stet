@@ -16,11 +16,18 @@ pub data Cause {
   results: List<Point>,
 }
 
+// It's held to the rules of a cloudy cause, and is never a raise of the return flow.
 pub spec fn Cause.can_be_told(self, run: Run, failure: Failure) -> Bool {
-  (taken, assay) = (failure.point.taken, failure.assay)
+  taken = failure.point.taken
   @suspect.can_be_named(run, Spell { first: taken, last: taken, is_later: true })
     and not @suspect.raises_return_flow()
-    and (@value <= assay.limit or @value * 5 <= failure.point.value * 4)
+    and @is_borne_out(run, failure)
+}
+
+// Its replay passes or takes a fifth off, and has no result for a sample that's still in the lab.
+spec fn Cause.is_borne_out(self, run: Run, failure: Failure) -> Bool {
+  (taken, assay) = (failure.point.taken, failure.assay)
+  (@value <= assay.limit or @value * 5 <= failure.point.value * 4)
     and @results.has(Point { taken, value: @value })
     and every point in @results {
       run.sampled().has(point.taken) and point.taken + assay.wait() <= run.clock()
@@ -33,17 +40,18 @@ pub fn of(run: Run, failure: Failure) -> List<Cause> {
   claim result.size <= 3 and every cause in result { cause.can_be_told(run, failure) }
   claim never panics except [solids.account_is_full]
 
-  taken = failure.point.taken
-  named = causes.lineup(
-    run,
-    Spell { first: taken, last: taken, is_later: true },
-    failed: failure.assay,
-  )
+  hour = Spell { first: failure.point.taken, last: failure.point.taken, is_later: true }
+  named = causes.lineup(run, hour, failed: failure.assay)
     .filter(suspect => not suspect.raises_return_flow())
     .filter_map(suspect => trial(run, failure, suspect))
+  foremost(named.sorted_by(cause => rank(cause, failure)))
+}
+
+fn foremost(ranked: [Cause]) -> List<Cause> {
+  claim result.size <= 3 and every cause in result { ranked.has(cause) }
 
   var kept = List<Cause>()
-  for cause in named.sorted_by(cause => rank(cause, failure)) {
+  for cause in ranked {
     is_repeat = kept.any(higher => are_alike(higher.suspect, cause.suspect))
     if kept.size < most_named and not is_repeat { kept.push(cause) }
   }
@@ -54,6 +62,9 @@ pub fn of(run: Run, failure: Failure) -> List<Cause> {
 // Gives none if the test would still have failed, and by about as much.
 fn trial(run: Run, failure: Failure, suspect: Suspect) -> Cause? {
   proved require failure.is_reported(run)
+  claim if result is some(cause) {
+    cause.suspect == suspect and cause.is_borne_out(run, failure)
+  }
 
   (assay, real) = (failure.assay, failure.point)
   var changes = copy run.changes, troubles = copy run.upsets

@@ -24,6 +24,7 @@ pub type Run {
   claim @history.size > handover
   claim controls.are_in_order(@changes) and @changes.all(change => change.hour < @history.size)
   claim has_one_account(@history) and are_samples_of(@samples, @history)
+  claim misses_no_day(@samples, @history.size)
   claim if @has_waited { @history.size > @shift.end() }
 
 // One account of solids runs from the first hour to the last.
@@ -37,6 +38,15 @@ spec fn are_samples_of(samples: [Sample], history: [Plant]) -> Bool {
     sample.taken < history.size
       and sample.is_from(history[sample.taken])
       and every earlier in 0..i { samples[earlier].taken < sample.taken }
+  }
+}
+
+// A sample has been taken at 10:00 on each day so far.
+spec fn misses_no_day(samples: [Sample], hours: Int) -> Bool {
+  every hour in 0..hours {
+    if hour % 24 == 10 {
+      any sample in samples { sample.taken == hour }
+    }
   }
 }
 
@@ -60,7 +70,8 @@ fn play_hour(
   troubles: [Upset],
 ) {
   proved require history.size > 0 and has_one_account(history) and are_samples_of(samples, history)
-  claim history.size == old history.size + 1
+  proved require misses_no_day(samples, history.size)
+  claim history.size == old history.size + 1 and misses_no_day(samples, history.size)
   claim has_one_account(history) and are_samples_of(samples, history)
 
   hour = history.size - 1
@@ -145,6 +156,11 @@ pub fn Run.reported(self, assay: Assay) -> List<Point> {
     }
   }
 
+  // They're in sampling order, so none comes twice.
+  claim every i, point in result {
+    every earlier in 0..i { result[earlier].taken < point.taken }
+  }
+
   lab.reported(@samples, assay, @clock())
 }
 
@@ -183,6 +199,7 @@ pub fn Run.advance_to(edit self, hour: Hour) {
 // Once the shift is over, the clock can go on until every result is in.
 pub fn Run.wait_for_lab(edit self) {
   claim identical(self, Run { ..old self, has_waited: @is_over() })
+  claim if @has_waited { @still_in_lab() == 0 }
 
   @has_waited = @is_over()
 }
@@ -218,11 +235,11 @@ pub fn Run.take_sample(edit self) {
 pub fn Run.rewind(edit self, to: Hour) {
   claim not @has_waited
 
-  hour = max(to, handover)
+  (hour, now) = (max(to, handover), @now())
   @has_waited = false
   @changes.retain(change => change.hour < hour)
   @samples.retain(sample => sample.taken <= hour)
-  @history.truncate(min(hour, @now()) + 1)
+  @history.truncate(min(hour, now) + 1)
 }
 
 // What the gauges would have shown at every hour up to `to`, with other changes and upsets. Those
@@ -264,14 +281,23 @@ pub fn Run.retest(
       and point.taken + assay.wait() <= @clock()
   }
 
+  claim every hour in @sampled() {
+    if from <= hour <= to and hour + assay.wait() <= @clock() {
+      any point in result { point.taken == hour }
+    }
+  }
+
   var twin = copy @history[from], reached = from, bottles = List<Sample>()
-  for sample in @samples.filter(sample => from <= sample.taken <= to) {
-    for hour in reached..sample.taken {
+  hours = @sampled().filter(hour => from <= hour <= to)
+  for i, taken in hours {
+    invariant bottles.size == i and every j, bottle in bottles { bottle.taken == hours[j] }
+
+    for hour in reached..taken {
       twin.run_hour(settings_at(changes, hour), conditions_at(other_upsets, hour))
     }
 
-    reached = sample.taken
-    bottles.push(Sample(twin, sample.taken))
+    reached = taken
+    bottles.push(Sample(twin, taken))
   }
 
   lab.reported(bottles, assay, @clock())

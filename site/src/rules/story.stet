@@ -43,7 +43,12 @@ pub fn explain(run: Run, spell: Spell) -> List<Story> {
 }
 
 // `without` has the replay's readings, at every hour up to the sample's.
-pub data LabStory { cause: lab_causes.Cause, headline: Text, otherwise: Text, without: List<Gauges> }
+pub data LabStory {
+  cause: lab_causes.Cause,
+  headline: Text,
+  otherwise: Text,
+  without: List<Gauges>,
+}
 
 pub fn explain_failure(run: Run, failure: Failure) -> List<LabStory> {
   proved require failure.is_reported(run)
@@ -166,7 +171,9 @@ fn steps(run: Run, onset: Spell, cause: Cause) -> List<Step> {
 
 // Filaments can only be seen in the lab, so a story cites them only once a result is back.
 fn lab_evidence(run: Run, onset: Spell, suspect: Suspect) -> Step? {
-  claim if result is some(step) { run.sampled().has(step.hour) and step.hour + 72 <= run.clock() }
+  claim if result is some(step) {
+    run.sampled().has(step.hour) and step.hour + 72 <= run.clock()
+  }
 
   is_about_air = match suspect {
     :action(action) => action.control == :air and action.was_too_low()
