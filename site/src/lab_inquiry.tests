@@ -147,6 +147,14 @@ test "with no failure to explain, its tab leaves the charts without a replay" {
   expect has_nothing_to_explain(tab) and tab.count(css(".replay, .origin, .ring")) == 0
 }
 
+test "a failure that no one thing accounts for says so" {
+  set_time_limit(120s)
+  tab = open_failures(play(:month, [(march(9, 8), :removal, 36)], march(25, 10)))
+  tab.type("Lab failure", "Ammonia, Mar 23, 10:00 (still over)")
+  expect tab.is_visible("No one action or upset explains much of this result.")
+  expect tab.count(css(".cause, .replay, .ring")) == 0
+}
+
 test "going to another tab's save explains that one's failure" {
   set_time_limit(120s)
   tab = open_failures(play(:blower, [], march(12, 10)))
