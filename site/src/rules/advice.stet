@@ -1,6 +1,7 @@
 // What an experienced operator would do next. She sees the console, and nothing that's still in
 // the lab.
 import ./controls { Control, Settings }
+import ./lab { Assay, Point }
 import ./meters { Meter }
 import ./plant { Gauges }
 import ./run { Run }
@@ -11,6 +12,7 @@ const usual_stock = plant.steady.solids.present()
 
 pub const storm_return = 600
 pub const sparing_removal = 5
+const wasting_removal = 15
 const firm_removal = 16
 
 // A reason only describes the plant. What to do about it is worded from the tip's own numbers.
@@ -25,6 +27,7 @@ pub table Reason | words: Str {
   too_young      | "The sludge is too young, and needs every microbe it has."
   stripping      | "At this rate the sludge will become too young, and take weeks to recover."
   piling_up      | "The sludge is old enough, and it's piling up."
+  bulky          | "The lab's latest sample is bulky with filaments, which need wasting out."
 }
 
 pub data Tip { key control: Control, from: Int, to: Int, reason: Reason }
@@ -45,6 +48,8 @@ data Situation {
   stock: Int,
   is_blower_out: Bool,
   is_storm_near: Bool,
+  // The bulkiness that the lab has reported, in sampling order.
+  bulkiness: List<Point>,
 }
 
 spec fn advises(given: [Tip], control: Control, to: Int, reason: Reason) -> Bool {
@@ -58,6 +63,7 @@ pub fn tips(run: Run) -> List<Tip> {
   spec is_young = run.gauges().age < 5.0
   spec stock = run.stock()
   spec set = run.settings()
+  spec is_bulky = run.reported(:bulkiness).last() is some(latest) and latest.value > 1500
 
   // Removing more sludge is never advised while its age is below target.
   claim every tip in result {
@@ -72,7 +78,7 @@ pub fn tips(run: Run) -> List<Tip> {
   // Nor is she left to strip the plant in silence, whether the age has fallen yet or not.
   claim if is_young and set.removal > 5 { advises(result, :removal, 5, :too_young) }
   claim if not is_young and stock <= usual_stock and set.removal >= 16 {
-    advises(result, :removal, 12, :stripping)
+    advises(result, :removal, if is_bulky and stock == usual_stock { 15 } else { 12 }, :stripping)
   }
 
   // A failed blower, its repair and a storm each get their answer.
@@ -109,6 +115,7 @@ pub fn tips(run: Run) -> List<Tip> {
     is_blower_out: run.conditions().is_blower_out,
     is_storm_near: run.known_upsets()
       .any(upset => upset.kind is :storm(_) and run.now() < upset.end()),
+    bulkiness: run.reported(:bulkiness),
   }.tips()
 }
 
@@ -150,9 +157,21 @@ fn Situation.return_tip(self) -> Tip? {
 fn Situation.removal_tip(self) -> Tip? {
   if @gauges.age < targets.youngest { return @lower(:removal, sparing_removal, :too_young) }
   if @stock > usual_stock / 100 * 150 { return @raise(:removal, firm_removal, :piling_up) }
+
+  // A plant that's short of sludge can't spare any, however bulky, since its age is about to fall.
+  needs_wasting = @is_bulky() and @stock >= usual_stock
+  removal = @settings.removal
+  if needs_wasting and removal < wasting_removal {
+    return @raise(:removal, wasting_removal, :bulky)
+  }
+
   if @stock > usual_stock / 100 * 120 { return @raise(:removal, usual.removal, :piling_up) }
-  if @settings.removal < firm_removal { return none }
-  @lower(:removal, usual.removal, :stripping)
+  if removal < firm_removal { return none }
+  @lower(:removal, if needs_wasting { wasting_removal } else { usual.removal }, :stripping)
+}
+
+fn Situation.is_bulky(self) -> Bool {
+  @bulkiness.last() is some(latest) and latest.value > Assay.bulkiness.limit
 }
 
 // There's no tip if the control is already that high.

@@ -1,7 +1,20 @@
-import ./calendar { march }
-import ./shifts { Shift }
+import ./calendar { Hour, march }
+import ./plays { bulking, play }
+import ./shifts { Shift, handover }
 
 fn instructions(run: Run) -> List<Text> { tips(run).map(tip => tip.instruction()) }
+
+fn about_removal(given: [Tip]) -> List<(Reason, Int)> {
+  given.filter(tip => tip.control == :removal).map(tip => (tip.reason, tip.to))
+}
+
+// Goes on to an hour, and expects the same advice about removal at each one before it.
+fn expect_until(edit run: Run, hour: Hour, expected: [(Reason, Int)]) {
+  while run.now() < hour {
+    expect about_removal(tips(run)) == expected
+    run.advance_to(run.now() + 1)
+  }
+}
 
 test "a steady plant needs no advice at any hour of the day" {
   var run = Run(:blower)
@@ -59,6 +72,7 @@ test "young sludge is kept even when the tank is overflowing with it" {
     stock: usual_stock * 2,
     is_blower_out: false,
     is_storm_near: false,
+    bulkiness: [],
   }
 
   expect crowded.tips() == []
@@ -83,4 +97,45 @@ test "the return flow has to be felt too, even by a young sludge, but removal do
   expect outlook(run) == :unfelt
   run.advance_to(run.now() + 1)
   expect outlook(run) == :young
+}
+
+test "while it's bulky, too little removal and too much are both brought to 15%" {
+  var run = bulking(removal: 12, until: march(12, 10))
+  run.set(:removal, 14)
+  expect about_removal(tips(run)) == [(:bulky, 15)]
+  run.set(:removal, 15)
+  expect about_removal(tips(run)) == []
+  run.set(:removal, each(16, 25))
+  expect about_removal(tips(run)) == [(:stripping, 15)]
+}
+
+test "wasting out takes the place of the raise to 12%" {
+  var run = bulking(removal: 6, until: march(12, 9))
+  expect about_removal(tips(run)) == [(:piling_up, 12)]
+  run.advance_to(march(12, 10))
+  expect about_removal(tips(run)) == [(:bulky, 15)]
+}
+
+test "the raise to 16% still comes first" {
+  moves: List<(Hour, Control, Int)> = [
+    (handover, :removal, 0),
+    (handover, :return_flow, 900),
+    (march(9, 8), :air, 70),
+  ]
+  var run = play(:month, moves, march(12, 10))
+  expect run.reported(:bulkiness).last()?.value == 1763
+  expect_until(edit run, march(13, 22), [(:piling_up, 16)])
+  expect about_removal(tips(run)) == [(:bulky, 15)]
+}
+
+test "a bulky sludge isn't wasted out of a plant that's short of it, or once it's young" {
+  var run = play(:blower, [], march(14, 10))
+  expect run.reported(:bulkiness).last()?.value == 1906
+  expect run.gauges().age > 5.0 and run.stock() < usual_stock
+  expect about_removal(tips(run)) == []
+  run.set(:removal, 25)
+  expect about_removal(tips(run)) == [(:stripping, 12)]
+  run.set(:removal, 12)
+  run.advance_to(march(15, 10))
+  expect about_removal(tips(run)) == [(:too_young, 5)]
 }

@@ -28,6 +28,12 @@ pub fn spoiled_late() -> Run {
   play(:first_storm, moves, march(13, 8))
 }
 
+// She mends the month's air a day late, by when Sam's savings have bred filaments.
+pub fn bulking(removal: Int, until: Hour) -> Run {
+  hour = march(9, 8)
+  play(:month, [(hour, :air, 65), (hour, :return_flow, 600), (hour, :removal, removal)], until)
+}
+
 // A shift, and moves for it: an upset is answered, the answer is changed while it lasts, and a few
 // other moves come before or soon after. A control's moves are too far apart to be one slow drag.
 pub fn drawn(seed: Int) -> (Shift, List<(Hour, Control, Int)>) {
