@@ -28,6 +28,7 @@ pub table Reason | words: Str {
   stripping      | "At this rate the sludge will become too young, and take weeks to recover."
   piling_up      | "The sludge is old enough, and it's piling up."
   bulky          | "The lab's latest sample is bulky with filaments, which need wasting out."
+  settles_again  | "The lab's latest sample settles well again."
 }
 
 pub data Tip { key control: Control, from: Int, to: Int, reason: Reason }
@@ -165,6 +166,10 @@ fn Situation.removal_tip(self) -> Tip? {
     return @raise(:removal, wasting_removal, :bulky)
   }
 
+  if removal == wasting_removal and @has_cleared() {
+    return @lower(:removal, usual.removal, :settles_again)
+  }
+
   if @stock > usual_stock / 100 * 120 { return @raise(:removal, usual.removal, :piling_up) }
   if removal < firm_removal { return none }
   @lower(:removal, if needs_wasting { wasting_removal } else { usual.removal }, :stripping)
@@ -172,6 +177,10 @@ fn Situation.removal_tip(self) -> Tip? {
 
 fn Situation.is_bulky(self) -> Bool {
   @bulkiness.last() is some(latest) and latest.value > Assay.bulkiness.limit
+}
+
+fn Situation.has_cleared(self) -> Bool {
+  not @is_bulky() and @bulkiness.any(point => point.value > Assay.bulkiness.limit)
 }
 
 // There's no tip if the control is already that high.

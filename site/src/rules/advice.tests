@@ -1,4 +1,5 @@
 import ./calendar { Hour, march }
+import ./goals
 import ./plays { bulking, play }
 import ./shifts { Shift, handover }
 
@@ -138,4 +139,35 @@ test "a bulky sludge isn't wasted out of a plant that's short of it, or once it'
   run.set(:removal, 12)
   run.advance_to(march(15, 10))
   expect about_removal(tips(run)) == [(:too_young, 5)]
+}
+
+test "15% is held until a sample settles well again" {
+  var run = bulking(removal: 12, until: march(12, 10))
+  run.set(:removal, 15)
+  expect_until(edit run, march(14, 10), [])
+  expect about_removal(tips(run)) == [(:settles_again, 12)]
+  run.set(:removal, each(12, 14))
+  expect about_removal(tips(run)) == []
+}
+
+test "15% is left alone if the sludge was never bulky" {
+  var run = play(:first_storm, [(handover, :removal, 15)], handover)
+  expect_until(edit run, run.shift.end(), [])
+  expect about_removal(tips(run)) == []
+  expect run.reported(:bulkiness).all(point => point.value <= 1500)
+}
+
+test "taking the advice a day and a half late, she wastes the sludge out for four days" {
+  var run = play(:month, [], march(9, 20)), taken = List<(Hour, Int)>()
+  while not run.is_over() {
+    for tip in tips(run) {
+      run.set(tip.control, tip.to)
+      if tip.control == :removal { taken.push((run.now(), tip.to)) }
+    }
+
+    run.advance_to(run.now() + 1)
+  }
+
+  expect taken == [(march(12, 10), 15), (march(16, 10), 12)]
+  expect goals.of(run)[0].standing == "34"
 }

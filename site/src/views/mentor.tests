@@ -1,5 +1,5 @@
 import test_tabs { BrowserTab, css, open_tab }
-import ../helpers { open_saved, start_shift }
+import ../helpers { open_saved, skip_to, start_shift }
 import ../rules/calendar { march }
 import ../rules/plays { bulking, play }
 
@@ -51,6 +51,20 @@ test "a bulky result brings the tip to waste the sludge out, as it's reported" w
   expect ["Air", "Return flow", "Sludge removal"].map(label => tab.value(label))
     == ["65", "600", "15"]
   expect removal_tip(tab) == []
+}
+
+test "a sample that settles well again brings the tip to go back to 12%" with test_tabs {
+  tab = open_saved(bulking(removal: 12, until: march(12, 10)))
+  tab.click("Raise sludge removal to 15% a day")
+  skip_to(tab, march(14, 9))
+  expect removal_tip(tab) == []
+  tab.click("+1 hour")
+  expect tab.texts(css(".within_limit span"))
+    .has("The sample of Mar 11, 10:00 had 147.4 mL/g, against a limit of 150.0.")
+  expect removal_tip(tab)
+    == ["The lab's latest sample settles well again.", "Lower sludge removal to 12% a day"]
+  tab.click("Lower sludge removal to 12% a day")
+  expect tab.value("Sludge removal") == "12" and removal_tip(tab) == []
 }
 
 test "heavy removal of a bulky sludge is lowered only to 15%" with test_tabs {
