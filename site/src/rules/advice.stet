@@ -65,6 +65,9 @@ pub fn tips(run: Run) -> List<Tip> {
   spec stock = run.stock()
   spec set = run.settings()
   spec is_bulky = run.reported(:bulkiness).last() is some(latest) and latest.value > 1500
+  spec was_bulky = any point in run.reported(:bulkiness) { point.value > 1500 }
+  spec can_spare = not is_young and stock >= usual_stock
+  spec is_crowded = stock > usual_stock / 100 * 150
 
   // Removing more sludge is never advised while its age is below target.
   claim every tip in result {
@@ -78,9 +81,25 @@ pub fn tips(run: Run) -> List<Tip> {
 
   // Nor is she left to strip the plant in silence, whether the age has fallen yet or not.
   claim if is_young and set.removal > 5 { advises(result, :removal, 5, :too_young) }
-  claim if not is_young and stock <= usual_stock and set.removal >= 16 {
-    advises(result, :removal, if is_bulky and stock == usual_stock { 15 } else { 12 }, :stripping)
+  claim if not is_young and stock <= usual_stock / 100 * 120 and set.removal >= 16 {
+    advises(result, :removal, if is_bulky and can_spare { 15 } else { 12 }, :stripping)
   }
+
+  // She's told to waste out a bulky sludge just when it can be spared, and isn't due for 16%.
+  claim advises(result, :removal, 15, :bulky)
+    == (is_bulky and set.removal < 15 and can_spare and not is_crowded)
+  claim if not is_young and is_crowded and set.removal < 16 {
+    advises(result, :removal, 16, :piling_up)
+  }
+
+  // Until it clears, no tip would have her remove less than that.
+  claim every tip in result {
+    if tip.control == :removal and is_bulky and can_spare { tip.to >= 15 }
+  }
+
+  // She's told to stop just when it has cleared, and no other tip about removal is due.
+  claim advises(result, :removal, 12, :settles_again)
+    == (was_bulky and not is_bulky and set.removal == 15 and not is_young and not is_crowded)
 
   // A failed blower, its repair and a storm each get their answer.
   claim if run.conditions().is_blower_out and set.air < 100 {
@@ -118,6 +137,25 @@ pub fn tips(run: Run) -> List<Tip> {
       .any(upset => upset.kind is :storm(_) and run.now() < upset.end()),
     bulkiness: run.reported(:bulkiness),
   }.tips()
+}
+
+// Two plants that look the same on the console get the same tips, whatever is still in the lab.
+pub proof fn tips_wait_for_the_lab(one: Run, other: Run) {
+  require one.now() == other.now() and one.changes == other.changes and one.upsets == other.upsets
+  require identical(one.gauges(), other.gauges()) and one.stock() == other.stock()
+  require one.reported(:bulkiness) == other.reported(:bulkiness)
+  claim tips(one) == tips(other)
+}
+
+// Taking a tip about removal never brings another in the same hour.
+pub proof fn one_removal_tip_is_enough(run: Run, tip: Tip) {
+  require not run.is_over() and tips(run).has(tip) and tip.control == :removal
+  claim every next in tips(after_taking(run, tip)) { next.control != :removal }
+}
+
+fn after_taking(take run: Run, tip: Tip) -> Run {
+  run.set(tip.control, tip.to)
+  run
 }
 
 fn felt_settings(run: Run) -> Settings { controls.settings_at(run.changes, max(run.now() - 1, 0)) }
