@@ -178,3 +178,14 @@ test "she is for air that would only have kept the water clear" {
   expect play(:blower, [], march(9, 19)).gauges().cloudiness <= 30.0
   expect blamed(run, :ammonia, march(9, 19))[1] == "air 60 on Mar 9, 13:00: 3.6"
 }
+
+test "a cut that's put right in steps keeps the blame" {
+  moves: List<(Hour, Control, Int)> = [
+    (march(9, 2), :return_flow, 600),
+    (march(9, 2), :air, 10),
+    (march(9, 3), :air, 20),
+    (march(9, 9), :air, 60),
+  ]
+  expect blamed(play(:first_storm, moves, march(11, 10)), :ammonia, march(9, 10))
+    == ["11.7", "air 10 on Mar 9, 02:00: 1.9"]
+}

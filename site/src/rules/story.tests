@@ -348,3 +348,37 @@ test "so it is if she overshoots on the way there" {
   expect lead(explained(play(:stripped, moves, 0), march(14, 1)))
     == ("You raised sludge removal from 5 to 14% a day", "Mar 9, 08:00")
 }
+
+// The explanation that begins at that hour, as it stands at the run's own.
+fn told_of(run: Run, first: Hour) -> List<Story> {
+  spell = spells.to_explain(run.cloudiness()).first_where(found => found.first == first)
+  explain(run, spell else panic("no explanation began on {stamp(first)}"))
+}
+
+test "a cut that's put right in steps keeps the blame from the advice, and from a storm" {
+  (cut, first, read, figures) = each(
+    (march(9, 10), march(9, 18), march(9, 23), "11 mg/L instead of 31 mg/L"),
+    (march(9, 19), march(10, 4), march(13, 8), "16 mg/L instead of 32 mg/L"),
+  )
+  moves: List<(Hour, Control, Int)> = [
+    (march(9, 2), :return_flow, 600),
+    (cut, :air, 10),
+    (cut + 1, :air, 20),
+    (cut + 7, :air, 60),
+  ]
+  stories = told_of(play(:first_storm, moves, read), first)
+  expect lead(stories) == ("You lowered the air from 60 to 10%", stamp(cut))
+  expect stories[0].otherwise.contains("averages {figures}")
+}
+
+test "so does one that's put right in three" {
+  moves: List<(Hour, Control, Int)> = [
+    (handover, :air, 10),
+    (march(8, 9), :air, 20),
+    (march(8, 15), :air, 25),
+    (march(8, 20), :air, 60),
+  ]
+  stories = told_of(play(:first_storm, moves, march(9, 8)), march(8, 17))
+  expect headlines(stories).first() == "You lowered the air from 60 to 10%"
+  expect stories[0].otherwise.contains("averages 8 mg/L instead of 34 mg/L")
+}
