@@ -45,6 +45,23 @@ pub spec fn Action.was_made(self, changes: [Change], end: Int) -> Bool {
   }
 }
 
+// A move's replay runs from before the control reaches `actual` to the change that brings it back,
+// or else to `end`. Removal that's down to 5% is back, wherever it was raised from.
+spec fn Action.lasts_until_brought_back(self, changes: [Change], end: Int) -> Bool {
+  @until == end or any back in changes {
+    back.control == @control
+      and back.hour == @until
+      and (if @actual < @instead {
+        back.value >= @instead
+      } else {
+        back.value <= @instead or (@control == :removal and back.value <= 5)
+      })
+      and any made in changes {
+        made.control == @control and made.value == @actual and @hour <= made.hour <= @until
+      }
+  }
+}
+
 // The changes as they would have been without this action. Its control is only ever brought back to
 // `instead`, so undoing a slow raise can't raise its first hours.
 pub fn Action.undone(self, changes: [Change]) -> List<Change> {
@@ -80,6 +97,7 @@ pub fn moves(
 ) -> List<Action> {
   proved require are_in_order(changes)
   claim every move in result { move.was_made(changes, end) }
+  claim every move in result { move.lasts_until_brought_back(changes, end) }
 
   usual = Settings {}.get(control)
   own = changes.filter(change => change.control == control and change.hour < end)

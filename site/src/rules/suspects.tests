@@ -1,3 +1,5 @@
+import random
+
 fn air(steps: [(Hour, Int)]) -> List<Change> {
   steps.map(((hour, value)) => Change { hour, control: :air, value })
 }
@@ -93,4 +95,33 @@ test "hasty raises make a habit of removing too much, even below the usual setti
   changes = removal([(10, 5), (20, 10), (30, 5), (40, 9)])
   found = habits(moves(changes, :removal, 99, young: [20, 40]), 99)
   expect outline(found.filter(habit => habit.hour == 20)) == [(20, 99, 10, 5)]
+}
+
+test "a move is replayed until the hour when it's really brought back, by whatever steps" (
+  seed: u16,
+) {
+  var dice = random.new(seed), changes = List<Change>(), hour = handover
+  control = Control.all[dice.below(3)]
+  for _ in 0..8 {
+    value = control.least + (control.most - control.least) * dice.below(11) / 10
+    if value != settings_at(changes, hour).get(control) {
+      changes.push(Change { hour, control, value })
+    }
+
+    hour += 1 + dice.below(8)
+  }
+
+  young = changes.map(change => change.hour).filter(_ => dice.below(2) == 0)
+  for move in moves(changes, control, hour, young: young) {
+    var has_peaked = false, back = hour
+    for now in move.hour..hour {
+      setting = settings_at(changes, now).get(control)
+      is_spared = control == :removal and move.actual > move.instead and setting <= 5
+      is_astray = (setting - move.instead).sign() == (move.actual - move.instead).sign()
+      if has_peaked and (is_spared or not is_astray) { back = min(back, now) }
+      has_peaked = has_peaked or setting == move.actual
+    }
+
+    expect move.until == back
+  }
 }
