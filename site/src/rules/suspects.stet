@@ -101,17 +101,20 @@ pub fn moves(
 
   usual = Settings {}.get(control)
   own = changes.filter(change => change.control == control and change.hour < end)
-  steps = drags(own, usual, troubles)
   var found = List<Action>(), from = usual
-  for i, step in steps {
+  for step in drags(own, usual, troubles) {
     is_cut = step.value < from
     is_hasty = control == :removal and not is_cut and young.has(step.hour)
     harmless = if is_hasty { sparing_removal } else { usual }
     mark = if is_cut { min(from, harmless) } else { max(from, harmless) }
     if is_beyond(step.value, mark, is_cut) {
       instead = if is_hasty { from } else { mark }
-      until =
-        steps[i..].first_where(later => not is_beyond(later.value, mark, is_cut))?.hour else end
+
+      // The way back can be a drag too, which is dated hours before it gets there.
+      drag_end =
+        own.find_where(change => change.hour >= step.hour and change.value == step.value) else never
+      until = own[drag_end..].first_where(later => not is_beyond(later.value, mark, is_cut))?.hour
+        else end
       found.push(Action {
         slip: :moved(from),
         control,
