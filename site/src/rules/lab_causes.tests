@@ -2,7 +2,7 @@ import ./calendar { Hour, march, stamp }
 import ./controls { Change, Control, Settings, settings_at }
 import ./lab { Assay, Sample }
 import ./plant
-import ./plays { drawn, neglectful, play, restless, spoiled_late }
+import ./plays { bulking, drawn, neglectful, play, restless, spoiled_late }
 import ./shifts { handover }
 import ./upsets { conditions_at }
 
@@ -188,4 +188,30 @@ test "a cut that's put right in steps keeps the blame" {
   ]
   expect blamed(play(:first_storm, moves, march(11, 10)), :ammonia, march(9, 10))
     == ["11.7", "air 10 on Mar 9, 02:00: 1.9"]
+}
+
+test "a tip that she took isn't blamed for the far larger raise that she made later" {
+  var run = bulking(12, march(12, 10))
+  run.set(:removal, 15)
+  run.advance_to(march(14, 10))
+  run.set(:removal, 35)
+  run.advance_to(march(20, 10))
+  told = blamed(run, :ammonia, march(18, 10))
+  expect told[..2] == ["4.3", "removal 35 on Mar 14, 10:00: 1.9"]
+  expect not told.any(cause => cause.starts_with("removal 15"))
+}
+
+test "of two cuts, the first is blamed only if it's the larger" {
+  (first, later, taken, real, cause) = each(
+    (55, march(9, 20), march(10, 10), "7.2", "air 20 on Mar 9, 20:00: 1.7"),
+    (25, march(8, 22), march(11, 10), "12.8", "air 25 on Mar 8, 08:00: 2.0"),
+  )
+  moves: List<(Hour, Control, Int)> = [
+    (handover, :air, first),
+    (march(9, 2), :return_flow, 600),
+    (later, :air, 20),
+  ]
+  var run = play(:first_storm, moves.sorted_by(move => move.0), march(13, 8))
+  run.wait_for_lab()
+  expect blamed(run, :ammonia, taken) == [real, cause]
 }
