@@ -1,9 +1,11 @@
+import random
 import ./calendar { Hour, march, stamp }
 import ./controls { Change, Control, Settings, settings_at }
 import ./lab { Assay, Sample }
 import ./plant
 import ./plays { bulking, drawn, neglectful, play, restless, spoiled_late }
-import ./shifts { handover }
+import ./shifts { Shift, handover }
+import ./suspects { Action }
 import ./upsets { conditions_at }
 
 fn failure_at(run: Run, assay: Assay, taken: Hour) -> Failure {
@@ -214,4 +216,84 @@ test "of two cuts, the first is blamed only if it's the larger" {
   var run = play(:first_storm, moves.sorted_by(move => move.0), march(13, 8))
   run.wait_for_lab()
   expect blamed(run, :ammonia, taken) == [real, cause]
+}
+
+test "a nudge is never blamed for a result that would have been as bad without it" (seed: u16) {
+  set_time_limit(120s)
+  var dice = random.new(seed)
+  (control, stride) =
+    [(Control.air, -5), (Control.return_flow, -25), (Control.removal, 3)][dice.below(3)]
+  usual = Settings {}.get(control)
+  nudge = (handover + dice.below(24), control, usual + stride)
+  mistake = (nudge.0 + 7 + dice.below(24), control, usual + stride * (5 + dice.below(5)))
+  run = play(:first_storm, [nudge, mistake], march(13, 8))
+  otherwise = play(:first_storm, [mistake], march(13, 8))
+  for failure in streaks.to_explain(run) {
+    (assay, real) = (failure.assay, failure.point)
+    is_as_bad = otherwise.reported(assay).any(
+      point => point.taken == real.taken and point.value > max(assay.limit, real.value * 4 / 5)
+    )
+    is_blamed = of(run, failure).any(
+      cause => cause.suspect is :action(move)
+        and move.slip == :moved(usual)
+        and move.hour == nudge.0
+    )
+    expect not (is_as_bad and is_blamed)
+  }
+}
+
+// A control's moves, each with its first hour and how far it went, up or down.
+fn strides(run: Run, control: Control) -> List<(Hour, Int)> {
+  var found = List<(Hour, Int)>(), latest = 0
+  for hour in handover..run.now() {
+    stride =
+      settings_at(run.changes, hour).get(control) - settings_at(run.changes, hour - 1).get(control)
+    if stride == 0 { continue }
+    is_split = control == :air
+      and conditions_at(run.upsets, hour).is_blower_out
+        != conditions_at(run.upsets, latest).is_blower_out
+    if found.last()?.1.sign() == stride.sign() and hour - latest <= 6 and not is_split {
+      found[found.size - 1].1 += stride
+    } else {
+      found.push((hour, stride))
+    }
+
+    latest = hour
+  }
+
+  found
+}
+
+fn moves_and_habits(lineup: [Suspect]) -> List<Action> {
+  lineup
+    .filter_map(suspect => if suspect is :action(action) { action } else { none })
+    .filter(action => action.slip is :moved(_) | :habit)
+    .sorted_by(action => (action.hour, action.slip == :habit, action.actual, action.instead))
+}
+
+test "only a move of hers ends sooner in the lab, at her next that goes as far that way" (
+  seed: u16,
+) {
+  set_time_limit(120s)
+  var dice = random.new(seed), run = Run(Shift.all[dice.below(Shift.all.size)])
+  control = Control.all[dice.below(3)]
+  for _ in 0..8 {
+    run.set(control, run.settings().get(control) + control.step * (dice.below(7) - 3))
+    run.advance_to(run.now() + 1 + dice.below(14))
+  }
+
+  hour = Spell { first: run.now(), last: run.now(), is_later: true }
+  expected = moves_and_habits(causes.lineup(run, hour)).map(action => {
+    :moved(from) = action.slip else return action
+    size = action.actual - from
+    next = strides(run, action.control).first_where(
+      ((began, stride)) => began > action.hour
+        and stride.sign() == size.sign()
+        and stride.abs() >= size.abs()
+    )
+    if action.hour < handover { return action }
+    Action { ..action, until: min(action.until, next?.0 else action.until) }
+  })
+
+  expect moves_and_habits(causes.lineup(run, hour, failed: Assay.ammonia)) == expected
 }
