@@ -3,7 +3,7 @@ import test_tabs { BrowserTab, css }
 import ./helpers { hour_shown, open_saved, plotted, skip_to }
 import ./rules/bookmark
 import ./rules/calendar { march }
-import ./rules/plays { play, spoiled_late }
+import ./rules/plays { bulking, play, spoiled_late }
 import ./rules/run { Run }
 
 with test_tabs
@@ -162,4 +162,21 @@ test "going to another tab's save explains that one's failure" {
   tab.store(:local, "bookmark", json.encode(bookmark.of(other)))
   tab.click("Go to the saved shift")
   expect headlines(tab)[0] == "You lowered the air from 100 to 50%"
+}
+
+test "she's offered the hour of the raise that failed the test, and not of the tip before it" {
+  set_time_limit(120s)
+  var run = bulking(12, march(12, 10))
+  run.set(:removal, 15)
+  run.advance_to(march(14, 10))
+  run.set(:removal, 35)
+  run.advance_to(march(20, 10))
+  tab = open_failures(run)
+  expect tab.has_text(css("#finding"), "4.3 mg/L, against a limit of 4.0. Reported on Mar 20")
+  expect headlines(tab)
+    == ["You raised sludge removal from 15 to 35% a day", "Sam lowered the air from 60 to 45%"]
+  expect tab.has_text(css("#otherwise"), "has 1.9 mg/L instead of 4.3 mg/L, and passes.")
+  tab.click("Go back to that hour")
+  tab.click("Go back")
+  expect hour_shown(tab) == march(14, 10) and tab.value("Sludge removal") == "15"
 }

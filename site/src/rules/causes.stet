@@ -303,7 +303,8 @@ fn actions_before(
     actions.append(suspects.failures_to_spare(run.changes, run.trace(), onset.last))
   }
 
-  actions
+  if failed is none { return actions }
+  actions.map(action => action.until_outdone(run.changes, troubles, onset.last))
 }
 
 // Whether the setting that met an upset would have kept the water clear, if it had been held. Clear

@@ -205,6 +205,28 @@ pub fn Action.alone(self, changes: [Change], troubles: [Upset], end: Hour) -> Ac
   Action { ..self, until, instead: from }
 }
 
+// The same action, but if it's a move of hers, it ends at her next that goes as far the same way.
+// Otherwise a nudge would answer for whatever she did afterward.
+pub fn Action.until_outdone(self, changes: [Change], troubles: [Upset], end: Hour) -> Action {
+  proved require are_in_order(changes)
+  claim result == Action { ..self, until: result.until } and result.until <= @until
+  claim @is_her_move() or result == self
+
+  :moved(start) = @slip else return self
+  if not @is_her_move() { return self }
+  size = i128(@actual) - i128(start)
+  own = changes.filter(change => change.control == @control and change.hour < end)
+  var from = Settings {}.get(@control)
+  for step in drags(own, from, troubles) {
+    stride = i128(step.value) - i128(from)
+    is_as_far = if @was_too_low() { stride <= size } else { stride >= size }
+    if step.hour > @hour and is_as_far { return Action { ..self, until: min(@until, step.hour) } }
+    from = step.value
+  }
+
+  self
+}
+
 // A control's repeated moves to one side, taken as one action. Each alone may do little harm.
 pub fn habits(control_moves: [Action], end: Hour) -> List<Action> {
   claim every habit in result { habit.slip == :habit }
