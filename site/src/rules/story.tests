@@ -382,3 +382,29 @@ test "so does one that's put right in three" {
   expect headlines(stories).first() == "You lowered the air from 60 to 10%"
   expect stories[0].otherwise.contains("averages 8 mg/L instead of 34 mg/L")
 }
+
+test "the cut that clouded the water still leads once a storm has followed it" {
+  moves: List<(Hour, Control, Int)> = [
+    (march(9, 13), :air, 100), (march(13, 1), :air, 60), (march(17, 10), :air, 0),
+  ]
+  stories = told_of(play(:blower, moves, march(18, 19)), march(17, 19))
+  expect headlines(stories) == ["You lowered the air from 60 to 0%", "A storm arrived"]
+  expect stories[0].otherwise
+    == "Replayed with the air at 60%, this spell doesn't begin until Mar 18, 04:00."
+}
+
+fn slowed_before_a_storm() -> List<Story> {
+  moves: List<(Hour, Control, Int)> = [
+    (handover, :air, 60),
+    (handover, :removal, 12),
+    (march(12, 18), :return_flow, 100),
+  ]
+  told_of(play(:month, moves, march(14, 13)), march(13, 13))
+}
+
+test "so does a slowed pump, ahead of leaving it slow for the storm" {
+  stories = slowed_before_a_storm()
+  expect lead(stories) == ("You lowered the return flow from 275 to 100 m³/h", "Mar 12, 18:00")
+  expect stories[0].otherwise
+    == "Replayed with the return flow at 275 m³/h, this spell doesn't begin until Mar 13, 22:00."
+}
