@@ -2,7 +2,7 @@ import random
 import ./calendar { Hour, march, stamp }
 import ./controls { Change, Settings, settings_at }
 import ./plays { drawn, neglectful, play, restless }
-import ./shifts { handover }
+import ./shifts { Shift, handover }
 
 // The causes of the run's latest spell, in a few words each.
 fn blamed(run: Run) -> List<Text> {
@@ -424,4 +424,42 @@ test "removal that she raised as the sludge turned young is replayed no higher t
   day = Spell { first: fell + 24, last: fell + 47, is_later: true }
   tried = fair(actions_before(run, [], day), run, day).filter(action => action.slip == :fell_young)
   expect tried.map(action => (action.hour, action.actual, action.instead)) == [(fell, 11, 3)]
+}
+
+// A shift with one mistake in the day or two before a storm. Gives the moves without it as well.
+fn slip_before_a_storm(seed: u16) -> (Run, Run, Hour) {
+  var dice = random.new(seed)
+  (shift, storm) = [(Shift.first_storm, march(10, 2)), (Shift.month, march(13, 16))][dice.below(2)]
+  (control, value) = [
+    (Control.air, 5 * dice.below(8)),
+    (Control.air, 85 + 5 * dice.below(4)),
+    (Control.return_flow, 50 + 25 * dice.below(6)),
+  ][dice.below(3)]
+  hour = storm - dice.below(40)
+  mended: List<(Hour, Control, Int)> = [(handover, :air, 60), (handover, :removal, 12)]
+  (
+    play(shift, mended + [(hour, control, value)], storm + 48),
+    play(shift, mended, storm + 48),
+    hour,
+  )
+}
+
+test "a move that brought a spell on leads, whatever came later that day" (seed: u16) {
+  set_time_limit(120s)
+  (run, otherwise, hour) = slip_before_a_storm(seed)
+  clear = plant.steady.gauges().cloudiness
+  for spell in spells.find(run.cloudiness()).filter(found => found.first > hour) {
+    opening = Spell { ..spell, last: min(spell.last, spell.first + 5) }
+    real = opening.average(run.cloudiness())
+    gain = real - opening.average(otherwise.cloudiness())
+    if not is_clear(otherwise, opening) or gain < 0.6 * (real - clear) { continue }
+
+    last = spell.onset().last
+    is_boost = settings_at(run.changes, hour).air > 60
+    if is_boost and excess(otherwise.trace()[..=last]) >= excess(run.trace()[..=last]) { continue }
+
+    expect of(run, spell).first()?.suspect is some(:action(move))
+      and move.slip is :moved(_)
+      and move.hour == hour
+  }
 }
