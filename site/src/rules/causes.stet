@@ -61,11 +61,18 @@ pub data Cause {
   is_decisive: Bool,
   // Whether it's an action of hers without which a later day of the spell would have been clear.
   kept_it_cloudy: Bool,
+  // Whether it's a move of hers that accounts for most of a spell's opening hours, and without
+  // which those would have been clear.
+  brought_it_on: Bool,
   // The replay's readings, at every hour up to the end of the spell's onset.
   without: List<Gauges>,
 }
   where (if is_decisive { suspect is :action(_) and accomplice is none })
-    and (if kept_it_cloudy { suspect.is_hers() and accomplice is none })
+    and (if kept_it_cloudy or brought_it_on { suspect.is_hers() and accomplice is none })
+
+fn Cause.leads(self) -> Bool { @share >= leading_share or @brought_it_on }
+
+pub fn Cause.leads_only_for_its_opening(self) -> Bool { @brought_it_on and @share < leading_share }
 
 // Hindsight is advice too. So nobody is told that they should have removed more sludge, if its age
 // was below target at any hour from their action to the end of the spell's onset. And if it was
@@ -214,21 +221,34 @@ fn trial(run: Run, onset: Spell, suspect: Suspect, accomplice: Suspect?) -> Caus
     undone.undo(edit changes, edit troubles)
   }
 
-  // The share is how much of the way back to clear water the replay gets.
   without = run.replay(changes, troubles, from, onset.last)
   replayed = without.map(gauges => gauges.cloudiness)
-  share = ramp(onset.average(replayed), onset.average(run.cloudiness()), clear_water)
+  share = share_of(run, onset, replayed)
   is_sole_cause = accomplice is none and onset.cloudy_hours(replayed) == 0
   is_decisive =
     is_sole_cause and suspect is :action(move) and move.is_easily_masked(run.changes, run.upsets)
   kept_it_cloudy = is_sole_cause and onset.is_later and suspect.is_hers()
-  needs_no_share = (is_decisive or kept_it_cloudy) and not is_too_soon_to_tell(run, onset)
+  brought_it_on = accomplice is none
+    and not onset.is_later
+    and suspect is :action(move)
+    and move.is_her_move()
+    and onset.opening().cloudy_hours(replayed) == 0
+    and share_of(run, onset.opening(), replayed) >= leading_share
+  needs_no_share =
+    brought_it_on or ((is_decisive or kept_it_cloudy) and not is_too_soon_to_tell(run, onset))
   if share < least_share and not needs_no_share { return none }
 
   // Without more air or return flow, a replay can be clear just because its sludge has spilled.
   is_no_better = spells.excess(replayed) >= spells.excess(run.cloudiness()[..=onset.last])
   if is_no_better and accused.any(undone => undone.keeps_sludge_in()) { return none }
-  Cause { suspect, accomplice, share, is_decisive, kept_it_cloudy, without }
+  Cause { suspect, accomplice, share, is_decisive, kept_it_cloudy, brought_it_on, without }
+}
+
+// How much of the way back to clear water a replay gets, over some hours.
+fn share_of(run: Run, hours: Spell, replayed: [F64]) -> F64 {
+  proved require hours.last <= run.now() and hours.last < replayed.size
+
+  ramp(hours.average(replayed), hours.average(run.cloudiness()), clear_water)
 }
 
 // If either of two things was enough to cloud the water, then undoing just one shows nothing.
@@ -380,7 +400,7 @@ fn rank(cause: Cause) -> (Bool, Int, Int, Int, Bool) {
 
   fifths = (cause.share * 5.0).round().to_int_clamped(0, 5)
   is_swing = cause.suspect is :action(move) and move.slip is :moved(from) and move.instead != from
-  (cause.share < leading_share, kind, -fifths, -cause.suspect.hour(), is_swing)
+  (not cause.leads(), kind, -fifths, -cause.suspect.hour(), is_swing)
 }
 
 // Moves each decisive move up until only her actions on other controls are ahead of it. The latest

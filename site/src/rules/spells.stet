@@ -10,6 +10,9 @@ const longest_lull = 18
 const onset_hours = 24
 const flare = 15.0
 
+// These first hours show what brought a spell on, whatever came later that day.
+const opening_hours = 6
+
 // A spell that drags on is explained again after this many hours.
 const hours_to_next = 72
 
@@ -26,6 +29,12 @@ pub fn Spell.onset(self) -> Spell {
   claim result == Spell { ..self, last: min(@last, @first + 23) }
 
   Spell { ..self, last: min(@last, @first + onset_hours - 1) }
+}
+
+pub fn Spell.opening(self) -> Spell {
+  claim result == Spell { ..self, last: min(@last, @first + 5) }
+
+  Spell { ..self, last: min(@last, @first + opening_hours - 1) }
 }
 
 // Whether the water is cloudy now, with some of the spell's first day still to come.

@@ -206,6 +206,13 @@ fn otherwise(run: Run, onset: Spell, cause: Cause) -> Text {
   }
 
   cloudiness = cause.without.map(gauges => gauges.cloudiness)
+
+  // The day's averages would make light of a move that only had the start of the day to itself.
+  delay = cloudiness[onset.first..=onset.last].find_where(reading => reading > targets.cloudy_above)
+  if cause.leads_only_for_its_opening() and delay is some(hours) {
+    return "Replayed {premise}, this spell doesn't begin until {stamp(onset.first + hours)}."
+  }
+
   replayed = Meter.cloudiness.show(onset.average(cloudiness))
   real = Meter.cloudiness.show(onset.average(run.cloudiness()))
   ending = if onset.cloudy_hours(cloudiness) > 0 {

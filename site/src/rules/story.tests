@@ -1,7 +1,8 @@
 import ./advice
 import ./calendar { march, stamp }
 import ./controls { Control }
-import ./plays { play, restless }
+import ./plant
+import ./plays { drawn, play, restless }
 
 fn told(run: Run) -> List<Text> {
   story = explain(run, spells.find(run.cloudiness()).last() else panic("no spell"))[0]
@@ -407,4 +408,36 @@ test "so does a slowed pump, ahead of leaving it slow for the storm" {
   expect lead(stories) == ("You lowered the return flow from 275 to 100 m³/h", "Mar 12, 18:00")
   expect stories[0].otherwise
     == "Replayed with the return flow at 275 m³/h, this spell doesn't begin until Mar 13, 22:00."
+}
+
+test "a replay's hour takes the place of its averages just when its first six hours are all it has" (
+  seed: u16,
+) {
+  set_time_limit(120s)
+  (shift, moves) = drawn(seed)
+  run = play(shift, moves, shift.end())
+  clear = plant.steady.gauges().cloudiness
+  for spell in spells.to_explain(run.cloudiness()) {
+    for story in explain(run, spell) {
+      (real, replayed) = (run.cloudiness(), story.cause.without.map(gauges => gauges.cloudiness))
+      [opening, day] = [5, 23].map(hours => {
+        part = Spell { ..spell, last: min(spell.last, spell.first + hours) }
+        (part.average(real) - part.average(replayed)) / (part.average(real) - clear)
+      }) else panic("there are two")
+
+      is_her_move =
+        story.cause.suspect is :action(move) and move.slip is :moved(_) and move.hour >= handover
+      is_due = is_her_move
+        and story.cause.accomplice is none
+        and not spell.is_later
+        and opening >= 0.6
+        and day < 0.6
+      match replayed[spell.first..].find_where(reading => reading > 30.0) {
+        some(delay) if is_due and delay >= 6 => expect story.otherwise.ends_with(
+          ", this spell doesn't begin until {stamp(spell.first + delay)}."
+        )
+        else => expect story.otherwise.contains(" averages ")
+      }
+    }
+  }
 }
