@@ -441,3 +441,23 @@ test "a replay's hour takes the place of its averages just when its first six ho
     }
   }
 }
+
+// When the stories say that the layer began to spill.
+fn spills(stories: [Story]) -> List<Text> {
+  stories
+    .flat_map(story => story.steps)
+    .filter(step => step.words.contains("began to spill"))
+    .map(step => stamp(step.hour))
+}
+
+test "a storm's story doesn't say that a layer which was spilling already began to" {
+  // The two earlier ones are in Sam's stories, and of a spill that had long since stopped.
+  expect spills(slowed_before_a_storm()) == ["Mar 13, 08:00", "Mar 8, 13:00", "Mar 8, 13:00"]
+}
+
+test "nor does a later day's" {
+  run = play(:month, [(handover, :return_flow, 50)], march(16, 0))
+  stories = spells.to_explain(run.cloudiness()).flat_map(spell => explain(run, spell))
+  expect run.gauges_at(march(13, 16)).layer > 3.0 and not spills(stories).is_empty()
+  expect not spills(stories).has("Mar 13, 17:00")
+}
