@@ -461,3 +461,19 @@ test "nor does a later day's" {
   expect run.gauges_at(march(13, 16)).layer > 3.0 and not spills(stories).is_empty()
   expect not spills(stories).has("Mar 13, 17:00")
 }
+
+test "a spill is dated when it really began, and the layer isn't said to rise after it" (
+  seed: u16,
+) {
+  set_time_limit(120s)
+  run = restless(seed)
+  for spell in spells.to_explain(run.cloudiness()) {
+    for story in explain(run, spell) {
+      for i, step in story.steps {
+        if not step.words.contains("began to spill") { continue }
+        expect run.gauges_at(step.hour - 1).layer <= 3.0 < run.gauges_at(step.hour).layer
+        expect not story.steps[i..].any(later => later.words.contains("had risen"))
+      }
+    }
+  }
+}
