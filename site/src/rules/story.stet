@@ -140,17 +140,31 @@ fn Sign.words(self, gauges: Gauges) -> Text {
 }
 
 // A sign is put down to the cause from the first hour when it showed in life but not in the replay.
+// A spill is said to begin, so that has to be an hour when it did.
+fn Sign.first_hour(self, run: Run, onset: Spell, cause: Cause) -> Hour? {
+  proved require onset.last <= run.now() and onset.last < cause.without.size
+  claim if result is some(hour) { hour <= onset.last }
+  claim if self == :spilling and result is some(hour) and hour > 0 {
+    run.gauges_at(hour).layer > 3.0 and not (run.gauges_at(hour - 1).layer > 3.0)
+  }
+
+  for hour in cause.suspect.hour()..=onset.last {
+    if self == :spilling and hour > 0 and @shows_in(run.gauges_at(hour - 1)) { continue }
+    if @shows_in(run.gauges_at(hour)) and not @shows_in(cause.without[hour]) { return hour }
+  }
+
+  none
+}
+
 fn steps(run: Run, onset: Spell, cause: Cause) -> List<Step> {
   proved require onset.last <= run.now() and onset.last < cause.without.size
 
   var found = List<Step>()
+  spill = Sign.spilling.first_hour(run, onset, cause)
   for sign in Sign.all {
-    for hour in cause.suspect.hour()..=onset.last {
-      if sign.shows_in(run.gauges_at(hour)) and not sign.shows_in(cause.without[hour]) {
-        found.push(Step { hour, words: sign.words(run.gauges_at(hour)) })
-        break
-      }
-    }
+    hour = sign.first_hour(run, onset, cause) else continue
+    if sign == :layer_high and hour > (spill else hour) { continue }
+    found.push(Step { hour, words: sign.words(run.gauges_at(hour)) })
   }
 
   if lab_evidence(run, onset, cause.suspect) is some(step) { found.push(step) }
