@@ -228,3 +228,29 @@ test "leaving Sam's removal alone is put down to her, and leads once it makes th
   tab.click("Go back")
   expect hour_shown(tab) == handover and tab.texts(css(".cause strong")) == [sams]
 }
+
+test "a mistake in a spell's lull is explained when the water clouds again, as the same spell" {
+  set_time_limit(120s)
+  tab = open_saved(play(:first_storm, [(march(10, 20), :air, 20)], march(11, 6)))
+  expect tab.texts(css(".summary option")) == ["Mar 5, 13:00", "Mar 10, 11:00"]
+  tab.click("+1 hour")
+  expect tab.value("Cloudy spell") == "{march(11, 7)}" and tab.count(css(".breaking")) == 0
+
+  skip_to(tab, march(12, 0))
+  tab.type("Air", "60")
+  skip_to(tab, march(13, 8))
+  expect tab.texts(css(".summary option"))
+    == ["Mar 5, 13:00", "Mar 10, 11:00", "Mar 11, 07:00 (still cloudy)"]
+  expect tab.texts(css(".open strong")) == ["You lowered the air from 60 to 20%"]
+  expect tab.has_text(css("#otherwise"), "that day averages 8 mg/L instead of 42 mg/L")
+  expect tab.has_text(css("#extent"), "Cloudy for 42 hours,")
+}
+
+test "water that clouds again isn't explained again if she has moved nothing in its spell" {
+  set_time_limit(120s)
+  run = play(:month, [(handover, :return_flow, 50)], march(11, 12))
+  expect run.cloudiness()[march(10, 4)..march(10, 10)].all(reading => reading <= 30.0)
+  expect run.gauges_at(march(10, 10)).cloudiness > 30.0
+  expect open_saved(run).texts(css(".summary option"))
+    == ["Mar 8, 11:00", "Mar 11, 12:00 (still cloudy)"]
+}
