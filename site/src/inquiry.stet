@@ -5,13 +5,13 @@ import ./rules/causes
 import ./rules/spells
 import ./rules/story { Story, explain }
 
-pub live all_spells = spells.to_explain(desk.cloudiness)
+pub live all_spells = spells.to_explain(desk.cloudiness, desk.current.changes)
 
 var chosen_spell: Hour? = none
 pub var chosen_story = 0
 pub var stories: List<Story> = []
 
-pub live extent = spells.pick(desk.cloudiness, @chosen_spell)
+pub live extent = spells.pick(desk.cloudiness, desk.current.changes, @chosen_spell)
 pub live spell = @extent?.spell
 
 pub live story = @stories.get(@chosen_story)
@@ -31,7 +31,7 @@ task look_into_spell {
 
   // The spell is picked from this very run, so it can't reach past the run's last hour.
   current = desk.current
-  picked = spells.pick(current.cloudiness(), @chosen_spell)
+  picked = spells.pick(current.cloudiness(), current.changes, @chosen_spell)
   @stories = if picked is some(found) { explain(current, found.part) } else { [] }
 }
 

@@ -93,7 +93,7 @@ test "however a shift is played, each spell has a cause that came before it" (se
     run.advance_to(run.now() + dice.below(40))
   }
 
-  for spell in spells.to_explain(run.cloudiness()) {
+  for spell in spells.to_explain(run.cloudiness(), run.changes) {
     causes = of(run, spell)
     expect not causes.is_empty() and causes.all(cause => cause.suspect.hour() < spell.onset().last)
   }
@@ -108,7 +108,7 @@ test "she's never blamed for leaving a setting that would have seen the upset th
   set_time_limit(120s)
   (shift, moves) = drawn(seed)
   run = play(shift, moves, shift.end())
-  for spell in spells.to_explain(run.cloudiness()) {
+  for spell in spells.to_explain(run.cloudiness(), run.changes) {
     for cause in of(run, spell) {
       :action(action) = cause.suspect else continue
       if action.slip is not (:storm_came | :blower_failed) or action.hour < handover { continue }
@@ -135,7 +135,7 @@ fn expect_named_if_decisive(run: Run, change: Change) {
     .filter(other => other.hour >= handover and other != change)
     .map(other => (other.hour, other.control, other.value))
   otherwise = play(run.shift, others, run.now())
-  for spell in spells.to_explain(run.cloudiness()) {
+  for spell in spells.to_explain(run.cloudiness(), run.changes) {
     if not is_clear(otherwise, spell.onset()) or is_excused(run, change, spell.onset()) { continue }
 
     // Nor did more air or return flow cloud the water, if it held off worse.
@@ -217,7 +217,7 @@ test "no cause's replay removes more of a sludge that was too young" (seed: u16)
   set_time_limit(120s)
   (shift, moves) = drawn(seed)
   run = play(shift, moves, shift.end())
-  for spell in spells.to_explain(run.cloudiness()) {
+  for spell in spells.to_explain(run.cloudiness(), run.changes) {
     for cause in of(run, spell) {
       for suspect in [cause.suspect, cause.accomplice else cause.suspect] {
         :action(action) = suspect else continue
@@ -248,7 +248,7 @@ fn settings_without(run: Run, actions: [Action], hour: Hour) -> Settings {
 
 // No replay may remove more of a young sludge than was really removed at that hour.
 fn check_replays(run: Run) {
-  for spell in spells.to_explain(run.cloudiness()) {
+  for spell in spells.to_explain(run.cloudiness(), run.changes) {
     for cause in of(run, spell) {
       actions =
         accused(cause).filter_map(suspect => if suspect is :action(action) { action } else { none })
@@ -296,7 +296,7 @@ test "more air or return flow is blamed only if the river was the worse for it" 
   set_time_limit(120s)
   (shift, moves) = drawn(seed)
   for run in [play(shift, moves, shift.end()), restless(seed)] {
-    for spell in spells.to_explain(run.cloudiness()) {
+    for spell in spells.to_explain(run.cloudiness(), run.changes) {
       for cause in of(run, spell) {
         :action(action) = cause.suspect else continue
         if action.control == :removal or action.actual < action.instead { continue }
@@ -334,7 +334,9 @@ test "however quickly the air is moved, a raise is tried just when both blowers 
 }
 
 fn later_days(run: Run) -> List<Spell> {
-  spells.to_explain(run.cloudiness()).filter(part => part.is_later).map(part => part.onset())
+  spells.to_explain(run.cloudiness(), run.changes)
+    .filter(part => part.is_later)
+    .map(part => part.onset())
 }
 
 // `otherwise` is the shift without something that she did to this control. If that would have taken

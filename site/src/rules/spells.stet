@@ -1,5 +1,7 @@
 // Spells of cloudy discharge, each of which gets an explanation of its own.
 import ./calendar { Hour }
+import ./controls { Change }
+import ./shifts { handover }
 import ./targets { cloudy_above }
 
 // Water that clears overnight and clouds again the next day is still the same trouble.
@@ -103,12 +105,26 @@ pub fn find(cloudiness: [F64]) -> List<Spell> {
   found
 }
 
+spec fn clouds_afresh(cloudiness: [F64], hour: Int) -> Bool {
+  6 <= hour < cloudiness.size
+    and cloudiness[hour] > 30.0
+    and every earlier in hour - 6..hour { cloudiness[earlier] <= 30.0 }
+}
+
 // Each spell, followed by the rest of it from each hour at which it's explained again.
-pub fn to_explain(cloudiness: [F64]) -> List<Spell> {
+pub fn to_explain(cloudiness: [F64], changes: [Change]) -> List<Spell> {
   // No cloudy hour is three days past the start of an explanation of its spell.
   claim every hour, reading in cloudiness {
     if reading > 30.0 {
       any part in result { part.first <= hour <= part.last and hour < part.first + 72 }
+    }
+  }
+
+  // If the water clouds after six clear hours, an explanation has begun since each earlier move of
+  // hers, and so can name it.
+  claim every hour in 0..cloudiness.size, change in changes {
+    if handover <= change.hour < hour and clouds_afresh(cloudiness, hour) {
+      any part in result { change.hour < part.first <= hour <= part.last }
     }
   }
 
@@ -147,11 +163,11 @@ fn Spell.parts(self, cloudiness: [F64]) -> List<Spell> {
 pub data Extent { spell: Spell, part: Spell, cloudy_hours: Int, peak: F64 }
 
 // The explanation that begins at that hour, or else the latest.
-pub fn pick(cloudiness: [F64], first: Hour?) -> Extent? {
+pub fn pick(cloudiness: [F64], changes: [Change], first: Hour?) -> Extent? {
   claim if result is some(picked) { picked.part.last == picked.spell.last < cloudiness.size }
   claim never panics
 
-  all = to_explain(cloudiness)
+  all = to_explain(cloudiness, changes)
   part = try (all.first_where(other => other.first == first) else all.last())
   spell = find(cloudiness).first_where(whole => whole.last == part.last) else never
   Extent { spell, part, cloudy_hours: spell.cloudy_hours(cloudiness), peak: spell.peak(cloudiness) }
@@ -195,22 +211,24 @@ test "the latest spell is picked, unless another began at the hour that's asked 
   readings = [40.0, 8.0, 55.0] + List.filled(19, 8.0) + [31.0]
   (early, late) = (Spell { first: 0, last: 2 }, Spell { first: 22, last: 22 })
   latest = Extent { spell: late, part: late, cloudy_hours: 1, peak: 31.0 }
-  expect pick(readings, none) == latest and pick(readings, 2) == latest and pick([8.0], 0) is none
-  expect pick(readings, 0) == Extent { spell: early, part: early, cloudy_hours: 2, peak: 55.0 }
+  expect pick(readings, [], none) == latest
+    and pick(readings, [], 2) == latest
+    and pick([8.0], [], 0) is none
+  expect pick(readings, [], 0) == Extent { spell: early, part: early, cloudy_hours: 2, peak: 55.0 }
 }
 
 test "a later explanation waits out a lull, and the next is counted from it" {
   readings = [44.0] + List.filled(69, 35.0) + List.filled(10, 30.0) + List.filled(73, 35.0)
-  expect to_explain(readings).map(part => (part.first, part.onset().last, part.is_later))
+  expect to_explain(readings, []).map(part => (part.first, part.onset().last, part.is_later))
     == [(0, 23, false), (80, 103, true), (152, 152, true)]
-  expect to_explain(readings[..152]).size == 2
+  expect to_explain(readings[..152], []).size == 2
 
   (spell, part) = (Spell { first: 0, last: 152 }, Spell { first: 80, last: 152, is_later: true })
-  expect pick(readings, 80) == Extent { spell, part, cloudy_hours: 143, peak: 44.0 }
+  expect pick(readings, [], 80) == Extent { spell, part, cloudy_hours: 143, peak: 44.0 }
 }
 
 test "a flare is a new spell, so the three days start again" {
   readings = List.filled(60, 35.0) + List.filled(73, 55.0)
-  expect to_explain(readings).map(part => (part.first, part.is_later))
+  expect to_explain(readings, []).map(part => (part.first, part.is_later))
     == [(0, false), (60, false), (132, true)]
 }

@@ -35,7 +35,8 @@ test "a story cites a lab result only once it has been reported" {
 // The explanation that begins at that hour, once its day is over.
 fn explained(take run: Run, first: Hour) -> List<Story> {
   run.advance_to(first + 24)
-  spell = spells.to_explain(run.cloudiness()).first_where(found => found.first == first)
+  spell =
+    spells.to_explain(run.cloudiness(), run.changes).first_where(found => found.first == first)
   explain(run, spell else panic("no explanation began on {stamp(first)}"))
 }
 
@@ -247,7 +248,7 @@ test "the water is said to stay clear just when the replay ends the spell and st
 ) {
   set_time_limit(120s)
   run = restless(seed)
-  for spell in spells.to_explain(run.cloudiness()) {
+  for spell in spells.to_explain(run.cloudiness(), run.changes) {
     for story in explain(run, spell) {
       is_clear = every hour, gauges in story.cause.without {
         gauges.cloudiness <= 30.0 or (hour < spell.first and run.gauges_at(hour).cloudiness > 30.0)
@@ -285,7 +286,7 @@ test "turning the air up just after a repair isn't hidden by a raise just before
 test "only a spell's own first day is called that, or said to turn or grow cloudy" (seed: u16) {
   set_time_limit(120s)
   run = restless(seed)
-  for spell in spells.to_explain(run.cloudiness()) {
+  for spell in spells.to_explain(run.cloudiness(), run.changes) {
     for story in explain(run, spell) {
       words = (story.steps.map(step => step.words) + [story.otherwise]).join(" ")
       is_a_start = ["first day", "turned", "turns", "grew"].any(word => words.contains(word))
@@ -352,7 +353,8 @@ test "so it is if she overshoots on the way there" {
 
 // The explanation that begins at that hour, as it stands at the run's own.
 fn told_of(run: Run, first: Hour) -> List<Story> {
-  spell = spells.to_explain(run.cloudiness()).first_where(found => found.first == first)
+  spell =
+    spells.to_explain(run.cloudiness(), run.changes).first_where(found => found.first == first)
   explain(run, spell else panic("no explanation began on {stamp(first)}"))
 }
 
@@ -417,7 +419,7 @@ test "a replay's hour takes the place of its averages just when its first six ho
   (shift, moves) = drawn(seed)
   run = play(shift, moves, shift.end())
   clear = plant.steady.gauges().cloudiness
-  for spell in spells.to_explain(run.cloudiness()) {
+  for spell in spells.to_explain(run.cloudiness(), run.changes) {
     for story in explain(run, spell) {
       (real, replayed) = (run.cloudiness(), story.cause.without.map(gauges => gauges.cloudiness))
       [opening, day] = [5, 23].map(hours => {
@@ -457,7 +459,7 @@ test "a storm's story doesn't say that a layer which was spilling already began 
 
 test "nor does a later day's" {
   run = play(:month, [(handover, :return_flow, 50)], march(16, 0))
-  stories = spells.to_explain(run.cloudiness()).flat_map(spell => explain(run, spell))
+  stories = spells.to_explain(run.cloudiness(), run.changes).flat_map(spell => explain(run, spell))
   expect run.gauges_at(march(13, 16)).layer > 3.0 and not spills(stories).is_empty()
   expect not spills(stories).has("Mar 13, 17:00")
 }
@@ -467,7 +469,7 @@ test "a spill is dated when it really began, and the layer isn't said to rise af
 ) {
   set_time_limit(120s)
   run = restless(seed)
-  for spell in spells.to_explain(run.cloudiness()) {
+  for spell in spells.to_explain(run.cloudiness(), run.changes) {
     for story in explain(run, spell) {
       for i, step in story.steps {
         if not step.words.contains("began to spill") { continue }

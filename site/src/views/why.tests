@@ -187,7 +187,7 @@ test "a later explanation appears at its hour and is opened, without stopping th
   expect tab.count(css(`#layer .spell[x="168"][width="126"]`)) == 1
 }
 
-test "no cloudy hour is three days past the last explanation, and none is repeated sooner" (
+test "a spell is explained again after three days, or a lull and a move, and at no other time" (
   seed: u16,
 ) {
   set_time_limit(120s)
@@ -196,7 +196,9 @@ test "no cloudy hour is three days past the last explanation, and none is repeat
   var began = -72
   for hour, reading in run.cloudiness() {
     if listed.has(stamp(hour)) { began = hour }
-    is_due = reading > 30.0 and hour - began >= 72
+    was_clear = run.cloudiness()[max(hour - 6, 0)..hour].all(earlier => earlier <= 30.0)
+    has_moved = run.changes.any(change => max(began, handover) <= change.hour < hour)
+    is_due = reading > 30.0 and (hour - began >= 72 or (was_clear and has_moved))
     expect listed.has("{stamp(hour)} (still cloudy)") == is_due
     if is_due { began = hour }
   }
