@@ -18,6 +18,9 @@ const opening_hours = 6
 // A spell that drags on is explained again after this many hours.
 const hours_to_next = 72
 
+// So is one that clouds again after this many clear hours, if she has moved a control meanwhile.
+const telling_lull = 6
+
 // `first` and `last` are both cloudy hours.
 pub data Spell {
   key first: Size,
@@ -134,10 +137,18 @@ pub fn to_explain(cloudiness: [F64], changes: [Change]) -> List<Spell> {
 
   claim never panics
 
-  find(cloudiness).flat_map(spell => spell.parts(cloudiness))
+  found = find(cloudiness)
+  parts = found.flat_map(spell => spell.parts(cloudiness, changes))
+  prove every spell in found, hour in spell.first..=spell.last, change in changes {
+    if handover <= change.hour < hour and clouds_afresh(cloudiness, hour) {
+      any part in parts { change.hour < part.first <= hour <= part.last }
+    }
+  }
+
+  parts
 }
 
-fn Spell.parts(self, cloudiness: [F64]) -> List<Spell> {
+fn Spell.parts(self, cloudiness: [F64], changes: [Change]) -> List<Spell> {
   require @last < cloudiness.size
   claim every part in result { part.last == @last }
   claim every hour in @first..=@last {
@@ -146,17 +157,32 @@ fn Spell.parts(self, cloudiness: [F64]) -> List<Spell> {
     }
   }
 
+  claim every hour in @first..=@last, change in changes {
+    if handover <= change.hour < hour and clouds_afresh(cloudiness, hour) {
+      any part in result { change.hour < part.first <= hour }
+    }
+  }
+
   var found: List<Spell> = [self], began = @first
   for hour in @first..=@last {
     invariant began <= hour and any part in found { part.first == began }
 
-    if cloudiness[hour] > cloudy_above and hour - began >= hours_to_next {
+    may_be_her_doing = follows_lull(cloudiness, hour)
+      and changes.any(change => max(began, handover) <= change.hour < hour)
+    if cloudiness[hour] > cloudy_above and (hour - began >= hours_to_next or may_be_her_doing) {
       found.push(Spell { first: hour, last: @last, is_later: true })
       began = hour
     }
   }
 
   found
+}
+
+fn follows_lull(cloudiness: [F64], hour: Hour) -> Bool {
+  require hour < cloudiness.size
+
+  hour >= telling_lull
+    and cloudiness[hour - telling_lull..hour].all(reading => reading <= cloudy_above)
 }
 
 // The length and the peak are the whole spell's, whichever part of it is explained.
