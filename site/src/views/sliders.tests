@@ -55,7 +55,7 @@ test "no swipe that scrolls is a move, however it wanders, even while the clock 
   swipes: List<(F64, List<(F64, F64)>)> = [
     (0.1, [(0.0, -60.0)]),
     (0.9, [(0.0, 60.0)]),
-    (0.5, [(50.0, -60.0)]),
+    (0.5, [(59.0, -60.0)]),
     (0.8, [(-57.0, 60.0)]),
     (0.7, [(10.0, 0.0), (12.0, -60.0)]),
     (0.2, [(0.0, 40.0), (150.0, 60.0)]),
@@ -101,4 +101,33 @@ test "after a swipe, a slider still follows the keys, the mouse and a tip" {
 
   tab.click("Lower the air to 60%")
   expect values(tab)[0] == "60" and her_marks(tab) == 0
+}
+
+test "nor is a second finger that lands on a slider during a scroll, or stays after the first" {
+  set_time_limit(120s)
+  first = each("Air", "Sludge removal")
+  tab = open_phone()
+  slide(tab, first, 0.1, [(0.0, -40.0)])
+  tab.finger_down("Sludge removal", 300.0, 20.0, finger: 2)
+  tab.finger_up()
+  tab.finger_move("Sludge removal", 280.0, -40.0, finger: 2)
+  tab.finger_up(finger: 2)
+  expect values(tab) == ["60", "275", "12"] and her_marks(tab) == 0
+}
+
+test "a finger that's resting on a slider as the shift ends leaves nothing behind" {
+  set_time_limit(120s)
+  tab = open_phone()
+  tab.store(:local, "bookmark", `{"now": 295}`)
+  tab.reload()
+  tab.focus("Air")
+  slide(tab, "Air", 0.1, [])
+  tab.press("h")
+  tab.finger_up()
+  expect tab.is_disabled("Air") and values(tab) == ["60", "275", "12"]
+  tab.click("Wait for the lab")
+  wait(1s)
+  tab.click("Try it again")
+  tab.press_in("Air", "right")
+  expect shown(tab)[0] == "65%"
 }
