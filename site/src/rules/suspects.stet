@@ -215,9 +215,9 @@ pub fn Action.until_outdone(self, changes: [Change], troubles: [Upset], end: Hou
   :moved(start) = @slip else return self
   if not @is_her_move() { return self }
   size = i128(@actual) - i128(start)
-  own = changes.filter(change => change.control == @control and change.hour < end)
-  var from = Settings {}.get(@control)
-  for step in drags(own, from, troubles) {
+  since = changes.filter(change => change.control == @control and @hour <= change.hour < end)
+  var from = start
+  for step in drags(since, start, troubles) {
     stride = i128(step.value) - i128(from)
     is_as_far = if @was_too_low() { stride <= size } else { stride >= size }
     if step.hour > @hour and is_as_far { return Action { ..self, until: min(@until, step.hour) } }
