@@ -1,6 +1,7 @@
 import test_tabs { css, open_tab }
 import ../helpers { hour_shown, open_saved, plotted, skip_to, start_shift }
-import ../rules/calendar { march, stamp }
+import ../rules/calendar { Hour, march, stamp }
+import ../rules/controls { Control }
 import ../rules/plays { play, restless }
 
 with test_tabs
@@ -255,4 +256,17 @@ test "water that clouds again isn't explained again if she has moved nothing in 
   expect run.gauges_at(march(10, 10)).cloudiness > 30.0
   expect open_saved(run).texts(css(".summary option"))
     == ["Mar 8, 11:00", "Mar 11, 12:00 (still cloudy)"]
+}
+
+test "the cut that clouded the water is still open a day later, with the hour its replay clouds" {
+  set_time_limit(120s)
+  moves: List<(Hour, Control, Int)> = [
+    (march(9, 13), :air, 100), (march(13, 1), :air, 60), (march(17, 10), :air, 0),
+  ]
+  tab = open_saved(play(:blower, moves, march(18, 19)))
+  expect tab.texts(css(".cause strong, .cause small"))
+    == ["You lowered the air from 60 to 0%", "9 hours earlier", "A storm arrived", "made it worse"]
+  expect tab.texts(css("#otherwise")) == [
+    "Replayed with the air at 60%, this spell doesn't begin until Mar 18, 04:00. That's the dashed line on the charts.",
+  ]
 }
