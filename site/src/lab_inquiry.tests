@@ -2,9 +2,10 @@ import json
 import test_tabs { BrowserTab, css }
 import ./helpers { hour_shown, open_saved, plotted, skip_to }
 import ./rules/bookmark
-import ./rules/calendar { march }
+import ./rules/calendar { Hour, march }
 import ./rules/plays { bulking, play, spoiled_late }
 import ./rules/run { Run }
+import ./rules/controls { Control }
 
 with test_tabs
 
@@ -179,4 +180,20 @@ test "she's offered the hour of the raise that failed the test, and not of the t
   tab.click("Go back to that hour")
   tab.click("Go back")
   expect hour_shown(tab) == march(14, 10) and tab.value("Sludge removal") == "15"
+}
+
+test "a cut's replay ends at a second that's exactly as large, and runs on past a smaller one" {
+  set_time_limit(120s)
+  (second, figures) =
+    each((30, "122.9 mL/g instead of 172.1 mL/g"), (35, "92.0 mL/g instead of 171.8 mL/g"))
+  cuts: List<(Hour, Control, Int)> = [
+    (march(8, 8), :air, 45),
+    (march(9, 2), :return_flow, 600),
+    (march(9, 20), :air, second),
+  ]
+  tab = open_failures(play(:first_storm, cuts, march(13, 8)))
+  tab.click("Wait for the lab")
+  tab.type("Lab failure", "Bulkiness, Mar 10, 10:00")
+  expect headlines(tab) == ["You lowered the air from 60 to 45%"]
+  expect tab.has_text(css("#otherwise"), "that sample has {figures}, and passes.")
 }

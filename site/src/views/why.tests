@@ -1,4 +1,4 @@
-import test_tabs { css, open_tab }
+import test_tabs { BrowserTab, css, open_tab }
 import ../helpers { hour_shown, open_saved, plotted, skip_to, start_shift }
 import ../rules/calendar { Hour, march, stamp }
 import ../rules/controls { Control }
@@ -269,4 +269,118 @@ test "the cut that clouded the water is still open a day later, with the hour it
   expect tab.texts(css("#otherwise")) == [
     "Replayed with the air at 60%, this spell doesn't begin until Mar 18, 04:00. That's the dashed line on the charts.",
   ]
+}
+
+fn headlines(tab: BrowserTab) -> List<Text> { tab.texts(css(".cause strong")) }
+
+// The open story's lines, each with its hour.
+fn story_lines(tab: BrowserTab) -> List<Text> { tab.texts(css("article li")) }
+
+// What the open story says would have been, without the legend that follows that.
+fn replay_sentence(tab: BrowserTab) -> Text {
+  tab.texts(css("#otherwise"))[0].replace(" That's the dashed line on the charts.", "")
+}
+
+test "a move that's undone alone is replayed only until her next change, even a step back" {
+  set_time_limit(120s)
+  raised = (march(9, 13), Control.air, 100)
+  moves = [raised, (march(10, 8), Control.air, 20), (march(10, 22), Control.air, 70)]
+  tab = open_saved(play(:blower, moves, march(11, 17)))
+  expect tab.value("Cloudy spell") == "{march(10, 17)}"
+  expect headlines(tab) == ["You lowered the air from 100 to 20%", "A blower failed"]
+  expect replay_sentence(tab)
+    == "Replayed with the air at 100%, the spell's first day averages 15 mg/L instead of 40 mg/L, and the water stays clear."
+
+  // That replay keeps her 70%. With 100% throughout, the water is clearer still.
+  throughout = play(:blower, [raised], march(11, 16)).cloudiness()[march(10, 17)..]
+  expect (throughout.sum() / 24.0).round() == 8.0
+}
+
+test "each of a pair is listed, and its sentence names itself before the other" {
+  set_time_limit(120s)
+  hers = "You lowered the air from 60 to 40%"
+  sams = "Sam raised sludge removal from 12 to 35% a day"
+  (air, removal) = ("with the air at 60%", "with sludge removal at 12% a day")
+  outcome = "that day averages 8 mg/L instead of 57 mg/L, and the water stays clear."
+  tab = open_saved(play(:stripped, [(march(9, 2), :air, 40)], march(15, 1)))
+  tab.type("Cloudy spell", "Mar 14, 01:00 (still cloudy)")
+  expect headlines(tab) == [hers, sams]
+  expect replay_sentence(tab) == "Replayed both {air} and {removal}, {outcome}"
+  expect tab.attribute(css("#layer .origin"), "d") == "M {march(9, 2)} 0 V 100"
+
+  tab.click(css(".cause", showing: sams))
+  expect replay_sentence(tab) == "Replayed both {removal} and {air}, {outcome}"
+  expect tab.attribute(css("#layer .origin"), "d") == "M {march(2, 9)} 0 V 100"
+}
+
+test "a spell with no cause to name says so, and has no dashed line" {
+  set_time_limit(120s)
+  moves = [(march(23, 2), Control.removal, 32), (march(30, 18), Control.air, 80)]
+  tab = open_saved(play(:month, moves, march(34, 5)))
+  expect tab.value("Cloudy spell") == "{march(33, 5)}"
+  expect tab.is_visible("No one action explains much of this. It took many together.")
+  expect tab.count(css(".cause, .replay, .origin")) == 0
+}
+
+test "while the discharge has stayed clear, there's nothing to explain" {
+  tab = open_saved(play(:blower, [], handover))
+  expect tab.is_visible(
+    "The discharge has stayed clear. If it turns cloudy, this will trace the trouble back to what caused it."
+  )
+}
+
+test "a story has a line for each link of a long chain, in the order that they showed" {
+  set_time_limit(120s)
+  moves: List<(Hour, Control, Int)> = [
+    (handover, :removal, 0),
+    (handover, :return_flow, 900),
+    (march(9, 13), :air, 100),
+    (march(13, 1), :air, 60),
+  ]
+  expect story_lines(open_saved(play(:blower, moves, march(18, 14)))) == [
+    "Mar 8, 08:00 You lowered sludge removal from 12 to 0% a day.",
+    "Mar 9, 15:00 Oxygen was down to 0.9 mg/L, which weakens the flocs and favors filaments.",
+    "Mar 12, 13:00 The settling layer had risen to 2.1 m.",
+    "Mar 15, 14:00 At 3.1 m, the layer began to spill over the weir.",
+    "Mar 15, 20:00 Sludge age was up to 7.1 days. Old flocs crumble into specks.",
+    "Mar 17, 14:00 The discharge turned cloudy.",
+  ]
+}
+
+test "a story of too much air says when the flocs began to tear" {
+  tab = open_saved(play(:first_storm, [(handover, :air, 100)], march(9, 17)))
+  expect headlines(tab) == ["You raised the air from 60 to 100%"]
+  expect story_lines(tab)[1..] == [
+    "Mar 8, 09:00 The rush of air began to tear the flocs apart.",
+    "Mar 8, 17:00 The discharge turned cloudy.",
+  ]
+  expect replay_sentence(tab).contains("averages 8 mg/L instead of 37 mg/L")
+}
+
+test "a flare's story ends with the discharge growing cloudier still" {
+  moves: List<(Hour, Control, Int)> = [
+    (handover, :air, 50),
+    (march(8, 17), :air, 5),
+    (march(10, 5), :air, 90),
+  ]
+  tab = open_saved(play(:first_storm, moves, march(11, 11)))
+  expect tab.value("Cloudy spell") == "{march(10, 11)}" and headlines(tab) == ["A storm arrived"]
+  expect story_lines(tab)
+    .has("Mar 10, 06:00 Inflow reached 857 m³/h, sweeping sludge into the settling tank.")
+  expect story_lines(tab).last() == "Mar 10, 11:00 The discharge grew cloudier still."
+}
+
+test "going back to a mistake in a lull takes its explanation away, and the spell is short again" {
+  set_time_limit(120s)
+  moves = [(march(10, 20), Control.air, 20), (march(12, 0), Control.air, 60)]
+  tab = open_saved(play(:first_storm, moves, march(13, 8)))
+  expect story_lines(tab).last() == "Mar 11, 07:00 The discharge was still cloudy."
+  tab.click("Go back to that hour")
+  tab.click("Go back")
+  expect hour_shown(tab) == march(10, 20) and tab.value("Air") == "60"
+  expect tab.texts(css(".summary option")) == ["Mar 5, 13:00", "Mar 10, 11:00"]
+
+  skip_to(tab, march(13, 8))
+  expect tab.texts(css(".summary option")) == ["Mar 5, 13:00", "Mar 10, 11:00"]
+  expect tab.texts(css("#extent")) == ["Cloudy for 9 hours, peaking at 140 mg/L."]
 }
