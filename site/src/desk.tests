@@ -174,7 +174,7 @@ test "a lone tab never has the notice, whatever save it opened" {
   expect notice(tab) == [] and stored(tab) == Bookmark { now: march(8, 10) }
 }
 
-test "nor if its save is erased or spoiled while it plays" {
+test "a lone tab has no notice if its save is erased or spoiled while it plays" {
   (text, is_heard) = (each<Text?>(none, "not JSON"), each(true, false))
   tab = open_tab("/")
   tab.click("+1 hour")
@@ -184,7 +184,7 @@ test "nor if its save is erased or spoiled while it plays" {
   expect tab.stored(:local, "bookmark.unread") == text
 }
 
-test "nor if the browser has no room for a while" {
+test "a lone tab has no notice if the browser has no room for a while" {
   tab = open_tab("/")
   tab.click("+1 hour")
   tab.set_storage_full(true)
@@ -207,7 +207,7 @@ test "going to a save of the same shift and hour explains that one, and not the 
   expect tab.texts(css(".open strong")) == ["You raised sludge removal from 5 to 30% a day"]
 }
 
-test "nor does it keep a lab result that only the run that was left has had" {
+test "going to another save drops a lab result that only the run that was left has had" {
   set_time_limit(120s)
   moves = [(march(8, 8), Control.return_flow, 900), (march(8, 8), Control.removal, 12)]
   var runs = List<Run>()

@@ -43,7 +43,7 @@ test "a failure is explained from the hour when it's reported" {
   expect tab.has_text(css("#otherwise"), "without the blower failure, that sample has 1.9 mg/L")
 }
 
-test "the newest is opened as it arrives, at its leading cause, and so are the late ones" {
+test "the newest failure is opened as it arrives, at its leading cause, and so are the late ones" {
   set_time_limit(120s)
   tab = open_failures(play(:blower, [], march(21, 9)))
   tab.type("Lab failure", "Ammonia, Mar 10, 10:00")

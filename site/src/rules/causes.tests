@@ -193,7 +193,9 @@ test "easing off during an upset is named first whenever it made the difference"
   }
 }
 
-test "so is a move away from the usual, though that control was moved that way before" (seed: u16) {
+test "a repeated move away from the usual is named first whenever it made the difference" (
+  seed: u16,
+) {
   set_time_limit(120s)
   (shift, moves) = drawn(seed)
   run = play(shift, moves, shift.end())
@@ -273,20 +275,20 @@ test "a cause's replay is what a fresh plant does with just that undone" (seed: 
   check_replays(restless(seed))
 }
 
-test "so is one on the later days of a long spell" (seed: u16) {
+test "a later day's replay is what a fresh plant does with just that cause undone" (seed: u16) {
   set_time_limit(120s)
   (shift, moves) = neglectful(seed)
   check_replays(play(shift, moves, min(shift.end(), march(21, 0))))
 }
 
-test "so is a pair's" {
+test "a pair's replay is what a fresh plant does with both of them undone" {
   moves: List<(Hour, Control, Int)> = [
     (176, :air, 49), (185, :air, 2), (208, :removal, 7), (221, :air, 91),
   ]
   check_replays(play(:first_storm, moves, 260))
 }
 
-test "so is that of a slow raise of removal, which begins below the usual" {
+test "a slow raise of removal from below the usual is replayed as a fresh plant does without it" {
   run = play(:month, [(march(15, 8), :removal, 8), (march(15, 12), :removal, 40)], march(21, 0))
   expect blamed(run).has("removal 40 on Mar 15, 08:00")
   check_replays(run)
@@ -375,7 +377,9 @@ test "on a later day, Sam never hides that she left a young sludge's removal abo
   }
 }
 
-test "nor a move of hers away from the usual, without which that day was clear" (seed: u16) {
+test "Sam never hides her move away from the usual, if a later day was clear without it" (
+  seed: u16,
+) {
   set_time_limit(120s)
   (shift, moves) = neglectful(seed)
   run = play(shift, moves, shift.end())
@@ -394,7 +398,9 @@ test "nor a move of hers away from the usual, without which that day was clear" 
   }
 }
 
-test "nor that she raised a young sludge's removal again, however little" (seed: u16) {
+test "on a later day, Sam never hides her raise of a young sludge's removal, however small" (
+  seed: u16,
+) {
   set_time_limit(120s)
   var dice = random.new(seed)
   spared = [(handover, Control.removal, dice.below(6))]

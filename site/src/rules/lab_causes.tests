@@ -96,7 +96,7 @@ fn afresh(run: Run, failure: Failure, suspect: Suspect) -> List<Point> {
   lab.reported(bottles, failure.assay, 9999)
 }
 
-// The ticket's rule, followed slowly: the best that's left is named, and those like it are struck.
+// README.md's rule, followed slowly: the best that's left is named, and those like it are struck.
 fn modeled(run: Run, failure: Failure) -> List<Cause> {
   (taken, limit) = (failure.point.taken, failure.assay.limit)
   var left = List<(List<Int>, Text, Cause)>()
@@ -139,7 +139,7 @@ fn drawn_failure(seed: u16) -> (Run, Failure)? {
   if all.is_empty() { none } else { (run, all[seed % all.size]) }
 }
 
-test "the causes are those that fresh plants give, in the ticket's order" (seed: u16) {
+test "a lab failure's causes, and their order, are those that fresh plants give" (seed: u16) {
   set_time_limit(120s)
   (run, failure) = drawn_failure(seed) else return
   expect of(run, failure) == modeled(run, failure)
@@ -163,7 +163,7 @@ test "going back to the usual removal too soon is a cause in the lab too" {
     == ["4.2", "removal 12 on Mar 9, 08:00: 3.2", "removal 35 on Mar 2, 09:00: 1.8"]
 }
 
-test "she isn't blamed for meeting a failure with air that would have passed" {
+test "she isn't blamed for meeting a blower failure with air that would have passed" {
   run = play(:blower, [(march(9, 13), :air, 95), (march(10, 13), :air, 40)], march(14, 0))
   tried = causes.lineup(
     run,
@@ -173,7 +173,7 @@ test "she isn't blamed for meeting a failure with air that would have passed" {
   expect not tried.any(suspect => suspect is :action(action) and action.slip == :blower_failed)
 }
 
-test "she is for air that would only have kept the water clear" {
+test "she's blamed for meeting a blower failure with air that would only have kept the water clear" {
   var run = play(:blower, [(march(9, 18), :air, 100)], march(9, 19))
   run.take_sample()
   run.advance_to(march(11, 19))

@@ -341,7 +341,7 @@ test "going back to the usual removal too soon is put down to her, on later days
   expect not headlines(explain(run, Spell { first: march(14, 1), last: march(15, 0) })).has(hers)
 }
 
-test "so it is if she overshoots on the way there" {
+test "going back to the usual removal too soon is put down to her, even if she overshoots it" {
   moves: List<(Hour, Control, Int)> = [
     (handover, :removal, 5),
     (march(9, 8), :removal, 14),
@@ -374,7 +374,7 @@ test "a cut that's put right in steps keeps the blame from the advice, and from 
   expect stories[0].otherwise.contains("averages {figures}")
 }
 
-test "so does one that's put right in three" {
+test "a cut that's put right in three steps keeps the blame" {
   moves: List<(Hour, Control, Int)> = [
     (handover, :air, 10),
     (march(8, 9), :air, 20),
@@ -405,7 +405,7 @@ fn slowed_before_a_storm() -> List<Story> {
   told_of(play(:month, moves, march(14, 13)), march(13, 13))
 }
 
-test "so does a slowed pump, ahead of leaving it slow for the storm" {
+test "a slowed pump that clouded the water leads, ahead of leaving it slow for the storm" {
   stories = slowed_before_a_storm()
   expect lead(stories) == ("You lowered the return flow from 275 to 100 m³/h", "Mar 12, 18:00")
   expect stories[0].otherwise
@@ -457,7 +457,7 @@ test "a storm's story doesn't say that a layer which was spilling already began 
   expect spills(slowed_before_a_storm()) == ["Mar 13, 08:00", "Mar 8, 13:00", "Mar 8, 13:00"]
 }
 
-test "nor does a later day's" {
+test "a later day's story doesn't say that a layer which was spilling already began to" {
   run = play(:month, [(handover, :return_flow, 50)], march(16, 0))
   stories = spells.to_explain(run.cloudiness(), run.changes).flat_map(spell => explain(run, spell))
   expect run.gauges_at(march(13, 16)).layer > 3.0 and not spills(stories).is_empty()

@@ -25,7 +25,7 @@ test "the clock stops for a streak's first result, and not for its next" {
   expect hour_shown(tab) == march(13, 11) and tab.is_visible("Pause")
 }
 
-test "it stops for the result that ends a streak, and two can come at once" {
+test "the clock stops for the result that ends a streak, and two can come at once" {
   tab = open_saved(play(:blower, [], march(18, 8)))
   tab.click("+1 day")
   expect tab.texts(css("#now, .breaking strong, .breaking span")) == [

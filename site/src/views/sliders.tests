@@ -70,6 +70,18 @@ test "no swipe that scrolls is a move, however it wanders, even while the clock 
   }
 }
 
+test "a second finger on a slider during a scroll is no move, even if it stays after the first" {
+  set_time_limit(120s)
+  first = each("Air", "Sludge removal")
+  tab = open_phone()
+  slide(tab, first, 0.1, [(0.0, -40.0)])
+  tab.finger_down("Sludge removal", 300.0, 20.0, finger: 2)
+  tab.finger_up()
+  tab.finger_move("Sludge removal", 280.0, -40.0, finger: 2)
+  tab.finger_up(finger: 2)
+  expect values(tab) == ["60", "275", "12"] and her_marks(tab) == 0
+}
+
 test "a tap sets a slider, and a sideways drag sets it on the way" {
   set_time_limit(120s)
   tab = open_phone()
@@ -101,18 +113,6 @@ test "after a swipe, a slider still follows the keys, the mouse and a tip" {
 
   tab.click("Lower the air to 60%")
   expect values(tab)[0] == "60" and her_marks(tab) == 0
-}
-
-test "nor is a second finger that lands on a slider during a scroll, or stays after the first" {
-  set_time_limit(120s)
-  first = each("Air", "Sludge removal")
-  tab = open_phone()
-  slide(tab, first, 0.1, [(0.0, -40.0)])
-  tab.finger_down("Sludge removal", 300.0, 20.0, finger: 2)
-  tab.finger_up()
-  tab.finger_move("Sludge removal", 280.0, -40.0, finger: 2)
-  tab.finger_up(finger: 2)
-  expect values(tab) == ["60", "275", "12"] and her_marks(tab) == 0
 }
 
 test "a finger that's resting on a slider as the shift ends leaves nothing behind" {

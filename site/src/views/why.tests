@@ -120,7 +120,7 @@ test "an old lesson about removing too little gets a warning once the sludge is 
   }
 }
 
-test "so does a lesson about removing too much, once she's removing less than its replay" {
+test "a lesson about removing too much gets a warning once she's removing less than its replay" {
   tab = open_tab("/")
   start_shift(tab, "Stripped bare")
   expect tab.count(css("article .alert")) == 0
