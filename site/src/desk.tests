@@ -1,7 +1,7 @@
 import json
 import random
 import test_tabs { BrowserTab, css, open_blank_tab, open_tab, wait }
-import ./helpers { hour_shown, open_saved, skip_to, start_shift }
+import ./helpers { hour_shown, open_saved, skip_to, start_shift, store_save }
 import ./rules/calendar { march, stamp }
 import ./rules/plays { play }
 
@@ -136,16 +136,11 @@ test "a tab that was frozen while another saved finds out before it writes" {
   tab = open_tab("/")
   tab.click("+1 hour")
   other = Bookmark { shift: :month, now: march(9, 3) }
-  tab.store(:local, "bookmark", json.encode(other), is_heard: false)
+  store_save(tab, other, is_heard: false)
   tab.click("+1 hour")
   expect stored(tab) == other and notice(tab) == ["A month alone at Mar 9, 03:00"]
 
-  tab.store(
-    :local,
-    "bookmark",
-    json.encode(Bookmark { ..other, now: march(9, 7) }),
-    is_heard: false,
-  )
+  store_save(tab, Bookmark { ..other, now: march(9, 7) }, is_heard: false)
   tab.click("Go to the saved shift")
   expect hour_shown(tab) == march(9, 7) and notice(tab) == []
 }
@@ -202,7 +197,7 @@ test "going to a save of the same shift and hour explains that one, and not the 
   tab = open_saved(play(:stripped, [], march(15, 8)))
   expect tab.has_text(css(".open strong"), "You left sludge removal at 35%")
   other = play(:stripped, [(march(8, 8), :removal, 5), (march(11, 8), :removal, 30)], march(15, 8))
-  tab.store(:local, "bookmark", json.encode(bookmark.of(other)))
+  store_save(tab, bookmark.of(other))
   tab.click("Go to the saved shift")
   expect tab.texts(css(".open strong")) == ["You raised sludge removal from 5 to 30% a day"]
 }
@@ -220,7 +215,7 @@ test "going to another save drops a lab result that only the run that was left h
 
   tab = open_saved(runs[0])
   expect tab.has_text(css("article"), "The lab later put")
-  tab.store(:local, "bookmark", json.encode(bookmark.of(runs[1])))
+  store_save(tab, bookmark.of(runs[1]))
   tab.click("Go to the saved shift")
   expect hour_shown(tab) == march(12, 9) and not tab.has_text(css("article"), "The lab later put")
 }

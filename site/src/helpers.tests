@@ -1,14 +1,19 @@
 // Steps that the page tests share.
 import json
 import test_tabs { BrowserTab, css, open_blank_tab }
-import ./rules/bookmark
+import ./rules/bookmark { Bookmark }
 import ./rules/calendar { Hour, march }
 import ./rules/run { Run }
+
+// Writes the save as another tab would. A tab that's frozen doesn't hear of it.
+pub fn store_save(tab: BrowserTab, save: Bookmark, is_heard: Bool = true) {
+  tab.store(:local, "bookmark", json.encode(save), is_heard: is_heard)
+}
 
 // Opens the page on a save of this run, which is quicker than clicking through its weeks.
 pub fn open_saved(run: Run) -> BrowserTab {
   tab = open_blank_tab()
-  tab.store(:local, "bookmark", json.encode(bookmark.of(run)))
+  store_save(tab, bookmark.of(run))
   tab.visit("/")
   tab
 }

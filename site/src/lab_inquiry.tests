@@ -1,6 +1,5 @@
-import json
 import test_tabs { BrowserTab, css }
-import ./helpers { hour_shown, open_saved, plotted, skip_to }
+import ./helpers { hour_shown, open_saved, plotted, skip_to, store_save }
 import ./rules/bookmark
 import ./rules/calendar { Hour, march }
 import ./rules/plays { bulking, play, spoiled_late }
@@ -160,7 +159,7 @@ test "going to another tab's save explains that one's failure" {
   set_time_limit(120s)
   tab = open_failures(play(:blower, [], march(12, 10)))
   other = play(:blower, [(march(9, 13), :air, 100), (march(9, 20), :air, 50)], march(12, 10))
-  tab.store(:local, "bookmark", json.encode(bookmark.of(other)))
+  store_save(tab, bookmark.of(other))
   tab.click("Go to the saved shift")
   expect headlines(tab)[0] == "You lowered the air from 100 to 50%"
 }

@@ -2,16 +2,8 @@ import random
 import ./calendar { Hour, march, stamp }
 import ./controls { Change, Settings, settings_at }
 import ./plays { drawn, neglectful, play, restless }
+import ./readbacks { blamed }
 import ./shifts { Shift, handover }
-
-// The causes of the run's latest spell, in a few words each.
-fn blamed(run: Run) -> List<Text> {
-  spell = spells.find(run.cloudiness()).last() else panic("the water stayed clear")
-  of(run, spell).map(cause => match cause.suspect {
-    :action(action) => "{action.control.name} {action.actual} on {stamp(action.hour)}"
-    :upset(upset) => upset.title()
-  })
-}
 
 test "a slowed pump is blamed ahead of the storm that found it out" {
   expect blamed(Run(:first_storm)) == ["return_flow 175 on Mar 3, 09:00", "Storm"]

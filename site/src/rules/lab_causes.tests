@@ -1,9 +1,10 @@
 import random
-import ./calendar { Hour, march, stamp }
+import ./calendar { Hour, march }
 import ./controls { Change, Control, Settings, settings_at }
 import ./lab { Assay, Sample }
 import ./plant
 import ./plays { bulking, drawn, neglectful, play, restless, spoiled_late }
+import ./readbacks { in_brief }
 import ./shifts { Shift, handover }
 import ./suspects { Action }
 import ./upsets { conditions_at }
@@ -16,14 +17,8 @@ fn failure_at(run: Run, assay: Assay, taken: Hour) -> Failure {
 // A failure's value, and then each cause in a few words, with the value of its replay.
 fn blamed(run: Run, assay: Assay, taken: Hour) -> List<Text> {
   failure = failure_at(run, assay, taken)
-  [lab.show(failure.point.value)] + of(run, failure).map(cause => {
-    name = match cause.suspect {
-      :action(action) => "{action.control.name} {action.actual} on {stamp(action.hour)}"
-      :upset(upset) => upset.title()
-    }
-
-    "{name}: {lab.show(cause.value)}"
-  })
+  [lab.show(failure.point.value)]
+    + of(run, failure).map(cause => "{in_brief(cause.suspect)}: {lab.show(cause.value)}")
 }
 
 test "what she left undone comes ahead of an upset, though undoing that does more" {

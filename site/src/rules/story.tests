@@ -3,16 +3,18 @@ import ./calendar { march, stamp }
 import ./controls { Control }
 import ./plant
 import ./plays { drawn, play, restless }
+import ./readbacks { explained, headlines, latest_spell, lead }
 
-fn told(run: Run) -> List<Text> {
-  story = explain(run, spells.find(run.cloudiness()).last() else panic("no spell"))[0]
+// Each line of the first story.
+fn lines(stories: [Story]) -> List<Text> {
+  story = stories[0]
   [story.headline] + story.steps.map(step => "{stamp(step.hour)} {step.words}") + [story.otherwise]
 }
 
 test "a story runs from the action, through the gauges, to the cloudy water" {
   run = play(:stripped, [], march(10, 0))
   average = (run.cloudiness()[march(8, 1)..march(9, 1)].sum() / 24.0).ceil()
-  expect told(run) == [
+  expect lines(explained(run, latest_spell(run))) == [
     "Sam raised sludge removal from 12 to 35% a day",
     "Mar 4, 22:00 Sludge age was down to 4.9 days. Young microbes don't clump well enough to sink.",
     "Mar 8, 01:00 The discharge turned cloudy.",
@@ -24,27 +26,17 @@ test "a story cites a lab result only once it has been reported" {
   // The sample of March 9 is the first that's too bulky, and it's due three days later.
   var run =
     play(:month, [(march(8, 8), :return_flow, 900), (march(8, 8), :removal, 12)], march(12, 9))
-  expect told(run)[0] == "Sam lowered the air from 60 to 45%"
-  expect not told(run).any(line => line.contains("The lab"))
+  expect explained(run, latest_spell(run))[0].headline == "Sam lowered the air from 60 to 45%"
+  expect not lines(explained(run, latest_spell(run))).any(line => line.contains("The lab"))
   run.advance_to(march(12, 10))
-  expect told(run).has(
+  expect lines(explained(run, latest_spell(run))).has(
     "Mar 9, 10:00 Filaments had spread. The lab later put this hour's bulkiness at 179.0 mL/g."
   )
 }
 
-// The explanation that begins at that hour, once its day is over.
-fn explained(take run: Run, first: Hour) -> List<Story> {
-  run.advance_to(first + 24)
-  spell =
-    spells.to_explain(run.cloudiness(), run.changes).first_where(found => found.first == first)
-  explain(run, spell else panic("no explanation began on {stamp(first)}"))
-}
-
-fn headlines(stories: [Story]) -> List<Text> { stories.map(story => story.headline) }
-
 fn eased_in_first_storm() -> List<Story> {
   moves = [(march(9, 2), Control.return_flow, 600), (march(10, 8), Control.return_flow, 275)]
-  explained(play(:first_storm, moves, 0), march(10, 12))
+  explained(play(:first_storm, moves, march(11, 12)), march(10, 12))
 }
 
 test "she isn't blamed for meeting a storm with a return flow that was enough" {
@@ -52,12 +44,8 @@ test "she isn't blamed for meeting a storm with a return flow that was enough" {
 }
 
 test "she's still blamed for meeting a failure with too little air, though she raised it later" {
-  stories = explained(play(:blower, [(march(11, 13), :air, 100)], 0), march(10, 1))
+  stories = explained(play(:blower, [(march(11, 13), :air, 100)], march(11, 1)), march(10, 1))
   expect stories[0].headline == "You left the air at 60% when a blower failed"
-}
-
-fn lead(stories: [Story]) -> (Text, Text) {
-  (stories[0].headline, stamp(stories[0].cause.suspect.hour()))
 }
 
 test "lowering the return flow in a storm is blamed, even to the usual setting" {
@@ -69,7 +57,7 @@ test "lowering the return flow in a storm is blamed, even to the usual setting" 
 
 test "lowering the air while a blower is out is blamed, even toward the usual setting" {
   (air, first, real) = each((60, march(11, 1), 39), (70, march(11, 12), 33))
-  run = play(:blower, [(march(9, 13), :air, 100), (march(10, 13), :air, air)], 0)
+  run = play(:blower, [(march(9, 13), :air, 100), (march(10, 13), :air, air)], first + 24)
   stories = explained(run, first)
   expect headlines(stories) == ["You lowered the air from 100 to {air}%", "A blower failed"]
   expect stories[0].cause.suspect.hour() == march(10, 13)
@@ -78,7 +66,7 @@ test "lowering the air while a blower is out is blamed, even toward the usual se
 }
 
 test "easing off is blamed, and not an hour's delay before it" {
-  run = play(:blower, [(march(9, 14), :air, 100), (march(11, 13), :air, 60)], 0)
+  run = play(:blower, [(march(9, 14), :air, 100), (march(11, 13), :air, 60)], march(13, 1))
   expect headlines(explained(run, march(12, 1)))
     == ["You lowered the air from 100 to 60%", "A blower failed"]
 }
@@ -94,6 +82,7 @@ test "easing off is blamed, and not the advice that she took before it" {
   run.set(:return_flow, 275)
   run.advance_to(march(24, 3))
   run.set(:air, 60)
+  run.advance_to(march(25, 1))
   stories = explained(run, march(24, 1))
   expect headlines(stories)
     == ["You lowered the return flow from 900 to 275 m³/h", "A storm arrived", "A blower failed"]
@@ -101,7 +90,11 @@ test "easing off is blamed, and not the advice that she took before it" {
 }
 
 test "easing off past the usual setting is replayed where she had it" {
-  run = play(:first_storm, [(march(9, 2), :return_flow, 600), (march(10, 8), :return_flow, 200)], 0)
+  run = play(
+    :first_storm,
+    [(march(9, 2), :return_flow, 600), (march(10, 8), :return_flow, 200)],
+    march(11, 11),
+  )
   stories = explained(run, march(10, 11))
   expect headlines(stories)
     == ["You lowered the return flow from 600 to 200 m³/h", "A storm arrived"]
@@ -117,7 +110,7 @@ test "going back to the usual settings isn't blamed once the upset is over, or i
       (march(14, 8), :return_flow, 600),
       (march(15, 8), :return_flow, 275),
     ],
-    0,
+    march(19, 4),
   )
   expect headlines(explained(run, march(18, 4))) == [
     "You left the return flow at 275 m³/h as a storm arrived",
@@ -138,7 +131,8 @@ test "easing off as one storm drains away isn't blamed for the next" {
     ],
     march(24, 2),
   )
-  expect told(run)[0] == "You left the return flow at 275 m³/h as a storm arrived"
+  expect explained(run, latest_spell(run))[0].headline
+    == "You left the return flow at 275 m³/h as a storm arrived"
 }
 
 test "a move that only just tipped the water over is named, but after a worse one elsewhere" {
@@ -152,7 +146,7 @@ test "a move that only just tipped the water over is named, but after a worse on
       (march(18, 22), :return_flow, 200),
       (march(19, 20), :return_flow, 625),
     ],
-    0,
+    march(21, 14),
   )
   stories = explained(run, march(20, 14))
   expect headlines(stories) == [
@@ -175,18 +169,18 @@ test "removing too much too soon is put down to her, and the first spell to Sam 
     == ["Sam raised sludge removal from 12 to 35% a day"]
 }
 
-fn cut_in_month(hour: Hour) -> Run {
-  play(:month, [(handover, :return_flow, 725), (handover, :removal, 12), (hour, :air, 20)], 0)
+fn cut_in_month(hour: Hour, until: Hour) -> Run {
+  play(:month, [(handover, :return_flow, 725), (handover, :removal, 12), (hour, :air, 20)], until)
 }
 
 test "her cut of the air is blamed, though Sam had cut it before" {
-  stories = explained(cut_in_month(march(9, 8)), march(9, 14))
+  stories = explained(cut_in_month(march(9, 8), march(10, 14)), march(9, 14))
   expect lead(stories) == ("You lowered the air from 45 to 20%", "Mar 9, 08:00")
   expect stories[0].otherwise.ends_with("the water stays clear.")
 }
 
 test "her cut follows Sam's if the water would have clouded without it, though less" {
-  stories = explained(cut_in_month(march(12, 8)), march(12, 15))
+  stories = explained(cut_in_month(march(12, 8), march(13, 15)), march(12, 15))
   expect headlines(stories)[..2]
     == ["Sam lowered the air from 60 to 45%", "You lowered the air from 45 to 20%"]
   expect stories[1].otherwise.ends_with("though the water still turns cloudy.")
@@ -199,11 +193,12 @@ test "the last straw leads, and the greater move before it follows" {
 }
 
 test "a control that was left too long is worded by what it was left after" {
-  expect told(play(:blower, [(march(9, 13), :air, 100)], march(15, 0)))[0]
+  raised = play(:blower, [(march(9, 13), :air, 100)], march(15, 0))
+  expect explained(raised, latest_spell(raised))[0].headline
     == "You left the air at 100% after the blower was mended"
   rested =
     play(:stripped, [(handover, :removal, 0), (march(23, 6), :return_flow, 900)], march(26, 0))
-  expect told(rested)[0]
+  expect explained(rested, latest_spell(rested))[0].headline
     == "You left sludge removal at 0% a day after the sludge reached its target age"
 }
 
@@ -219,24 +214,24 @@ test "a habit is worded by its furthest setting, and shared with Sam if he began
 }
 
 test "an hour's delay in turning the air down isn't blamed for the shortage that came after" {
-  run = play(:blower, [(march(9, 13), :air, 100), (march(13, 2), :air, 40)], 0)
+  run = play(:blower, [(march(9, 13), :air, 100), (march(13, 2), :air, 40)], march(15, 17))
   expect headlines(explained(run, march(14, 17)))
     == ["You lowered the air from 100 to 40%", "A blower failed"]
 }
 
 test "a late answer to a failed blower isn't blamed for a cut that came days after it" {
-  run = play(:blower, [(march(10, 6), :air, 100), (march(12, 17), :air, 35)], 0)
+  run = play(:blower, [(march(10, 6), :air, 100), (march(12, 17), :air, 35)], march(14, 2))
   expect headlines(explained(run, march(13, 2))) == ["You lowered the air from 100 to 35%"]
 }
 
 test "raising the return flow for a storm isn't blamed, when it held off a far worse spill" {
   moves = [(march(9, 8), Control.return_flow, 600), (march(10, 10), Control.return_flow, 375)]
-  expect headlines(explained(play(:first_storm, moves, 0), march(10, 16)))
+  expect headlines(explained(play(:first_storm, moves, march(11, 16)), march(10, 16)))
     == ["You lowered the return flow from 600 to 375 m³/h", "A storm arrived"]
 }
 
 test "a replay that clouds the water at another time isn't said to stay clear" {
-  run = play(:blower, [(march(9, 13), :air, 100), (march(9, 23), :air, 75)], 0)
+  run = play(:blower, [(march(9, 13), :air, 100), (march(9, 23), :air, 75)], march(12, 18))
   story = explained(run, march(11, 18))[1]
   expect story.headline == "A blower failed"
   expect story.cause.without[march(9, 22)].cloudiness > 30.0
@@ -277,7 +272,7 @@ test "turning the air up just after a repair isn't hidden by a raise just before
       (march(12, 23), :air, 65),
       (march(13, 3), :air, 100),
     ],
-    0,
+    march(14, 5),
   )
   expect lead(explained(run, march(13, 5)))
     == ("You raised the air from 65 to 100%", "Mar 13, 03:00")
@@ -302,6 +297,7 @@ test "her many small hauls aren't hidden behind Sam's large one" {
     run.advance_to(run.now() + 1)
   }
 
+  run.advance_to(march(18, 1))
   stories = explained(run, march(17, 1))
   expect lead(stories)
     == ("You raised sludge removal more than once, as far as 40% a day", "Mar 9, 12:00")
@@ -347,15 +343,8 @@ test "going back to the usual removal too soon is put down to her, even if she o
     (march(9, 8), :removal, 14),
     (march(9, 9), :removal, 12),
   ]
-  expect lead(explained(play(:stripped, moves, 0), march(14, 1)))
+  expect lead(explained(play(:stripped, moves, march(15, 1)), march(14, 1)))
     == ("You raised sludge removal from 5 to 14% a day", "Mar 9, 08:00")
-}
-
-// The explanation that begins at that hour, as it stands at the run's own.
-fn told_of(run: Run, first: Hour) -> List<Story> {
-  spell =
-    spells.to_explain(run.cloudiness(), run.changes).first_where(found => found.first == first)
-  explain(run, spell else panic("no explanation began on {stamp(first)}"))
 }
 
 test "a cut that's put right in steps keeps the blame from the advice, and from a storm" {
@@ -369,7 +358,7 @@ test "a cut that's put right in steps keeps the blame from the advice, and from 
     (cut + 1, :air, 20),
     (cut + 7, :air, 60),
   ]
-  stories = told_of(play(:first_storm, moves, read), first)
+  stories = explained(play(:first_storm, moves, read), first)
   expect lead(stories) == ("You lowered the air from 60 to 10%", stamp(cut))
   expect stories[0].otherwise.contains("averages {figures}")
 }
@@ -381,7 +370,7 @@ test "a cut that's put right in three steps keeps the blame" {
     (march(8, 15), :air, 25),
     (march(8, 20), :air, 60),
   ]
-  stories = told_of(play(:first_storm, moves, march(9, 8)), march(8, 17))
+  stories = explained(play(:first_storm, moves, march(9, 8)), march(8, 17))
   expect headlines(stories).first() == "You lowered the air from 60 to 10%"
   expect stories[0].otherwise.contains("averages 8 mg/L instead of 34 mg/L")
 }
@@ -390,7 +379,7 @@ test "the cut that clouded the water still leads once a storm has followed it" {
   moves: List<(Hour, Control, Int)> = [
     (march(9, 13), :air, 100), (march(13, 1), :air, 60), (march(17, 10), :air, 0),
   ]
-  stories = told_of(play(:blower, moves, march(18, 19)), march(17, 19))
+  stories = explained(play(:blower, moves, march(18, 19)), march(17, 19))
   expect headlines(stories) == ["You lowered the air from 60 to 0%", "A storm arrived"]
   expect stories[0].otherwise
     == "Replayed with the air at 60%, this spell doesn't begin until Mar 18, 04:00."
@@ -402,7 +391,7 @@ fn slowed_before_a_storm() -> List<Story> {
     (handover, :removal, 12),
     (march(12, 18), :return_flow, 100),
   ]
-  told_of(play(:month, moves, march(14, 13)), march(13, 13))
+  explained(play(:month, moves, march(14, 13)), march(13, 13))
 }
 
 test "a slowed pump that clouded the water leads, ahead of leaving it slow for the storm" {
