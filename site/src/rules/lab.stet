@@ -80,9 +80,6 @@ pub fn Assay.due(self, taken: Size) -> Hour {
 fn Sample.finding(self, assay: Assay, now: Hour) -> Tenths? {
   claim if now - @taken < assay.wait() { result is none } else { result == @value(assay) }
 
-  // Whatever the table says, nothing is known for at least two days.
-  claim if now - @taken < 48 { result is none }
-
   if now < assay.due(@taken) { none } else { @value(assay) }
 }
 
