@@ -2,7 +2,9 @@
 import ./desk
 import ./rules/calendar { Hour }
 import ./rules/causes
-import ./rules/spells
+import ./rules/controls { Change }
+import ./rules/run { Run }
+import ./rules/spells { Spell }
 import ./rules/story { Story, explain }
 
 pub live all_spells = spells.to_explain(desk.cloudiness, desk.current.changes)
@@ -16,18 +18,11 @@ pub live spell = @extent?.spell
 
 pub live story = @stories.get(@chosen_story)
 
-live onset = @extent.map(found => found.part.onset())
-live is_too_soon = @onset.map(found => causes.is_too_soon_to_tell(desk.current, found))
-live shift = desk.current.shift
-live moves = @onset.map(found => desk.current.changes.filter(change => change.hour < found.last))
-live evidence = desk.current.reported(:bulkiness)
-live suspects = @stories.map(told => told.headline)
-live spell_count = @all_spells.size
-
 // An explanation takes many replays, and once the onset is known to be over only a lab result, or
 // going to another tab's run, can change it. As a live value, it would be worked out at every hour.
 task look_into_spell {
-  restart on @onset, @is_too_soon, @shift, @moves, @evidence
+  restart on desk.current.shift, desk.current.reported(:bulkiness)
+  restart on @extent.map(found => basis(desk.current, found.part.onset()))
 
   // The spell is picked from this very run, so it can't reach past the run's last hour.
   current = desk.current
@@ -35,14 +30,19 @@ task look_into_spell {
   @stories = if picked is some(found) { explain(current, found.part) } else { [] }
 }
 
+// What a day's causes depend on, within one shift.
+fn basis(run: Run, onset: Spell) -> (Spell, Bool, List<Change>) {
+  (onset, causes.is_too_soon_to_tell(run, onset), run.changes_before(onset.last))
+}
+
 task open_leading_story {
-  restart on @suspects
+  restart on @stories.map(told => told.headline)
 
   @chosen_story = 0
 }
 
 task follow_latest_spell {
-  restart on @spell_count
+  restart on @all_spells.size
 
   @chosen_spell = none
 }

@@ -1,8 +1,10 @@
 // Which lab failure is being looked into, and which of its causes.
 import ./desk
+import ./rules/controls { Change }
 import ./rules/lab { Assay, Point }
+import ./rules/run { Run }
 import ./rules/story { LabStory, explain_failure }
-import ./rules/streaks
+import ./rules/streaks { Failure }
 import ./views/binder
 
 pub live all_failures = streaks.to_explain(desk.current)
@@ -15,14 +17,11 @@ pub live position = @chosen_failure else @all_failures.size - 1
 pub live failure = @all_failures.get(@position)
 pub live story = @stories.get(@chosen_story)
 
-live taken = @failure?.point.taken else 0
-live shift = desk.current.shift
-live moves = desk.current.changes.filter(change => change.hour < @taken)
-live samples = desk.current.sampled().filter(hour => hour <= @taken)
-
 // An explanation takes many replays, so there are no stories while their tab is closed.
 task look_into_failure {
-  restart on binder.is_on_lab_failures, @failure, @shift, @moves, @samples
+  restart on binder.is_on_lab_failures, desk.current.shift
+  restart on @failure.map(found => basis(desk.current, found))
+  restart on @failure.map(found => desk.current.sampled().filter(hour => hour <= found.point.taken))
 
   // The failure is picked from this very run, so it's one that has been reported.
   current = desk.current
@@ -33,8 +32,13 @@ task look_into_failure {
   }
 }
 
+// What a failure's causes depend on, within one shift.
+fn basis(run: Run, failure: Failure) -> (Failure, List<Change>) {
+  (failure, run.changes_before(failure.point.taken))
+}
+
 task open_leading_story {
-  restart on @failure, @shift, @moves
+  restart on desk.current.shift, @failure.map(found => basis(desk.current, found))
 
   @chosen_story = 0
 }

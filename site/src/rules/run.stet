@@ -133,6 +133,10 @@ pub fn Run.power_since_handover(self) -> F64 {
   @history[@now()].kilowatt_hours - @history[handover].kilowatt_hours
 }
 
+pub fn Run.changes_before(self, hour: Hour) -> List<Change> {
+  @changes.filter(change => change.hour < hour)
+}
+
 // The upsets that have happened, or been forecast.
 pub fn Run.known_upsets(self) -> List<Upset> {
   @upsets.filter(upset => upset.known_from() <= @now())
