@@ -399,7 +399,8 @@ fn rank(cause: Cause) -> (Bool, Int, Int, Int, Bool) {
   }
 
   fifths = (cause.share * 5.0).round().to_int_clamped(0, 5)
-  is_swing = cause.suspect is :action(move) and move.slip is :moved(from) and move.instead != from
+  is_swing =
+    cause.suspect is :action(move) and move.slip is :moved(drag) and move.instead != drag.from
   (not cause.leads(), kind, -fifths, -cause.suspect.hour(), is_swing)
 }
 

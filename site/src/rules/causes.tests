@@ -138,7 +138,8 @@ fn expect_named_if_decisive(run: Run, change: Change) {
     named = of(run, spell).map(cause => cause.suspect)
     position = named.find_where(suspect => {
       suspect is :action(action)
-        and action.slip == :moved(setting_before(run, change))
+        and action.slip is :moved(drag)
+        and drag.from == setting_before(run, change)
         and (action.control, action.hour, action.actual)
           == (change.control, change.hour, change.value)
     })

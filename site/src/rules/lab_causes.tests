@@ -230,7 +230,8 @@ test "a nudge is never blamed for a result that would have been as bad without i
     )
     is_blamed = of(run, failure).any(
       cause => cause.suspect is :action(move)
-        and move.slip == :moved(usual)
+        and move.slip is :moved(drag)
+        and drag.from == usual
         and move.hour == nudge.0
     )
     expect not (is_as_bad and is_blamed)
@@ -279,8 +280,8 @@ test "only a move of hers ends sooner in the lab, at her next that goes as far t
 
   hour = Spell { first: run.now(), last: run.now(), is_later: true }
   expected = moves_and_habits(causes.lineup(run, hour)).map(action => {
-    :moved(from) = action.slip else return action
-    size = action.actual - from
+    :moved(drag) = action.slip else return action
+    size = action.actual - drag.from
     next = strides(run, action.control).first_where(
       ((began, stride)) => began > action.hour
         and stride.sign() == size.sign()

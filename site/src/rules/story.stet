@@ -98,7 +98,7 @@ fn deed(action: Action) -> Text {
   (noun, actual) = (action.control.noun, action.control.show(action.actual))
   verb = if action.was_too_low() { "lowered" } else { "raised" }
   match action.slip {
-    :moved(from) => "{verb} {noun} from {from} to {actual}"
+    :moved(drag) => "{verb} {noun} from {drag.from} to {actual}"
     :habit => "{verb} {noun} more than once, as far as {actual}"
     :storm_came => "left {noun} at {actual} as a storm arrived"
     :blower_failed => "left {noun} at {actual} when a blower failed"

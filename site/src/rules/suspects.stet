@@ -2,17 +2,15 @@
 import ./advice { sparing_removal, storm_return }
 import ./calendar { Hour }
 import ./controls { Change, Control, Settings, are_in_order, settings_at }
+import ./drags { Drag, is_beyond }
 import ./plant { Gauges }
 import ./shifts { handover }
 import ./targets
 import ./upsets { Upset, is_blower_out }
 
-// Changes this many hours apart or less, in one direction, are one slow drag of a slider.
-const drag_hours = 6
-
 // What someone did, or the moment at which they did nothing.
 pub type Slip =
-  | moved(from: Int)
+  | moved(Drag)
   | habit
   | storm_came
   | blower_failed
@@ -25,7 +23,9 @@ pub type Slip =
 pub data Action { slip: Slip, control: Control, hour: Hour, until: Hour, actual: Int, instead: Int }
   // A move went the same way from where it began as from `instead`, so undoing it alone can't turn
   // a charge of too much into one of too little.
-  where if slip is :moved(from) { (actual < from) == (actual < instead) }
+  where if slip is :moved(drag) {
+    (drag.first, drag.to) == (hour, actual) and drag.is_down() == (actual < instead)
+  }
 
 pub fn Action.was_too_low(self) -> Bool { @actual < @instead }
 
@@ -85,9 +85,22 @@ fn restated(changes: [Change], control: Control, hour: Hour) -> List<Change> {
   (changes + [repeat]).sorted_by(change => change.hour)
 }
 
-// Each time before `end` that a control was moved away from its usual setting. A move lasts until
-// the control is brought all the way back, so it answers for any fiddling in between. In the hours
-// that are `young`, even the usual removal is too much, so any raise past sparing is a move.
+// A drag as an action, to be replayed at `instead` up to `until`.
+fn move_of(drag: Drag, control: Control, instead: Int, until: Hour) -> Action {
+  proved require drag.is_down() == (drag.to < instead)
+
+  Action { slip: :moved(drag), control, hour: drag.first, until, actual: drag.to, instead }
+}
+
+// A move's replay can end in four ways, which the next four functions give in turn:
+// - a move away from the usual setting ends when its control is brought all the way back;
+// - an easing ends when it's taken back, or sooner if its upset's remedy is no longer wanted;
+// - a move that's undone alone ends at the next change of its control, even a step back;
+// - for a lab failure, a move of hers also ends when she outdoes it.
+
+// Each time before `end` that a control was moved away from its usual setting. A move answers for
+// any fiddling before it's brought back. In the hours that are `young`, even the usual removal is
+// too much, so any raise past sparing is a move.
 pub fn moves(
   changes: [Change],
   control: Control,
@@ -101,31 +114,17 @@ pub fn moves(
 
   usual = Settings {}.get(control)
   own = changes.filter(change => change.control == control and change.hour < end)
-  var found = List<Action>(), from = usual
-  for step in drags(own, usual, troubles) {
-    is_cut = step.value < from
-    is_hasty = control == :removal and not is_cut and young.has(step.hour)
-    harmless = if is_hasty { sparing_removal } else { usual }
-    mark = if is_cut { min(from, harmless) } else { max(from, harmless) }
-    if is_beyond(step.value, mark, is_cut) {
-      instead = if is_hasty { from } else { mark }
+  var found = List<Action>()
+  for drag in drags.of(own, usual, troubles) {
+    is_hasty = control == :removal and not drag.is_down() and young.has(drag.first)
+    proper = if is_hasty { sparing_removal } else { usual }
 
-      // The way back can be a drag too, which is dated hours before it gets there.
-      drag_end =
-        own.find_where(change => change.hour >= step.hour and change.value == step.value) else never
-      until = own[drag_end..].first_where(later => not is_beyond(later.value, mark, is_cut))?.hour
-        else end
-      found.push(Action {
-        slip: :moved(from),
-        control,
-        hour: step.hour,
-        until,
-        actual: step.value,
-        instead,
-      })
+    // Only what goes past both the proper setting and the drag's own start is astray.
+    astray_past = if drag.is_down() { min(drag.from, proper) } else { max(drag.from, proper) }
+    if is_beyond(drag.to, astray_past, drag.is_down()) {
+      instead = if is_hasty { drag.from } else { astray_past }
+      found.push(move_of(drag, control, instead, drag.brought_back(own, astray_past) else end))
     }
-
-    from = step.value
   }
 
   found
@@ -140,24 +139,51 @@ pub fn easings(changes: [Change], troubles: [Upset], end: Hour) -> List<Action> 
   for upset in troubles {
     control = upset.remedy()
     own = changes.filter(change => change.control == control and change.hour < end)
-    var from = settings_at(own.filter(change => change.hour < upset.start), end).get(control)
-    for step in drags(own.filter(change => upset.is_on(change.hour)), from, troubles) {
-      (hour, actual) = (step.hour, step.value)
-      if actual < from {
-        restored =
-          own.first_where(later => later.hour > hour and later.value >= from)?.hour else end
+    start = settings_at(own.filter(change => change.hour < upset.start), end).get(control)
+    for drag in drags.of(own.filter(change => upset.is_on(change.hour)), start, troubles) {
+      if not drag.is_down() { continue }
+      taken_back = drag.brought_back(own, drag.from) else end
 
-        // The air that suits one blower would tear the flocs once there are two again.
-        limit = if control == :air { upset.end() } else { next_forecast(troubles, hour) else end }
-        until = min(restored, limit)
-        found.push(Action { slip: :moved(from), control, hour, until, actual, instead: from })
+      // The air that suits one blower would tear the flocs once there are two again.
+      no_longer_wanted = if control == :air {
+        upset.end()
+      } else {
+        next_forecast(troubles, drag.first) else end
       }
 
-      from = actual
+      found.push(move_of(drag, control, drag.from, min(taken_back, no_longer_wanted)))
     }
   }
 
   found
+}
+
+// The same move, with its control left where it was, and every later change kept.
+pub fn Action.alone(self, changes: [Change], troubles: [Upset], end: Hour) -> Action {
+  proved require @slip is :moved(_)
+
+  :moved(drag) = @slip else never
+  next_change = changes.first_where(
+    later => later.control == @control and drag.last < later.hour < end
+  )?.hour else end
+  was_pumping_hard = @control == :return_flow and drag.from > Settings {}.return_flow
+  no_longer_wanted = if was_pumping_hard { next_forecast(troubles, @hour) else end } else { end }
+  move_of(drag, @control, drag.from, min(next_change, no_longer_wanted))
+}
+
+// The same action, but if it's a move of hers, it ends at her next that goes as far the same way.
+// Otherwise a nudge would answer for whatever she did afterward.
+pub fn Action.until_outdone(self, changes: [Change], troubles: [Upset], end: Hour) -> Action {
+  proved require are_in_order(changes)
+  claim result == Action { ..self, until: result.until } and result.until <= @until
+  claim @is_her_move() or result == self
+
+  :moved(drag) = @slip else return self
+  if not @is_her_move() { return self }
+  since = changes.filter(change => change.control == @control and @hour <= change.hour < end)
+  outdone = drags.of(since, drag.from, troubles)
+    .first_where(later => later.first > @hour and later.outdoes(drag))
+  Action { ..self, until: min(@until, outdone?.first else @until) }
 }
 
 // A high return flow isn't replayed past this hour. Each storm calls for its own answer, and it's
@@ -190,43 +216,6 @@ fn Action.eases_off(self, troubles: [Upset]) -> Bool {
   @was_too_low() and troubles.any(upset => upset.remedy() == @control and upset.is_on(@hour))
 }
 
-// The same move, to be undone alone: its control stays where it was until it's next moved.
-pub fn Action.alone(self, changes: [Change], troubles: [Upset], end: Hour) -> Action {
-  proved require @slip is :moved(_) and @was_made(changes, end)
-
-  :moved(from) = @slip else never
-  since = changes.filter(change => change.control == @control and @hour <= change.hour < end)
-  drag_end = since.find_where(change => change.value == @actual) else never
-  var until = since.get(drag_end + 1)?.hour else end
-  if @control == :return_flow and from > Settings {}.return_flow {
-    until = min(until, next_forecast(troubles, @hour) else end)
-  }
-
-  Action { ..self, until, instead: from }
-}
-
-// The same action, but if it's a move of hers, it ends at her next that goes as far the same way.
-// Otherwise a nudge would answer for whatever she did afterward.
-pub fn Action.until_outdone(self, changes: [Change], troubles: [Upset], end: Hour) -> Action {
-  proved require are_in_order(changes)
-  claim result == Action { ..self, until: result.until } and result.until <= @until
-  claim @is_her_move() or result == self
-
-  :moved(start) = @slip else return self
-  if not @is_her_move() { return self }
-  size = i128(@actual) - i128(start)
-  since = changes.filter(change => change.control == @control and @hour <= change.hour < end)
-  var from = start
-  for step in drags(since, start, troubles) {
-    stride = i128(step.value) - i128(from)
-    is_as_far = if @was_too_low() { stride <= size } else { stride >= size }
-    if step.hour > @hour and is_as_far { return Action { ..self, until: min(@until, step.hour) } }
-    from = step.value
-  }
-
-  self
-}
-
 // A control's repeated moves to one side, taken as one action. Each alone may do little harm.
 pub fn habits(control_moves: [Action], end: Hour) -> List<Action> {
   claim every habit in result { habit.slip == :habit }
@@ -242,36 +231,6 @@ pub fn habits(control_moves: [Action], end: Hour) -> List<Action> {
     furthest = try (if is_low { reached.min() } else { reached.max() })
     Action { ..alike[0], slip: :habit, until: end, actual: furthest, instead }
   })
-}
-
-fn is_beyond(value: Int, mark: Int, is_downward: Bool) -> Bool {
-  if is_downward { value < mark } else { value > mark }
-}
-
-// Joins one control's changes into drags, each with its first hour and its last value. A drag of
-// the air ends when a blower fails or is mended, since what's right before that is wrong after.
-fn drags(changes: [Change], start: Int, troubles: [Upset]) -> List<Change> {
-  proved require are_in_order(changes)
-  claim every drag in result {
-    any change in changes { change.value == drag.value and change.hour >= drag.hour }
-  }
-
-  var joined = List<Change>(), value = start, direction = 0, last_hour: Hour = 0
-  for change in changes {
-    heading = if change.value > value { 1 } else if change.value < value { -1 } else { 0 }
-    is_cut_short = change.control == :air
-      and is_blower_out(troubles, last_hour) != is_blower_out(troubles, change.hour)
-    is_same_drag = heading == direction and change.hour - last_hour <= drag_hours
-    if not joined.is_empty() and is_same_drag and not is_cut_short {
-      joined[joined.size - 1].value = change.value
-    } else {
-      joined.push(change)
-    }
-
-    (value, direction, last_hour) = (change.value, heading, change.hour)
-  }
-
-  joined
 }
 
 // Turning the air up while a blower is out is right. The slip would be to leave it up afterward.

@@ -10,8 +10,9 @@ fn outline(actions: [Action]) -> List<(Int, Int, Int, Int)> {
 
 test "a slow drag is one move, and going back to the usual setting isn't one" {
   changes = air([(10, 55), (11, 45), (13, 30), (40, 60)])
+  drag = Drag { first: 10, last: 13, from: 60, to: 30 }
   expect moves(changes, :air, 99)
-    == [Action { slip: :moved(60), control: :air, hour: 10, until: 40, actual: 30, instead: 60 }]
+    == [Action { slip: :moved(drag), control: :air, hour: 10, until: 40, actual: 30, instead: 60 }]
   expect moves(changes, :removal, 99) == [] and moves(changes, :air, 10) == []
 }
 
