@@ -8,7 +8,7 @@ import ./run { Run }
 import ./shifts { handover }
 import ./solids
 import ./spells { Spell }
-import ./suspects { Action }
+import ./suspects { Action, Owner }
 import ./targets
 import ./upsets { Upset }
 
@@ -31,10 +31,12 @@ pub fn Suspect.hour(self) -> Hour {
   }
 }
 
-pub fn Suspect.is_hers(self) -> Bool { self is :action(action) and action.hour >= handover }
-
-// A habit that he began counts as his.
-pub fn Suspect.is_sams(self) -> Bool { self is :action(action) and action.hour < handover }
+pub fn Suspect.owner(self) -> Owner {
+  match self {
+    :action(action) => action.owner()
+    :upset(_) => :nobodys
+  }
+}
 
 fn Suspect.keeps_sludge_in(self) -> Bool {
   self is :action(action) and action.control != :removal and not action.was_too_low()
@@ -68,7 +70,7 @@ pub data Cause {
   without: List<Gauges>,
 }
   where (if is_decisive { suspect is :action(_) and accomplice is none })
-    and (if kept_it_cloudy or brought_it_on { suspect.is_hers() and accomplice is none })
+    and (if kept_it_cloudy or brought_it_on { suspect.owner() == :hers and accomplice is none })
 
 fn Cause.leads(self) -> Bool { @share >= leading_share or @brought_it_on }
 
@@ -227,7 +229,7 @@ fn trial(run: Run, onset: Spell, suspect: Suspect, accomplice: Suspect?) -> Caus
   is_sole_cause = accomplice is none and onset.cloudy_hours(replayed) == 0
   is_decisive =
     is_sole_cause and suspect is :action(move) and move.is_easily_masked(run.changes, run.upsets)
-  kept_it_cloudy = is_sole_cause and onset.is_later and suspect.is_hers()
+  kept_it_cloudy = is_sole_cause and onset.is_later and suspect.owner() == :hers
   brought_it_on = accomplice is none
     and not onset.is_later
     and suspect is :action(move)
@@ -416,9 +418,9 @@ fn lift_decisive(edit causes: List<Cause>) {
 
     :action(move) = lifted.suspect else never
     from = causes.find_where(cause => cause.suspect == lifted.suspect) else never
-    to = causes[..from].find_where(cause => match cause.suspect {
-      :action(action) => action.control == move.control or action.hour < handover
-      :upset(_) => true
+    to = causes[..from].find_where(cause => {
+      cause.suspect.owner() != :hers
+        or (cause.suspect is :action(action) and action.control == move.control)
     })
 
     causes.insert(to else from, causes.remove(from))
@@ -429,7 +431,7 @@ fn lift_decisive(edit causes: List<Cause>) {
 fn ahead_of_sam(causes: [Cause]) -> List<Cause> {
   claim is_permutation(result, causes) and has_sam_behind(result)
 
-  first = causes.find_where(cause => cause.suspect.is_sams()) else causes.size
+  first = causes.find_where(cause => cause.suspect.owner() == :sams) else causes.size
   causes[..first]
     + causes[first..].filter(cause => cause.kept_it_cloudy)
     + causes[first..].filter(cause => not cause.kept_it_cloudy)
@@ -452,7 +454,10 @@ fn without_repeats(take causes: List<Cause>, onset: Spell) -> List<Cause> {
 fn Cause.stands_for(self, lower: Cause, onset: Spell) -> Bool {
   (:action(named), :action(other)) = (@suspect, lower.suspect) else return false
   if named.control != other.control { return false }
-  if onset.is_later and @suspect.is_sams() and lower.suspect.is_hers() { return false }
+  if onset.is_later and @suspect.owner() == :sams and lower.suspect.owner() == :hers {
+    return false
+  }
+
   if lower.kept_it_cloudy and not @kept_it_cloudy { return false }
 
   // An earlier action can still be the greater cause, or have been decisive without undoing this.

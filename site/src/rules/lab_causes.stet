@@ -77,7 +77,12 @@ fn trial(run: Run, failure: Failure, suspect: Suspect) -> Cause? {
 
 fn rank(cause: Cause, failure: Failure) -> (Bool, Int, Bool, Int, Int) {
   suspect = cause.suspect
-  whose = if suspect.is_hers() { 0 } else if suspect.is_sams() { 1 } else { 2 }
+  whose = match suspect.owner() {
+    :hers => 0
+    :sams => 1
+    :nobodys => 2
+  }
+
   is_move = suspect is :action(action) and action.slip is :moved(_)
   (cause.value > failure.assay.limit, whose, not is_move, cause.value, -suspect.hour())
 }
@@ -85,5 +90,5 @@ fn rank(cause: Cause, failure: Failure) -> (Bool, Int, Bool, Int, Int) {
 // Whether both are one person's actions on one control.
 fn are_alike(one: Suspect, other: Suspect) -> Bool {
   (:action(first), :action(second)) = (one, other) else return false
-  first.control == second.control and one.is_hers() == other.is_hers()
+  first.control == second.control and first.owner() == second.owner()
 }

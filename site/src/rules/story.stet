@@ -7,7 +7,6 @@ import ./meters { Meter }
 import ./plant { Gauges }
 import ./run { Run }
 import ./settling
-import ./shifts { handover }
 import ./solids
 import ./spells { Spell }
 import ./streaks { Failure }
@@ -85,7 +84,7 @@ fn headline(suspect: Suspect) -> Text {
 
 // Sam never makes the same slip twice, so a habit that he began is one that she took up.
 fn doer(action: Action) -> Text {
-  if action.hour >= handover {
+  if action.owner() == :hers {
     "You"
   } else if action.slip == :habit {
     "You and Sam"

@@ -4,6 +4,7 @@ import ./controls { Control }
 import ./plant
 import ./plays { drawn, play, restless }
 import ./readbacks { explained, headlines, latest_spell, lead }
+import ./shifts { handover }
 
 // Each line of the first story.
 fn lines(stories: [Story]) -> List<Text> {

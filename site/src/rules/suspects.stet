@@ -27,6 +27,14 @@ pub data Action { slip: Slip, control: Control, hour: Hour, until: Hour, actual:
     (drag.first, drag.to) == (hour, actual) and drag.is_down() == (actual < instead)
   }
 
+// Whose doing something is. An upset is nobody's.
+pub type Owner = hers | sams | nobodys
+
+// An action belongs to whoever was on shift when it began, so a habit that Sam began is his.
+pub fn Action.owner(self) -> Owner {
+  if @hour >= handover { :hers } else { :sams }
+}
+
 pub fn Action.was_too_low(self) -> Bool { @actual < @instead }
 
 // An action isn't made up. A move's control really was set to `actual`, between its hour and `end`.
@@ -195,7 +203,7 @@ fn next_forecast(troubles: [Upset], hour: Hour) -> Hour? {
     .min()
 }
 
-pub fn Action.is_her_move(self) -> Bool { @slip is :moved(_) and @hour >= handover }
+pub fn Action.is_her_move(self) -> Bool { @slip is :moved(_) and @owner() == :hers }
 
 // Whether it's a move of hers for which an upset, or an earlier move, would tend to get the blame.
 pub fn Action.is_easily_masked(self, changes: [Change], troubles: [Upset]) -> Bool {
