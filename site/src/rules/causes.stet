@@ -1,4 +1,5 @@
 // Finds what led to a cloudy spell, by replaying the plant without each suspect in turn.
+import ./actions { Action, Owner }
 import ./calendar { Hour }
 import ./controls { Change, Control }
 import ./curves { ramp }
@@ -8,7 +9,6 @@ import ./run { Run }
 import ./shifts { handover }
 import ./solids
 import ./spells { Spell }
-import ./suspects { Action, Owner }
 import ./targets
 import ./upsets { Upset }
 
@@ -161,9 +161,9 @@ pub fn lineup(run: Run, onset: Spell, failed: Assay? = none) -> List<Suspect> {
   claim every suspect in result { suspect.can_be_named(run, onset) }
 
   troubles = troubles_before(run, onset)
-  actions = likeliest(actions_before(run, troubles, onset, failed: failed), onset)
+  found = likeliest(actions_before(run, troubles, onset, failed: failed), onset)
   troubles.map(upset => Suspect.upset(upset))
-    + fair(actions, run, onset).map(action => Suspect.action(action))
+    + fair(found, run, onset).map(action => Suspect.action(action))
 }
 
 fn troubles_before(run: Run, onset: Spell) -> List<Upset> {
@@ -283,50 +283,48 @@ fn actions_before(
   proved require onset.last <= run.now()
   claim every action in result { action.was_made(run.changes, onset.last) }
 
-  var actions = List<Action>(), young = List<Hour>()
+  var found = List<Action>(), young = List<Hour>()
   for hour in handover..onset.last {
     if onset.is_later and run.gauges_at(hour).age < targets.youngest { young.push(hour) }
   }
 
   for control in Control.all {
-    moves = suspects.moves(run.changes, control, onset.last, troubles: troubles, young: young)
+    moves = actions.moves(run.changes, control, onset.last, troubles: troubles, young: young)
       .filter(move => not move.was_called_for(troubles))
-    habits = suspects.habits(moves, onset.last)
-    actions.append(moves + habits)
+    habits = actions.habits(moves, onset.last)
+    found.append(moves + habits)
 
     // Her part in a habit that Sam began would otherwise be left out for his first move.
     if onset.is_later {
-      own = suspects.habits(moves.filter(move => move.is_her_move()), onset.last)
-      actions.append(own.filter(habit => not habits.has(habit)))
+      own = actions.habits(moves.filter(move => move.is_her_move()), onset.last)
+      found.append(own.filter(habit => not habits.has(habit)))
     }
   }
 
   // An easing that began at the usual setting, or below it, is among the moves already.
-  for easing in suspects.easings(run.changes, troubles, onset.last) {
-    if not actions.any(move => easing == Action { ..move, until: easing.until }) {
-      actions.push(easing)
+  for easing in actions.easings(run.changes, troubles, onset.last) {
+    if not found.any(move => easing == Action { ..move, until: easing.until }) {
+      found.push(easing)
     }
   }
 
   for upset in troubles {
-    invariant every action in actions { action.was_made(run.changes, onset.last) }
+    invariant every action in found { action.was_made(run.changes, onset.last) }
 
-    oversights = suspects.oversights(run.changes, upset, onset.last)
-    actions.append(
+    oversights = actions.oversights(run.changes, upset, onset.last)
+    found.append(
       oversights.filter(oversight => not was_enough(run, onset, upset, oversight, failed))
     )
   }
 
-  if suspects.overlong_rest(run.changes, run.trace(), onset.last) is some(rest) {
-    actions.push(rest)
-  }
+  if actions.overlong_rest(run.changes, run.trace(), onset.last) is some(rest) { found.push(rest) }
 
   if onset.is_later {
-    actions.append(suspects.failures_to_spare(run.changes, run.trace(), onset.last))
+    found.append(actions.failures_to_spare(run.changes, run.trace(), onset.last))
   }
 
-  if failed is none { return actions }
-  actions.map(action => action.until_outdone(run.changes, troubles, onset.last))
+  if failed is none { return found }
+  found.map(action => action.until_outdone(run.changes, troubles, onset.last))
 }
 
 // Whether the setting that met an upset would have kept the water clear, if it had been held. Clear
@@ -338,7 +336,7 @@ fn was_enough(run: Run, onset: Spell, upset: Upset, oversight: Action, failed: A
     change => change.control == oversight.control and oversight.hour < change.hour < upset.end()
   )
   if oversight.slip == :blower_mended or not was_changed { return false }
-  held = suspects.held(run.changes, oversight.control, oversight.hour, upset.end())
+  held = actions.held(run.changes, oversight.control, oversight.hour, upset.end())
   if failed is some(assay) {
     results = run.retest(assay, held, run.upsets, oversight.hour, onset.last)
     if results.any(point => point.taken == onset.last and point.value > assay.limit) {

@@ -1,4 +1,5 @@
 import random
+import ./actions { Action }
 import ./calendar { Hour, march }
 import ./controls { Change, Control, Settings, settings_at }
 import ./lab { Assay, Sample }
@@ -6,7 +7,6 @@ import ./plant
 import ./plays { bulking, drawn, neglectful, play, restless, spoiled_late }
 import ./readbacks { in_brief }
 import ./shifts { Shift, handover }
-import ./suspects { Action }
 import ./upsets { conditions_at }
 
 fn failure_at(run: Run, assay: Assay, taken: Hour) -> Failure {

@@ -1,4 +1,5 @@
 // Puts a cause into words: what happened, what followed from it, and what would have been.
+import ./actions { Action }
 import ./calendar { Hour, stamp }
 import ./causes { Cause, Suspect }
 import ./lab { Assay }
@@ -10,7 +11,6 @@ import ./settling
 import ./solids
 import ./spells { Spell }
 import ./streaks { Failure }
-import ./suspects { Action }
 import ./targets
 import ./upsets
 

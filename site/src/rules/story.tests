@@ -207,7 +207,7 @@ test "a habit is worded by its furthest setting, and shared with Sam if he began
   changes = [
     (57, 45), (80, 60), (200, 20), (220, 60), (240, 50), (260, 70), (280, 60), (290, 90),
   ].map(((hour, value)) => controls.Change { hour, control: :air, value })
-  habits = suspects.habits(suspects.moves(changes, :air, 300), 300)
+  habits = actions.habits(actions.moves(changes, :air, 300), 300)
   expect habits.map(habit => headline(:action(habit))) == [
     "You and Sam lowered the air more than once, as far as 20%",
     "You raised the air more than once, as far as 90%",

@@ -1,4 +1,4 @@
-// What might have led to a cloudy spell, and what history would have been without each.
+// What she or Sam did to a control, or left undone, and what history would have been without it.
 import ./advice { sparing_removal, storm_return }
 import ./calendar { Hour }
 import ./controls { Change, Control, Settings, are_in_order, settings_at }
