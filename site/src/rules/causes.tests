@@ -1,7 +1,7 @@
 import random
 import ./calendar { Hour, march, stamp }
-import ./controls { Change, Settings, settings_at }
-import ./plays { drawn, neglectful, play, restless }
+import ./controls { Change, Control, Settings, settings_at }
+import ./plays { drawn, neglectful, play, restless, setting_before }
 import ./readbacks { blamed }
 import ./shifts { Shift, handover }
 
@@ -116,10 +116,6 @@ test "she's never blamed for leaving a setting that would have seen the upset th
 
 // How far over the limit the discharge was, added up over all the hours.
 fn excess(readings: [Gauges]) -> F64 { readings.sum(gauges => max(gauges.cloudiness - 30.0, 0.0)) }
-
-fn setting_before(run: Run, change: Change) -> Int {
-  settings_at(run.changes, change.hour - 1).get(change.control)
-}
 
 // Checks each spell whose first day would have been clear without this change of hers.
 fn expect_named_if_decisive(run: Run, change: Change) {
@@ -301,33 +297,6 @@ test "more air or return flow is blamed only if the river was the worse for it" 
   }
 }
 
-test "however quickly the air is moved, a raise is tried just when both blowers work" (seed: u16) {
-  var dice = random.new(seed), run = Run(:blower)
-  failure = run.upsets[0]
-  run.advance_to([failure.start, failure.end()][dice.below(2)] - 9)
-  for _ in 0..6 {
-    run.set(:air, run.settings().air + 5 * (dice.below(5) - 1))
-    run.advance_to(run.now() + 1 + dice.below(5))
-  }
-
-  tried = actions_before(run, [failure], Spell { first: run.now(), last: run.now() })
-  for change in run.changes {
-    if change.value <= max(60, setting_before(run, change)) { continue }
-
-    // A move takes in this change if the air only went up from the one to the other.
-    is_tried = tried.any(move => {
-      move.slip is :moved(_)
-        and move.hour <= change.hour
-        and move.actual >= change.value
-        and run.changes.all(other => {
-          not (move.hour <= other.hour <= change.hour) or other.value > setting_before(run, other)
-        })
-    })
-
-    expect is_tried != failure.is_on(change.hour)
-  }
-}
-
 fn later_days(run: Run) -> List<Spell> {
   spells.to_explain(run.cloudiness(), run.changes)
     .filter(part => part.is_later)
@@ -413,18 +382,6 @@ test "a swing past the usual setting is named on a later day, if only undoing it
   expect of(run, Spell { first: 817, last: 840, is_later: true }).any(cause => {
     cause.suspect is :action(move) and (move.hour, move.instead) == (345, 3)
   })
-}
-
-test "removal that she raised as the sludge turned young is replayed no higher than it had been" {
-  var run = play(:month, [(march(14, 0), :removal, 3)], march(14, 0))
-  while run.gauges().age >= 5.0 { run.advance_to(run.now() + 1) }
-
-  fell = run.now()
-  run.set(:removal, 11)
-  run.advance_to(fell + 48)
-  day = Spell { first: fell + 24, last: fell + 47, is_later: true }
-  tried = fair(actions_before(run, [], day), run, day).filter(action => action.slip == :fell_young)
-  expect tried.map(action => (action.hour, action.actual, action.instead)) == [(fell, 11, 3)]
 }
 
 // A shift with one mistake in the day or two before a storm. Gives the moves without it as well.

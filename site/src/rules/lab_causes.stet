@@ -1,10 +1,10 @@
 // Finds what led to a lab failure, by testing the water of a replay without each suspect in turn.
-import ./causes { Suspect }
 import ./lab { Point, Tenths }
 import ./run { Run }
 import ./solids
 import ./spells { Spell }
 import ./streaks { Failure }
+import ./suspects { Suspect }
 
 const most_named = 3
 
@@ -41,7 +41,7 @@ pub fn of(run: Run, failure: Failure) -> List<Cause> {
   claim never panics except [solids.account_is_full]
 
   hour = Spell { first: failure.point.taken, last: failure.point.taken, is_later: true }
-  named = causes.lineup(run, hour, failed: failure.assay)
+  named = suspects.lineup(run, hour, failed: failure.assay)
     .filter(suspect => not suspect.raises_return_flow())
     .filter_map(suspect => trial(run, failure, suspect))
   foremost(named.sorted_by(cause => rank(cause, failure)))

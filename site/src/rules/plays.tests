@@ -1,7 +1,7 @@
 // Ways to play a shift, for the rules' tests.
 import random
 import ./calendar { Hour, march }
-import ./controls { Control }
+import ./controls { Change, Control, settings_at }
 import ./run { Run }
 import ./shifts { Shift, handover }
 
@@ -14,6 +14,10 @@ pub fn play(shift: Shift, moves: [(Hour, Control, Int)], until: Hour) -> Run {
 
   run.advance_to(until)
   run
+}
+
+pub fn setting_before(run: Run, change: Change) -> Int {
+  settings_at(run.changes, change.hour - 1).get(change.control)
 }
 
 // She sees the first storm through, and then spoils the sludge too late for the lab to say so.

@@ -1,9 +1,9 @@
 // Ways to read an explanation back, for the rules' tests.
 import ./calendar { Hour, stamp }
-import ./causes { Suspect }
 import ./run { Run }
 import ./spells
 import ./story { Story, explain }
+import ./suspects { Suspect }
 
 // The explanation that begins at that hour, as it stands at the run's own. It can change until its
 // day is over, so most tests play on for 24 hours.

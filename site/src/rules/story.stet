@@ -1,7 +1,7 @@
 // Puts a cause into words: what happened, what followed from it, and what would have been.
 import ./actions { Action }
 import ./calendar { Hour, stamp }
-import ./causes { Cause, Suspect }
+import ./causes { Cause }
 import ./lab { Assay }
 import ./lab_causes
 import ./meters { Meter }
@@ -11,6 +11,7 @@ import ./settling
 import ./solids
 import ./spells { Spell }
 import ./streaks { Failure }
+import ./suspects { Suspect }
 import ./targets
 import ./upsets
 
