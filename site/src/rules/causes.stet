@@ -1,11 +1,12 @@
 // Finds what led to a cloudy spell, by replaying the plant without each suspect in turn.
 import ./actions { Action }
 import ./curves { ramp }
+import ./periods { Period }
 import ./plant { Gauges }
 import ./run { Run }
 import ./shifts { handover }
 import ./solids
-import ./spells { Spell }
+import ./spells { Day }
 import ./suspects { Suspect }
 import ./upsets { Upset }
 
@@ -30,7 +31,7 @@ pub data Cause {
   // Whether it's a move of hers that accounts for most of a spell's opening hours, and without
   // which those would have been clear.
   brought_it_on: Bool,
-  // The replay's readings, at every hour up to the end of the spell's onset.
+  // The replay's readings, at every hour up to the end of its day.
   without: List<Gauges>,
 }
   where (if is_decisive { suspect is :action(_) and accomplice is none })
@@ -40,11 +41,11 @@ fn Cause.leads(self) -> Bool { @share >= leading_share or @brought_it_on }
 
 pub fn Cause.leads_only_for_its_opening(self) -> Bool { @brought_it_on and @share < leading_share }
 
-// Both of a pair can be named, and the replay runs to the end of the onset.
-pub spec fn Cause.can_be_told(self, run: Run, onset: Spell) -> Bool {
-  @suspect.can_be_named(run, onset)
-    and (@accomplice else @suspect).can_be_named(run, onset)
-    and @without.size == onset.last + 1
+// Both of a pair can be named, and the replay runs to the end of the day.
+pub spec fn Cause.can_be_told(self, run: Run, day: Day) -> Bool {
+  @suspect.can_be_named(run, day.last())
+    and (@accomplice else @suspect).can_be_named(run, day.last())
+    and @without.size == day.last() + 1
 }
 
 // Nothing from before the handover comes ahead of what kept the water cloudy.
@@ -70,117 +71,116 @@ pub fn Cause.needs_warning(self, run: Run) -> Bool {
 }
 
 // The causes of a spell's first day, or of a later one, with the one to learn from first.
-pub fn of(run: Run, spell: Spell) -> List<Cause> {
-  require spell.last <= run.now()
-  claim every cause in result { cause.can_be_told(run, spell.onset()) }
+pub fn of(run: Run, day: Day) -> List<Cause> {
+  require day.last() <= run.now()
+  claim every cause in result { cause.can_be_told(run, day) }
   claim has_sam_behind(result)
   claim never panics except [solids.account_is_full]
 
-  onset = spell.onset()
-  (troubles, accused) = (suspects.troubles_before(run, onset), suspects.lineup(run, onset))
-  var causes = accused.filter_map(suspect => judge(run, troubles, onset, suspect))
-  if causes.is_empty() { causes = guiltiest_pair(run, onset, accused) }
+  (troubles, accused) = (run.upsets_before(day.last()), suspects.lineup(run, :day(day)))
+  var causes = accused.filter_map(suspect => judge(run, troubles, day, suspect))
+  if causes.is_empty() { causes = guiltiest_pair(run, day, accused) }
   causes.sort_by(rank)
   lift_decisive(edit causes)
-  ahead_of_sam(without_repeats(causes, onset))
+  ahead_of_sam(without_repeats(causes, day))
 }
 
 // An easily masked move is first undone alone. On a later day, so is any other move of hers, once
 // its ordinary replay has left the water cloudy.
-fn judge(run: Run, troubles: [Upset], onset: Spell, suspect: Suspect) -> Cause? {
-  proved require onset.last <= run.now() and suspect.can_be_named(run, onset)
-  claim if result is some(cause) { cause.can_be_told(run, onset) }
+fn judge(run: Run, troubles: [Upset], day: Day, suspect: Suspect) -> Cause? {
+  proved require day.last() <= run.now() and suspect.can_be_named(run, day.last())
+  claim if result is some(cause) { cause.can_be_told(run, day) }
 
   if suspect is :action(move) and move.is_easily_masked(run.changes, troubles) {
-    return clear_alone(run, troubles, onset, move) else trial(run, onset, suspect, none)
+    return clear_alone(run, troubles, day, move) else trial(run, day, suspect, none)
   }
 
-  ordinary = trial(run, onset, suspect, none)
-  if not onset.is_later or (ordinary is some(cause) and cause.kept_it_cloudy) { return ordinary }
+  ordinary = trial(run, day, suspect, none)
+  if day is :first(_) or (ordinary is some(cause) and cause.kept_it_cloudy) { return ordinary }
   :action(move) = suspect else return ordinary
-  clear_alone(run, troubles, onset, move) else ordinary
+  clear_alone(run, troubles, day, move) else ordinary
 }
 
 // Tries a move of hers with nothing else undone, unless that's just what its ordinary trial does.
 // Gives none unless that keeps the day clear.
-fn clear_alone(run: Run, troubles: [Upset], onset: Spell, move: Action) -> Cause? {
-  proved require onset.last <= run.now() and Suspect.action(move).can_be_named(run, onset)
-  claim if result is some(cause) { cause.can_be_told(run, onset) }
+fn clear_alone(run: Run, troubles: [Upset], day: Day, move: Action) -> Cause? {
+  proved require day.last() <= run.now() and Suspect.action(move).can_be_named(run, day.last())
+  claim if result is some(cause) { cause.can_be_told(run, day) }
 
   if not move.is_her_move() { return none }
-  lone = suspects.sparing(move.alone(run.changes, troubles, onset.last), run)
+  lone = suspects.sparing(move.alone(run.changes, troubles, day.last()), run)
   if lone == move { return none }
-  cause = try trial(run, onset, :action(lone), none)
+  cause = try trial(run, day, :action(lone), none)
   if cause.is_decisive or cause.kept_it_cloudy { cause } else { none }
 }
 
 // A spell's first hours are barely cloudy, so almost any move seems to have made the difference.
-pub fn is_too_soon_to_tell(run: Run, spell: Spell) -> Bool {
-  spell.is_unfolding(run.now()) and not run.is_over()
+pub fn is_too_soon_to_tell(run: Run, day: Day) -> Bool {
+  day.is_unfolding(run.now()) and not run.is_over()
 }
 
 // Gives none if the water would have been about as cloudy without the accused.
-fn trial(run: Run, onset: Spell, suspect: Suspect, accomplice: Suspect?) -> Cause? {
-  proved require onset.last <= run.now()
+fn trial(run: Run, day: Day, suspect: Suspect, accomplice: Suspect?) -> Cause? {
+  proved require day.last() <= run.now()
   claim if result is some(cause) {
     cause.suspect == suspect
       and cause.accomplice == accomplice
-      and cause.without.size == onset.last + 1
+      and cause.without.size == day.last() + 1
   }
 
   claim never panics except [solids.account_is_full]
 
   var accused: List<Suspect> = [suspect]
   if accomplice is some(other) { accused.push(other) }
-  var changes = copy run.changes, troubles = copy run.upsets, from = onset.last
+  var changes = copy run.changes, troubles = copy run.upsets, from = day.last()
   for undone in accused {
     from = min(from, undone.hour())
     undone.undo(edit changes, edit troubles)
   }
 
-  without = run.replay(changes, troubles, from, onset.last)
+  without = run.replay(changes, troubles, from, day.last())
   replayed = without.map(gauges => gauges.cloudiness)
-  share = share_of(run, onset, replayed)
-  is_sole_cause = accomplice is none and onset.cloudy_hours(replayed) == 0
+  share = share_of(run, day.hours(), replayed)
+  is_sole_cause = accomplice is none and day.hours().cloudy_hours(replayed) == 0
   is_decisive =
     is_sole_cause and suspect is :action(move) and move.is_easily_masked(run.changes, run.upsets)
-  kept_it_cloudy = is_sole_cause and onset.is_later and suspect.owner() == :hers
+  kept_it_cloudy = is_sole_cause and day is :later(_) and suspect.owner() == :hers
   brought_it_on = accomplice is none
-    and not onset.is_later
+    and day is :first(hours)
     and suspect is :action(move)
     and move.is_her_move()
-    and onset.opening().cloudy_hours(replayed) == 0
-    and share_of(run, onset.opening(), replayed) >= leading_share
+    and spells.opening(hours).cloudy_hours(replayed) == 0
+    and share_of(run, spells.opening(hours), replayed) >= leading_share
   needs_no_share =
-    brought_it_on or ((is_decisive or kept_it_cloudy) and not is_too_soon_to_tell(run, onset))
+    brought_it_on or ((is_decisive or kept_it_cloudy) and not is_too_soon_to_tell(run, day))
   if share < least_share and not needs_no_share { return none }
 
   // Without more air or return flow, a replay can be clear just because its sludge has spilled.
-  is_no_better = spells.excess(replayed) >= spells.excess(run.cloudiness()[..=onset.last])
+  is_no_better = spells.excess(replayed) >= spells.excess(run.cloudiness()[..=day.last()])
   if is_no_better and accused.any(undone => undone.keeps_sludge_in()) { return none }
   Cause { suspect, accomplice, share, is_decisive, kept_it_cloudy, brought_it_on, without }
 }
 
 // How much of the way back to clear water a replay gets, over some hours.
-fn share_of(run: Run, hours: Spell, replayed: [F64]) -> F64 {
+fn share_of(run: Run, hours: Period, replayed: [F64]) -> F64 {
   proved require hours.last <= run.now() and hours.last < replayed.size
 
   ramp(hours.average(replayed), hours.average(run.cloudiness()), clear_water)
 }
 
 // If either of two things was enough to cloud the water, then undoing just one shows nothing.
-fn guiltiest_pair(run: Run, onset: Spell, accused: [Suspect]) -> List<Cause> {
-  proved require onset.last <= run.now()
-  proved require every suspect in accused { suspect.can_be_named(run, onset) }
-  claim every cause in result { cause.can_be_told(run, onset) }
+fn guiltiest_pair(run: Run, day: Day, accused: [Suspect]) -> List<Cause> {
+  proved require day.last() <= run.now()
+  proved require every suspect in accused { suspect.can_be_named(run, day.last()) }
+  claim every cause in result { cause.can_be_told(run, day) }
   claim never panics except [solids.account_is_full]
 
   var pairs = List<Cause>()
   for i, suspect in accused[..min(accused.size, most_paired)] {
-    invariant every pair in pairs { pair.accomplice is not none and pair.can_be_told(run, onset) }
+    invariant every pair in pairs { pair.accomplice is not none and pair.can_be_told(run, day) }
 
     for other in accused[..i] {
-      if trial(run, onset, suspect, other) is some(pair) { pairs.push(pair) }
+      if trial(run, day, suspect, other) is some(pair) { pairs.push(pair) }
     }
   }
 
@@ -237,24 +237,24 @@ fn ahead_of_sam(causes: [Cause]) -> List<Cause> {
     + causes[first..].filter(cause => not cause.kept_it_cloudy)
 }
 
-fn without_repeats(take causes: List<Cause>, onset: Spell) -> List<Cause> {
+fn without_repeats(take causes: List<Cause>, day: Day) -> List<Cause> {
   claim every cause in result {
     any given in causes { identical(cause, given) }
   }
 
   var kept = List<Cause>()
   for cause in take causes {
-    if not kept.any(higher => higher.stands_for(cause, onset)) { kept.push(cause) }
+    if not kept.any(higher => higher.stands_for(cause, day)) { kept.push(cause) }
   }
 
   kept
 }
 
 // Whether naming this cause leaves no need to name one that ranks lower.
-fn Cause.stands_for(self, lower: Cause, onset: Spell) -> Bool {
+fn Cause.stands_for(self, lower: Cause, day: Day) -> Bool {
   (:action(named), :action(other)) = (@suspect, lower.suspect) else return false
   if named.control != other.control { return false }
-  if onset.is_later and @suspect.owner() == :sams and lower.suspect.owner() == :hers {
+  if day is :later(_) and @suspect.owner() == :sams and lower.suspect.owner() == :hers {
     return false
   }
 

@@ -2,7 +2,7 @@ import random
 import ./calendar { Hour, march, stamp }
 import ./controls { Change, Control, Settings, settings_at }
 import ./plays { drawn, neglectful, play, restless, setting_before }
-import ./readbacks { blamed }
+import ./readbacks { blamed, days, first_days, later_days }
 import ./shifts { Shift, handover }
 
 test "a slowed pump is blamed ahead of the storm that found it out" {
@@ -56,7 +56,7 @@ test "two things that were each enough are named together" {
     260,
   )
   expect blamed(run) == ["air 2 on Mar 8, 17:00", "Storm"]
-  expect of(run, spells.find(run.cloudiness())[2]).all(cause => cause.accomplice is not none)
+  expect of(run, first_days(run)[2]).all(cause => cause.accomplice is not none)
 }
 
 test "many small hauls are blamed as one habit" {
@@ -71,9 +71,9 @@ test "many small hauls are blamed as one habit" {
 }
 
 test "an explanation doesn't change with what happens afterward" {
-  spell = spells.find(Run(:first_storm).cloudiness())[0]
+  day = first_days(Run(:first_storm))[0]
   later = play(:first_storm, [(march(8, 8), :air, 0)], march(12, 0))
-  expect of(later, spell) == of(Run(:first_storm), spell)
+  expect of(later, day) == of(Run(:first_storm), day)
 }
 
 test "however a shift is played, each spell has a cause that came before it" (seed: u8) {
@@ -85,31 +85,31 @@ test "however a shift is played, each spell has a cause that came before it" (se
     run.advance_to(run.now() + dice.below(40))
   }
 
-  for spell in spells.to_explain(run.cloudiness(), run.changes) {
-    causes = of(run, spell)
-    expect not causes.is_empty() and causes.all(cause => cause.suspect.hour() < spell.onset().last)
+  for day in days(run) {
+    causes = of(run, day)
+    expect not causes.is_empty() and causes.all(cause => cause.suspect.hour() < day.last())
   }
 }
 
 // These tests find out what would have been by playing the shift afresh, and not by its replays.
-fn is_clear(run: Run, onset: Spell) -> Bool {
-  every hour in onset.first..=onset.last { run.gauges_at(hour).cloudiness <= 30.0 }
+fn is_clear(run: Run, hours: Period) -> Bool {
+  every hour in hours.first..=hours.last { run.gauges_at(hour).cloudiness <= 30.0 }
 }
 
 test "she's never blamed for leaving a setting that would have seen the upset through" (seed: u16) {
   set_time_limit(120s)
   (shift, moves) = drawn(seed)
   run = play(shift, moves, shift.end())
-  for spell in spells.to_explain(run.cloudiness(), run.changes) {
-    for cause in of(run, spell) {
+  for day in days(run) {
+    for cause in of(run, day) {
       :action(action) = cause.suspect else continue
       if action.slip is not (:storm_came | :blower_failed) or action.hour < handover { continue }
       upset = run.upsets.first_where(found => found.start == action.hour) else panic("no upset")
       held = moves.filter(
         move => move.1 != action.control or not (upset.start < move.0 < upset.end())
       ) + [(upset.end(), action.control, settings_at(run.changes, upset.end()).get(action.control))]
-      otherwise = play(shift, held.sorted_by(move => move.0), spell.onset().last)
-      expect not is_clear(otherwise, spell.onset())
+      otherwise = play(shift, held.sorted_by(move => move.0), day.last())
+      expect not is_clear(otherwise, day.hours())
     }
   }
 }
@@ -123,15 +123,15 @@ fn expect_named_if_decisive(run: Run, change: Change) {
     .filter(other => other.hour >= handover and other != change)
     .map(other => (other.hour, other.control, other.value))
   otherwise = play(run.shift, others, run.now())
-  for spell in spells.to_explain(run.cloudiness(), run.changes) {
-    if not is_clear(otherwise, spell.onset()) or is_excused(run, change, spell.onset()) { continue }
+  for day in days(run) {
+    if not is_clear(otherwise, day.hours()) or is_excused(run, change, day) { continue }
 
     // Nor did more air or return flow cloud the water, if it held off worse.
-    last = spell.onset().last
+    last = day.last()
     is_boost = change.control != :removal and change.value > setting_before(run, change)
     if is_boost and excess(otherwise.trace()[..=last]) >= excess(run.trace()[..=last]) { continue }
 
-    named = of(run, spell).map(cause => cause.suspect)
+    named = of(run, day).map(cause => cause.suspect)
     position = named.find_where(suspect => {
       suspect is :action(action)
         and action.slip is :moved(drag)
@@ -148,14 +148,14 @@ fn expect_named_if_decisive(run: Run, change: Change) {
 
 // She's never told to have removed more of a young sludge, or to have left the pump running for a
 // storm that hadn't been forecast.
-fn is_excused(run: Run, change: Change, onset: Spell) -> Bool {
+fn is_excused(run: Run, change: Change, day: Day) -> Bool {
   before = setting_before(run, change)
   match change.control {
     :air => false
-    :removal => before > change.value and was_young(run, change.hour, onset.last)
+    :removal => before > change.value and was_young(run, change.hour, day.last())
     :return_flow => before > 275
       and run.upsets.any(
-        upset => upset.kind is :storm(_) and change.hour + 24 < upset.start < onset.last
+        upset => upset.kind is :storm(_) and change.hour + 24 < upset.start < day.last()
       )
   }
 }
@@ -208,12 +208,12 @@ test "no cause's replay removes more of a sludge that was too young" (seed: u16)
   set_time_limit(120s)
   (shift, moves) = drawn(seed)
   run = play(shift, moves, shift.end())
-  for spell in spells.to_explain(run.cloudiness(), run.changes) {
-    for cause in of(run, spell) {
+  for day in days(run) {
+    for cause in of(run, day) {
       for suspect in [cause.suspect, cause.accomplice else cause.suspect] {
         :action(action) = suspect else continue
         if action.control != :removal or action.instead <= action.actual { continue }
-        expect not was_young(run, action.hour, spell.onset().last)
+        expect not was_young(run, action.hour, day.last())
       }
     }
   }
@@ -239,13 +239,13 @@ fn settings_without(run: Run, actions: [Action], hour: Hour) -> Settings {
 
 // No replay may remove more of a young sludge than was really removed at that hour.
 fn check_replays(run: Run) {
-  for spell in spells.to_explain(run.cloudiness(), run.changes) {
-    for cause in of(run, spell) {
+  for day in days(run) {
+    for cause in of(run, day) {
       actions =
         accused(cause).filter_map(suspect => if suspect is :action(action) { action } else { none })
       troubles = run.upsets.filter(upset => not accused(cause).has(:upset(upset)))
       var twin = plant.steady, readings: List<Gauges> = [plant.steady.gauges()]
-      for hour in 0..spell.onset().last {
+      for hour in 0..day.last() {
         settings = settings_without(run, actions, hour)
         twin.run_hour(settings, upsets.conditions_at(troubles, hour))
         readings.push(twin.gauges())
@@ -287,35 +287,29 @@ test "more air or return flow is blamed only if the river was the worse for it" 
   set_time_limit(120s)
   (shift, moves) = drawn(seed)
   for run in [play(shift, moves, shift.end()), restless(seed)] {
-    for spell in spells.to_explain(run.cloudiness(), run.changes) {
-      for cause in of(run, spell) {
+    for day in days(run) {
+      for cause in of(run, day) {
         :action(action) = cause.suspect else continue
         if action.control == :removal or action.actual < action.instead { continue }
-        expect excess(cause.without) < excess(run.trace()[..=spell.onset().last])
+        expect excess(cause.without) < excess(run.trace()[..=day.last()])
       }
     }
   }
 }
 
-fn later_days(run: Run) -> List<Spell> {
-  spells.to_explain(run.cloudiness(), run.changes)
-    .filter(part => part.is_later)
-    .map(part => part.onset())
-}
-
 // `otherwise` is the shift without something that she did to this control. If that would have taken
 // a fifth off the day's trouble she's told, and if it would have cleared the day she's told first.
-fn expect_told(run: Run, otherwise: Run, day: Spell, control: Control) {
-  real = day.average(run.cloudiness())
-  gain = real - day.average(otherwise.cloudiness())
-  if not is_clear(otherwise, day) and gain < (real - 7.0) / 5.0 { return }
+fn expect_told(run: Run, otherwise: Run, day: Day, control: Control) {
+  real = day.hours().average(run.cloudiness())
+  gain = real - day.hours().average(otherwise.cloudiness())
+  if not is_clear(otherwise, day.hours()) and gain < (real - 7.0) / 5.0 { return }
 
   named = of(run, day).map(cause => cause.suspect)
   position = named.find_where(
     suspect => suspect is :action(action) and action.control == control and action.hour >= handover
   )
   expect position is some(place)
-    and not (is_clear(otherwise, day)
+    and not (is_clear(otherwise, day.hours())
       and named[..place].any(suspect => suspect is :action(action) and action.hour < handover))
 }
 
@@ -334,7 +328,7 @@ test "on a later day, Sam never hides that she left a young sludge's removal abo
     ) + [(hour, Control.removal, 5)]
     otherwise = play(shift, spared.sorted_by(move => move.0), shift.end())
     for day in later_days(run) {
-      if hour < day.last { expect_told(run, otherwise, day, :removal) }
+      if hour < day.last() { expect_told(run, otherwise, day, :removal) }
     }
   }
 }
@@ -353,8 +347,12 @@ test "Sam never hides her move away from the usual, if a later day was clear wit
     is_right = is_boost and change.control == :air and upsets.is_blower_out(run.upsets, change.hour)
     otherwise = play(shift, moves.filter(move => move.0 != change.hour), shift.end())
     for day in later_days(run) {
-      if is_right or is_excused(run, change, day) or not is_clear(otherwise, day) { continue }
-      held_off_worse = excess(otherwise.trace()[..=day.last]) >= excess(run.trace()[..=day.last])
+      if is_right or is_excused(run, change, day) or not is_clear(otherwise, day.hours()) {
+        continue
+      }
+
+      held_off_worse =
+        excess(otherwise.trace()[..=day.last()]) >= excess(run.trace()[..=day.last()])
       if not (is_boost and held_off_worse) { expect_told(run, otherwise, day, change.control) }
     }
   }
@@ -370,7 +368,7 @@ test "on a later day, Sam never hides her raise of a young sludge's removal, how
   run = play(:stripped, spared + [raise], march(18, 0))
   otherwise = play(:stripped, spared, march(18, 0))
   for day in later_days(run) {
-    if raise.0 < day.last { expect_told(run, otherwise, day, :removal) }
+    if raise.0 < day.last() { expect_told(run, otherwise, day, :removal) }
   }
 }
 
@@ -379,7 +377,7 @@ test "a swing past the usual setting is named on a later day, if only undoing it
     (178, :air, 13), (258, :return_flow, 197), (332, :removal, 3), (345, :removal, 31),
   ]
   run = play(:month, moves, 840)
-  expect of(run, Spell { first: 817, last: 840, is_later: true }).any(cause => {
+  expect of(run, :later(Period { first: 817, last: 840 })).any(cause => {
     cause.suspect is :action(move) and (move.hour, move.instead) == (345, 3)
   })
 }
@@ -406,17 +404,17 @@ test "a move that brought a spell on leads, whatever came later that day" (seed:
   set_time_limit(120s)
   (run, otherwise, hour) = slip_before_a_storm(seed)
   clear = plant.steady.gauges().cloudiness
-  for spell in spells.find(run.cloudiness()).filter(found => found.first > hour) {
-    opening = Spell { ..spell, last: min(spell.last, spell.first + 5) }
+  for day in first_days(run).filter(found => found.hours().first > hour) {
+    opening = Period { ..day.hours(), last: min(day.last(), day.hours().first + 5) }
     real = opening.average(run.cloudiness())
     gain = real - opening.average(otherwise.cloudiness())
     if not is_clear(otherwise, opening) or gain < 0.6 * (real - clear) { continue }
 
-    last = spell.onset().last
+    last = day.last()
     is_boost = settings_at(run.changes, hour).air > 60
     if is_boost and excess(otherwise.trace()[..=last]) >= excess(run.trace()[..=last]) { continue }
 
-    expect of(run, spell).first()?.suspect is some(:action(move))
+    expect of(run, day).first()?.suspect is some(:action(move))
       and move.slip is :moved(_)
       and move.hour == hour
   }

@@ -2,7 +2,6 @@
 import ./lab { Point, Tenths }
 import ./run { Run }
 import ./solids
-import ./spells { Spell }
 import ./streaks { Failure }
 import ./suspects { Suspect }
 
@@ -18,8 +17,7 @@ pub data Cause {
 
 // It's held to the rules of a cloudy cause, and is never a raise of the return flow.
 pub spec fn Cause.can_be_told(self, run: Run, failure: Failure) -> Bool {
-  taken = failure.point.taken
-  @suspect.can_be_named(run, Spell { first: taken, last: taken, is_later: true })
+  @suspect.can_be_named(run, failure.point.taken)
     and not @suspect.raises_return_flow()
     and @is_borne_out(run, failure)
 }
@@ -40,8 +38,7 @@ pub fn of(run: Run, failure: Failure) -> List<Cause> {
   claim result.size <= 3 and every cause in result { cause.can_be_told(run, failure) }
   claim never panics except [solids.account_is_full]
 
-  hour = Spell { first: failure.point.taken, last: failure.point.taken, is_later: true }
-  named = suspects.lineup(run, hour, failed: failure.assay)
+  named = suspects.lineup(run, :sample(failure.assay, failure.point.taken))
     .filter(suspect => not suspect.raises_return_flow())
     .filter_map(suspect => trial(run, failure, suspect))
   foremost(named.sorted_by(cause => rank(cause, failure)))

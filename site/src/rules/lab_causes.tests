@@ -3,6 +3,7 @@ import ./actions { Action }
 import ./calendar { Hour, march }
 import ./controls { Change, Control, Settings, settings_at }
 import ./lab { Assay, Sample }
+import ./periods { Period }
 import ./plant
 import ./plays { bulking, drawn, neglectful, play, restless, spoiled_late }
 import ./readbacks { in_brief }
@@ -95,8 +96,7 @@ fn afresh(run: Run, failure: Failure, suspect: Suspect) -> List<Point> {
 fn modeled(run: Run, failure: Failure) -> List<Cause> {
   (taken, limit) = (failure.point.taken, failure.assay.limit)
   var left = List<(List<Int>, Text, Cause)>()
-  hour = Spell { first: taken, last: taken, is_later: true }
-  for suspect in suspects.lineup(run, hour, failed: failure.assay) {
+  for suspect in suspects.lineup(run, :sample(failure.assay, taken)) {
     var (person, kind, group) = (2, 1, "upset at {suspect.hour()}")
     if suspect is :action(action) {
       if action.control == :return_flow and action.actual > action.instead { continue }
@@ -160,11 +160,7 @@ test "going back to the usual removal too soon is a cause in the lab too" {
 
 test "she isn't blamed for meeting a blower failure with air that would have passed" {
   run = play(:blower, [(march(9, 13), :air, 95), (march(10, 13), :air, 40)], march(14, 0))
-  tried = suspects.lineup(
-    run,
-    Spell { first: march(11, 10), last: march(11, 10), is_later: true },
-    failed: Assay.ammonia,
-  )
+  tried = suspects.lineup(run, :sample(:ammonia, march(11, 10)))
   expect not tried.any(suspect => suspect is :action(action) and action.slip == :blower_failed)
 }
 
@@ -278,8 +274,8 @@ test "only a move of hers ends sooner in the lab, at her next that goes as far t
     run.advance_to(run.now() + 1 + dice.below(14))
   }
 
-  hour = Spell { first: run.now(), last: run.now(), is_later: true }
-  expected = moves_and_habits(suspects.lineup(run, hour)).map(action => {
+  hour = Period { first: run.now(), last: run.now() }
+  expected = moves_and_habits(suspects.lineup(run, :day(:later(hour)))).map(action => {
     :moved(drag) = action.slip else return action
     size = action.actual - drag.from
     next = strides(run, action.control).first_where(
@@ -291,5 +287,5 @@ test "only a move of hers ends sooner in the lab, at her next that goes as far t
     Action { ..action, until: min(action.until, next?.0 else action.until) }
   })
 
-  expect moves_and_habits(suspects.lineup(run, hour, failed: Assay.ammonia)) == expected
+  expect moves_and_habits(suspects.lineup(run, :sample(:ammonia, run.now()))) == expected
 }

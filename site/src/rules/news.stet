@@ -43,7 +43,7 @@ pub fn latest(run: Run) -> List<Bulletin> {
   all.push(Bulletin(handover, :note, shifts.handover_note(run.shift)))
   cloudiness = run.cloudiness()
   for spell in spells.find(cloudiness) {
-    topic: Topic = if spell.is_flare(cloudiness) { :cloudier } else { :cloudy }
+    topic: Topic = if spells.is_flare(cloudiness, spell.first) { :cloudier } else { :cloudy }
     all.push(Bulletin(spell.first, topic, "“Why it was cloudy”, below, traces it to its cause."))
   }
 

@@ -1,16 +1,24 @@
 // Ways to read an explanation back, for the rules' tests.
 import ./calendar { Hour, stamp }
 import ./run { Run }
-import ./spells
+import ./spells { Day }
 import ./story { Story, explain }
 import ./suspects { Suspect }
+
+// The day of each explanation in the run's list.
+pub fn days(run: Run) -> List<Day> {
+  spells.to_explain(run.cloudiness(), run.changes).map(entry => entry.day())
+}
+
+pub fn first_days(run: Run) -> List<Day> { days(run).filter(day => day is :first(_)) }
+
+pub fn later_days(run: Run) -> List<Day> { days(run).filter(day => day is :later(_)) }
 
 // The explanation that begins at that hour, as it stands at the run's own. It can change until its
 // day is over, so most tests play on for 24 hours.
 pub fn explained(run: Run, first: Hour) -> List<Story> {
-  spell =
-    spells.to_explain(run.cloudiness(), run.changes).first_where(found => found.first == first)
-  explain(run, spell else panic("no explanation began on {stamp(first)}"))
+  day = days(run).first_where(found => found.hours().first == first)
+  explain(run, day else panic("no explanation began on {stamp(first)}"))
 }
 
 // The hour at which the run's latest spell began.

@@ -137,6 +137,10 @@ pub fn Run.changes_before(self, hour: Hour) -> List<Change> {
   @changes.filter(change => change.hour < hour)
 }
 
+pub fn Run.upsets_before(self, hour: Hour) -> List<Upset> {
+  @upsets.filter(upset => upset.start < hour)
+}
+
 // The upsets that have happened, or been forecast.
 pub fn Run.known_upsets(self) -> List<Upset> {
   @upsets.filter(upset => upset.known_from() <= @now())

@@ -1,6 +1,7 @@
 // Spells of cloudy discharge, each of which gets an explanation of its own.
 import ./calendar { Hour }
 import ./controls { Change }
+import ./periods { Period, highest }
 import ./shifts { handover }
 import ./targets { cloudy_above }
 
@@ -9,7 +10,7 @@ const longest_lull = 18
 
 // A spell is explained by its first day. After that, a jump of this many mg/L over the past day's
 // worst is new trouble.
-const onset_hours = 24
+const day_hours = 24
 const flare = 15.0
 
 // These first hours show what brought a spell on, whatever came later that day.
@@ -22,55 +23,50 @@ const hours_to_next = 72
 const telling_lull = 6
 
 // `first` and `last` are both cloudy hours.
-pub data Spell {
-  key first: Size,
-  last: Size,
-  // Whether this is just the rest of a spell, from an hour at which that's explained again.
-  is_later: Bool = false,
-} where first <= last
+pub data Spell { first: Size, last: Size } where first <= last
 
-// The day that an explanation covers.
-pub fn Spell.onset(self) -> Spell {
-  claim result == Spell { ..self, last: min(@last, @first + 23) }
+pub fn Spell.hours(self) -> Period { Period { first: @first, last: @last } }
 
-  Spell { ..self, last: min(@last, @first + onset_hours - 1) }
+// Whether a spell that began at that hour did so in water that was cloudy already.
+pub fn is_flare(cloudiness: [F64], first: Size) -> Bool {
+  require first < cloudiness.size
+
+  first > 0 and cloudiness[first - 1] > cloudy_above
 }
 
-pub fn Spell.opening(self) -> Spell {
-  claim result == Spell { ..self, last: min(@last, @first + 5) }
+// An entry in the list of explanations: a spell, and the hour from which it's explained.
+pub data Entry { spell: Spell, key first: Size } where spell.first <= first <= spell.last
 
-  Spell { ..self, last: min(@last, @first + opening_hours - 1) }
+// The hours that an entry's explanation covers: a spell's first day, or a later one. A day is cut
+// short if its spell ends sooner.
+pub type Day = first(Period) | later(Period)
+
+pub fn Entry.day(self) -> Day {
+  claim result.hours() == Period { first: @first, last: min(@spell.last, @first + 23) }
+  claim (result is :first(_)) == (@first == @spell.first)
+
+  hours = Period { first: @first, last: min(@spell.last, @first + day_hours - 1) }
+  if @first == @spell.first { :first(hours) } else { :later(hours) }
 }
 
-// Whether the water is cloudy now, with some of the spell's first day still to come.
-pub fn Spell.is_unfolding(self, now: Hour) -> Bool {
-  @last == now and now < @first + onset_hours - 1
+pub fn Day.hours(self) -> Period {
+  match self {
+    :first(hours) | :later(hours) => hours
+  }
 }
 
-// Here and below, `cloudiness` has a reading for every hour.
-pub fn Spell.cloudy_hours(self, cloudiness: [F64]) -> Int {
-  require @last < cloudiness.size
+pub fn Day.last(self) -> Size { @hours().last }
 
-  cloudiness[@first..=@last].count(reading => reading > cloudy_above)
+// Whether the water is cloudy now, with some of the day still to come.
+pub fn Day.is_unfolding(self, now: Hour) -> Bool {
+  @last() == now and now < @hours().first + day_hours - 1
 }
 
-// Whether it began in water that was cloudy already.
-pub fn Spell.is_flare(self, cloudiness: [F64]) -> Bool {
-  require @last < cloudiness.size
+// The opening hours of a spell's first day.
+pub fn opening(day: Period) -> Period {
+  claim result == Period { ..day, last: min(day.last, day.first + 5) }
 
-  @first > 0 and cloudiness[@first - 1] > cloudy_above
-}
-
-pub fn Spell.peak(self, cloudiness: [F64]) -> F64 {
-  require @last < cloudiness.size
-
-  highest(cloudiness[@first..=@last])
-}
-
-pub fn Spell.average(self, cloudiness: [F64]) -> F64 {
-  require @last < cloudiness.size
-
-  cloudiness[@first..=@last].sum() / F64(@last - @first + 1)
+  Period { ..day, last: min(day.last, day.first + opening_hours - 1) }
 }
 
 // How far over the limit the water was, added up over all the hours.
@@ -114,12 +110,14 @@ spec fn clouds_afresh(cloudiness: [F64], hour: Int) -> Bool {
     and every earlier in hour - 6..hour { cloudiness[earlier] <= 30.0 }
 }
 
-// Each spell, followed by the rest of it from each hour at which it's explained again.
-pub fn to_explain(cloudiness: [F64], changes: [Change]) -> List<Spell> {
+// An entry for the start of each spell, and for each hour at which that's explained again.
+pub fn to_explain(cloudiness: [F64], changes: [Change]) -> List<Entry> {
   // No cloudy hour is three days past the start of an explanation of its spell.
   claim every hour, reading in cloudiness {
     if reading > 30.0 {
-      any part in result { part.first <= hour <= part.last and hour < part.first + 72 }
+      any entry in result {
+        entry.first <= hour <= entry.spell.last and hour < entry.first + 72
+      }
     }
   }
 
@@ -127,50 +125,48 @@ pub fn to_explain(cloudiness: [F64], changes: [Change]) -> List<Spell> {
   // hers, and so can name it.
   claim every hour in 0..cloudiness.size, change in changes {
     if handover <= change.hour < hour and clouds_afresh(cloudiness, hour) {
-      any part in result { change.hour < part.first <= hour <= part.last }
+      any entry in result { change.hour < entry.first <= hour <= entry.spell.last }
     }
   }
 
-  claim every part in result {
-    any spell in find(cloudiness) { part.last == spell.last }
-  }
+  claim every entry in result { find(cloudiness).has(entry.spell) }
 
   claim never panics
 
   found = find(cloudiness)
-  parts = found.flat_map(spell => spell.parts(cloudiness, changes))
+  entries = found.flat_map(spell => spell.entries(cloudiness, changes))
   prove every spell in found, hour in spell.first..=spell.last, change in changes {
     if handover <= change.hour < hour and clouds_afresh(cloudiness, hour) {
-      any part in parts { change.hour < part.first <= hour <= part.last }
+      any entry in entries { change.hour < entry.first <= hour <= entry.spell.last }
     }
   }
 
-  parts
+  entries
 }
 
-fn Spell.parts(self, cloudiness: [F64], changes: [Change]) -> List<Spell> {
+fn Spell.entries(self, cloudiness: [F64], changes: [Change]) -> List<Entry> {
   require @last < cloudiness.size
-  claim every part in result { part.last == @last }
+  claim every entry in result { entry.spell == self }
   claim every hour in @first..=@last {
     if cloudiness[hour] > 30.0 {
-      any part in result { part.first <= hour < part.first + 72 }
+      any entry in result { entry.first <= hour < entry.first + 72 }
     }
   }
 
   claim every hour in @first..=@last, change in changes {
     if handover <= change.hour < hour and clouds_afresh(cloudiness, hour) {
-      any part in result { change.hour < part.first <= hour }
+      any entry in result { change.hour < entry.first <= hour }
     }
   }
 
-  var found: List<Spell> = [self], began = @first
+  var found: List<Entry> = [Entry { spell: self, first: @first }], began = @first
   for hour in @first..=@last {
-    invariant began <= hour and any part in found { part.first == began }
+    invariant began <= hour and any entry in found { entry.first == began }
 
     may_be_her_doing = follows_lull(cloudiness, hour)
       and changes.any(change => max(began, handover) <= change.hour < hour)
     if cloudiness[hour] > cloudy_above and (hour - began >= hours_to_next or may_be_her_doing) {
-      found.push(Spell { first: hour, last: @last, is_later: true })
+      found.push(Entry { spell: self, first: hour })
       began = hour
     }
   }
@@ -185,35 +181,28 @@ fn follows_lull(cloudiness: [F64], hour: Hour) -> Bool {
     and cloudiness[hour - telling_lull..hour].all(reading => reading <= cloudy_above)
 }
 
-// The length and the peak are the whole spell's, whichever part of it is explained.
-pub data Extent { spell: Spell, part: Spell, cloudy_hours: Int, peak: F64 }
+// The length and the peak are the whole spell's, whichever day of it is explained.
+pub data Extent { entry: Entry, cloudy_hours: Int, peak: F64 }
 
 // The explanation that begins at that hour, or else the latest.
 pub fn pick(cloudiness: [F64], changes: [Change], first: Hour?) -> Extent? {
-  claim if result is some(picked) { picked.part.last == picked.spell.last < cloudiness.size }
+  claim if result is some(picked) { picked.entry.spell.last < cloudiness.size }
   claim never panics
 
   all = to_explain(cloudiness, changes)
-  part = try (all.first_where(other => other.first == first) else all.last())
-  spell = find(cloudiness).first_where(whole => whole.last == part.last) else never
-  Extent { spell, part, cloudy_hours: spell.cloudy_hours(cloudiness), peak: spell.peak(cloudiness) }
+  entry = try (all.first_where(other => other.first == first) else all.last())
+  hours = entry.spell.hours()
+  Extent { entry, cloudy_hours: hours.cloudy_hours(cloudiness), peak: hours.peak(cloudiness) }
 }
 
 fn Spell.runs_on_to(self, hour: Hour, cloudiness: [F64]) -> Bool {
   require hour < cloudiness.size
 
   if hour - @last - 1 > longest_lull { return false }
-  if hour - @first < onset_hours { return true }
+  if hour - @first < day_hours { return true }
 
   // A flare takes a few hours to build, so those are left out of what it has to beat.
-  cloudiness[hour] < highest(cloudiness[hour - onset_hours..hour - 3]) + flare
-}
-
-fn highest(readings: [F64]) -> F64 {
-  var most = 0.0
-  for reading in readings { most = max(most, reading) }
-
-  most
+  cloudiness[hour] < highest(cloudiness[hour - day_hours..hour - 3]) + flare
 }
 
 test "clear water, even at the limit, has no spells" {
@@ -223,38 +212,43 @@ test "clear water, even at the limit, has no spells" {
 test "a short lull doesn't end a spell, but a long one does" {
   readings = List.filled(2, 40.0) + List.filled(18, 8.0) + [55.0] + List.filled(19, 8.0) + [31.0]
   expect find(readings) == [Spell { first: 0, last: 20 }, Spell { first: 40, last: 40 }]
-  expect find(readings)[0].cloudy_hours(readings) == 3 and find(readings)[0].peak(readings) == 55.0
+  hours = find(readings)[0].hours()
+  expect hours.cloudy_hours(readings) == 3 and hours.peak(readings) == 55.0
 }
 
 test "a flare in the middle of a long spell starts another" {
   readings = List.filled(60, 35.0) + [42.0, 49.0, 56.0, 90.0, 35.0]
   expect find(readings) == [Spell { first: 0, last: 61 }, Spell { first: 62, last: 64 }]
-  expect Spell { first: 60, last: 62 }.average(readings) == 49.0
-  expect find(readings).map(spell => spell.onset().last) == [23, 64]
+  expect Period { first: 60, last: 62 }.average(readings) == 49.0
+  expect to_explain(readings, []).map(entry => entry.day().last()) == [23, 64]
 }
 
 test "the latest spell is picked, unless another began at the hour that's asked for" {
   readings = [40.0, 8.0, 55.0] + List.filled(19, 8.0) + [31.0]
   (early, late) = (Spell { first: 0, last: 2 }, Spell { first: 22, last: 22 })
-  latest = Extent { spell: late, part: late, cloudy_hours: 1, peak: 31.0 }
+  latest = Extent { entry: Entry { spell: late, first: 22 }, cloudy_hours: 1, peak: 31.0 }
   expect pick(readings, [], none) == latest
     and pick(readings, [], 2) == latest
     and pick([8.0], [], 0) is none
-  expect pick(readings, [], 0) == Extent { spell: early, part: early, cloudy_hours: 2, peak: 55.0 }
+  expect pick(readings, [], 0)
+    == Extent { entry: Entry { spell: early, first: 0 }, cloudy_hours: 2, peak: 55.0 }
 }
 
 test "a later explanation waits out a lull, and the next is counted from it" {
   readings = [44.0] + List.filled(69, 35.0) + List.filled(10, 30.0) + List.filled(73, 35.0)
-  expect to_explain(readings, []).map(part => (part.first, part.onset().last, part.is_later))
-    == [(0, 23, false), (80, 103, true), (152, 152, true)]
+  expect to_explain(readings, []).map(entry => entry.day()) == [
+    :first(Period { first: 0, last: 23 }),
+    :later(Period { first: 80, last: 103 }),
+    :later(Period { first: 152, last: 152 }),
+  ]
   expect to_explain(readings[..152], []).size == 2
 
-  (spell, part) = (Spell { first: 0, last: 152 }, Spell { first: 80, last: 152, is_later: true })
-  expect pick(readings, [], 80) == Extent { spell, part, cloudy_hours: 143, peak: 44.0 }
+  entry = Entry { spell: Spell { first: 0, last: 152 }, first: 80 }
+  expect pick(readings, [], 80) == Extent { entry, cloudy_hours: 143, peak: 44.0 }
 }
 
 test "a flare is a new spell, so the three days start again" {
   readings = List.filled(60, 35.0) + List.filled(73, 55.0)
-  expect to_explain(readings, []).map(part => (part.first, part.is_later))
+  expect to_explain(readings, []).map(entry => (entry.first, entry.day() is :later(_)))
     == [(0, false), (60, false), (132, true)]
 }

@@ -3,7 +3,7 @@
 fn beginnings(readings: [F64], moved: [Int], start: Int = 0) -> List<Int> {
   changes = moved.map(hours => Change { hour: handover + hours, control: :air, value: 20 })
   to_explain(List.filled(handover + start, 8.0) + readings, changes)
-    .map(part => part.first - handover)
+    .map(entry => entry.first - handover)
 }
 
 fn with_lull(hours: Size) -> List<F64> { [35.0, 35.0] + List.filled(hours, 30.0) + [35.0] }

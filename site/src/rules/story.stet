@@ -9,7 +9,7 @@ import ./plant { Gauges }
 import ./run { Run }
 import ./settling
 import ./solids
-import ./spells { Spell }
+import ./spells { Day }
 import ./streaks { Failure }
 import ./suspects { Suspect }
 import ./targets
@@ -20,9 +20,9 @@ pub data Step { hour: Hour, words: Text }
 // The steps lead from the cause to the cloudy water.
 pub data Story { cause: Cause, headline: Text, steps: List<Step>, otherwise: Text }
 
-pub fn explain(run: Run, spell: Spell) -> List<Story> {
-  require spell.last <= run.now()
-  claim every story in result { story.cause.can_be_told(run, spell.onset()) }
+pub fn explain(run: Run, day: Day) -> List<Story> {
+  require day.last() <= run.now()
+  claim every story in result { story.cause.can_be_told(run, day) }
   claim never panics except [solids.account_is_full]
 
   // Every lab figure that it prints has been reported. Nor does it wind a copy of the run forward.
@@ -33,12 +33,11 @@ pub fn explain(run: Run, spell: Spell) -> List<Story> {
   claim never uses Run.advance_to
   claim never uses Run.wait_for_lab
 
-  onset = spell.onset()
-  causes.of(run, spell).map(cause => Story {
+  causes.of(run, day).map(cause => Story {
     cause,
     headline: headline(cause.suspect),
-    steps: steps(run, onset, cause),
-    otherwise: otherwise(run, onset, cause),
+    steps: steps(run, day, cause),
+    otherwise: otherwise(run, day, cause),
   })
 }
 
@@ -141,14 +140,14 @@ fn Sign.words(self, gauges: Gauges) -> Text {
 
 // A sign is put down to the cause from the first hour when it showed in life but not in the replay.
 // A spill is said to begin, so that has to be an hour when it did.
-fn Sign.first_hour(self, run: Run, onset: Spell, cause: Cause) -> Hour? {
-  proved require onset.last <= run.now() and onset.last < cause.without.size
-  claim if result is some(hour) { hour <= onset.last }
+fn Sign.first_hour(self, run: Run, day: Day, cause: Cause) -> Hour? {
+  proved require day.last() <= run.now() and day.last() < cause.without.size
+  claim if result is some(hour) { hour <= day.last() }
   claim if self == :spilling and result is some(hour) and hour > 0 {
     run.gauges_at(hour).layer > 3.0 and not (run.gauges_at(hour - 1).layer > 3.0)
   }
 
-  for hour in cause.suspect.hour()..=onset.last {
+  for hour in cause.suspect.hour()..=day.last() {
     if self == :spilling and hour > 0 and @shows_in(run.gauges_at(hour - 1)) { continue }
     if @shows_in(run.gauges_at(hour)) and not @shows_in(cause.without[hour]) { return hour }
   }
@@ -156,35 +155,34 @@ fn Sign.first_hour(self, run: Run, onset: Spell, cause: Cause) -> Hour? {
   none
 }
 
-fn steps(run: Run, onset: Spell, cause: Cause) -> List<Step> {
-  proved require onset.last <= run.now() and onset.last < cause.without.size
+fn steps(run: Run, day: Day, cause: Cause) -> List<Step> {
+  proved require day.last() <= run.now() and day.last() < cause.without.size
 
   var found = List<Step>()
-  spill = Sign.spilling.first_hour(run, onset, cause)
+  spill = Sign.spilling.first_hour(run, day, cause)
   for sign in Sign.all {
-    hour = sign.first_hour(run, onset, cause) else continue
+    hour = sign.first_hour(run, day, cause) else continue
     if sign == :layer_high and hour > (spill else hour) { continue }
     found.push(Step { hour, words: sign.words(run.gauges_at(hour)) })
   }
 
-  if lab_evidence(run, onset, cause.suspect) is some(step) { found.push(step) }
-  if cause.suspect.hour() < onset.first {
-    turn = if onset.is_later {
-      "was still cloudy"
-    } else if onset.is_flare(run.cloudiness()) {
-      "grew cloudier still"
-    } else {
-      "turned cloudy"
+  if lab_evidence(run, day, cause.suspect) is some(step) { found.push(step) }
+  first = day.hours().first
+  if cause.suspect.hour() < first {
+    turn = match day {
+      :first(_) if spells.is_flare(run.cloudiness(), first) => "grew cloudier still"
+      :first(_) => "turned cloudy"
+      :later(_) => "was still cloudy"
     }
 
-    found.push(Step { hour: onset.first, words: "The discharge {turn}." })
+    found.push(Step { hour: first, words: "The discharge {turn}." })
   }
 
   found.sorted_by(step => step.hour)
 }
 
 // Filaments can only be seen in the lab, so a story cites them only once a result is back.
-fn lab_evidence(run: Run, onset: Spell, suspect: Suspect) -> Step? {
+fn lab_evidence(run: Run, day: Day, suspect: Suspect) -> Step? {
   claim if result is some(step) {
     run.sampled().has(step.hour) and step.hour + 72 <= run.clock()
   }
@@ -196,7 +194,7 @@ fn lab_evidence(run: Run, onset: Spell, suspect: Suspect) -> Step? {
 
   if not is_about_air { return none }
   point = try run.reported(:bulkiness).first_where(
-    result => suspect.hour() < result.taken <= onset.last and result.value > Assay.bulkiness.limit
+    result => suspect.hour() < result.taken <= day.last() and result.value > Assay.bulkiness.limit
   )
   Step {
     hour: point.taken,
@@ -211,38 +209,37 @@ fn absence(suspect: Suspect) -> Text {
   }
 }
 
-fn otherwise(run: Run, onset: Spell, cause: Cause) -> Text {
-  proved require onset.last <= run.now() and onset.last < cause.without.size
+fn otherwise(run: Run, day: Day, cause: Cause) -> Text {
+  proved require day.last() <= run.now() and day.last() < cause.without.size
 
   premise = match cause.accomplice {
     none => absence(cause.suspect)
     some(other) => "both {absence(cause.suspect)} and {absence(other)}"
   }
 
-  cloudiness = cause.without.map(gauges => gauges.cloudiness)
-
-  // The day's averages would make light of a move that only had the start of the day to itself.
-  delay = cloudiness[onset.first..=onset.last].find_where(reading => reading > targets.cloudy_above)
-  if cause.leads_only_for_its_opening() and delay is some(hours) {
-    return "Replayed {premise}, this spell doesn't begin until {stamp(onset.first + hours)}."
+  (hours, cloudiness) = (day.hours(), cause.without.map(gauges => gauges.cloudiness))
+  (title, setback) = match day {
+    :first(_) => ("the spell's first day", "still turns cloudy")
+    :later(_) => ("that day", "is still cloudy")
   }
 
-  replayed = Meter.cloudiness.show(onset.average(cloudiness))
-  real = Meter.cloudiness.show(onset.average(run.cloudiness()))
-  ending = if onset.cloudy_hours(cloudiness) > 0 {
-    if onset.is_later {
-      "though the water is still cloudy"
-    } else {
-      "though the water still turns cloudy"
-    }
-  } else if first_newly_cloudy(run, cloudiness[..onset.first]) is some(hour) {
+  // The day's averages would make light of a move that only had the start of the day to itself.
+  delay = cloudiness[hours.first..=hours.last].find_where(reading => reading > targets.cloudy_above)
+  if cause.leads_only_for_its_opening() and delay is some(wait) {
+    return "Replayed {premise}, this spell doesn't begin until {stamp(hours.first + wait)}."
+  }
+
+  replayed = Meter.cloudiness.show(hours.average(cloudiness))
+  real = Meter.cloudiness.show(hours.average(run.cloudiness()))
+  ending = if hours.cloudy_hours(cloudiness) > 0 {
+    "though the water {setback}"
+  } else if first_newly_cloudy(run, cloudiness[..hours.first]) is some(hour) {
     "though it's cloudy on {stamp(hour)}, when the real water was clear"
   } else {
     "and the water stays clear"
   }
 
-  day = if onset.is_later { "that day" } else { "the spell's first day" }
-  "Replayed {premise}, {day} averages {replayed} instead of {real}, {ending}."
+  "Replayed {premise}, {title} averages {replayed} instead of {real}, {ending}."
 }
 
 fn first_newly_cloudy(run: Run, replayed: [F64]) -> Hour? {

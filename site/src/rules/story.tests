@@ -1,9 +1,10 @@
 import ./advice
 import ./calendar { march, stamp }
 import ./controls { Control }
+import ./periods { Period }
 import ./plant
 import ./plays { drawn, play, restless }
-import ./readbacks { explained, headlines, latest_spell, lead }
+import ./readbacks { days, explained, first_days, headlines, latest_spell, lead }
 import ./shifts { handover }
 
 // Each line of the first story.
@@ -189,7 +190,7 @@ test "her cut follows Sam's if the water would have clouded without it, though l
 
 test "the last straw leads, and the greater move before it follows" {
   run = play(:first_storm, [(handover, :air, 90), (march(9, 8), :air, 95)], march(10, 2))
-  expect headlines(explain(run, spells.find(run.cloudiness())[1]))
+  expect headlines(explain(run, first_days(run)[1]))
     == ["You raised the air from 90 to 95%", "You raised the air from 60 to 90%"]
 }
 
@@ -244,10 +245,11 @@ test "the water is said to stay clear just when the replay ends the spell and st
 ) {
   set_time_limit(120s)
   run = restless(seed)
-  for spell in spells.to_explain(run.cloudiness(), run.changes) {
-    for story in explain(run, spell) {
+  for day in days(run) {
+    for story in explain(run, day) {
       is_clear = every hour, gauges in story.cause.without {
-        gauges.cloudiness <= 30.0 or (hour < spell.first and run.gauges_at(hour).cloudiness > 30.0)
+        gauges.cloudiness <= 30.0
+          or (hour < day.hours().first and run.gauges_at(hour).cloudiness > 30.0)
       }
 
       expect story.otherwise.ends_with("the water stays clear.") == is_clear
@@ -258,7 +260,7 @@ test "the water is said to stay clear just when the replay ends the spell and st
 test "going back to a young sludge, she isn't shown more removal than it had" {
   run = play(:month, [(march(15, 8), :removal, 40)], march(19, 0))
   expect run.gauges_at(march(15, 8)).age < 5.0
-  stories = explain(run, spells.find(run.cloudiness())[3])
+  stories = explain(run, first_days(run)[3])
   story = stories.first_where(found => found.headline.starts_with("You raised")) else panic("none")
   expect story.headline == "You raised sludge removal from 6 to 40% a day"
   expect story.otherwise.starts_with("Replayed with sludge removal at 6% a day,")
@@ -282,11 +284,11 @@ test "turning the air up just after a repair isn't hidden by a raise just before
 test "only a spell's own first day is called that, or said to turn or grow cloudy" (seed: u16) {
   set_time_limit(120s)
   run = restless(seed)
-  for spell in spells.to_explain(run.cloudiness(), run.changes) {
-    for story in explain(run, spell) {
+  for day in days(run) {
+    for story in explain(run, day) {
       words = (story.steps.map(step => step.words) + [story.otherwise]).join(" ")
       is_a_start = ["first day", "turned", "turns", "grew"].any(word => words.contains(word))
-      expect is_a_start != spell.is_later
+      expect is_a_start == (day is :first(_))
     }
   }
 }
@@ -319,7 +321,8 @@ test "leaving removal up is dated from when the sludge fell below target, on lat
   expect stories[0].otherwise.starts_with("Replayed with sludge removal at 5% a day, that day")
 
   // The very same hours, if they were a spell's first.
-  expect not headlines(explain(run, Spell { first: march(35, 13), last: march(36, 8) })).has(left)
+  expect not headlines(explain(run, :first(Period { first: march(35, 13), last: march(36, 8) })))
+    .has(left)
 }
 
 test "going back to the usual removal too soon is put down to her, on later days only" {
@@ -335,7 +338,8 @@ test "going back to the usual removal too soon is put down to her, on later days
     == ["Sam raised sludge removal from 12 to 35% a day"]
 
   // The very same hours, if they were a spell's first.
-  expect not headlines(explain(run, Spell { first: march(14, 1), last: march(15, 0) })).has(hers)
+  expect not headlines(explain(run, :first(Period { first: march(14, 1), last: march(15, 0) })))
+    .has(hers)
 }
 
 test "going back to the usual removal too soon is put down to her, even if she overshoots it" {
@@ -409,11 +413,12 @@ test "a replay's hour takes the place of its averages just when its first six ho
   (shift, moves) = drawn(seed)
   run = play(shift, moves, shift.end())
   clear = plant.steady.gauges().cloudiness
-  for spell in spells.to_explain(run.cloudiness(), run.changes) {
-    for story in explain(run, spell) {
+  for day in days(run) {
+    first = day.hours().first
+    for story in explain(run, day) {
       (real, replayed) = (run.cloudiness(), story.cause.without.map(gauges => gauges.cloudiness))
-      [opening, day] = [5, 23].map(hours => {
-        part = Spell { ..spell, last: min(spell.last, spell.first + hours) }
+      [opening, whole] = [5, 23].map(hours => {
+        part = Period { first, last: min(day.last(), first + hours) }
         (part.average(real) - part.average(replayed)) / (part.average(real) - clear)
       }) else panic("there are two")
 
@@ -421,12 +426,12 @@ test "a replay's hour takes the place of its averages just when its first six ho
         story.cause.suspect is :action(move) and move.slip is :moved(_) and move.hour >= handover
       is_due = is_her_move
         and story.cause.accomplice is none
-        and not spell.is_later
+        and day is :first(_)
         and opening >= 0.6
-        and day < 0.6
-      match replayed[spell.first..].find_where(reading => reading > 30.0) {
+        and whole < 0.6
+      match replayed[first..].find_where(reading => reading > 30.0) {
         some(delay) if is_due and delay >= 6 => expect story.otherwise.ends_with(
-          ", this spell doesn't begin until {stamp(spell.first + delay)}."
+          ", this spell doesn't begin until {stamp(first + delay)}."
         )
         else => expect story.otherwise.contains(" averages ")
       }
@@ -449,7 +454,7 @@ test "a storm's story doesn't say that a layer which was spilling already began 
 
 test "a later day's story doesn't say that a layer which was spilling already began to" {
   run = play(:month, [(handover, :return_flow, 50)], march(16, 0))
-  stories = spells.to_explain(run.cloudiness(), run.changes).flat_map(spell => explain(run, spell))
+  stories = days(run).flat_map(day => explain(run, day))
   expect run.gauges_at(march(13, 16)).layer > 3.0 and not spills(stories).is_empty()
   expect not spills(stories).has("Mar 13, 17:00")
 }
@@ -459,8 +464,8 @@ test "a spill is dated when it really began, and the layer isn't said to rise af
 ) {
   set_time_limit(120s)
   run = restless(seed)
-  for spell in spells.to_explain(run.cloudiness(), run.changes) {
-    for story in explain(run, spell) {
+  for day in days(run) {
+    for story in explain(run, day) {
       for i, step in story.steps {
         if not step.words.contains("began to spill") { continue }
         expect run.gauges_at(step.hour - 1).layer <= 3.0 < run.gauges_at(step.hour).layer

@@ -3,9 +3,10 @@ import ./actions { Action, Owner }
 import ./calendar { Hour }
 import ./controls { Change, Control }
 import ./lab { Assay }
+import ./periods { Period }
 import ./run { Run }
 import ./shifts { handover }
-import ./spells { Spell }
+import ./spells { Day }
 import ./targets
 import ./upsets { Upset }
 
@@ -45,13 +46,13 @@ pub fn Suspect.undo(self, edit changes: List<Change>, edit troubles: List<Upset>
 }
 
 // Hindsight is advice too. So nobody is told that they should have removed more sludge, if its age
-// was below target at any hour from their action to the end of the spell's onset. And if it was
+// was below target at any hour from their action to the last that's explained, `end`. And if it was
 // young when they acted, they aren't shown more removal than it already had.
-spec fn Suspect.is_fair(self, run: Run, onset: Spell) -> Bool {
+spec fn Suspect.is_fair(self, run: Run, end: Int) -> Bool {
   :action(action) = self else return true
   if action.control != :removal { return true }
   had = controls.setting_at(run.changes, :removal, max(action.hour - 1, 0))
-  every hour in action.hour..=min(onset.last, run.now()) {
+  every hour in action.hour..=min(end, run.now()) {
     if run.gauges_at(hour).age < 5.0 {
       action.instead <= action.actual and (hour > action.hour or action.instead <= had)
     }
@@ -59,8 +60,8 @@ spec fn Suspect.is_fair(self, run: Run, onset: Spell) -> Bool {
 }
 
 // Nor is anyone charged with a move that they didn't make, or a delay that they had put right.
-pub spec fn Suspect.can_be_named(self, run: Run, onset: Spell) -> Bool {
-  @is_fair(run, onset) and if self is :action(action) { action.was_made(run.changes, onset.last) }
+pub spec fn Suspect.can_be_named(self, run: Run, end: Int) -> Bool {
+  @is_fair(run, end) and if self is :action(action) { action.was_made(run.changes, end) }
 }
 
 // An old lesson mustn't be read as advice for a sludge that has since become too young. So it gets
@@ -78,119 +79,166 @@ pub fn Suspect.needs_warning(self, run: Run) -> Bool {
     and action.instead > min(action.actual, run.settings().removal)
 }
 
-// The suspects for some hours of cloudy water, or for the hour of a sample that `failed` a test.
-pub fn lineup(run: Run, onset: Spell, failed: Assay? = none) -> List<Suspect> {
-  proved require onset.last <= run.now()
-  claim every suspect in result { suspect.can_be_named(run, onset) }
+// There are three kinds of explanation: of a spell's first day, of a later day, and of a sample
+// that failed a test. `actions_before` shows how their suspects differ.
+pub type Subject = day(Day) | sample(assay: Assay, taken: Size)
 
-  troubles = troubles_before(run, onset)
-  found = likeliest(actions_before(run, troubles, onset, failed: failed), onset)
-  troubles.map(upset => Suspect.upset(upset))
-    + fair(found, run, onset).map(action => Suspect.action(action))
+pub fn Subject.hours(self) -> Period {
+  match self {
+    :day(day) => day.hours()
+    :sample(_, taken) => Period { first: taken, last: taken }
+  }
 }
 
-pub fn troubles_before(run: Run, onset: Spell) -> List<Upset> {
-  run.upsets.filter(upset => upset.start < onset.last)
+// Every upset that began before the last hour that's explained, and the likeliest actions.
+pub fn lineup(run: Run, subject: Subject) -> List<Suspect> {
+  proved require subject.hours().last <= run.now()
+  claim every suspect in result { suspect.can_be_named(run, subject.hours().last) }
+
+  hours = subject.hours()
+  tried = fair(likeliest(actions_before(run, subject), hours), run, hours.last)
+  run.upsets_before(hours.last).map(upset => Suspect.upset(upset))
+    + tried.map(action => Suspect.action(action))
 }
 
-fn actions_before(
-  run: Run,
-  troubles: [Upset],
-  onset: Spell,
-  failed: Assay? = none,
-) -> List<Action> {
-  proved require onset.last <= run.now()
-  claim every action in result { action.was_made(run.changes, onset.last) }
+// A first day has the fewest suspects. A later day also asks what she did about trouble that had
+// begun already. A sample has those too, but each move of hers ends when she outdoes it.
+fn actions_before(run: Run, subject: Subject) -> List<Action> {
+  proved require subject.hours().last <= run.now()
+  claim every action in result { action.was_made(run.changes, subject.hours().last) }
 
+  end = subject.hours().last
+  match subject {
+    :day(:first(_)) => first_moves(run, end) + oversights(run, subject)
+    :day(:later(_)) => later_actions(run, subject)
+    :sample(_, _) => {
+      troubles = run.upsets_before(end)
+      later_actions(run, subject).map(action => action.until_outdone(run.changes, troubles, end))
+    }
+  }
+}
+
+// Moves, habits and easings.
+fn first_moves(run: Run, end: Hour) -> List<Action> {
+  claim every action in result { action.was_made(run.changes, end) }
+
+  var found = List<Action>()
+  for control in Control.all {
+    moves = uncalled_for(run, control, end, [])
+    found.append(moves + actions.habits(moves, end))
+  }
+
+  with_easings(found, run, end)
+}
+
+// A first day's suspects, and three more: hasty raises, her own part in a habit that Sam began, and
+// not sparing a young sludge.
+fn later_actions(run: Run, subject: Subject) -> List<Action> {
+  proved require subject.hours().last <= run.now()
+  claim every action in result { action.was_made(run.changes, subject.hours().last) }
+
+  end = subject.hours().last
   var found = List<Action>(), young = List<Hour>()
-  for hour in handover..onset.last {
-    if onset.is_later and run.gauges_at(hour).age < targets.youngest { young.push(hour) }
+  for hour in handover..end {
+    if run.gauges_at(hour).age < targets.youngest { young.push(hour) }
   }
 
   for control in Control.all {
-    moves = actions.moves(run.changes, control, onset.last, troubles: troubles, young: young)
-      .filter(move => not move.was_called_for(troubles))
-    habits = actions.habits(moves, onset.last)
-    found.append(moves + habits)
-
-    // Her part in a habit that Sam began would otherwise be left out for his first move.
-    if onset.is_later {
-      own = actions.habits(moves.filter(move => move.is_her_move()), onset.last)
-      found.append(own.filter(habit => not habits.has(habit)))
-    }
+    moves = uncalled_for(run, control, end, young)
+    habits = actions.habits(moves, end)
+    her_habits = actions.habits(moves.filter(move => move.is_her_move()), end)
+    found.append(moves + habits + her_habits.filter(habit => not habits.has(habit)))
   }
 
-  // An easing that began at the usual setting, or below it, is among the moves already.
-  for easing in actions.easings(run.changes, troubles, onset.last) {
+  with_easings(found, run, end)
+    + oversights(run, subject)
+    + actions.failures_to_spare(run.changes, run.trace(), end)
+}
+
+// A control's moves, apart from those that an upset called for.
+fn uncalled_for(run: Run, control: Control, end: Hour, young: [Hour]) -> List<Action> {
+  claim every move in result { move.was_made(run.changes, end) }
+
+  troubles = run.upsets_before(end)
+  actions.moves(run.changes, control, end, troubles: troubles, young: young)
+    .filter(move => not move.was_called_for(troubles))
+}
+
+// An easing that began at the usual setting, or below it, is among the moves already.
+fn with_easings(take found: List<Action>, run: Run, end: Hour) -> List<Action> {
+  proved require every action in found { action.was_made(run.changes, end) }
+  claim every action in result { action.was_made(run.changes, end) }
+
+  for easing in actions.easings(run.changes, run.upsets_before(end), end) {
     if not found.any(move => easing == Action { ..move, until: easing.until }) {
       found.push(easing)
     }
   }
 
-  for upset in troubles {
-    invariant every action in found { action.was_made(run.changes, onset.last) }
+  found
+}
 
-    oversights = actions.oversights(run.changes, upset, onset.last)
-    found.append(
-      oversights.filter(oversight => not was_enough(run, onset, upset, oversight, failed))
-    )
+// Each control that was left as it was when an upset came or went, or the sludge came of age.
+fn oversights(run: Run, subject: Subject) -> List<Action> {
+  proved require subject.hours().last <= run.now()
+  claim every action in result { action.was_made(run.changes, subject.hours().last) }
+
+  end = subject.hours().last
+  var found = List<Action>()
+  for upset in run.upsets_before(end) {
+    invariant every action in found { action.was_made(run.changes, end) }
+
+    left = actions.oversights(run.changes, upset, end)
+    found.append(left.filter(oversight => not was_enough(run, subject, upset, oversight)))
   }
 
-  if actions.overlong_rest(run.changes, run.trace(), onset.last) is some(rest) { found.push(rest) }
-
-  if onset.is_later {
-    found.append(actions.failures_to_spare(run.changes, run.trace(), onset.last))
-  }
-
-  if failed is none { return found }
-  found.map(action => action.until_outdone(run.changes, troubles, onset.last))
+  if actions.overlong_rest(run.changes, run.trace(), end) is some(rest) { found.push(rest) }
+  found
 }
 
 // Whether the setting that met an upset would have kept the water clear, if it had been held. Clear
 // water can fail a test, so it's no excuse for a lab failure unless it would have passed as well.
-fn was_enough(run: Run, onset: Spell, upset: Upset, oversight: Action, failed: Assay?) -> Bool {
-  proved require oversight.slip is not :moved(_) and oversight.hour <= onset.last <= run.now()
+fn was_enough(run: Run, subject: Subject, upset: Upset, oversight: Action) -> Bool {
+  proved require oversight.slip is not :moved(_)
+    and oversight.hour <= subject.hours().last <= run.now()
 
   was_changed = run.changes.any(
     change => change.control == oversight.control and oversight.hour < change.hour < upset.end()
   )
   if oversight.slip == :blower_mended or not was_changed { return false }
   held = actions.held(run.changes, oversight.control, oversight.hour, upset.end())
-  if failed is some(assay) {
-    results = run.retest(assay, held, run.upsets, oversight.hour, onset.last)
-    if results.any(point => point.taken == onset.last and point.value > assay.limit) {
-      return false
-    }
+  if subject is :sample(assay, taken) {
+    results = run.retest(assay, held, run.upsets, oversight.hour, taken)
+    if results.any(point => point.taken == taken and point.value > assay.limit) { return false }
   }
 
-  readings = run.replay(held, run.upsets, oversight.hour, onset.last)
-  onset.cloudy_hours(readings.map(gauges => gauges.cloudiness)) == 0
+  readings = run.replay(held, run.upsets, oversight.hour, subject.hours().last)
+  subject.hours().cloudy_hours(readings.map(gauges => gauges.cloudiness)) == 0
 }
 
 // Large, long and recent actions are the likeliest.
-fn likeliest(take actions: List<Action>, onset: Spell) -> List<Action> {
-  claim every action in result { actions.has(action) }
+fn likeliest(take found: List<Action>, hours: Period) -> List<Action> {
+  claim every action in result { found.has(action) }
 
   // This is worked out in floats, which can't overflow, and are exact for any real action.
-  actions.sort_by(action => {
+  found.sort_by(action => {
     size = (F64(action.actual) - F64(action.instead)).abs()
     percent = (100.0 * size / F64(action.control.most)).floor()
-    hours_since = F64(max(onset.first - action.until, 0))
+    hours_since = F64(max(hours.first - action.until, 0))
     (-100.0 * percent * F64(action.until - action.hour) / (12.0 + hours_since)).to_int_clamped()
   })
 
-  actions.truncate(most_actions)
-  actions
+  found.truncate(most_actions)
+  found
 }
 
-fn fair(actions: [Action], run: Run, onset: Spell) -> List<Action> {
-  proved require onset.last <= run.now()
-  proved require every action in actions { action.was_made(run.changes, onset.last) }
-  claim every action in result { Suspect.action(action).can_be_named(run, onset) }
+fn fair(found: [Action], run: Run, end: Hour) -> List<Action> {
+  proved require end <= run.now()
+  proved require every action in found { action.was_made(run.changes, end) }
+  claim every action in result { Suspect.action(action).can_be_named(run, end) }
 
-  last_young =
-    run.trace()[..=onset.last].find_last_where(gauges => gauges.age < targets.youngest) else -1
-  actions
+  last_young = run.trace()[..=end].find_last_where(gauges => gauges.age < targets.youngest) else -1
+  found
     .filter(
       action => action.control != :removal or not action.was_too_low() or action.hour > last_young
     )

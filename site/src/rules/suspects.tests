@@ -11,7 +11,7 @@ test "however quickly the air is moved, a raise is tried just when both blowers 
     run.advance_to(run.now() + 1 + dice.below(5))
   }
 
-  tried = actions_before(run, [failure], Spell { first: run.now(), last: run.now() })
+  tried = actions_before(run, :day(:first(Period { first: run.now(), last: run.now() })))
   for change in run.changes {
     if change.value <= max(60, setting_before(run, change)) { continue }
 
@@ -36,7 +36,8 @@ test "removal that she raised as the sludge turned young is replayed no higher t
   fell = run.now()
   run.set(:removal, 11)
   run.advance_to(fell + 48)
-  day = Spell { first: fell + 24, last: fell + 47, is_later: true }
-  tried = fair(actions_before(run, [], day), run, day).filter(action => action.slip == :fell_young)
+  day = Period { first: fell + 24, last: fell + 47 }
+  tried = fair(actions_before(run, :day(:later(day))), run, day.last)
+    .filter(action => action.slip == :fell_young)
   expect tried.map(action => (action.hour, action.actual, action.instead)) == [(fell, 11, 3)]
 }

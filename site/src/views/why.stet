@@ -8,13 +8,13 @@ import ../lab_inquiry
 import ../rules/calendar { Hour, stamp }
 import ../rules/meters { Meter }
 import ../rules/shifts { handover }
-import ../rules/spells { Spell }
+import ../rules/spells { Entry }
 import ../rules/story { Story }
 import ../rules/streaks { Failure }
 
 pub view Why() {
   if inquiry.extent is some(extent) {
-    <Inquiry spell={extent.part} cloudy_hours={extent.cloudy_hours} peak={extent.peak}/>
+    <Inquiry entry={extent.entry} cloudy_hours={extent.cloudy_hours} peak={extent.peak}/>
   } else {
     <p class="muted">
       "The discharge has stayed clear. If it turns cloudy, this will trace the trouble back to what caused it."
@@ -22,13 +22,13 @@ pub view Why() {
   }
 }
 
-view Inquiry(spell: Spell, cloudy_hours: Int, peak: F64) {
+view Inquiry(entry: Entry, cloudy_hours: Int, peak: F64) {
   <div class="summary">
-    <select aria-label="Cloudy spell" value={spell.first} on.change={inquiry.choose_spell(value)}>
-      for other in inquiry.all_spells {
+    <select aria-label="Cloudy spell" value={entry.first} on.change={inquiry.choose_spell(value)}>
+      for other in inquiry.entries {
         <option value={other.first}>
           {stamp(other.first)}
-          if other.is_later { " (still cloudy)" }
+          if other.day() is :later(_) { " (still cloudy)" }
         </option>
       }
     </select>
@@ -39,7 +39,7 @@ view Inquiry(spell: Spell, cloudy_hours: Int, peak: F64) {
   for i, story in inquiry.stories key i {
     <Card
       headline={story.headline}
-      timing={lead_time(story.cause.suspect.hour(), spell)}
+      timing={lead_time(story.cause.suspect.hour(), entry)}
       is_open={i == inquiry.chosen_story}
       on.open={inquiry.choose_story(i)}
     >
@@ -51,8 +51,8 @@ view Inquiry(spell: Spell, cloudy_hours: Int, peak: F64) {
   }
 }
 
-fn lead_time(hour: Hour, spell: Spell) -> Text {
-  if hour < spell.first { "{calendar.span(spell.first - hour)} earlier" } else { "made it worse" }
+fn lead_time(hour: Hour, entry: Entry) -> Text {
+  if hour < entry.first { "{calendar.span(entry.first - hour)} earlier" } else { "made it worse" }
 }
 
 view Telling(story: Story) {
