@@ -2,7 +2,8 @@
 import ./actions { Action }
 import ./curves { ramp }
 import ./periods { Period }
-import ./plant { Gauges }
+import ./plant
+import ./replays { Replay }
 import ./run { Run }
 import ./shifts { handover }
 import ./solids
@@ -31,10 +32,10 @@ pub data Cause {
   // Whether it's a move of hers that accounts for most of a spell's opening hours, and without
   // which those would have been clear.
   brought_it_on: Bool,
-  // The replay's readings, at every hour up to the end of its day.
-  without: List<Gauges>,
+  replay: Replay,
 }
-  where (if is_decisive { suspect is :action(_) and accomplice is none })
+  where replay.origin == suspect.hour()
+    and (if is_decisive { suspect is :action(_) and accomplice is none })
     and (if kept_it_cloudy or brought_it_on { suspect.owner() == :hers and accomplice is none })
 
 fn Cause.leads(self) -> Bool { @share >= leading_share or @brought_it_on }
@@ -45,7 +46,7 @@ pub fn Cause.leads_only_for_its_opening(self) -> Bool { @brought_it_on and @shar
 pub spec fn Cause.can_be_told(self, run: Run, day: Day) -> Bool {
   @suspect.can_be_named(run, day.last())
     and (@accomplice else @suspect).can_be_named(run, day.last())
-    and @without.size == day.last() + 1
+    and @replay.readings.size == day.last() + 1
 }
 
 // Nothing from before the handover comes ahead of what kept the water cloudy.
@@ -125,21 +126,13 @@ fn trial(run: Run, day: Day, suspect: Suspect, accomplice: Suspect?) -> Cause? {
   claim if result is some(cause) {
     cause.suspect == suspect
       and cause.accomplice == accomplice
-      and cause.without.size == day.last() + 1
+      and cause.replay.readings.size == day.last() + 1
   }
 
   claim never panics except [solids.account_is_full]
 
-  var accused: List<Suspect> = [suspect]
-  if accomplice is some(other) { accused.push(other) }
-  var changes = copy run.changes, troubles = copy run.upsets, from = day.last()
-  for undone in accused {
-    from = min(from, undone.hour())
-    undone.undo(edit changes, edit troubles)
-  }
-
-  without = run.replay(changes, troubles, from, day.last())
-  replayed = without.map(gauges => gauges.cloudiness)
+  replay = replays.without(run, suspect, day.last(), accomplice: accomplice)
+  replayed = replay.cloudiness()
   share = share_of(run, day.hours(), replayed)
   is_sole_cause = accomplice is none and day.hours().cloudy_hours(replayed) == 0
   is_decisive =
@@ -157,8 +150,11 @@ fn trial(run: Run, day: Day, suspect: Suspect, accomplice: Suspect?) -> Cause? {
 
   // Without more air or return flow, a replay can be clear just because its sludge has spilled.
   is_no_better = spells.excess(replayed) >= spells.excess(run.cloudiness()[..=day.last()])
-  if is_no_better and accused.any(undone => undone.keeps_sludge_in()) { return none }
-  Cause { suspect, accomplice, share, is_decisive, kept_it_cloudy, brought_it_on, without }
+  if is_no_better and [suspect, accomplice else suspect].any(undone => undone.keeps_sludge_in()) {
+    return none
+  }
+
+  Cause { suspect, accomplice, share, is_decisive, kept_it_cloudy, brought_it_on, replay }
 }
 
 // How much of the way back to clear water a replay gets, over some hours.
@@ -186,7 +182,8 @@ fn guiltiest_pair(run: Run, day: Day, accused: [Suspect]) -> List<Cause> {
 
   best = pairs.min_by(rank) else return []
   other = best.accomplice else never
-  [best, Cause { ..best, suspect: other, accomplice: best.suspect }]
+  replay = Replay { ..best.replay, origin: other.hour() }
+  [best, Cause { ..best, suspect: other, accomplice: best.suspect, replay }]
 }
 
 // A single move comes before an oversight, then a habit, and then what nobody could help.

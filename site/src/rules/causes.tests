@@ -1,6 +1,7 @@
 import random
 import ./calendar { Hour, march, stamp }
 import ./controls { Change, Control, Settings, settings_at }
+import ./plant { Gauges }
 import ./plays { drawn, neglectful, play, restless, setting_before }
 import ./readbacks { blamed, days, first_days, later_days }
 import ./shifts { Shift, handover }
@@ -254,7 +255,7 @@ fn check_replays(run: Run) {
         }
       }
 
-      expect cause.without == readings
+      expect cause.replay.readings == readings
     }
   }
 }
@@ -291,7 +292,7 @@ test "more air or return flow is blamed only if the river was the worse for it" 
       for cause in of(run, day) {
         :action(action) = cause.suspect else continue
         if action.control == :removal or action.actual < action.instead { continue }
-        expect excess(cause.without) < excess(run.trace()[..=day.last()])
+        expect excess(cause.replay.readings) < excess(run.trace()[..=day.last()])
       }
     }
   }

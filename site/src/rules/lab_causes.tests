@@ -4,7 +4,7 @@ import ./calendar { Hour, march }
 import ./controls { Change, Control, Settings, settings_at }
 import ./lab { Assay, Sample }
 import ./periods { Period }
-import ./plant
+import ./plant { Gauges }
 import ./plays { bulking, drawn, neglectful, play, restless, spoiled_late }
 import ./readbacks { in_brief }
 import ./shifts { Shift, handover }
@@ -67,10 +67,12 @@ test "she comes ahead of Sam only once her replay passes" {
 }
 
 // Plays a fresh plant without the suspect, and tests its water at each sample up to the failure's.
-fn afresh(run: Run, failure: Failure, suspect: Suspect) -> List<Point> {
+// Gives its readings too.
+fn afresh(run: Run, failure: Failure, suspect: Suspect) -> (List<Point>, List<Gauges>) {
   troubles = run.upsets.filter(upset => suspect != :upset(upset))
-  var twin = plant.steady, bottles = List<Sample>()
+  var twin = plant.steady, bottles = List<Sample>(), readings = List<Gauges>()
   for hour in 0..=failure.point.taken {
+    readings.push(twin.gauges())
     if hour >= suspect.hour() and run.sampled().has(hour) { bottles.push(Sample(twin, hour)) }
     real = settings_at(run.changes, hour)
     var settings = copy real
@@ -89,7 +91,7 @@ fn afresh(run: Run, failure: Failure, suspect: Suspect) -> List<Point> {
     twin.run_hour(settings, conditions_at(troubles, hour))
   }
 
-  lab.reported(bottles, failure.assay, 9999)
+  (lab.reported(bottles, failure.assay, 9999), readings)
 }
 
 // README.md's rule, followed slowly: the best that's left is named, and those like it are struck.
@@ -105,11 +107,12 @@ fn modeled(run: Run, failure: Failure) -> List<Cause> {
       group = "{person} {action.control.name}"
     }
 
-    results = afresh(run, failure, suspect)
+    (results, readings) = afresh(run, failure, suspect)
     value = results[results.size - 1].value
     if value <= limit or F64(value) / F64(failure.point.value) <= 0.8 {
       order: List<Int> = [if value <= limit { 0 } else { 1 }, person, kind, value, -suspect.hour()]
-      left.push((order, group, Cause { suspect, value, results }))
+      replay = Replay { origin: suspect.hour(), readings }
+      left.push((order, group, Cause { suspect, value, results, replay }))
     }
   }
 

@@ -41,13 +41,7 @@ pub fn explain(run: Run, day: Day) -> List<Story> {
   })
 }
 
-// `without` has the replay's readings, at every hour up to the sample's.
-pub data LabStory {
-  cause: lab_causes.Cause,
-  headline: Text,
-  otherwise: Text,
-  without: List<Gauges>,
-}
+pub data LabStory { cause: lab_causes.Cause, headline: Text, otherwise: Text }
 
 pub fn explain_failure(run: Run, failure: Failure) -> List<LabStory> {
   proved require failure.is_reported(run)
@@ -58,15 +52,12 @@ pub fn explain_failure(run: Run, failure: Failure) -> List<LabStory> {
 
   (assay, real) = (failure.assay, failure.point)
   lab_causes.of(run, failure).map(cause => {
-    var changes = copy run.changes, troubles = copy run.upsets
-    cause.suspect.undo(edit changes, edit troubles)
     figures = "{lab.show(cause.value)} {assay.unit} instead of {lab.show(real.value)} {assay.unit}"
     ending = if cause.value > assay.limit { "but still fails" } else { "and passes" }
     LabStory {
       cause,
       headline: headline(cause.suspect),
       otherwise: "Replayed {absence(cause.suspect)}, that sample has {figures}, {ending}.",
-      without: run.replay(changes, troubles, min(cause.suspect.hour(), real.taken), real.taken),
     }
   })
 }
@@ -141,7 +132,7 @@ fn Sign.words(self, gauges: Gauges) -> Text {
 // A sign is put down to the cause from the first hour when it showed in life but not in the replay.
 // A spill is said to begin, so that has to be an hour when it did.
 fn Sign.first_hour(self, run: Run, day: Day, cause: Cause) -> Hour? {
-  proved require day.last() <= run.now() and day.last() < cause.without.size
+  proved require day.last() <= run.now() and day.last() < cause.replay.readings.size
   claim if result is some(hour) { hour <= day.last() }
   claim if self == :spilling and result is some(hour) and hour > 0 {
     run.gauges_at(hour).layer > 3.0 and not (run.gauges_at(hour - 1).layer > 3.0)
@@ -149,14 +140,14 @@ fn Sign.first_hour(self, run: Run, day: Day, cause: Cause) -> Hour? {
 
   for hour in cause.suspect.hour()..=day.last() {
     if self == :spilling and hour > 0 and @shows_in(run.gauges_at(hour - 1)) { continue }
-    if @shows_in(run.gauges_at(hour)) and not @shows_in(cause.without[hour]) { return hour }
+    if @shows_in(run.gauges_at(hour)) and not @shows_in(cause.replay.readings[hour]) { return hour }
   }
 
   none
 }
 
 fn steps(run: Run, day: Day, cause: Cause) -> List<Step> {
-  proved require day.last() <= run.now() and day.last() < cause.without.size
+  proved require day.last() <= run.now() and day.last() < cause.replay.readings.size
 
   var found = List<Step>()
   spill = Sign.spilling.first_hour(run, day, cause)
@@ -210,14 +201,14 @@ fn absence(suspect: Suspect) -> Text {
 }
 
 fn otherwise(run: Run, day: Day, cause: Cause) -> Text {
-  proved require day.last() <= run.now() and day.last() < cause.without.size
+  proved require day.last() <= run.now() and day.last() < cause.replay.readings.size
 
   premise = match cause.accomplice {
     none => absence(cause.suspect)
     some(other) => "both {absence(cause.suspect)} and {absence(other)}"
   }
 
-  (hours, cloudiness) = (day.hours(), cause.without.map(gauges => gauges.cloudiness))
+  (hours, cloudiness) = (day.hours(), cause.replay.cloudiness())
   (title, setback) = match day {
     :first(_) => ("the spell's first day", "still turns cloudy")
     :later(_) => ("that day", "is still cloudy")

@@ -236,7 +236,7 @@ test "a replay that clouds the water at another time isn't said to stay clear" {
   run = play(:blower, [(march(9, 13), :air, 100), (march(9, 23), :air, 75)], march(12, 18))
   story = explained(run, march(11, 18))[1]
   expect story.headline == "A blower failed"
-  expect story.cause.without[march(9, 22)].cloudiness > 30.0
+  expect story.cause.replay.readings[march(9, 22)].cloudiness > 30.0
   expect story.otherwise.ends_with("it's cloudy on Mar 9, 22:00, when the real water was clear.")
 }
 
@@ -247,7 +247,7 @@ test "the water is said to stay clear just when the replay ends the spell and st
   run = restless(seed)
   for day in days(run) {
     for story in explain(run, day) {
-      is_clear = every hour, gauges in story.cause.without {
+      is_clear = every hour, gauges in story.cause.replay.readings {
         gauges.cloudiness <= 30.0
           or (hour < day.hours().first and run.gauges_at(hour).cloudiness > 30.0)
       }
@@ -416,7 +416,7 @@ test "a replay's hour takes the place of its averages just when its first six ho
   for day in days(run) {
     first = day.hours().first
     for story in explain(run, day) {
-      (real, replayed) = (run.cloudiness(), story.cause.without.map(gauges => gauges.cloudiness))
+      (real, replayed) = (run.cloudiness(), story.cause.replay.cloudiness())
       [opening, whole] = [5, 23].map(hours => {
         part = Period { first, last: min(day.last(), first + hours) }
         (part.average(real) - part.average(replayed)) / (part.average(real) - clear)

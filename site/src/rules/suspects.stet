@@ -1,7 +1,7 @@
 // Gathers the suspects that an explanation tries, and keeps the rule about young sludge among them.
 import ./actions { Action, Owner }
 import ./calendar { Hour }
-import ./controls { Change, Control }
+import ./controls { Control }
 import ./lab { Assay }
 import ./periods { Period }
 import ./run { Run }
@@ -35,14 +35,6 @@ pub fn Suspect.keeps_sludge_in(self) -> Bool {
 
 pub fn Suspect.raises_return_flow(self) -> Bool {
   self is :action(action) and action.control == :return_flow and action.actual > action.instead
-}
-
-// Rewrites history as it would have been without this.
-pub fn Suspect.undo(self, edit changes: List<Change>, edit troubles: List<Upset>) {
-  match self {
-    :action(action) => changes = action.undone(changes)
-    :upset(upset) => troubles.retain(other => other != upset)
-  }
 }
 
 // Hindsight is advice too. So nobody is told that they should have removed more sludge, if its age

@@ -11,19 +11,10 @@ import ./binder
 import ./lab_strips { LabStrips }
 import ./strip { Strip, height_of, percent_along }
 
-// A cause's hour, and the readings without it.
-data Replay { origin: Hour, readings: List<Gauges> }
-
 live replay = if binder.is_on_lab_failures {
-  lab_inquiry.story.map(story => Replay {
-    origin: story.cause.suspect.hour(),
-    readings: story.without,
-  })
+  lab_inquiry.story?.cause.replay
 } else {
-  inquiry.story.map(story => Replay {
-    origin: story.cause.suspect.hour(),
-    readings: story.cause.without,
-  })
+  inquiry.story?.cause.replay
 }
 
 pub view Trends() {
