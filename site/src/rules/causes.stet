@@ -20,27 +20,34 @@ const most_paired = 9
 
 const clear_water = plant.steady.gauges().cloudiness
 
+// What a replay can show about one action of hers, besides its share. `findings` has the tests.
+pub type Finding =
+  // On any day, an easily masked move made the difference between clear and cloudy.
+  | masked_move_clears_day
+  // On a later day, any action of hers did.
+  | her_action_clears_later_day
+  // On a first day, a move of hers accounts for the opening hours, whatever came after them.
+  | her_move_clears_opening
+
 pub data Cause {
   suspect: Suspect,
   // Another suspect that would have clouded the water anyway, and so had to be undone as well.
   accomplice: Suspect?,
+  // How much of the way back to clear water its replay gets, over the day.
   share: F64,
-  // Whether it's an easily masked move of hers that made the difference between clear and cloudy.
-  is_decisive: Bool,
-  // Whether it's an action of hers without which a later day of the spell would have been clear.
-  kept_it_cloudy: Bool,
-  // Whether it's a move of hers that accounts for most of a spell's opening hours, and without
-  // which those would have been clear.
-  brought_it_on: Bool,
+  findings: List<Finding>,
   replay: Replay,
 }
   where replay.origin == suspect.hour()
-    and (if is_decisive { suspect is :action(_) and accomplice is none })
-    and (if kept_it_cloudy or brought_it_on { suspect.owner() == :hers and accomplice is none })
+    and (findings.is_empty() or (suspect.owner() == :hers and accomplice is none))
 
-fn Cause.leads(self) -> Bool { @share >= leading_share or @brought_it_on }
+pub fn Cause.shows(self, finding: Finding) -> Bool { @findings.has(finding) }
 
-pub fn Cause.leads_only_for_its_opening(self) -> Bool { @brought_it_on and @share < leading_share }
+pub fn Cause.has_most_of_day(self) -> Bool { @share >= leading_share }
+
+pub fn Cause.leads_only_for_its_opening(self) -> Bool {
+  @shows(:her_move_clears_opening) and not @has_most_of_day()
+}
 
 // Both of a pair can be named, and the replay runs to the end of the day.
 pub spec fn Cause.can_be_told(self, run: Run, day: Day) -> Bool {
@@ -53,7 +60,7 @@ pub spec fn Cause.can_be_told(self, run: Run, day: Day) -> Bool {
 spec fn has_sam_behind(causes: [Cause]) -> Bool {
   every i, cause in causes {
     every earlier in 0..i {
-      if cause.kept_it_cloudy and causes[earlier].suspect is :action(action) {
+      if cause.shows(:her_action_clears_later_day) and causes[earlier].suspect is :action(action) {
         action.hour >= handover
       }
     }
@@ -86,8 +93,83 @@ pub fn of(run: Run, day: Day) -> List<Cause> {
   ahead_of_sam(without_repeats(causes, day))
 }
 
-// An easily masked move is first undone alone. On a later day, so is any other move of hers, once
-// its ordinary replay has left the water cloudy.
+// Why a cause is named: for its share, or else for a finding.
+fn Cause.deserves_naming(self, run: Run, day: Day) -> Bool {
+  proved require day.last() <= run.now()
+
+  is_telling = @share >= least_share
+    or @shows(:her_move_clears_opening)
+    or (@clears_day() and not is_too_soon_to_tell(run, day))
+  is_telling and not @only_spills_sooner(run, day)
+}
+
+fn Cause.clears_day(self) -> Bool {
+  @shows(:masked_move_clears_day) or @shows(:her_action_clears_later_day)
+}
+
+// A spell's first hours are barely cloudy, so almost any move seems to have made the difference.
+pub fn is_too_soon_to_tell(run: Run, day: Day) -> Bool {
+  day.is_unfolding(run.now()) and not run.is_over()
+}
+
+// Without more air or return flow, a replay can be clear just because its sludge has spilled.
+fn Cause.only_spills_sooner(self, run: Run, day: Day) -> Bool {
+  proved require day.last() <= run.now()
+
+  [@suspect, @accomplice else @suspect].any(undone => undone.keeps_sludge_in())
+    and spells.excess(@replay.cloudiness()) >= spells.excess(run.cloudiness()[..=day.last()])
+}
+
+// `replayed` is how cloudy the water is without just this suspect.
+fn findings(run: Run, day: Day, suspect: Suspect, replayed: [F64]) -> List<Finding> {
+  proved require day.last() <= run.now() and day.last() < replayed.size
+  claim result.is_empty() or suspect.owner() == :hers
+
+  :action(action) = suspect else return []
+  is_clear = day.hours().cloudy_hours(replayed) == 0
+  Finding.all.filter(finding => match (finding, day) {
+    (:masked_move_clears_day, _) => is_clear and action.is_easily_masked(run.changes, run.upsets)
+    (:her_action_clears_later_day, :later(_)) => is_clear and action.owner() == :hers
+    (:her_move_clears_opening, :first(hours)) => action.is_her_move()
+      and spells.opening(hours).cloudy_hours(replayed) == 0
+      and share_of(run, spells.opening(hours), replayed) >= leading_share
+    else => false
+  })
+}
+
+// How much of the way back to clear water a replay gets, over some hours.
+fn share_of(run: Run, hours: Period, replayed: [F64]) -> F64 {
+  proved require hours.last <= run.now() and hours.last < replayed.size
+
+  ramp(hours.average(replayed), hours.average(run.cloudiness()), clear_water)
+}
+
+// Replays the day without the accused. Gives none unless that deserves naming.
+fn trial(run: Run, day: Day, suspect: Suspect, accomplice: Suspect?) -> Cause? {
+  proved require day.last() <= run.now()
+  claim if result is some(cause) {
+    cause.suspect == suspect
+      and cause.accomplice == accomplice
+      and cause.replay.readings.size == day.last() + 1
+  }
+
+  claim never panics except [solids.account_is_full]
+
+  replay = replays.without(run, suspect, day.last(), accomplice: accomplice)
+  replayed = replay.cloudiness()
+  cause = Cause {
+    suspect,
+    accomplice,
+    share: share_of(run, day.hours(), replayed),
+    findings: if accomplice is none { findings(run, day, suspect, replayed) } else { [] },
+    replay,
+  }
+
+  if cause.deserves_naming(run, day) { cause } else { none }
+}
+
+// Picks a suspect's replay. An easily masked move is first undone alone. On a later day, so is any
+// other move of hers, once its ordinary replay has left the water cloudy.
 fn judge(run: Run, troubles: [Upset], day: Day, suspect: Suspect) -> Cause? {
   proved require day.last() <= run.now() and suspect.can_be_named(run, day.last())
   claim if result is some(cause) { cause.can_be_told(run, day) }
@@ -97,8 +179,8 @@ fn judge(run: Run, troubles: [Upset], day: Day, suspect: Suspect) -> Cause? {
   }
 
   ordinary = trial(run, day, suspect, none)
-  if day is :first(_) or (ordinary is some(cause) and cause.kept_it_cloudy) { return ordinary }
-  :action(move) = suspect else return ordinary
+  (:later(_), :action(move)) = (day, suspect) else return ordinary
+  if ordinary is some(cause) and cause.clears_day() { return ordinary }
   clear_alone(run, troubles, day, move) else ordinary
 }
 
@@ -112,56 +194,7 @@ fn clear_alone(run: Run, troubles: [Upset], day: Day, move: Action) -> Cause? {
   lone = suspects.sparing(move.alone(run.changes, troubles, day.last()), run)
   if lone == move { return none }
   cause = try trial(run, day, :action(lone), none)
-  if cause.is_decisive or cause.kept_it_cloudy { cause } else { none }
-}
-
-// A spell's first hours are barely cloudy, so almost any move seems to have made the difference.
-pub fn is_too_soon_to_tell(run: Run, day: Day) -> Bool {
-  day.is_unfolding(run.now()) and not run.is_over()
-}
-
-// Gives none if the water would have been about as cloudy without the accused.
-fn trial(run: Run, day: Day, suspect: Suspect, accomplice: Suspect?) -> Cause? {
-  proved require day.last() <= run.now()
-  claim if result is some(cause) {
-    cause.suspect == suspect
-      and cause.accomplice == accomplice
-      and cause.replay.readings.size == day.last() + 1
-  }
-
-  claim never panics except [solids.account_is_full]
-
-  replay = replays.without(run, suspect, day.last(), accomplice: accomplice)
-  replayed = replay.cloudiness()
-  share = share_of(run, day.hours(), replayed)
-  is_sole_cause = accomplice is none and day.hours().cloudy_hours(replayed) == 0
-  is_decisive =
-    is_sole_cause and suspect is :action(move) and move.is_easily_masked(run.changes, run.upsets)
-  kept_it_cloudy = is_sole_cause and day is :later(_) and suspect.owner() == :hers
-  brought_it_on = accomplice is none
-    and day is :first(hours)
-    and suspect is :action(move)
-    and move.is_her_move()
-    and spells.opening(hours).cloudy_hours(replayed) == 0
-    and share_of(run, spells.opening(hours), replayed) >= leading_share
-  needs_no_share =
-    brought_it_on or ((is_decisive or kept_it_cloudy) and not is_too_soon_to_tell(run, day))
-  if share < least_share and not needs_no_share { return none }
-
-  // Without more air or return flow, a replay can be clear just because its sludge has spilled.
-  is_no_better = spells.excess(replayed) >= spells.excess(run.cloudiness()[..=day.last()])
-  if is_no_better and [suspect, accomplice else suspect].any(undone => undone.keeps_sludge_in()) {
-    return none
-  }
-
-  Cause { suspect, accomplice, share, is_decisive, kept_it_cloudy, brought_it_on, replay }
-}
-
-// How much of the way back to clear water a replay gets, over some hours.
-fn share_of(run: Run, hours: Period, replayed: [F64]) -> F64 {
-  proved require hours.last <= run.now() and hours.last < replayed.size
-
-  ramp(hours.average(replayed), hours.average(run.cloudiness()), clear_water)
+  if cause.clears_day() { cause } else { none }
 }
 
 // If either of two things was enough to cloud the water, then undoing just one shows nothing.
@@ -197,10 +230,11 @@ fn rank(cause: Cause) -> (Bool, Int, Int, Int, Bool) {
     :upset(_) => 3
   }
 
+  leads = cause.has_most_of_day() or cause.shows(:her_move_clears_opening)
   fifths = (cause.share * 5.0).round().to_int_clamped(0, 5)
   is_swing =
     cause.suspect is :action(move) and move.slip is :moved(drag) and move.instead != drag.from
-  (not cause.leads(), kind, -fifths, -cause.suspect.hour(), is_swing)
+  (not leads, kind, -fifths, -cause.suspect.hour(), is_swing)
 }
 
 // Moves each decisive move up until only her actions on other controls are ahead of it. The latest
@@ -209,7 +243,7 @@ fn lift_decisive(edit causes: List<Cause>) {
   claim is_permutation(causes, old causes)
   claim never panics
 
-  decisive = causes.filter(cause => cause.is_decisive).reversed()
+  decisive = causes.filter(cause => cause.shows(:masked_move_clears_day)).reversed()
   for lifted in decisive.sorted_by(cause => cause.suspect.hour()) {
     invariant is_permutation(causes, old causes)
 
@@ -230,8 +264,8 @@ fn ahead_of_sam(causes: [Cause]) -> List<Cause> {
 
   first = causes.find_where(cause => cause.suspect.owner() == :sams) else causes.size
   causes[..first]
-    + causes[first..].filter(cause => cause.kept_it_cloudy)
-    + causes[first..].filter(cause => not cause.kept_it_cloudy)
+    + causes[first..].filter(cause => cause.shows(:her_action_clears_later_day))
+    + causes[first..].filter(cause => not cause.shows(:her_action_clears_later_day))
 }
 
 fn without_repeats(take causes: List<Cause>, day: Day) -> List<Cause> {
@@ -255,11 +289,14 @@ fn Cause.stands_for(self, lower: Cause, day: Day) -> Bool {
     return false
   }
 
-  if lower.kept_it_cloudy and not @kept_it_cloudy { return false }
+  if lower.shows(:her_action_clears_later_day) and not @shows(:her_action_clears_later_day) {
+    return false
+  }
 
   // An earlier action can still be the greater cause, or have been decisive without undoing this.
-  if @is_decisive and other.hour < named.hour {
-    return @share >= leading_share and (not lower.is_decisive or named.hour < other.until)
+  if @shows(:masked_move_clears_day) and other.hour < named.hour {
+    return @has_most_of_day()
+      and (not lower.shows(:masked_move_clears_day) or named.hour < other.until)
   }
 
   if other.is_her_move() and other.hour > named.hour { return false }
