@@ -1,11 +1,11 @@
-// Finds what led to a cloudy spell, by replaying the plant without each suspect in turn.
+// Judges the suspects for a cloudy day, by replaying the plant without each in turn.
 import ./actions { Action }
 import ./curves { ramp }
 import ./periods { Period }
 import ./plant
+import ./ranking
 import ./replays { Replay }
 import ./run { Run }
-import ./shifts { handover }
 import ./solids
 import ./spells { Day }
 import ./suspects { Suspect }
@@ -56,17 +56,6 @@ pub spec fn Cause.can_be_told(self, run: Run, day: Day) -> Bool {
     and @replay.readings.size == day.last() + 1
 }
 
-// Nothing from before the handover comes ahead of what kept the water cloudy.
-spec fn has_sam_behind(causes: [Cause]) -> Bool {
-  every i, cause in causes {
-    every earlier in 0..i {
-      if cause.shows(:her_action_clears_later_day) and causes[earlier].suspect is :action(action) {
-        action.hour >= handover
-      }
-    }
-  }
-}
-
 pub fn Cause.needs_warning(self, run: Run) -> Bool {
   claim result
     == (run.gauges().age < 5.0 and any action: Action {
@@ -82,15 +71,13 @@ pub fn Cause.needs_warning(self, run: Run) -> Bool {
 pub fn of(run: Run, day: Day) -> List<Cause> {
   require day.last() <= run.now()
   claim every cause in result { cause.can_be_told(run, day) }
-  claim has_sam_behind(result)
+  claim ranking.has_sam_behind(result)
   claim never panics except [solids.account_is_full]
 
   (troubles, accused) = (run.upsets_before(day.last()), suspects.lineup(run, :day(day)))
   var causes = accused.filter_map(suspect => judge(run, troubles, day, suspect))
   if causes.is_empty() { causes = guiltiest_pair(run, day, accused) }
-  causes.sort_by(rank)
-  lift_decisive(edit causes)
-  ahead_of_sam(without_repeats(causes, day))
+  ranking.in_order(causes, day)
 }
 
 // Why a cause is named: for its share, or else for a finding.
@@ -213,92 +200,8 @@ fn guiltiest_pair(run: Run, day: Day, accused: [Suspect]) -> List<Cause> {
     }
   }
 
-  best = pairs.min_by(rank) else return []
+  best = pairs.min_by(ranking.rank) else return []
   other = best.accomplice else never
   replay = Replay { ..best.replay, origin: other.hour() }
   [best, Cause { ..best, suspect: other, accomplice: best.suspect, replay }]
-}
-
-// A single move comes before an oversight, then a habit, and then what nobody could help.
-// Of two that explain about as much, the later is the one that tipped the plant over. Of two
-// replays of one move, the better is the one that leaves its control where it was.
-fn rank(cause: Cause) -> (Bool, Int, Int, Int, Bool) {
-  kind = match cause.suspect {
-    :action(action) if action.slip is :moved(_) => 0
-    :action(action) if action.slip != :habit => 1
-    :action(_) => 2
-    :upset(_) => 3
-  }
-
-  leads = cause.has_most_of_day() or cause.shows(:her_move_clears_opening)
-  fifths = (cause.share * 5.0).round().to_int_clamped(0, 5)
-  is_swing =
-    cause.suspect is :action(move) and move.slip is :moved(drag) and move.instead != drag.from
-  (not leads, kind, -fifths, -cause.suspect.hour(), is_swing)
-}
-
-// Moves each decisive move up until only her actions on other controls are ahead of it. The latest
-// is lifted last, and so ends up first.
-fn lift_decisive(edit causes: List<Cause>) {
-  claim is_permutation(causes, old causes)
-  claim never panics
-
-  decisive = causes.filter(cause => cause.shows(:masked_move_clears_day)).reversed()
-  for lifted in decisive.sorted_by(cause => cause.suspect.hour()) {
-    invariant is_permutation(causes, old causes)
-
-    :action(move) = lifted.suspect else never
-    from = causes.find_where(cause => cause.suspect == lifted.suspect) else never
-    to = causes[..from].find_where(cause => {
-      cause.suspect.owner() != :hers
-        or (cause.suspect is :action(action) and action.control == move.control)
-    })
-
-    causes.insert(to else from, causes.remove(from))
-  }
-}
-
-// Moves whatever kept the water cloudy up ahead of Sam's first cause.
-fn ahead_of_sam(causes: [Cause]) -> List<Cause> {
-  claim is_permutation(result, causes) and has_sam_behind(result)
-
-  first = causes.find_where(cause => cause.suspect.owner() == :sams) else causes.size
-  causes[..first]
-    + causes[first..].filter(cause => cause.shows(:her_action_clears_later_day))
-    + causes[first..].filter(cause => not cause.shows(:her_action_clears_later_day))
-}
-
-fn without_repeats(take causes: List<Cause>, day: Day) -> List<Cause> {
-  claim every cause in result {
-    any given in causes { identical(cause, given) }
-  }
-
-  var kept = List<Cause>()
-  for cause in take causes {
-    if not kept.any(higher => higher.stands_for(cause, day)) { kept.push(cause) }
-  }
-
-  kept
-}
-
-// Whether naming this cause leaves no need to name one that ranks lower.
-fn Cause.stands_for(self, lower: Cause, day: Day) -> Bool {
-  (:action(named), :action(other)) = (@suspect, lower.suspect) else return false
-  if named.control != other.control { return false }
-  if day is :later(_) and @suspect.owner() == :sams and lower.suspect.owner() == :hers {
-    return false
-  }
-
-  if lower.shows(:her_action_clears_later_day) and not @shows(:her_action_clears_later_day) {
-    return false
-  }
-
-  // An earlier action can still be the greater cause, or have been decisive without undoing this.
-  if @shows(:masked_move_clears_day) and other.hour < named.hour {
-    return @has_most_of_day()
-      and (not lower.shows(:masked_move_clears_day) or named.hour < other.until)
-  }
-
-  if other.is_her_move() and other.hour > named.hour { return false }
-  named.was_too_low() == other.was_too_low()
 }
