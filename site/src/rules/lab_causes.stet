@@ -17,8 +17,7 @@ pub data Cause {
   replay: Replay,
 } where replay.origin == suspect.hour()
 
-// A cause that has no readings yet. Those take another replay, so only the few that are named get
-// it.
+// A cause without its readings. Those take a second replay, so only the named ones get them.
 data Candidate { suspect: Suspect, value: Tenths, results: List<Point> }
 
 // It's held to the rules of a cloudy cause, and is never a raise of the return flow.
@@ -49,6 +48,14 @@ pub fn of(run: Run, failure: Failure) -> List<Cause> {
   candidates = suspects.lineup(run, :sample(failure.assay, taken))
     .filter(suspect => not suspect.raises_return_flow())
     .filter_map(suspect => trial(run, failure, suspect))
+  prove every candidate in candidates {
+    candidate.suspect.can_be_named(run, taken) and not candidate.suspect.raises_return_flow()
+  }
+
+  prove every candidate in candidates {
+    is_borne_out(candidate.value, candidate.results, run, failure)
+  }
+
   foremost(candidates.sorted_by(candidate => rank(candidate, failure))).map(named => Cause {
     suspect: named.suspect,
     value: named.value,
