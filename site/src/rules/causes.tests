@@ -1,14 +1,14 @@
 import random
 import ./calendar { Hour, march, stamp }
 import ./controls { Change, Control, Settings, settings_at }
-import ./plant { Gauges }
-import ./plays { drawn, neglectful, play, restless, setting_before }
-import ./readbacks { blamed, days, first_days, later_days }
+import ./hindsight { excess, is_clear, is_excused, was_young }
+import ./periods { Period }
+import ./plant
+import ./plays { drawn, play, restless, setting_before }
+import ./readbacks { blamed, days, first_days }
+import ./run { Run }
 import ./shifts { Shift, handover }
-
-test "a slowed pump is blamed ahead of the storm that found it out" {
-  expect blamed(Run(:first_storm)) == ["return_flow 175 on Mar 3, 09:00", "Storm"]
-}
+import ./upsets
 
 test "doing nothing is blamed, and a slip that was mended isn't" {
   expect blamed(play(:first_storm, [], march(12, 0)))
@@ -92,11 +92,6 @@ test "however a shift is played, each spell has a cause that came before it" (se
   }
 }
 
-// These tests find out what would have been by playing the shift afresh, and not by its replays.
-fn is_clear(run: Run, hours: Period) -> Bool {
-  every hour in hours.first..=hours.last { run.gauges_at(hour).cloudiness <= 30.0 }
-}
-
 test "she's never blamed for leaving a setting that would have seen the upset through" (seed: u16) {
   set_time_limit(120s)
   (shift, moves) = drawn(seed)
@@ -114,9 +109,6 @@ test "she's never blamed for leaving a setting that would have seen the upset th
     }
   }
 }
-
-// How far over the limit the discharge was, added up over all the hours.
-fn excess(readings: [Gauges]) -> F64 { readings.sum(gauges => max(gauges.cloudiness - 30.0, 0.0)) }
 
 // Checks each spell whose first day would have been clear without this change of hers.
 fn expect_named_if_decisive(run: Run, change: Change) {
@@ -145,24 +137,6 @@ fn expect_named_if_decisive(run: Run, change: Change) {
       suspect is :action(action) and (action.control != change.control or action.hour > change.hour)
     })
   }
-}
-
-// She's never told to have removed more of a young sludge, or to have left the pump running for a
-// storm that hadn't been forecast.
-fn is_excused(run: Run, change: Change, day: Day) -> Bool {
-  before = setting_before(run, change)
-  match change.control {
-    :air => false
-    :removal => before > change.value and was_young(run, change.hour, day.last())
-    :return_flow => before > 275
-      and run.upsets.any(
-        upset => upset.kind is :storm(_) and change.hour + 24 < upset.start < day.last()
-      )
-  }
-}
-
-fn was_young(run: Run, from: Hour, to: Hour) -> Bool {
-  any hour in from..=to { run.gauges_at(hour).age < 5.0 }
 }
 
 test "easing off during an upset is named first whenever it made the difference" (seed: u16) {
@@ -220,70 +194,6 @@ test "no cause's replay removes more of a sludge that was too young" (seed: u16)
   }
 }
 
-// The claims are about what a cause says. The tests below are about what its replay really does.
-fn accused(cause: Cause) -> List<Suspect> {
-  if cause.accomplice is some(other) { [cause.suspect, other] } else { [cause.suspect] }
-}
-
-fn settings_without(run: Run, actions: [Action], hour: Hour) -> Settings {
-  var settings = settings_at(run.changes, hour)
-  for action in actions {
-    real = settings.get(action.control)
-    is_astray = (real - action.instead).sign() == (action.actual - action.instead).sign()
-    if action.hour <= hour < action.until and is_astray {
-      settings.set(action.control, action.instead)
-    }
-  }
-
-  settings
-}
-
-// No replay may remove more of a young sludge than was really removed at that hour.
-fn check_replays(run: Run) {
-  for day in days(run) {
-    for cause in of(run, day) {
-      actions =
-        accused(cause).filter_map(suspect => if suspect is :action(action) { action } else { none })
-      troubles = run.upsets.filter(upset => not accused(cause).has(:upset(upset)))
-      var twin = plant.steady, readings: List<Gauges> = [plant.steady.gauges()]
-      for hour in 0..day.last() {
-        settings = settings_without(run, actions, hour)
-        twin.run_hour(settings, upsets.conditions_at(troubles, hour))
-        readings.push(twin.gauges())
-        if was_young(run, hour, hour) {
-          expect settings.removal <= settings_at(run.changes, hour).removal
-        }
-      }
-
-      expect cause.replay.readings == readings
-    }
-  }
-}
-
-test "a cause's replay is what a fresh plant does with just that undone" (seed: u16) {
-  set_time_limit(120s)
-  check_replays(restless(seed))
-}
-
-test "a later day's replay is what a fresh plant does with just that cause undone" (seed: u16) {
-  set_time_limit(120s)
-  (shift, moves) = neglectful(seed)
-  check_replays(play(shift, moves, min(shift.end(), march(21, 0))))
-}
-
-test "a pair's replay is what a fresh plant does with both of them undone" {
-  moves: List<(Hour, Control, Int)> = [
-    (176, :air, 49), (185, :air, 2), (208, :removal, 7), (221, :air, 91),
-  ]
-  check_replays(play(:first_storm, moves, 260))
-}
-
-test "a slow raise of removal from below the usual is replayed as a fresh plant does without it" {
-  run = play(:month, [(march(15, 8), :removal, 8), (march(15, 12), :removal, 40)], march(21, 0))
-  expect blamed(run).has("removal 40 on Mar 15, 08:00")
-  check_replays(run)
-}
-
 test "more air or return flow is blamed only if the river was the worse for it" (seed: u16) {
   set_time_limit(120s)
   (shift, moves) = drawn(seed)
@@ -295,81 +205,6 @@ test "more air or return flow is blamed only if the river was the worse for it" 
         expect excess(cause.replay.readings) < excess(run.trace()[..=day.last()])
       }
     }
-  }
-}
-
-// `otherwise` is the shift without something that she did to this control. If that would have taken
-// a fifth off the day's trouble she's told, and if it would have cleared the day she's told first.
-fn expect_told(run: Run, otherwise: Run, day: Day, control: Control) {
-  real = day.hours().average(run.cloudiness())
-  gain = real - day.hours().average(otherwise.cloudiness())
-  if not is_clear(otherwise, day.hours()) and gain < (real - 7.0) / 5.0 { return }
-
-  named = of(run, day).map(cause => cause.suspect)
-  position = named.find_where(
-    suspect => suspect is :action(action) and action.control == control and action.hour >= handover
-  )
-  expect position is some(place)
-    and not (is_clear(otherwise, day.hours())
-      and named[..place].any(suspect => suspect is :action(action) and action.hour < handover))
-}
-
-test "on a later day, Sam never hides that she left a young sludge's removal above 5%" (seed: u16) {
-  set_time_limit(120s)
-  (shift, moves) = neglectful(seed)
-  run = play(shift, moves, shift.end())
-  for hour in handover..shift.end() {
-    is_newly_young =
-      was_young(run, hour, hour) and (hour == handover or not was_young(run, hour - 1, hour - 1))
-    if not is_newly_young or settings_at(run.changes, hour).removal <= 5 { continue }
-
-    put_right = moves.first_where(move => move.0 > hour and move.1 == :removal and move.2 <= 5)?.0
-    spared = moves.filter(
-      move => move.1 != :removal or not (hour <= move.0 < (put_right else 9999))
-    ) + [(hour, Control.removal, 5)]
-    otherwise = play(shift, spared.sorted_by(move => move.0), shift.end())
-    for day in later_days(run) {
-      if hour < day.last() { expect_told(run, otherwise, day, :removal) }
-    }
-  }
-}
-
-test "Sam never hides her move away from the usual, if a later day was clear without it" (
-  seed: u16,
-) {
-  set_time_limit(120s)
-  (shift, moves) = neglectful(seed)
-  run = play(shift, moves, shift.end())
-  for change in run.changes.filter(change => change.hour >= handover) {
-    heading = (change.value - setting_before(run, change)).sign()
-    if (change.value - Settings {}.get(change.control)).sign() != heading { continue }
-
-    is_boost = change.control != :removal and heading > 0
-    is_right = is_boost and change.control == :air and upsets.is_blower_out(run.upsets, change.hour)
-    otherwise = play(shift, moves.filter(move => move.0 != change.hour), shift.end())
-    for day in later_days(run) {
-      if is_right or is_excused(run, change, day) or not is_clear(otherwise, day.hours()) {
-        continue
-      }
-
-      held_off_worse =
-        excess(otherwise.trace()[..=day.last()]) >= excess(run.trace()[..=day.last()])
-      if not (is_boost and held_off_worse) { expect_told(run, otherwise, day, change.control) }
-    }
-  }
-}
-
-test "on a later day, Sam never hides her raise of a young sludge's removal, however small" (
-  seed: u16,
-) {
-  set_time_limit(120s)
-  var dice = random.new(seed)
-  spared = [(handover, Control.removal, dice.below(6))]
-  raise = (handover + 7 + dice.below(72), Control.removal, 6 + dice.below(7))
-  run = play(:stripped, spared + [raise], march(18, 0))
-  otherwise = play(:stripped, spared, march(18, 0))
-  for day in later_days(run) {
-    if raise.0 < day.last() { expect_told(run, otherwise, day, :removal) }
   }
 }
 

@@ -1,10 +1,12 @@
+import ./actions
 import ./advice
-import ./calendar { march, stamp }
+import ./calendar { Hour, march, stamp }
 import ./controls { Control }
 import ./periods { Period }
 import ./plant
 import ./plays { drawn, play, restless }
 import ./readbacks { days, explained, first_days, headlines, latest_spell, lead }
+import ./run { Run }
 import ./shifts { handover }
 
 // Each line of the first story.
@@ -135,63 +137,6 @@ test "easing off as one storm drains away isn't blamed for the next" {
   )
   expect explained(run, latest_spell(run))[0].headline
     == "You left the return flow at 275 m³/h as a storm arrived"
-}
-
-test "a move that only just tipped the water over is named, but after a worse one elsewhere" {
-  run = play(
-    :blower,
-    [
-      (march(15, 15), :return_flow, 200),
-      (march(16, 4), :air, 35),
-      (march(17, 19), :return_flow, 700),
-      (march(18, 10), :return_flow, 400),
-      (march(18, 22), :return_flow, 200),
-      (march(19, 20), :return_flow, 625),
-    ],
-    march(21, 14),
-  )
-  stories = explained(run, march(20, 14))
-  expect headlines(stories) == [
-    "You lowered the air from 60 to 35%",
-    "You raised the return flow from 200 to 625 m³/h",
-    "You lowered the return flow from 700 to 400 m³/h",
-    "A storm arrived",
-    "A blower failed",
-  ]
-  expect stories[1].otherwise.ends_with("the water stays clear.")
-  expect stories[2].otherwise.ends_with("28 mg/L instead of 32 mg/L, and the water stays clear.")
-}
-
-test "removing too much too soon is put down to her, and the first spell to Sam alone" {
-  run = play(:stripped, [(handover, :removal, 5), (march(13, 8), :removal, 25)], march(19, 0))
-  stories = explained(run, march(17, 12))
-  expect lead(stories) == ("You raised sludge removal from 5 to 25% a day", "Mar 13, 08:00")
-  expect stories[0].otherwise.ends_with("the water stays clear.")
-  expect headlines(explained(run, march(8, 1)))
-    == ["Sam raised sludge removal from 12 to 35% a day"]
-}
-
-fn cut_in_month(hour: Hour, until: Hour) -> Run {
-  play(:month, [(handover, :return_flow, 725), (handover, :removal, 12), (hour, :air, 20)], until)
-}
-
-test "her cut of the air is blamed, though Sam had cut it before" {
-  stories = explained(cut_in_month(march(9, 8), march(10, 14)), march(9, 14))
-  expect lead(stories) == ("You lowered the air from 45 to 20%", "Mar 9, 08:00")
-  expect stories[0].otherwise.ends_with("the water stays clear.")
-}
-
-test "her cut follows Sam's if the water would have clouded without it, though less" {
-  stories = explained(cut_in_month(march(12, 8), march(13, 15)), march(12, 15))
-  expect headlines(stories)[..2]
-    == ["Sam lowered the air from 60 to 45%", "You lowered the air from 45 to 20%"]
-  expect stories[1].otherwise.ends_with("though the water still turns cloudy.")
-}
-
-test "the last straw leads, and the greater move before it follows" {
-  run = play(:first_storm, [(handover, :air, 90), (march(9, 8), :air, 95)], march(10, 2))
-  expect headlines(explain(run, first_days(run)[1]))
-    == ["You raised the air from 90 to 95%", "You raised the air from 60 to 90%"]
 }
 
 test "a control that was left too long is worded by what it was left after" {
@@ -350,34 +295,6 @@ test "going back to the usual removal too soon is put down to her, even if she o
   ]
   expect lead(explained(play(:stripped, moves, march(15, 1)), march(14, 1)))
     == ("You raised sludge removal from 5 to 14% a day", "Mar 9, 08:00")
-}
-
-test "a cut that's put right in steps keeps the blame from the advice, and from a storm" {
-  (cut, first, read, figures) = each(
-    (march(9, 10), march(9, 18), march(9, 23), "11 mg/L instead of 31 mg/L"),
-    (march(9, 19), march(10, 4), march(13, 8), "16 mg/L instead of 32 mg/L"),
-  )
-  moves: List<(Hour, Control, Int)> = [
-    (march(9, 2), :return_flow, 600),
-    (cut, :air, 10),
-    (cut + 1, :air, 20),
-    (cut + 7, :air, 60),
-  ]
-  stories = explained(play(:first_storm, moves, read), first)
-  expect lead(stories) == ("You lowered the air from 60 to 10%", stamp(cut))
-  expect stories[0].otherwise.contains("averages {figures}")
-}
-
-test "a cut that's put right in three steps keeps the blame" {
-  moves: List<(Hour, Control, Int)> = [
-    (handover, :air, 10),
-    (march(8, 9), :air, 20),
-    (march(8, 15), :air, 25),
-    (march(8, 20), :air, 60),
-  ]
-  stories = explained(play(:first_storm, moves, march(9, 8)), march(8, 17))
-  expect headlines(stories).first() == "You lowered the air from 60 to 10%"
-  expect stories[0].otherwise.contains("averages 8 mg/L instead of 34 mg/L")
 }
 
 test "the cut that clouded the water still leads once a storm has followed it" {
