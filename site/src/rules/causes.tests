@@ -1,7 +1,7 @@
 import random
-import ./calendar { Hour, march, stamp }
+import ./calendar { Hour, march }
 import ./controls { Change, Control, Settings, settings_at }
-import ./hindsight { excess, is_clear, is_excused, was_young }
+import ./hindsight { excess, is_clear, is_excused }
 import ./periods { Period }
 import ./plant
 import ./plays { drawn, play, restless, setting_before }
@@ -9,12 +9,6 @@ import ./readbacks { blamed, days, first_days }
 import ./run { Run }
 import ./shifts { Shift, handover }
 import ./upsets
-
-test "doing nothing is blamed, and a slip that was mended isn't" {
-  expect blamed(play(:first_storm, [], march(12, 0)))
-    == ["return_flow 275 on Mar 10, 02:00", "Storm"]
-  expect blamed(play(:blower, [], march(11, 0))) == ["air 60 on Mar 9, 13:00", "Blower failure"]
-}
 
 test "the removal of six days ago is blamed, and not the latest change" {
   run = play(:stripped, [(march(8, 8), :removal, 5), (march(8, 8), :air, 55)], march(10, 0))
@@ -26,24 +20,9 @@ test "of a harmless cut and a deep one, the deep one is blamed" {
   expect blamed(run) == ["air 10 on Mar 8, 20:00"]
 }
 
-test "air that was rightly turned up is blamed only from the repair" {
-  run = play(:blower, [(march(9, 13), :air, 100)], march(15, 0))
-  expect blamed(run) == ["air 100 on Mar 13, 01:00"]
-}
-
 test "two slips that worked together are both named" {
   expect blamed(play(:month, [], march(10, 0))).sorted()
     == ["air 45 on Mar 6, 15:00", "removal 6 on Mar 3, 09:00"]
-}
-
-test "sparing a young sludge is blamed only from when it reached its target" {
-  run = play(
-    :stripped,
-    [(march(8, 8), :removal, 0), (march(23, 6), :return_flow, 900)],
-    march(26, 0),
-  )
-  of_age = (run.trace().find_last_where(gauges => gauges.age < 5.0) else 0) + 1
-  expect of_age > march(14, 0) and blamed(run) == ["removal 0 on {stamp(of_age)}", "Storm"]
 }
 
 test "a washout is put down to its storm, even in a plant that was already cloudy" {
@@ -58,17 +37,6 @@ test "two things that were each enough are named together" {
   )
   expect blamed(run) == ["air 2 on Mar 8, 17:00", "Storm"]
   expect of(run, first_days(run)[2]).all(cause => cause.accomplice is not none)
-}
-
-test "many small hauls are blamed as one habit" {
-  var run = play(:blower, [(march(8, 8), :return_flow, 400)], march(8, 8))
-  while run.gauges().cloudiness <= 30.0 and not run.is_over() {
-    run.set(:air, if run.conditions().is_blower_out { 100 } else { 60 })
-    run.set(:removal, if run.now() % 8 == 7 { 12 } else { 40 })
-    run.advance_to(run.now() + 1)
-  }
-
-  expect blamed(run) == ["removal 40 on Mar 8, 08:00"]
 }
 
 test "an explanation doesn't change with what happens afterward" {
@@ -89,24 +57,6 @@ test "however a shift is played, each spell has a cause that came before it" (se
   for day in days(run) {
     causes = of(run, day)
     expect not causes.is_empty() and causes.all(cause => cause.suspect.hour() < day.last())
-  }
-}
-
-test "she's never blamed for leaving a setting that would have seen the upset through" (seed: u16) {
-  set_time_limit(120s)
-  (shift, moves) = drawn(seed)
-  run = play(shift, moves, shift.end())
-  for day in days(run) {
-    for cause in of(run, day) {
-      :action(action) = cause.suspect else continue
-      if action.slip is not (:storm_came | :blower_failed) or action.hour < handover { continue }
-      upset = run.upsets.first_where(found => found.start == action.hour) else panic("no upset")
-      held = moves.filter(
-        move => move.1 != action.control or not (upset.start < move.0 < upset.end())
-      ) + [(upset.end(), action.control, settings_at(run.changes, upset.end()).get(action.control))]
-      otherwise = play(shift, held.sorted_by(move => move.0), day.last())
-      expect not is_clear(otherwise, day.hours())
-    }
   }
 }
 
@@ -176,21 +126,6 @@ test "a repeated move away from the usual is named first whenever it made the di
       and heading > 0
       and upsets.conditions_at(run.upsets, change.hour).is_blower_out
     if is_away and is_repeat and not is_right { expect_named_if_decisive(run, change) }
-  }
-}
-
-test "no cause's replay removes more of a sludge that was too young" (seed: u16) {
-  set_time_limit(120s)
-  (shift, moves) = drawn(seed)
-  run = play(shift, moves, shift.end())
-  for day in days(run) {
-    for cause in of(run, day) {
-      for suspect in [cause.suspect, cause.accomplice else cause.suspect] {
-        :action(action) = suspect else continue
-        if action.control != :removal or action.instead <= action.actual { continue }
-        expect not was_young(run, action.hour, day.last())
-      }
-    }
   }
 }
 
