@@ -4,11 +4,13 @@ import ./controls { Change, Control, Settings, settings_at }
 import ./hindsight { excess, is_clear, is_excused }
 import ./periods { Period }
 import ./plant
-import ./plays { drawn, play, restless, setting_before }
-import ./readbacks { blamed, days, first_days }
+import ./plays { drawn, play, restless, setting_before, slowed_before_a_storm }
+import ./readbacks { blamed, days, explained, first_days, headlines, lead }
 import ./run { Run }
 import ./shifts { Shift, handover }
 import ./upsets
+
+// A suspect is named for its share of the day.
 
 test "the removal of six days ago is blamed, and not the latest change" {
   run = play(:stripped, [(march(8, 8), :removal, 5), (march(8, 8), :air, 55)], march(10, 0))
@@ -27,16 +29,6 @@ test "two slips that worked together are both named" {
 
 test "a washout is put down to its storm, even in a plant that was already cloudy" {
   expect blamed(play(:month, [], march(25, 0))).has("Storm")
-}
-
-test "two things that were each enough are named together" {
-  run = play(
-    :first_storm,
-    [(176, :air, 49), (185, :air, 2), (208, :removal, 7), (221, :air, 91)],
-    260,
-  )
-  expect blamed(run) == ["air 2 on Mar 8, 17:00", "Storm"]
-  expect of(run, first_days(run)[2]).all(cause => cause.accomplice is not none)
 }
 
 test "an explanation doesn't change with what happens afterward" {
@@ -60,8 +52,22 @@ test "however a shift is played, each spell has a cause that came before it" (se
   }
 }
 
-// Checks each spell whose first day would have been clear without this change of hers.
-fn expect_named_if_decisive(run: Run, change: Change) {
+// If no one suspect is named, pairs are tried.
+
+test "two things that were each enough are named together" {
+  run = play(
+    :first_storm,
+    [(176, :air, 49), (185, :air, 2), (208, :removal, 7), (221, :air, 91)],
+    260,
+  )
+  expect blamed(run) == ["air 2 on Mar 8, 17:00", "Storm"]
+  expect of(run, first_days(run)[2]).all(cause => cause.accomplice is not none)
+}
+
+// A move that's easily masked, or any of hers on a later day, is also undone alone.
+
+// Checks each explained day that would have been clear without this change of hers.
+fn expect_named_if_it_clears(run: Run, change: Change) {
   others = run.changes
     .filter(other => other.hour >= handover and other != change)
     .map(other => (other.hour, other.control, other.value))
@@ -102,7 +108,7 @@ test "easing off during an upset is named first whenever it made the difference"
     }
 
     if is_needed and change.value < setting_before(run, change) {
-      expect_named_if_decisive(run, change)
+      expect_named_if_it_clears(run, change)
     }
   }
 }
@@ -125,22 +131,20 @@ test "a repeated move away from the usual is named first whenever it made the di
     is_right = change.control == :air
       and heading > 0
       and upsets.conditions_at(run.upsets, change.hour).is_blower_out
-    if is_away and is_repeat and not is_right { expect_named_if_decisive(run, change) }
+    if is_away and is_repeat and not is_right { expect_named_if_it_clears(run, change) }
   }
 }
 
-test "more air or return flow is blamed only if the river was the worse for it" (seed: u16) {
-  set_time_limit(120s)
-  (shift, moves) = drawn(seed)
-  for run in [play(shift, moves, shift.end()), restless(seed)] {
-    for day in days(run) {
-      for cause in of(run, day) {
-        :action(action) = cause.suspect else continue
-        if action.control == :removal or action.actual < action.instead { continue }
-        expect excess(cause.replay.readings) < excess(run.trace()[..=day.last()])
-      }
-    }
-  }
+test "easing off past the usual setting is replayed where she had it" {
+  run = play(
+    :first_storm,
+    [(march(9, 2), :return_flow, 600), (march(10, 8), :return_flow, 200)],
+    march(11, 11),
+  )
+  stories = explained(run, march(10, 11))
+  expect headlines(stories)
+    == ["You lowered the return flow from 600 to 200 m³/h", "A storm arrived"]
+  expect stories[0].otherwise.starts_with("Replayed with the return flow at 600 m³/h,")
 }
 
 test "a swing past the usual setting is named on a later day, if only undoing it alone clears it" {
@@ -151,6 +155,25 @@ test "a swing past the usual setting is named on a later day, if only undoing it
   expect of(run, :later(Period { first: 817, last: 840 })).any(cause => {
     cause.suspect is :action(move) and (move.hour, move.instead) == (345, 3)
   })
+}
+
+// A move of hers that clears a spell's opening hours is named, and leads.
+
+test "the cut that clouded the water still leads once a storm has followed it" {
+  moves: List<(Hour, Control, Int)> = [
+    (march(9, 13), :air, 100), (march(13, 1), :air, 60), (march(17, 10), :air, 0),
+  ]
+  stories = explained(play(:blower, moves, march(18, 19)), march(17, 19))
+  expect headlines(stories) == ["You lowered the air from 60 to 0%", "A storm arrived"]
+  expect stories[0].otherwise
+    == "Replayed with the air at 60%, this spell doesn't begin until Mar 18, 04:00."
+}
+
+test "a slowed pump that clouded the water leads, ahead of leaving it slow for the storm" {
+  stories = explained(slowed_before_a_storm(), march(13, 13))
+  expect lead(stories) == ("You lowered the return flow from 275 to 100 m³/h", "Mar 12, 18:00")
+  expect stories[0].otherwise
+    == "Replayed with the return flow at 275 m³/h, this spell doesn't begin until Mar 13, 22:00."
 }
 
 // A shift with one mistake in the day or two before a storm. Gives the moves without it as well.
@@ -188,5 +211,27 @@ test "a move that brought a spell on leads, whatever came later that day" (seed:
     expect of(run, day).first()?.suspect is some(:action(move))
       and move.slip is :moved(_)
       and move.hour == hour
+  }
+}
+
+// More air or return flow isn't named if the sludge would only have spilled sooner.
+
+test "raising the return flow for a storm isn't blamed, when it held off a far worse spill" {
+  moves = [(march(9, 8), Control.return_flow, 600), (march(10, 10), Control.return_flow, 375)]
+  expect headlines(explained(play(:first_storm, moves, march(11, 16)), march(10, 16)))
+    == ["You lowered the return flow from 600 to 375 m³/h", "A storm arrived"]
+}
+
+test "more air or return flow is blamed only if the river was the worse for it" (seed: u16) {
+  set_time_limit(120s)
+  (shift, moves) = drawn(seed)
+  for run in [play(shift, moves, shift.end()), restless(seed)] {
+    for day in days(run) {
+      for cause in of(run, day) {
+        :action(action) = cause.suspect else continue
+        if action.control == :removal or action.actual < action.instead { continue }
+        expect excess(cause.replay.readings) < excess(run.trace()[..=day.last()])
+      }
+    }
   }
 }

@@ -38,6 +38,17 @@ pub fn bulking(removal: Int, until: Hour) -> Run {
   play(:month, [(hour, :air, 65), (hour, :return_flow, 600), (hour, :removal, removal)], until)
 }
 
+// She slows the pump a day before the month's first storm. The water clouds on Mar 13, 13:00, three
+// hours before that storm, and this is a day later.
+pub fn slowed_before_a_storm() -> Run {
+  moves: List<(Hour, Control, Int)> = [
+    (handover, :air, 60),
+    (handover, :removal, 12),
+    (march(12, 18), :return_flow, 100),
+  ]
+  play(:month, moves, march(14, 13))
+}
+
 // A shift, and moves for it: an upset is answered, the answer is changed while it lasts, and a few
 // other moves come before or soon after. A control's moves are too far apart to be one slow drag.
 pub fn drawn(seed: Int) -> (Shift, List<(Hour, Control, Int)>) {

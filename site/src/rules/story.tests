@@ -1,11 +1,36 @@
 import ./actions
-import ./calendar { Hour, march, stamp }
-import ./controls { Control }
+import ./calendar { march, stamp }
 import ./periods { Period }
 import ./plant
-import ./plays { drawn, play, restless }
-import ./readbacks { days, explained, headlines, latest_spell, lead }
+import ./plays { drawn, play, restless, slowed_before_a_storm }
+import ./readbacks { days, explained, latest_spell }
 import ./shifts { handover }
+import ./controls
+
+// A headline says who did what.
+
+test "a control that was left too long is worded by what it was left after" {
+  raised = play(:blower, [(march(9, 13), :air, 100)], march(15, 0))
+  expect explained(raised, latest_spell(raised))[0].headline
+    == "You left the air at 100% after the blower was mended"
+  rested =
+    play(:stripped, [(handover, :removal, 0), (march(23, 6), :return_flow, 900)], march(26, 0))
+  expect explained(rested, latest_spell(rested))[0].headline
+    == "You left sludge removal at 0% a day after the sludge reached its target age"
+}
+
+test "a habit is worded by its furthest setting, and shared with Sam if he began it" {
+  changes = [
+    (57, 45), (80, 60), (200, 20), (220, 60), (240, 50), (260, 70), (280, 60), (290, 90),
+  ].map(((hour, value)) => controls.Change { hour, control: :air, value })
+  habits = actions.habits(actions.moves(changes, :air, 300), 300)
+  expect habits.map(habit => headline(:action(habit))) == [
+    "You and Sam lowered the air more than once, as far as 20%",
+    "You raised the air more than once, as far as 90%",
+  ]
+}
+
+// The steps lead from the cause to the cloudy water.
 
 // Each line of the first story.
 fn lines(stories: [Story]) -> List<Text> {
@@ -36,44 +61,58 @@ test "a story cites a lab result only once it has been reported" {
   )
 }
 
-test "easing off past the usual setting is replayed where she had it" {
-  run = play(
-    :first_storm,
-    [(march(9, 2), :return_flow, 600), (march(10, 8), :return_flow, 200)],
-    march(11, 11),
-  )
-  stories = explained(run, march(10, 11))
-  expect headlines(stories)
-    == ["You lowered the return flow from 600 to 200 m³/h", "A storm arrived"]
-  expect stories[0].otherwise.starts_with("Replayed with the return flow at 600 m³/h,")
+test "only a spell's own first day is called that, or said to turn or grow cloudy" (seed: u16) {
+  set_time_limit(120s)
+  run = restless(seed)
+  for day in days(run) {
+    for story in explain(run, day) {
+      words = (story.steps.map(step => step.words) + [story.otherwise]).join(" ")
+      is_a_start = ["first day", "turned", "turns", "grew"].any(word => words.contains(word))
+      expect is_a_start == (day is :first(_))
+    }
+  }
 }
 
-test "a control that was left too long is worded by what it was left after" {
-  raised = play(:blower, [(march(9, 13), :air, 100)], march(15, 0))
-  expect explained(raised, latest_spell(raised))[0].headline
-    == "You left the air at 100% after the blower was mended"
-  rested =
-    play(:stripped, [(handover, :removal, 0), (march(23, 6), :return_flow, 900)], march(26, 0))
-  expect explained(rested, latest_spell(rested))[0].headline
-    == "You left sludge removal at 0% a day after the sludge reached its target age"
+// The layer is said to begin spilling only when it did.
+
+// When the stories say that the layer began to spill.
+fn spills(stories: [Story]) -> List<Text> {
+  stories
+    .flat_map(story => story.steps)
+    .filter(step => step.words.contains("began to spill"))
+    .map(step => stamp(step.hour))
 }
 
-test "a habit is worded by its furthest setting, and shared with Sam if he began it" {
-  changes = [
-    (57, 45), (80, 60), (200, 20), (220, 60), (240, 50), (260, 70), (280, 60), (290, 90),
-  ].map(((hour, value)) => controls.Change { hour, control: :air, value })
-  habits = actions.habits(actions.moves(changes, :air, 300), 300)
-  expect habits.map(habit => headline(:action(habit))) == [
-    "You and Sam lowered the air more than once, as far as 20%",
-    "You raised the air more than once, as far as 90%",
-  ]
+test "a storm's story doesn't say that a layer which was spilling already began to" {
+  // The two earlier ones are in Sam's stories, and of a spill that had long since stopped.
+  expect spills(explained(slowed_before_a_storm(), march(13, 13)))
+    == ["Mar 13, 08:00", "Mar 8, 13:00", "Mar 8, 13:00"]
 }
 
-test "raising the return flow for a storm isn't blamed, when it held off a far worse spill" {
-  moves = [(march(9, 8), Control.return_flow, 600), (march(10, 10), Control.return_flow, 375)]
-  expect headlines(explained(play(:first_storm, moves, march(11, 16)), march(10, 16)))
-    == ["You lowered the return flow from 600 to 375 m³/h", "A storm arrived"]
+test "a later day's story doesn't say that a layer which was spilling already began to" {
+  run = play(:month, [(handover, :return_flow, 50)], march(16, 0))
+  stories = days(run).flat_map(day => explain(run, day))
+  expect run.gauges_at(march(13, 16)).layer > 3.0 and not spills(stories).is_empty()
+  expect not spills(stories).has("Mar 13, 17:00")
 }
+
+test "a spill is dated when it really began, and the layer isn't said to rise after it" (
+  seed: u16,
+) {
+  set_time_limit(120s)
+  run = restless(seed)
+  for day in days(run) {
+    for story in explain(run, day) {
+      for i, step in story.steps {
+        if not step.words.contains("began to spill") { continue }
+        expect run.gauges_at(step.hour - 1).layer <= 3.0 < run.gauges_at(step.hour).layer
+        expect not story.steps[i..].any(later => later.words.contains("had risen"))
+      }
+    }
+  }
+}
+
+// The last sentence says what the replay found.
 
 test "a replay that clouds the water at another time isn't said to stay clear" {
   run = play(:blower, [(march(9, 13), :air, 100), (march(9, 23), :air, 75)], march(12, 18))
@@ -98,44 +137,6 @@ test "the water is said to stay clear just when the replay ends the spell and st
       expect story.otherwise.ends_with("the water stays clear.") == is_clear
     }
   }
-}
-
-test "only a spell's own first day is called that, or said to turn or grow cloudy" (seed: u16) {
-  set_time_limit(120s)
-  run = restless(seed)
-  for day in days(run) {
-    for story in explain(run, day) {
-      words = (story.steps.map(step => step.words) + [story.otherwise]).join(" ")
-      is_a_start = ["first day", "turned", "turns", "grew"].any(word => words.contains(word))
-      expect is_a_start == (day is :first(_))
-    }
-  }
-}
-
-test "the cut that clouded the water still leads once a storm has followed it" {
-  moves: List<(Hour, Control, Int)> = [
-    (march(9, 13), :air, 100), (march(13, 1), :air, 60), (march(17, 10), :air, 0),
-  ]
-  stories = explained(play(:blower, moves, march(18, 19)), march(17, 19))
-  expect headlines(stories) == ["You lowered the air from 60 to 0%", "A storm arrived"]
-  expect stories[0].otherwise
-    == "Replayed with the air at 60%, this spell doesn't begin until Mar 18, 04:00."
-}
-
-fn slowed_before_a_storm() -> List<Story> {
-  moves: List<(Hour, Control, Int)> = [
-    (handover, :air, 60),
-    (handover, :removal, 12),
-    (march(12, 18), :return_flow, 100),
-  ]
-  explained(play(:month, moves, march(14, 13)), march(13, 13))
-}
-
-test "a slowed pump that clouded the water leads, ahead of leaving it slow for the storm" {
-  stories = slowed_before_a_storm()
-  expect lead(stories) == ("You lowered the return flow from 275 to 100 m³/h", "Mar 12, 18:00")
-  expect stories[0].otherwise
-    == "Replayed with the return flow at 275 m³/h, this spell doesn't begin until Mar 13, 22:00."
 }
 
 test "a replay's hour takes the place of its averages just when its first six hours are all it has" (
@@ -166,42 +167,6 @@ test "a replay's hour takes the place of its averages just when its first six ho
           ", this spell doesn't begin until {stamp(first + delay)}."
         )
         else => expect story.otherwise.contains(" averages ")
-      }
-    }
-  }
-}
-
-// When the stories say that the layer began to spill.
-fn spills(stories: [Story]) -> List<Text> {
-  stories
-    .flat_map(story => story.steps)
-    .filter(step => step.words.contains("began to spill"))
-    .map(step => stamp(step.hour))
-}
-
-test "a storm's story doesn't say that a layer which was spilling already began to" {
-  // The two earlier ones are in Sam's stories, and of a spill that had long since stopped.
-  expect spills(slowed_before_a_storm()) == ["Mar 13, 08:00", "Mar 8, 13:00", "Mar 8, 13:00"]
-}
-
-test "a later day's story doesn't say that a layer which was spilling already began to" {
-  run = play(:month, [(handover, :return_flow, 50)], march(16, 0))
-  stories = days(run).flat_map(day => explain(run, day))
-  expect run.gauges_at(march(13, 16)).layer > 3.0 and not spills(stories).is_empty()
-  expect not spills(stories).has("Mar 13, 17:00")
-}
-
-test "a spill is dated when it really began, and the layer isn't said to rise after it" (
-  seed: u16,
-) {
-  set_time_limit(120s)
-  run = restless(seed)
-  for day in days(run) {
-    for story in explain(run, day) {
-      for i, step in story.steps {
-        if not step.words.contains("began to spill") { continue }
-        expect run.gauges_at(step.hour - 1).layer <= 3.0 < run.gauges_at(step.hour).layer
-        expect not story.steps[i..].any(later => later.words.contains("had risen"))
       }
     }
   }
