@@ -22,29 +22,7 @@ fn blamed(run: Run, assay: Assay, taken: Hour) -> List<Text> {
     + of(run, failure).map(cause => "{in_brief(cause.suspect)}: {lab.show(cause.value)}")
 }
 
-test "what she left undone comes ahead of an upset, though undoing that does more" {
-  run = play(:blower, [], march(22, 8))
-  expect blamed(run, :ammonia, march(10, 10))
-    == ["13.1", "air 60 on Mar 9, 13:00: 2.5", "Blower failure: 1.9"]
-  expect blamed(run, :ammonia, march(19, 10)) == [
-    "4.9",
-    "air 60 on Mar 9, 13:00: 2.5",
-    "return_flow 275 on Mar 17, 20:00: 3.1",
-    "Blower failure: 2.2",
-  ]
-}
-
-test "an extra sample is explained, and turning the air up afterward doesn't excuse her" {
-  var run = play(:blower, [], march(9, 19))
-  run.take_sample()
-  run.advance_to(march(11, 19))
-  told = blamed(run, :ammonia, march(9, 19))
-  expect told[..2] == ["10.2", "air 60 on Mar 9, 13:00: 3.6"]
-  expect run.gauges_at(march(9, 19)).cloudiness <= 30.0
-
-  run.set(:air, 100)
-  expect blamed(run, :ammonia, march(9, 19)) == told
-}
+// A failure is explained once it's reported, by what came before its sample.
 
 test "late results are explained once they're in" {
   var run = spoiled_late()
@@ -58,92 +36,7 @@ test "late results are explained once they're in" {
   ]
 }
 
-test "she comes ahead of Sam only once her replay passes" {
-  run = play(:stripped, [], march(14, 10))
-  (sams, hers) = ("removal 35 on Mar 2, 09:00", "removal 35 on Mar 8, 08:00")
-  expect blamed(run, :ammonia, march(6, 10)) == ["4.6", "{sams}: 1.9"]
-  expect blamed(run, :ammonia, march(9, 10)) == ["8.5", "{sams}: 1.9", "{hers}: 5.8"]
-  expect blamed(run, :ammonia, march(12, 10)) == ["14.1", "{hers}: 3.2", "{sams}: 1.9"]
-}
-
-// Plays a fresh plant without the suspect, and tests its water at each sample up to the failure's.
-// Gives its readings too.
-fn afresh(run: Run, failure: Failure, suspect: Suspect) -> (List<Point>, List<Gauges>) {
-  troubles = run.upsets.filter(upset => suspect != :upset(upset))
-  var twin = plant.steady, bottles = List<Sample>(), readings = List<Gauges>()
-  for hour in 0..=failure.point.taken {
-    readings.push(twin.gauges())
-    if hour >= suspect.hour() and run.sampled().has(hour) { bottles.push(Sample(twin, hour)) }
-    real = settings_at(run.changes, hour)
-    var settings = copy real
-    if suspect is :action(action) and action.hour <= hour < action.until {
-      side = (real.get(action.control) - action.instead).sign()
-      if side == (action.actual - action.instead).sign() {
-        settings.set(action.control, action.instead)
-      }
-    }
-
-    // No replay removes more of a young sludge than was really removed.
-    if hour < failure.point.taken and run.gauges_at(hour).age < 5.0 {
-      expect settings.removal <= real.removal
-    }
-
-    twin.run_hour(settings, conditions_at(troubles, hour))
-  }
-
-  (lab.reported(bottles, failure.assay, 9999), readings)
-}
-
-// README.md's rule, followed slowly: the best that's left is named, and those like it are struck.
-fn modeled(run: Run, failure: Failure) -> List<Cause> {
-  (taken, limit) = (failure.point.taken, failure.assay.limit)
-  var left = List<(List<Int>, Text, Cause)>()
-  for suspect in suspects.lineup(run, :sample(failure.assay, taken)) {
-    var (person, kind, group) = (2, 1, "upset at {suspect.hour()}")
-    if suspect is :action(action) {
-      if action.control == :return_flow and action.actual > action.instead { continue }
-      person = if action.hour >= 176 { 0 } else { 1 }
-      kind = if action.slip is :moved(_) { 0 } else { 1 }
-      group = "{person} {action.control.name}"
-    }
-
-    (results, readings) = afresh(run, failure, suspect)
-    value = results[results.size - 1].value
-    if value <= limit or F64(value) / F64(failure.point.value) <= 0.8 {
-      order: List<Int> = [if value <= limit { 0 } else { 1 }, person, kind, value, -suspect.hour()]
-      replay = Replay { origin: suspect.hour(), readings }
-      left.push((order, group, Cause { suspect, value, results, replay }))
-    }
-  }
-
-  var named = List<Cause>()
-  for _ in 0..3 {
-    (_, group, best) = copy (left.min_by(entry => entry.0) else break)
-    named.push(best)
-    left.retain(entry => entry.1 != group)
-  }
-
-  named
-}
-
-// A shift that's over and waited for, and one of its failures.
-fn drawn_failure(seed: u16) -> (Run, Failure)? {
-  (shift, moves) = if seed % 3 == 0 { drawn(seed) } else { neglectful(seed) }
-  var run = if seed % 3 == 2 { restless(seed) } else { play(shift, moves, march(11, 19)) }
-  run.take_sample()
-  run.advance_to(run.shift.end())
-  run.wait_for_lab()
-  all = streaks.to_explain(run)
-  if all.is_empty() { none } else { (run, all[seed % all.size]) }
-}
-
-test "a lab failure's causes, and their order, are those that fresh plants give" (seed: u16) {
-  set_time_limit(120s)
-  (run, failure) = drawn_failure(seed) else return
-  expect of(run, failure) == modeled(run, failure)
-}
-
-test "an explanation doesn't change with what she does after the sample" (seed: u16) {
+test "a lab explanation doesn't change with what she does after the sample" (seed: u16) {
   set_time_limit(120s)
   (shift, moves) = drawn(seed)
   run = play(shift, moves, shift.end())
@@ -155,10 +48,37 @@ test "an explanation doesn't change with what she does after the sample" (seed: 
   expect outline[0] == outline[1]
 }
 
+// Its suspects are those of a later day.
+
 test "going back to the usual removal too soon is a cause in the lab too" {
   run = play(:stripped, [(handover, :removal, 5), (march(9, 8), :removal, 12)], march(15, 0))
   expect blamed(run, :ammonia, march(12, 10))
     == ["4.2", "removal 12 on Mar 9, 08:00: 3.2", "removal 35 on Mar 2, 09:00: 1.8"]
+}
+
+test "a cut that's put right in steps keeps the blame for a lab failure" {
+  moves: List<(Hour, Control, Int)> = [
+    (march(9, 2), :return_flow, 600),
+    (march(9, 2), :air, 10),
+    (march(9, 3), :air, 20),
+    (march(9, 9), :air, 60),
+  ]
+  expect blamed(play(:first_storm, moves, march(11, 10)), :ammonia, march(9, 10))
+    == ["11.7", "air 10 on Mar 9, 02:00: 1.9"]
+}
+
+// The setting that met an upset is excused only if it would have passed the test too.
+
+test "an extra sample is explained, and turning the air up afterward doesn't excuse her" {
+  var run = play(:blower, [], march(9, 19))
+  run.take_sample()
+  run.advance_to(march(11, 19))
+  told = blamed(run, :ammonia, march(9, 19))
+  expect told[..2] == ["10.2", "air 60 on Mar 9, 13:00: 3.6"]
+  expect run.gauges_at(march(9, 19)).cloudiness <= 30.0
+
+  run.set(:air, 100)
+  expect blamed(run, :ammonia, march(9, 19)) == told
 }
 
 test "she isn't blamed for meeting a blower failure with air that would have passed" {
@@ -175,16 +95,7 @@ test "she's blamed for meeting a blower failure with air that would only have ke
   expect blamed(run, :ammonia, march(9, 19))[1] == "air 60 on Mar 9, 13:00: 3.6"
 }
 
-test "a cut that's put right in steps keeps the blame" {
-  moves: List<(Hour, Control, Int)> = [
-    (march(9, 2), :return_flow, 600),
-    (march(9, 2), :air, 10),
-    (march(9, 3), :air, 20),
-    (march(9, 9), :air, 60),
-  ]
-  expect blamed(play(:first_storm, moves, march(11, 10)), :ammonia, march(9, 10))
-    == ["11.7", "air 10 on Mar 9, 02:00: 1.9"]
-}
+// A move of hers ends when she outdoes it.
 
 test "a tip that she took isn't blamed for the far larger raise that she made later" {
   var run = bulking(12, march(12, 10))
@@ -291,4 +202,103 @@ test "only a move of hers ends sooner in the lab, at her next that goes as far t
   })
 
   expect moves_and_habits(suspects.lineup(run, :sample(:ammonia, run.now()))) == expected
+}
+
+// Which causes are named, and in what order.
+
+test "what she left undone comes ahead of an upset, though undoing that does more" {
+  run = play(:blower, [], march(22, 8))
+  expect blamed(run, :ammonia, march(10, 10))
+    == ["13.1", "air 60 on Mar 9, 13:00: 2.5", "Blower failure: 1.9"]
+  expect blamed(run, :ammonia, march(19, 10)) == [
+    "4.9",
+    "air 60 on Mar 9, 13:00: 2.5",
+    "return_flow 275 on Mar 17, 20:00: 3.1",
+    "Blower failure: 2.2",
+  ]
+}
+
+test "she comes ahead of Sam only once her replay passes" {
+  run = play(:stripped, [], march(14, 10))
+  (sams, hers) = ("removal 35 on Mar 2, 09:00", "removal 35 on Mar 8, 08:00")
+  expect blamed(run, :ammonia, march(6, 10)) == ["4.6", "{sams}: 1.9"]
+  expect blamed(run, :ammonia, march(9, 10)) == ["8.5", "{sams}: 1.9", "{hers}: 5.8"]
+  expect blamed(run, :ammonia, march(12, 10)) == ["14.1", "{hers}: 3.2", "{sams}: 1.9"]
+}
+
+// Plays a fresh plant without the suspect, and tests its water at each sample up to the failure's.
+// Gives its readings too.
+fn afresh(run: Run, failure: Failure, suspect: Suspect) -> (List<Point>, List<Gauges>) {
+  troubles = run.upsets.filter(upset => suspect != :upset(upset))
+  var twin = plant.steady, bottles = List<Sample>(), readings = List<Gauges>()
+  for hour in 0..=failure.point.taken {
+    readings.push(twin.gauges())
+    if hour >= suspect.hour() and run.sampled().has(hour) { bottles.push(Sample(twin, hour)) }
+    real = settings_at(run.changes, hour)
+    var settings = copy real
+    if suspect is :action(action) and action.hour <= hour < action.until {
+      side = (real.get(action.control) - action.instead).sign()
+      if side == (action.actual - action.instead).sign() {
+        settings.set(action.control, action.instead)
+      }
+    }
+
+    // No replay removes more of a young sludge than was really removed.
+    if hour < failure.point.taken and run.gauges_at(hour).age < 5.0 {
+      expect settings.removal <= real.removal
+    }
+
+    twin.run_hour(settings, conditions_at(troubles, hour))
+  }
+
+  (lab.reported(bottles, failure.assay, 9999), readings)
+}
+
+// README.md's rule, followed slowly: the best that's left is named, and those like it are struck.
+fn modeled(run: Run, failure: Failure) -> List<Cause> {
+  (taken, limit) = (failure.point.taken, failure.assay.limit)
+  var left = List<(List<Int>, Text, Cause)>()
+  for suspect in suspects.lineup(run, :sample(failure.assay, taken)) {
+    var (person, kind, group) = (2, 1, "upset at {suspect.hour()}")
+    if suspect is :action(action) {
+      if action.control == :return_flow and action.actual > action.instead { continue }
+      person = if action.hour >= 176 { 0 } else { 1 }
+      kind = if action.slip is :moved(_) { 0 } else { 1 }
+      group = "{person} {action.control.name}"
+    }
+
+    (results, readings) = afresh(run, failure, suspect)
+    value = results[results.size - 1].value
+    if value <= limit or F64(value) / F64(failure.point.value) <= 0.8 {
+      order: List<Int> = [if value <= limit { 0 } else { 1 }, person, kind, value, -suspect.hour()]
+      replay = Replay { origin: suspect.hour(), readings }
+      left.push((order, group, Cause { suspect, value, results, replay }))
+    }
+  }
+
+  var named = List<Cause>()
+  for _ in 0..3 {
+    (_, group, best) = copy (left.min_by(entry => entry.0) else break)
+    named.push(best)
+    left.retain(entry => entry.1 != group)
+  }
+
+  named
+}
+
+// A shift that's over and waited for, and one of its failures.
+fn drawn_failure(seed: u16) -> (Run, Failure)? {
+  (shift, moves) = if seed % 3 == 0 { drawn(seed) } else { neglectful(seed) }
+  var run = if seed % 3 == 2 { restless(seed) } else { play(shift, moves, march(11, 19)) }
+  run.take_sample()
+  run.advance_to(run.shift.end())
+  run.wait_for_lab()
+  all = streaks.to_explain(run)
+  if all.is_empty() { none } else { (run, all[seed % all.size]) }
+}
+
+test "a lab failure's causes, and their order, are those that fresh plants give" (seed: u16) {
+  set_time_limit(120s)
+  (run, failure) = drawn_failure(seed) else return
+  expect of(run, failure) == modeled(run, failure)
 }
