@@ -14,6 +14,8 @@ fn shown(tab: BrowserTab) -> List<Text> {
   tab.texts(css("button", showing: "Shift: ")) + tab.texts(css("#now"))
 }
 
+// One tab replaces another's save only by choice.
+
 // One tab plays Stripped bare for eleven days, and then an hour is played in a forgotten one.
 fn played_and_forgotten() -> (BrowserTab, BrowserTab) {
   (played, forgotten) = (open_tab("/"), open_tab("/"))
@@ -154,6 +156,8 @@ test "a wait for the lab in one tab is a save, which another is told of and can 
   expect hour_shown(other) == march(18, 8) and other.is_visible("Shift over: you met 3 of 4 goals")
 }
 
+// A tab that's alone never has the notice.
+
 test "a lone tab never has the notice, whatever save it opened" {
   text = each(
     `{"shift": "picnic"}`,
@@ -191,6 +195,8 @@ test "a lone tab has no notice if the browser has no room for a while" {
   tab.click("+1 hour")
   expect notice(tab) == [] and stored(tab).now == march(8, 12)
 }
+
+// Going to another save leaves nothing of the old run's explanation.
 
 test "going to a save of the same shift and hour explains that one, and not the one that was left" {
   set_time_limit(120s)

@@ -2,9 +2,9 @@ import test_tabs { BrowserTab, css }
 import ./helpers { hour_shown, open_saved, plotted, skip_to, store_save }
 import ./rules/bookmark
 import ./rules/calendar { Hour, march }
+import ./rules/controls { Control }
 import ./rules/plays { bulking, play, spoiled_late }
 import ./rules/run { Run }
-import ./rules/controls { Control }
 
 with test_tabs
 
@@ -23,6 +23,8 @@ fn has_nothing_to_explain(tab: BrowserTab) -> Bool {
 fn listed(tab: BrowserTab) -> List<Text> { tab.texts(css(".summary option")) }
 
 fn headlines(tab: BrowserTab) -> List<Text> { tab.texts(css(".cause strong")) }
+
+// A failure is listed and opened as it's reported.
 
 test "a failure is explained from the hour when it's reported" {
   tab = open_failures(play(:blower, [], march(12, 9)))
@@ -71,27 +73,16 @@ test "the newest failure is opened as it arrives, at its leading cause, and so a
   expect listed(tab)[7..] == ["Uneaten waste, Mar 18, 10:00"] and tab.value("Lab failure") == "7"
 }
 
-test "going back from a late failure undoes the wait, and she's asked to wait again" {
+test "going to another tab's save explains that one's failure" {
   set_time_limit(120s)
-  tab = open_failures(spoiled_late())
-  expect has_nothing_to_explain(tab)
-  tab.click("Wait for the lab")
-  tab.reload()
-  tab.click("Why the lab failed")
-  expect listed(tab).size == 3
-  for entry in listed(tab) {
-    tab.type("Lab failure", entry)
-    expect tab.texts(css(".open strong")) == ["You lowered the air from 60 to 35%"]
-    expect headlines(tab).size == (if entry.starts_with("Bulkiness") { 2 } else { 1 })
-  }
-
-  tab.click("Go back to that hour")
-  tab.click("Go back")
-  expect hour_shown(tab) == march(11, 12) and has_nothing_to_explain(tab)
-  expect tab.texts(css(".scorecard strong"))[1] == "0"
-  skip_to(tab, march(13, 8))
-  expect tab.is_visible("Wait for the lab") and hour_shown(tab) == march(13, 8)
+  tab = open_failures(play(:blower, [], march(12, 10)))
+  other = play(:blower, [(march(9, 13), :air, 100), (march(9, 20), :air, 50)], march(12, 10))
+  store_save(tab, bookmark.of(other))
+  tab.click("Go to the saved shift")
+  expect headlines(tab)[0] == "You lowered the air from 100 to 50%"
 }
+
+// Each cause says what its replay found.
 
 test "a replay that still fails says so, and a young sludge gets its warning" {
   set_time_limit(120s)
@@ -111,6 +102,32 @@ test "a replay that still fails says so, and a young sludge gets its warning" {
   expect tab.has_text(css("#otherwise"), "5.8 mg/L instead of 8.5 mg/L, but still fails.")
   expect tab.count(css("article .alert")) == 0
 }
+
+test "a cut's replay ends at a second that's exactly as large, and runs on past a smaller one" {
+  set_time_limit(120s)
+  (second, figures) =
+    each((30, "122.9 mL/g instead of 172.1 mL/g"), (35, "92.0 mL/g instead of 171.8 mL/g"))
+  cuts: List<(Hour, Control, Int)> = [
+    (march(8, 8), :air, 45),
+    (march(9, 2), :return_flow, 600),
+    (march(9, 20), :air, second),
+  ]
+  tab = open_failures(play(:first_storm, cuts, march(13, 8)))
+  tab.click("Wait for the lab")
+  tab.type("Lab failure", "Bulkiness, Mar 10, 10:00")
+  expect headlines(tab) == ["You lowered the air from 60 to 45%"]
+  expect tab.has_text(css("#otherwise"), "that sample has {figures}, and passes.")
+}
+
+test "a failure that no one thing accounts for says so" {
+  set_time_limit(120s)
+  tab = open_failures(play(:month, [(march(9, 8), :removal, 36)], march(25, 10)))
+  tab.type("Lab failure", "Ammonia, Mar 23, 10:00 (still over)")
+  expect tab.is_visible("No one action or upset explains much of this result.")
+  expect tab.count(css(".cause, .replay, .ring")) == 0
+}
+
+// The charts show the open cause.
 
 test "the charts show the lab's open cause in place of the cloudy one, while its tab is open" {
   set_time_limit(120s)
@@ -147,22 +164,7 @@ test "with no failure to explain, its tab leaves the charts without a replay" {
   expect has_nothing_to_explain(tab) and tab.count(css(".replay, .origin, .ring")) == 0
 }
 
-test "a failure that no one thing accounts for says so" {
-  set_time_limit(120s)
-  tab = open_failures(play(:month, [(march(9, 8), :removal, 36)], march(25, 10)))
-  tab.type("Lab failure", "Ammonia, Mar 23, 10:00 (still over)")
-  expect tab.is_visible("No one action or upset explains much of this result.")
-  expect tab.count(css(".cause, .replay, .ring")) == 0
-}
-
-test "going to another tab's save explains that one's failure" {
-  set_time_limit(120s)
-  tab = open_failures(play(:blower, [], march(12, 10)))
-  other = play(:blower, [(march(9, 13), :air, 100), (march(9, 20), :air, 50)], march(12, 10))
-  store_save(tab, bookmark.of(other))
-  tab.click("Go to the saved shift")
-  expect headlines(tab)[0] == "You lowered the air from 100 to 50%"
-}
+// She can go back to a cause's hour.
 
 test "she's offered the hour of the raise that failed the test, and not of the tip before it" {
   set_time_limit(120s)
@@ -181,18 +183,24 @@ test "she's offered the hour of the raise that failed the test, and not of the t
   expect hour_shown(tab) == march(14, 10) and tab.value("Sludge removal") == "15"
 }
 
-test "a cut's replay ends at a second that's exactly as large, and runs on past a smaller one" {
+test "going back from a late failure undoes the wait, and she's asked to wait again" {
   set_time_limit(120s)
-  (second, figures) =
-    each((30, "122.9 mL/g instead of 172.1 mL/g"), (35, "92.0 mL/g instead of 171.8 mL/g"))
-  cuts: List<(Hour, Control, Int)> = [
-    (march(8, 8), :air, 45),
-    (march(9, 2), :return_flow, 600),
-    (march(9, 20), :air, second),
-  ]
-  tab = open_failures(play(:first_storm, cuts, march(13, 8)))
+  tab = open_failures(spoiled_late())
+  expect has_nothing_to_explain(tab)
   tab.click("Wait for the lab")
-  tab.type("Lab failure", "Bulkiness, Mar 10, 10:00")
-  expect headlines(tab) == ["You lowered the air from 60 to 45%"]
-  expect tab.has_text(css("#otherwise"), "that sample has {figures}, and passes.")
+  tab.reload()
+  tab.click("Why the lab failed")
+  expect listed(tab).size == 3
+  for entry in listed(tab) {
+    tab.type("Lab failure", entry)
+    expect tab.texts(css(".open strong")) == ["You lowered the air from 60 to 35%"]
+    expect headlines(tab).size == (if entry.starts_with("Bulkiness") { 2 } else { 1 })
+  }
+
+  tab.click("Go back to that hour")
+  tab.click("Go back")
+  expect hour_shown(tab) == march(11, 12) and has_nothing_to_explain(tab)
+  expect tab.texts(css(".scorecard strong"))[1] == "0"
+  skip_to(tab, march(13, 8))
+  expect tab.is_visible("Wait for the lab") and hour_shown(tab) == march(13, 8)
 }
