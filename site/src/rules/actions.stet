@@ -24,7 +24,7 @@ pub data Action { slip: Slip, control: Control, hour: Hour, until: Hour, actual:
   // A move went the same way from where it began as from `instead`, so undoing it alone can't turn
   // a charge of too much into one of too little.
   where if slip is :moved(drag) {
-    (drag.first, drag.to) == (hour, actual) and drag.is_down() == (actual < instead)
+    (drag.first, drag.to) == (hour, actual) and (actual < drag.from) == (actual < instead)
   }
 
 // Whose doing something is. An upset is nobody's.

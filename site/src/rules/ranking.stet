@@ -7,7 +7,8 @@ import ./spells { Day }
 pub spec fn has_sam_behind(causes: [Cause]) -> Bool {
   every i, cause in causes {
     every earlier in 0..i {
-      if cause.shows(:her_action_clears_later_day) and causes[earlier].suspect is :action(action) {
+      if cause.findings.has(:her_action_clears_later_day)
+          and causes[earlier].suspect is :action(action) {
         action.hour >= handover
       }
     }

@@ -43,6 +43,7 @@ pub type Day = first(Period) | later(Period)
 
 pub fn Entry.day(self) -> Day {
   claim result.hours() == Period { first: @first, last: min(@spell.last, @first + 23) }
+  claim result.last() == min(@spell.last, @first + 23)
   claim (result is :first(_)) == (@first == @spell.first)
 
   hours = Period { first: @first, last: min(@spell.last, @first + day_hours - 1) }

@@ -101,7 +101,7 @@ fn actions_before(run: Run, subject: Subject) -> List<Action> {
 
   end = subject.hours().last
   match subject {
-    :day(:first(_)) => first_moves(run, end) + oversights(run, subject)
+    :day(:first(_)) => first_day_moves(run, end) + left_undone(run, subject)
     :day(:later(_)) => later_actions(run, subject)
     :sample(_, _) => {
       troubles = run.upsets_before(end)
@@ -111,7 +111,7 @@ fn actions_before(run: Run, subject: Subject) -> List<Action> {
 }
 
 // Moves, habits and easings.
-fn first_moves(run: Run, end: Hour) -> List<Action> {
+fn first_day_moves(run: Run, end: Hour) -> List<Action> {
   claim every action in result { action.was_made(run.changes, end) }
 
   var found = List<Action>()
@@ -143,7 +143,7 @@ fn later_actions(run: Run, subject: Subject) -> List<Action> {
   }
 
   with_easings(found, run, end)
-    + oversights(run, subject)
+    + left_undone(run, subject)
     + actions.failures_to_spare(run.changes, run.trace(), end)
 }
 
@@ -171,7 +171,7 @@ fn with_easings(take found: List<Action>, run: Run, end: Hour) -> List<Action> {
 }
 
 // Each control that was left as it was when an upset came or went, or the sludge came of age.
-fn oversights(run: Run, subject: Subject) -> List<Action> {
+fn left_undone(run: Run, subject: Subject) -> List<Action> {
   proved require subject.hours().last <= run.now()
   claim every action in result { action.was_made(run.changes, subject.hours().last) }
 
