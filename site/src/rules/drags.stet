@@ -52,9 +52,9 @@ pub fn of(changes: [Change], start: Int, troubles: [Upset]) -> List<Drag> {
 }
 
 fn Drag.runs_on_to(self, change: Change, troubles: [Upset]) -> Bool {
-  is_cut_short = change.control == :air
-    and is_blower_out(troubles, @last) != is_blower_out(troubles, change.hour)
-  is_beyond(change.value, @to, @is_down())
-    and change.hour - @last <= drag_hours
-    and not is_cut_short
+  if not is_beyond(change.value, @to, @is_down()) or change.hour - @last > drag_hours {
+    return false
+  }
+
+  change.control != :air or is_blower_out(troubles, @last) == is_blower_out(troubles, change.hour)
 }

@@ -129,10 +129,10 @@ fn later_actions(run: Run, subject: Subject) -> List<Action> {
   proved require subject.hours().last <= run.now()
   claim every action in result { action.was_made(run.changes, subject.hours().last) }
 
-  end = subject.hours().last
+  (end, readings) = (subject.hours().last, run.trace())
   var found = List<Action>(), young = List<Hour>()
   for hour in handover..end {
-    if run.gauges_at(hour).age < targets.youngest { young.push(hour) }
+    if readings[hour].age < targets.youngest { young.push(hour) }
   }
 
   for control in Control.all {
@@ -144,7 +144,7 @@ fn later_actions(run: Run, subject: Subject) -> List<Action> {
 
   with_easings(found, run, end)
     + left_undone(run, subject)
-    + actions.failures_to_spare(run.changes, run.trace(), end)
+    + actions.failures_to_spare(run.changes, readings, end)
 }
 
 // A control's moves, apart from those that an upset called for.
