@@ -1,8 +1,39 @@
-import test_tabs { css, open_tab, wait }
+import test_tabs { BrowserTab, css, open_tab, wait }
 import ./helpers { start_shift }
 import ./rules/run { Run }
 
 with test_tabs
+
+fn run_until_it_stops(tab: BrowserTab) -> List<Text> {
+  tab.click("Run")
+  wait(1m)
+  tab.texts(css("#now, .breaking strong"))
+}
+
+test "README.md's first shift plays as it's shown there" {
+  set_time_limit(120s)
+  tab = open_tab("/")
+  tab.type("Air", "100")
+  expect run_until_it_stops(tab) == ["Mon Mar 8, 17:00", "The discharge turned cloudy"]
+  expect tab.texts(css("article li, #otherwise")) == [
+    "Mar 8, 08:00 You raised the air from 60 to 100%.",
+    "Mar 8, 09:00 The rush of air began to tear the flocs apart.",
+    "Mar 8, 17:00 The discharge turned cloudy.",
+    "Replayed with the air at 60%, the spell's first day averages 8 mg/L instead of 32 mg/L, and the water stays clear. That's the dashed line on the charts.",
+  ]
+
+  tab.click("Go back to that hour")
+  tab.click("Go back")
+  expect tab.texts(css("#now")) == ["Mon Mar 8, 08:00"] and tab.value("Air") == "60"
+  expect run_until_it_stops(tab) == ["Tue Mar 9, 02:00", "A storm is forecast"]
+  tab.click("Raise the return flow to 600 m³/h")
+  expect run_until_it_stops(tab) == ["Wed Mar 10, 02:00", "The storm is here"]
+  expect run_until_it_stops(tab) == ["Thu Mar 11, 10:00", "The storm has passed"]
+  tab.click("Lower the return flow to 275 m³/h")
+  expect run_until_it_stops(tab) == ["Sat Mar 13, 08:00"]
+  tab.click("Wait for the lab")
+  expect tab.is_visible("Shift over: you met 4 of 4 goals")
+}
 
 test "the clock moves only when it's told to, at the chosen speed" {
   tab = open_tab("/")

@@ -20,7 +20,7 @@ const most_paired = 9
 
 const clear_water = plant.steady.gauges().cloudiness
 
-// What a replay can show about one action of hers, besides its share. `findings` has the tests.
+// What a replay can show about one action of hers, besides its share. `findings` works them out.
 pub type Finding =
   // On any day, an easily masked move made the difference between clear and cloudy.
   | masked_move_clears_day
